@@ -60,3 +60,14 @@ fn has_room(points: [(Int, Int)], ends: [(Int, Int)], from: Int, to: Int) -> Boo
 fn segment(from: (Int, Int), to: (Int, Int)) -> Segment {
   Segment { from: Point { x: from.0, y: from.1 }, to: Point { x: to.0, y: to.1 } }
 }
+
+// From 0.5 to 3.5 mm, for each strip.
+pub fn random_thicknesses(section: Section, seed: u64) -> List<F64> {
+  var rng = random.new(seed)
+  section.strips.map(_ => 0.5 + 3.0 * rng.float())
+}
+
+// Whether the two differ by no more than this fraction of what was expected.
+pub fn is_close(actual: F64, expected: F64, fraction: F64 = 1e-9) -> Bool {
+  actual.is_near(expected, expected.abs() * fraction)
+}
