@@ -1,0 +1,130 @@
+// The stress and the twist that a load causes, and whether they're within the limits.
+import ./beam { Beam, Properties, shear_across }
+import ./geometry { Point, Vector }
+import ./quadratic { Quadratic }
+
+// The moduli are in MPa, and the density is in kg/m³. The defaults are for 6000-series aluminum.
+pub data Material {
+  elastic_modulus: F64 = 69_000.0,
+  shear_modulus: F64 = 26_000.0,
+  density: F64 = 2700.0,
+}
+
+// The stress is in MPa, and the twist is in degrees for each meter of the beam.
+pub data Limits { stress: F64, twist: F64 }
+
+// A force in the plane of the section, in N. It stays at its point while the walls are thinned,
+// though the shear center moves.
+pub data Shear { force: Vector, at: Point }
+
+// What the section carries at one place along the beam. Moments are in N·m, and follow the
+// right-hand rule about x, y and z. The axial force is in N, and pulls on the centroid.
+pub data LoadCase {
+  name: Text,
+  shear: Shear? = none,
+  torque: F64 = 0.0,
+  moment_x: F64 = 0.0,
+  moment_y: F64 = 0.0,
+  axial: F64 = 0.0,
+}
+
+// What a load case does. It has the largest von Mises stress in each strip, and the units of
+// Limits.
+pub data Response { twist: F64, stresses: List<F64> }
+
+pub const mm_per_meter = 1000.0
+
+const root_three: F64 = 3.0.sqrt()
+
+fn LoadCase.shear_force(self) -> Vector {
+  if @shear is some(shear) { shear.force } else { Vector.zero() }
+}
+
+// The whole torque about the shear center, in N·mm.
+fn LoadCase.total_torque(self, beam: Beam, properties: Properties) -> F64 {
+  shear = @shear else return @torque * mm_per_meter
+  arm = shear.at.mm_from(beam.section.joints[0].at) - properties.shear_center
+  @torque * mm_per_meter + arm.cross(shear.force)
+}
+
+fn flow_in(strip: Size, properties: Properties, force: Vector, torque: F64) -> Quadratic {
+  Quadratic { constant: properties.flows_per_torque[strip] * torque }
+    .plus(properties.flows_per_shear_x[strip].scale(force.x))
+    .plus(properties.flows_per_shear_y[strip].scale(force.y))
+}
+
+// The shear flow in each strip, in N/mm.
+pub fn LoadCase.flows(self, beam: Beam, properties: Properties) -> List<Quadratic> {
+  torque = @total_torque(beam, properties)
+  List.filled_by(beam.lines.size, strip => flow_in(strip, properties, @shear_force(), torque))
+}
+
+pub fn LoadCase.response(self, beam: Beam, properties: Properties, material: Material) -> Response {
+  claim result.stresses.size == beam.lines.size
+
+  inertia = properties.inertia
+  force = @shear_force()
+  torque = @total_torque(beam, properties)
+  shear_gradient = inertia.stress_gradient(force)
+  gradient = inertia.stress_gradient(Vector { x: -@moment_y, y: @moment_x }.scale(mm_per_meter))
+  axial_stress = @axial / inertia.area
+  twist_gradient = torque / properties.torsion_constant
+
+  stresses = List.filled_by(beam.lines.size, strip => {
+    (line, thickness) = (beam.lines[strip], properties.thicknesses[strip])
+    WallStress {
+      normal: axial_stress + gradient.dot(line.start - inertia.centroid),
+      normal_rise: gradient.dot(line.end - line.start),
+      shear: flow_in(strip, properties, force, torque).scale(1.0 / thickness),
+      left_normal: gradient.dot(line.normal) * thickness / 2.0,
+      left_shear: -twist_gradient * thickness,
+      across: 1.5 * shear_across(line, thickness, shear_gradient) / thickness,
+    }.peak()
+  })
+
+  Response {
+    twist: (twist_gradient / material.shear_modulus * mm_per_meter).to_degrees(),
+    stresses,
+  }
+}
+
+// The stresses in one wall, in MPa.
+data WallStress {
+  // These are on the centerline. The normal stress is given at the start, and by how much it rises.
+  normal: F64,
+  normal_rise: F64,
+  shear: Quadratic,
+  // These are added on the left face, and taken away on the right.
+  left_normal: F64,
+  left_shear: F64,
+  // The shear across the wall, at its largest.
+  across: F64,
+}
+
+// The largest von Mises stress. The shear across the wall really fades out toward the faces, so
+// counting it there errs a little on the safe side.
+fn WallStress.peak(self) -> F64 {
+  (max(@face_peak_squared(1.0), @face_peak_squared(-1.0)) + 3.0 * @across * @across).sqrt()
+}
+
+// `side` is 1 for the left face, and -1 for the right.
+fn WallStress.face_peak_squared(self, side: F64) -> F64 {
+  shear = @shear.plus(Quadratic { constant: side * @left_shear })
+  quadratic.largest_sum_of_squares(
+    @normal + side * @left_normal,
+    @normal_rise,
+    shear.scale(root_three),
+  )
+}
+
+pub fn Limits.allow_stress(self, stress: F64) -> Bool { stress <= @stress }
+pub fn Limits.allow_twist(self, twist: F64) -> Bool { twist.abs() <= @twist }
+
+pub fn Limits.allow(self, response: Response) -> Bool {
+  // A twist counts whichever way it turns, and a result that isn't a number never passes.
+  claim result
+    == (-@twist <= response.twist <= @twist
+      and every stress in response.stresses { stress <= @stress })
+
+  @allow_twist(response.twist) and response.stresses.all(stress => @allow_stress(stress))
+}
