@@ -1,0 +1,81 @@
+const bar = "joint A 0 0\njoint B 10 0\nstrip web A B 2\n"
+
+// The message for a fourth line, after those of `bar`.
+fn complaint(line: Str) -> Text {
+  _ = parse(bar + line) catch Mistake(mistake) { return "{mistake.line_number}: {mistake.message}" }
+  "accepted"
+}
+
+test "reads every kind of line, in any order" {
+  parsed = parse("""
+    # An angle.
+    case wind at 1 -2.5 shear 30 -40 torque 5 moment-x 6 moment-y 7 axial -8e3
+    strip leg A B 1.5875 min 1.25  # a sixteenth of an inch
+
+    strip foot C A 3
+    joint A 0 0
+    joint B 0 33.333333333333336
+    joint C -20 0
+    limits twist 0.5 stress 110
+    material G 27000 density 2810 E 71700
+    thinning step 0.05 min 0.8
+    """)
+
+  expect parsed.beam.section.joints[1].at == Point { x: 0, y: 33_333_333 }
+  expect parsed.beam.section.strips[1] == Strip { name: "foot", from: 2, to: 0 }
+  expect parsed.walls
+    == [Wall { drawn: 1_587_500, minimum: 1_250_000 }, Wall { drawn: 3_000_000, minimum: 800_000 }]
+  expect parsed.step == 50_000
+  expect parsed.material
+    == Material { elastic_modulus: 71_700.0, shear_modulus: 27_000.0, density: 2810.0 }
+
+  shear = Shear { force: Vector { x: 30.0, y: -40.0 }, at: Point { x: 1_000_000, y: -2_500_000 } }
+  wind = LoadCase { name: "wind", shear, torque: 5.0, moment_x: 6.0, moment_y: 7.0, axial: -8000.0 }
+  expect parsed.duty == Duty { limits: Limits { stress: 110.0, twist: 0.5 }, cases: [wind] }
+}
+
+test "only joints and strips are needed" {
+  parsed = parse(bar.replace("\n", "\r\n"))
+  expect parsed.duty is none and parsed.material == Material {} and parsed.step == 100_000
+  expect parsed.walls == [Wall { drawn: 2_000_000, minimum: 1_000_000 }]
+}
+
+test "a line that's malformed is named" {
+  expect complaint("wall x")
+    == "4: expected joint, strip, case, limits, material or thinning, but found 'wall'"
+  expect complaint("joint C 1") == "4: expected y in mm, but the line ends"
+  expect complaint("joint C 1 2,5") == "4: expected y in mm, but found '2,5'"
+  expect complaint("joint C 1 2 3") == "4: expected the end of the line, but found '3'"
+  expect complaint("joint \u{1b}[2J 1 2")
+    == "4: expected the joint's name, but found a control character"
+  expect complaint("strip s A C 1") == "4: there's no joint named C"
+  expect complaint("case c torqe 1")
+    == "4: expected shear, at, torque, moment-x, moment-y or axial, but found 'torqe'"
+}
+
+test "nothing can be given twice" {
+  expect complaint("joint A 5 5") == "4: 'joint A' was already given on line 1"
+  expect complaint("strip web B A 1") == "4: 'strip web' was already given on line 3"
+  expect complaint("thinning\nthinning") == "5: 'thinning' was already given on line 4"
+  expect complaint("case c torque 1 torque 2") == "4: 'torque' is given twice"
+}
+
+test "a load or a limit that's incomplete isn't guessed at" {
+  expect complaint("case c") == "4: case c has no load"
+  expect complaint(each("case c shear 1 2", "case c axial 1 at 1 2"))
+    == "4: a shear force and its point go together: shear FX FY at X Y"
+  expect complaint("case c torque 1")
+    == "4: load cases need limits, such as: limits stress 110 twist 0.5"
+  expect complaint("limits stress 1") == "4: the limits need a twist"
+  expect complaint("limits twist 1") == "4: the limits need a stress"
+}
+
+test "numbers have to be in range" {
+  expect complaint("strip s A B 0")
+    == "4: expected a thickness in mm, from 0.001 to 1000000, but found '0'"
+  expect complaint("joint C 1000000.1 0")
+    == "4: expected x in mm, from -1000000 to 1000000, but found '1000000.1'"
+  expect complaint("limits twist 1 stress {each("0", "-1", "nan", "inf", "1e999")}")
+    .starts_with("4: expected a stress in MPa")
+  expect complaint("joint C -1e6 1e6\nstrip s A C 0.001 min 1e6") == "accepted"
+}
