@@ -32,7 +32,9 @@ pub data LoadCase {
 // Limits.
 pub data Response { twist: F64, stresses: List<F64> }
 
-pub const mm_per_meter = 1000.0
+pub fn Response.peak_stress(self) -> F64 { @stresses.max() else panic("a section has a strip") }
+
+const mm_per_meter = 1000.0
 
 const root_three: F64 = 3.0.sqrt()
 

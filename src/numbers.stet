@@ -1,0 +1,41 @@
+// How numbers look in the report.
+import printf
+import ./geometry
+
+// Never gives "-0.00", so rounding noise around zero looks the same whichever side it falls on.
+pub fn fixed(value: F64, places: u8) -> Text {
+  require places <= 20
+
+  text = value.to_fixed(places)
+  if text.trim_chars(sign_and_zeros).is_empty() { text.trim_prefix("-") } else { text }
+}
+
+const sign_and_zeros = ascii_set("-0.")
+
+// At least five significant digits, with an exponent only for a very large or small number.
+pub fn significant(value: F64) -> Text {
+  if value == 0.0 { return "0" }
+  power =
+    value.abs().log10().floor().to_int() else panic("the ranges of the inputs keep results finite")
+  if -4 <= power <= 9 {
+    value.to_fixed(max(4 - power, 0))
+  } else {
+    printf.format_double(value, 'e', 4)
+  }
+}
+
+// A thickness in mm, with every digit that it has, and at least two places.
+pub fn thickness(nanometers: Size) -> Text {
+  fraction = (nanometers % geometry.nanometers_per_mm).zero_pad(6)
+  var text = "{nanometers / geometry.nanometers_per_mm}.{fraction}"
+  for _ in 0..4 {
+    if text.ends_with("0") { _ = text.pop() }
+  }
+
+  text
+}
+
+expect fixed(-0.004, 2) == "0.00" and fixed(-0.006, 2) == "-0.01" and fixed(100.0, 0) == "100"
+expect significant(1_234_567.8) == "1234568" and significant(-0.012_345_67) == "-0.012346"
+expect significant(2e-7) == "2.0000e-07" and significant(3e12) == "3.0000e+12"
+expect thickness(3_000_000) == "3.00" and thickness(1_587_500) == "1.5875"

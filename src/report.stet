@@ -1,0 +1,175 @@
+// The report that the command prints.
+import ./beam { Properties }
+import ./design { Analysis, Design, Duty }
+import ./columns { Column, lay_out }
+import ./geometry { Point }
+import ./loads { Response }
+import ./numbers { fixed, significant }
+
+// The section at one point in the work, with the title of its columns.
+pub data Stage { title: Str, analysis: read Analysis }
+
+pub fn render(design: Design, stages: [Stage]) -> Text {
+  var parts: List<Text> = [summary(design)]
+  if not design.beam.layout.cells.is_empty() { parts.push(cell_table(design)) }
+  parts.push(property_table(design, stages))
+  if design.duty is some(duty) {
+    parts.push(case_table(duty, stages))
+    parts.push(wall_table(design, duty, stages))
+    if not duty.is_met(stages[0].analysis) {
+      parts.push(breaches(design, duty, stages[0].analysis))
+    }
+  }
+
+  parts.join("\n")
+}
+
+fn summary(design: Design) -> Text {
+  strips = design.beam.section.strips.size.with_noun("strip", "strips")
+  joints = design.beam.section.joints.size.with_noun("joint", "joints")
+  cells = design.beam.layout.cells.size.with_noun("closed cell", "closed cells")
+  "{strips}, {joints}, {cells}\n"
+}
+
+fn cell_table(design: Design) -> Text {
+  (cells, joints) = (design.beam.layout.cells, design.beam.section.joints)
+  outlines = cells.map(cell => cell.joints.map(joint => joints[joint].name).join(" "))
+  lay_out([
+    Column {
+      heading: ["Cell"],
+      cells: List.filled_by(cells.size, index => "{index + 1}"),
+      align: :left,
+    },
+    Column { heading: ["Area (mm²)"], cells: cells.map(cell => significant(cell.area)) },
+    Column { heading: ["Joints, counterclockwise"], cells: outlines, align: :left },
+  ])
+}
+
+// Returns each property's label and value.
+fn property_values(design: Design, properties: Properties) -> List<(Text, Text)> {
+  (inertia, material) = (properties.inertia, design.material)
+  origin = design.beam.section.joints[0].at.mm_from(Point { x: 0, y: 0 })
+  (centroid, shear_center) = (origin + inertia.centroid, origin + properties.shear_center)
+
+  product = without_noise(inertia.product(), (inertia.about_x() * inertia.about_y()).sqrt())
+  difference = without_noise(inertia.about_x() - inertia.about_y(), inertia.strong)
+  strong_axis = if product == 0.0 and difference < 0.0 {
+    90.0
+  } else {
+    (-2.0 * product).atan2(difference).to_degrees() / 2.0
+  }
+
+  // There are 1e6 mm² in a m².
+  (elastic, shear) = (material.elastic_modulus / 1e6, material.shear_modulus / 1e6)
+  [
+    ("Area (mm²)", significant(inertia.area)),
+    ("Mass (kg/m)", significant(inertia.area / 1e6 * material.density)),
+    ("Centroid x (mm)", fixed(centroid.x, 3)),
+    ("Centroid y (mm)", fixed(centroid.y, 3)),
+    ("Shear center x (mm)", fixed(shear_center.x, 3)),
+    ("Shear center y (mm)", fixed(shear_center.y, 3)),
+    ("Ixx (mm⁴)", significant(inertia.about_x())),
+    ("Iyy (mm⁴)", significant(inertia.about_y())),
+    ("Ixy (mm⁴)", significant(product)),
+    ("Torsion constant J (mm⁴)", significant(properties.torsion_constant)),
+    ("Strong axis, from x (°)", fixed(strong_axis, 2)),
+    ("Bending stiffness, strong axis (N·m²)", significant(elastic * inertia.strong)),
+    ("Bending stiffness, weak axis (N·m²)", significant(elastic * inertia.weak)),
+    ("Twisting stiffness GJ (N·m²)", significant(shear * properties.torsion_constant)),
+  ]
+}
+
+// A symmetric section should show a zero, and not what rounding left of terms as large as `scale`.
+fn without_noise(value: F64, scale: F64) -> F64 {
+  if value.abs() < 1e-11 * scale { 0.0 } else { value }
+}
+
+fn property_table(design: Design, stages: [Stage]) -> Text {
+  values = stages.map(stage => property_values(design, stage.analysis.properties))
+  var shown: List<Column> = [
+    Column { heading: ["Property"], cells: values[0].map(pair => pair.0), align: :left },
+  ]
+  for index, stage in stages {
+    shown.push(Column { heading: [stage.title], cells: values[index].map(pair => pair.1) })
+  }
+
+  lay_out(shown)
+}
+
+fn case_table(duty: Duty, stages: [Stage]) -> Text {
+  names = Column {
+    heading: ["", "Load case"],
+    cells: duty.cases.map(load => load.name) + ["(limit)"],
+    align: :left,
+  }
+
+  stresses = stages.map(stage => Column {
+    heading: ["Stress (MPa)", stage.title],
+    cells: stage.analysis.responses.map(response => fixed(response.peak_stress(), 2))
+      + [fixed(duty.limits.stress, 2)],
+  })
+
+  twists = stages.map(stage => Column {
+    heading: ["Twist (°/m)", stage.title],
+    cells: stage.analysis.responses.map(response => fixed(response.twist, 4))
+      + [fixed(duty.limits.twist, 4)],
+  })
+
+  lay_out([names] + stresses + twists)
+}
+
+fn wall_table(design: Design, duty: Duty, stages: [Stage]) -> Text {
+  strips = design.beam.section.strips
+  var shown: List<Column> = [
+    Column { heading: ["", "Wall"], cells: strips.map(strip => strip.name), align: :left },
+  ]
+  for stage in stages {
+    cells = stage.analysis.thicknesses.map(thickness => numbers.thickness(thickness))
+    shown.push(Column { heading: ["Thick (mm)", stage.title], cells })
+  }
+
+  for stage in stages {
+    responses = stage.analysis.responses
+    worst = List.filled_by(strips.size, strip => worst_case(responses, strip))
+    stresses = List.filled_by(strips.size, strip => responses[worst[strip]].stresses[strip])
+    shown.push(Column {
+      heading: ["Stress (MPa)", stage.title],
+      cells: stresses.map(stress => fixed(stress, 2)),
+    })
+
+    shown.push(Column {
+      heading: ["", "in case"],
+      cells: worst.map(index => duty.cases[index].name),
+      align: :left,
+    })
+  }
+
+  lay_out(shown)
+}
+
+fn worst_case(responses: [Response], strip: Size) -> Size {
+  responses.find_max_by(response => response.stresses[strip]) else panic("a duty has a load case")
+}
+
+// A line for each limit that a load case breaks.
+fn breaches(design: Design, duty: Duty, analysis: Analysis) -> Text {
+  var text = ""
+  for index, response in analysis.responses {
+    name = duty.cases[index].name
+    for strip, stress in response.stresses {
+      if duty.limits.allow_stress(stress) { continue }
+      wall = design.beam.section.strips[strip].name
+      text.add(
+        "Case {name} stresses wall {wall} to {significant(stress)} MPa, which is over the limit.\n"
+      )
+    }
+
+    if not duty.limits.allow_twist(response.twist) {
+      text.add(
+        "Case {name} twists the beam by {significant(response.twist)} °/m, which is over the limit.\n"
+      )
+    }
+  }
+
+  text
+}
