@@ -12,4 +12,4 @@
 4. A section in separate pieces, or with strips that cross away from a joint, is refused. Any other is accepted.
 5. The shear flows balance at every joint and add up to my load, and every cell twists by the same amount.
 6. A load through the shear center causes no twist.
-7. The stress that's printed for a wall is never less than the stress anywhere in it, in any load case.
+7. The stress that's printed for a wall is the worst anywhere in it, in any load case.

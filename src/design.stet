@@ -11,6 +11,30 @@ pub type Thickness = Int where min_thickness <= it <= max_length
 // A wall that's drawn at or below its minimum is left as it is.
 pub data Wall { drawn: Thickness, minimum: Thickness }
 
+// A wall is either as drawn, or a whole number of steps between its minimum and that.
+pub spec fn Wall.permits(self, step: Thickness, thickness: Int) -> Bool {
+  thickness == @drawn or (@minimum <= thickness < @drawn and thickness % step == 0)
+}
+
+// The thickness that's this many steps thinner than `now`, or as near to that as the wall can go.
+// It's none if the wall can't get any thinner.
+pub fn Wall.thinner(self, step: Thickness, now: Thickness, steps: Int) -> Thickness? {
+  require steps >= 1
+  claim if result is some(next) and now <= @drawn { next < now and @permits(step, next) }
+
+  next = max(now.ceil_div(step) - steps, @minimum.ceil_div(step)) * step
+  if next < now { next } else { none }
+}
+
+// Like `thinner`, but back toward the wall as it was drawn.
+pub fn Wall.thicker(self, step: Thickness, now: Thickness, steps: Int) -> Thickness? {
+  require steps >= 1
+  claim if result is some(next) and @permits(step, now) { next > now and @permits(step, next) }
+
+  next = min((now / step + steps) * step, @drawn)
+  if next > now { next } else { none }
+}
+
 // What the section has to withstand.
 pub data Duty { limits: Limits, cases: List<LoadCase> } where cases.size > 0
 
@@ -43,6 +67,8 @@ pub fn Design.analyze(self, take thicknesses: List<Thickness>) -> Analysis {
   Analysis { thicknesses, properties, responses }
 }
 
-pub fn Duty.is_met(self, analysis: Analysis) -> Bool {
-  analysis.responses.all(response => @limits.allow(response))
+// Whether every load case is within the limits.
+pub fn Design.is_met_by(self, analysis: Analysis) -> Bool {
+  duty = @duty else return true
+  analysis.responses.all(response => duty.limits.allow(response))
 }

@@ -8,10 +8,11 @@ import system
 import ./design { Design }
 import ./fields { Mistake }
 import ./input
-import ./report { Stage }
+import ./report
 import ./section { Refusal }
+import ./thinning
 
-// Finds the stiffness, shear center and stresses of a thin-walled section.
+// Finds the stiffness, shear center and stresses of a thin-walled section, and thins its walls.
 data Options {
   file: cli.FileOrDash,  // the section and its loads, or - for standard input
 }
@@ -41,10 +42,11 @@ fn main() -> u8 {
   }
 
   drawn = extrusion.analyze(extrusion.drawn())
-  text = report.render(extrusion, [Stage { title: "as drawn", analysis: drawn }])
+  thinned = thinning.thin(extrusion).map(thicknesses => extrusion.analyze(thicknesses))
+  text = report.render(extrusion, drawn, thinned)
   io.with_stdout(add => add(text)) catch e {
     return report_error(3, "the output is incomplete: {e.text()}")
   }
 
-  if extrusion.duty is some(duty) and not duty.is_met(drawn) { 1 } else { 0 }
+  if extrusion.is_met_by(drawn) { 0 } else { 1 }
 }

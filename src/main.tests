@@ -74,8 +74,46 @@ test "a section that's over its limits is told which, and exits with 1" with sce
       Case wrench twists the beam by -1.6508 °/m, which is over the limit.
       Case bend stresses wall floor to 102.47 MPa, which is over the limit.
       Case bend stresses wall roof to 102.47 MPa, which is over the limit.
+      The section fails as drawn, so no wall was thinned.
 
       """)
+  })
+}
+
+// The stress is the force over the area. The roof is held at 2 mm, and the rest reach their
+// minimum.
+test "each wall's stress is printed before and after it's thinned" with scenarios {
+  loads = "limits stress 100 twist 1\ncase pull axial 12000\ncase push axial -24000"
+  with_tool(() => {
+    result = run_command("-", input: tube.replace("C D 2", "C D 2 min 2") + loads)
+    expect result.exit_code == 0
+    expect result.stdout.ends_with("""
+
+                 Stress (MPa)  Stress (MPa)  Twist (°/m)  Twist (°/m)
+      Load case      as drawn       thinned     as drawn      thinned
+      pull              20.00         30.00       0.0000       0.0000
+      push              40.00         60.00       0.0000       0.0000
+      (limit)          100.00        100.00       1.0000       1.0000
+
+             Thick (mm)  Thick (mm)  Stress (MPa)           Stress (MPa)
+      Wall     as drawn     thinned      as drawn  in case       thinned  in case
+      floor        2.00        1.00         40.00  push            60.00  push
+      right        2.00        1.00         40.00  push            60.00  push
+      roof         2.00        2.00         40.00  push            60.00  push
+      left         2.00        1.00         40.00  push            60.00  push
+
+      Thinned 3 of 4 walls, which saves 33.3% of the mass.
+      Every load case still meets the stress and twist limits. Buckling isn't checked.
+
+      """)
+  })
+}
+
+test "a section that's exactly at its limit passes, and is left as it is" with scenarios {
+  with_tool(() => {
+    result = run_command("-", input: tube + "limits stress 100 twist 1\ncase pull axial 60000")
+    expect result.exit_code == 0
+    expect result.stdout.ends_with("meets its limits as drawn, but no wall could be thinned.\n")
   })
 }
 
@@ -107,5 +145,5 @@ test "damaged input is read or refused, and never panics" (position: u16, new_by
   if new_byte is some(byte) { damaged[index] = byte } else { damaged.truncate(index) }
   extrusion = input.parse(damaged.utf8_lossy()) catch _ { return }
   drawn = extrusion.analyze(extrusion.drawn())
-  expect report.render(extrusion, [Stage { title: "", analysis: drawn }]).contains("Shear center")
+  expect report.render(extrusion, drawn, none).contains("Shear center")
 }

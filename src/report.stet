@@ -7,20 +7,22 @@ import ./loads { Response }
 import ./numbers { fixed, significant }
 
 // The section at one point in the work, with the title of its columns.
-pub data Stage { title: Str, analysis: read Analysis }
+data Stage { title: Str, analysis: read Analysis }
 
-pub fn render(design: Design, stages: [Stage]) -> Text {
+pub fn render(design: Design, drawn: Analysis, thinned: Analysis?) -> Text {
+  var stages: List<Stage> = [Stage { title: "as drawn", analysis: drawn }]
+  if thinned is some(analysis) { stages.push(Stage { title: "thinned", analysis }) }
+
   var parts: List<Text> = [summary(design)]
   if not design.beam.layout.cells.is_empty() { parts.push(cell_table(design)) }
   parts.push(property_table(design, stages))
   if design.duty is some(duty) {
     parts.push(case_table(duty, stages))
     parts.push(wall_table(design, duty, stages))
-    if not duty.is_met(stages[0].analysis) {
-      parts.push(breaches(design, duty, stages[0].analysis))
-    }
+    if not design.is_met_by(drawn) { parts.push(breaches(design, duty, drawn)) }
   }
 
+  if thinned is some(analysis) { parts.push(savings(drawn, analysis)) }
   parts.join("\n")
 }
 
@@ -171,5 +173,19 @@ fn breaches(design: Design, duty: Duty, analysis: Analysis) -> Text {
     }
   }
 
-  text
+  text + "The section fails as drawn, so no wall was thinned.\n"
+}
+
+fn savings(drawn: Analysis, thinned: Analysis) -> Text {
+  walls = drawn.thicknesses.size
+  count = List
+    .filled_by(walls, wall => thinned.thicknesses[wall] < drawn.thicknesses[wall])
+    .count(is_thinner => is_thinner)
+  if count == 0 {
+    return "The section meets its limits as drawn, but no wall could be thinned.\n"
+  }
+
+  percent = 100.0 * (1.0 - thinned.properties.inertia.area / drawn.properties.inertia.area)
+  "Thinned {count} of {walls.with_noun("wall", "walls")}, which saves {fixed(percent, 1)}% of the mass.\n"
+    + "Every load case still meets the stress and twist limits. Buckling isn't checked.\n"
 }

@@ -1,0 +1,47 @@
+// The choices of thicknesses that the search for a lighter section may hold. Only this module can
+// make one, and it makes none that breaks a limit.
+import ./design { Analysis, Design, Thickness }
+import ./loads { Limits }
+
+pub type Candidate {
+  pub readonly thicknesses: List<Thickness>,
+  pub readonly area: F64,
+  // This grows steeply as the twist, or any wall's stress, comes near its limit.
+  pub readonly crowding: F64,
+}
+
+// Analyzes the whole section afresh, since thinning one wall moves the stress in all the others.
+// Returns none if a load case breaks a limit, or if there are no load cases to judge by.
+pub fn evaluate(design: Design, take thicknesses: List<Thickness>) -> Candidate? {
+  duty = try design.duty
+  analysis = design.analyze(thicknesses)
+  if not design.is_met_by(analysis) { return none }
+
+  Candidate {
+    area: analysis.properties.inertia.area,
+    crowding: crowding(duty.limits, analysis),
+    thicknesses: analysis.thicknesses,
+  }
+}
+
+// The same, with one wall changed.
+pub fn Candidate.with_wall(self, design: Design, wall: Size, thickness: Thickness) -> Candidate? {
+  var thicknesses = copy @thicknesses
+  thicknesses[wall] = thickness
+  evaluate(design, thicknesses)
+}
+
+// The twist counts for as much as all the walls' stresses together.
+fn crowding(limits: Limits, analysis: Analysis) -> F64 {
+  var twist = 0.0, stresses = List.filled(analysis.thicknesses.size, 0.0)
+  for response in analysis.responses {
+    twist = max(twist, response.twist.abs())
+    for strip, stress in response.stresses { stresses[strip] = max(stresses[strip], stress) }
+  }
+
+  barrier(twist / limits.twist)
+    + stresses.sum(stress => barrier(stress / limits.stress)) / F64(stresses.size)
+}
+
+// The pole is just past 1, so that a section that's exactly at a limit still gets a number.
+fn barrier(usage: F64) -> F64 { -(1.000_001 - usage).ln() }

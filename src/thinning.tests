@@ -1,0 +1,110 @@
+import random
+import ./beam { Beam }
+import ./design { Duty, Wall }
+import ./geometry { Point, Vector }
+import ./input
+import ./loads { Limits, LoadCase, Material, Response, Shear }
+import ./section { Section }
+import ./shapes { random_section }
+
+fn responses(design: Design, cases: [LoadCase], thicknesses: [Thickness]) -> List<Response> {
+  properties = design.beam.properties(thicknesses.map(thickness => F64(thickness) / 1e6))
+  cases.map(load => load.response(design.beam, properties, design.material))
+}
+
+fn is_adequate(design: Design, thicknesses: [Thickness]) -> Bool {
+  duty = design.duty else panic("these tests have load cases")
+  responses(design, duty.cases, thicknesses).all(response => {
+    response.twist.abs() <= duty.limits.twist
+      and response.stresses.all(stress => stress <= duty.limits.stress)
+  })
+}
+
+fn random_case(edit rng: random.Rng) -> LoadCase {
+  amounts = List.filled_by(6, _ => rng.float() - 0.5)
+  at = Point { x: rng.below(60_000_000), y: rng.below(60_000_000) }
+  LoadCase {
+    name: "",
+    shear: Shear { force: Vector { x: amounts[0], y: amounts[1] }.scale(4000.0), at },
+    torque: amounts[2] * 20.0,
+    moment_x: amounts[3] * 400.0,
+    moment_y: amounts[4] * 400.0,
+    axial: amounts[5] * 4000.0,
+  }
+}
+
+// Gives the section up to three load cases, and limits that it meets with some room to spare.
+fn random_design(
+  take section: Section,
+  take walls: List<Wall>,
+  step: Thickness,
+  seed: u64,
+) -> Design {
+  var rng = random.new(seed)
+  cases = List.filled_by(1 + rng.below(3), _ => random_case(edit rng))
+  unloaded = Design { beam: Beam(section), walls, material: Material {}, step, duty: none }
+  var stress = 0.0, twist = 0.0
+  for response in responses(unloaded, cases, unloaded.drawn()) {
+    stress = max(stress, response.peak_stress())
+    twist = max(twist, response.twist.abs())
+  }
+
+  limits = Limits {
+    stress: stress * (1.0 + 2.0 * rng.float()),
+    twist: twist * (1.0 + 2.5 * rng.float()),
+  }
+
+  Design { ..unloaded, duty: Duty { limits, cases } }
+}
+
+test "thinned walls meet the limits, stay in their bounds, and can't lose another step" (
+  seed: u64,
+) {
+  var rng = random.new(seed)
+  section = random_section(seed)
+  walls = section.strips.map(_ => Wall {
+    drawn: 1_000_000 + rng.below(3_000_000),
+    minimum: 300_000 + rng.below(1_000_000),
+  })
+
+  step = 250_000
+  drawing = random_design(section, walls, step, seed)
+  thinned = thin(drawing) else panic("it meets its limits as drawn")
+
+  expect is_adequate(drawing, thinned)
+  for index, wall in drawing.walls {
+    thickness = thinned[index]
+    expect thickness == wall.drawn
+      or (wall.minimum <= thickness < wall.drawn and thickness % step == 0)
+
+    next = (thickness - 1) / step * step
+    if next < wall.minimum { continue }
+    var thinner = copy thinned
+    thinner[index] = next
+    expect not is_adequate(drawing, thinner)
+  }
+}
+
+const tube = """
+  joint A 0 0
+  joint B 50 0
+  joint C 50 50
+  joint D 0 50
+  strip floor A B 4
+  strip right B C 3
+  strip roof C D 6
+  strip left D A 2.5
+
+  """
+
+test "nothing is thinned without a load case, or if any case fails as drawn" {
+  expect thin(input.parse(tube + "limits stress 100 twist 1")) is none
+  expect thin(input.parse(tube + "limits stress 100 twist 1\ncase a axial 1\ncase b axial 1e6"))
+    is none
+}
+
+test "a billion steps to choose from don't take long" {
+  bar = "joint A 0 0\njoint B 1e6 0\nstrip bar A B 1e6\nthinning min 0.001 step 0.001\n"
+  expect thin(input.parse(bar + "limits stress 1 twist 1\ncase pull axial 123456789500"))
+    == [123_456_790_000]
+}
