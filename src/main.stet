@@ -5,6 +5,7 @@
 import cli
 import io
 import system
+import ./annealing
 import ./design { Design }
 import ./fields { Mistake }
 import ./input
@@ -42,7 +43,8 @@ fn main() -> u8 {
   }
 
   drawn = extrusion.analyze(extrusion.drawn())
-  thinned = thinning.thin(extrusion).map(thicknesses => extrusion.analyze(thicknesses))
+  thinned = thinning.thin(extrusion, annealing.usual_trials(extrusion))
+    .map(thicknesses => extrusion.analyze(thicknesses))
   text = report.render(extrusion, drawn, thinned)
   io.with_stdout(add => add(text)) catch e {
     return report_error(3, "the output is incomplete: {e.text()}")

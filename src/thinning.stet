@@ -3,17 +3,20 @@
 // Thinning each wall as far as it goes would let the first walls use up margin that later ones
 // could have turned into more weight. So the search begins cautiously: it weighs the metal that a
 // move saves against how close it comes to the limits, and puts metal back where that pays. Each
-// round halves the caution and the size of the moves. At the end it trims whatever it still can.
+// round halves the caution and the size of the moves. Annealing then tries changes to several walls
+// at once, and last it trims whatever it still can.
+import ./annealing
 import ./candidate { Candidate }
 import ./design { Design, Thickness }
 
 const rounds = 9
 
 // Returns none if there are no load cases, or if the section doesn't meet its limits as drawn.
-pub fn thin(design: Design) -> List<Thickness>? {
+// `trials` is how long to anneal.
+pub fn thin(design: Design, trials: Int) -> List<Thickness>? {
   var best = try candidate.evaluate(design, design.drawn())
   for round in 1..=rounds { best = settle(design, best, 0.5.powi(round)) }
-  trim(design, best).thicknesses
+  trim(design, annealing.anneal(design, best, trials)).thicknesses
 }
 
 // Moves one wall at a time, for as long as that lowers the cost.

@@ -5,7 +5,7 @@ import ./geometry { Point, Vector }
 import ./input
 import ./loads { Limits, LoadCase, Material, Response, Shear }
 import ./section { Section }
-import ./shapes { random_section }
+import ./shapes { is_close, random_section, shape }
 
 fn responses(design: Design, cases: [LoadCase], thicknesses: [Thickness]) -> List<Response> {
   properties = design.beam.properties(thicknesses.map(thickness => F64(thickness) / 1e6))
@@ -18,6 +18,10 @@ fn is_adequate(design: Design, thicknesses: [Thickness]) -> Bool {
     response.twist.abs() <= duty.limits.twist
       and response.stresses.all(stress => stress <= duty.limits.stress)
   })
+}
+
+fn thin_as_usual(design: Design) -> List<Thickness>? {
+  thin(design, annealing.usual_trials(design))
 }
 
 fn random_case(edit rng: random.Rng) -> LoadCase {
@@ -69,7 +73,7 @@ test "thinned walls meet the limits, stay in their bounds, and can't lose anothe
 
   step = 250_000
   drawing = random_design(section, walls, step, seed)
-  thinned = thin(drawing) else panic("it meets its limits as drawn")
+  thinned = thin(drawing, trials: 200) else panic("it meets its limits as drawn")
 
   expect is_adequate(drawing, thinned)
   for index, wall in drawing.walls {
@@ -97,14 +101,57 @@ const tube = """
 
   """
 
+// With 2 mm walls, J is 250,533 mm⁴, and so the twist is 0.8796 °/m. For a given J, Bredt's formula
+// makes equal walls the lightest.
+test "a tube that's limited by twist gets equal walls" {
+  drawing = input.parse(tube + "limits stress 999 twist 0.88\ncase turn torque {each(100, -100)}")
+  expect thin_as_usual(drawing) == [2_000_000, 2_000_000, 2_000_000, 2_000_000]
+}
+
 test "nothing is thinned without a load case, or if any case fails as drawn" {
-  expect thin(input.parse(tube + "limits stress 100 twist 1")) is none
-  expect thin(input.parse(tube + "limits stress 100 twist 1\ncase a axial 1\ncase b axial 1e6"))
-    is none
+  expect thin_as_usual(input.parse(tube + "limits stress 100 twist 1")) is none
+  expect thin_as_usual(
+    input.parse(tube + "limits stress 100 twist 1\ncase a axial 1\ncase b axial 1e6")
+  ) is none
 }
 
 test "a billion steps to choose from don't take long" {
   bar = "joint A 0 0\njoint B 1e6 0\nstrip bar A B 1e6\nthinning min 0.001 step 0.001\n"
-  expect thin(input.parse(bar + "limits stress 1 twist 1\ncase pull axial 123456789500"))
+  expect thin_as_usual(input.parse(bar + "limits stress 1 twist 1\ncase pull axial 123456789500"))
     == [123_456_790_000]
+}
+
+fn area(design: Design, thicknesses: [Thickness]) -> F64 {
+  List
+    .filled_by(thicknesses.size, strip => design.beam.lines[strip].length * F64(thicknesses[strip]))
+    .sum()
+}
+
+// Tries every mix of 0.6, 0.9 and so on up to 3 mm.
+fn least_area(design: Design) -> F64 {
+  var least = area(design, design.drawn())
+  for mix in 0..9.pow(design.walls.size) {
+    thicknesses: List<Thickness> =
+      List.filled_by(design.walls.size, wall => 600_000 + 300_000 * (mix / 9.pow(wall) % 9))
+    if area(design, thicknesses) < least and is_adequate(design, thicknesses) {
+      least = area(design, thicknesses)
+    }
+  }
+
+  least
+}
+
+test "for small sections, it finds the lightest of all the mixes" {
+  set_time_limit(120s)
+  points = [(0, 0), (70, 0), (60, 40), (15, 50)]
+  section = match each(0..3) {
+    0 => shape(points, [(0, 1), (1, 2), (2, 3)])
+    1 => shape(points, [(0, 1), (1, 2), (2, 3), (3, 0)])
+    else => shape(points, [(0, 1), (1, 2), (2, 3), (3, 0), (0, 2)])
+  }
+
+  walls = section.strips.map(_ => Wall { drawn: 3_000_000, minimum: 600_000 })
+  drawing = random_design(section, walls, 300_000, u64(each(0..10)))
+  thinned = thin_as_usual(drawing) else panic("it meets its limits as drawn")
+  expect is_close(area(drawing, thinned), least_area(drawing))
 }
