@@ -1,4 +1,4 @@
-// twist FILE
+// twist [--flows] [--as-drawn] FILE
 //
 // Exits with 1 if the section fails its limits as drawn, with 2 if the input is refused or can't be
 // read, and with 3 if the output was lost.
@@ -6,7 +6,7 @@ import cli
 import io
 import system
 import ./annealing
-import ./design { Design }
+import ./design { Analysis, Design }
 import ./fields { Mistake }
 import ./input
 import ./report
@@ -16,6 +16,8 @@ import ./thinning
 // Finds the stiffness, shear center and stresses of a thin-walled section, and thins its walls.
 data Options {
   file: cli.FileOrDash,  // the section and its loads, or - for standard input
+  flows: Bool,           // also print the shear flow along each wall, in each load case
+  as_drawn: Bool,        // analyze the section without thinning it
 }
 
 Options is cli.Cli { file as "FILE" }
@@ -25,6 +27,10 @@ type NotUtf8 {}
 fn read_design(file: cli.FileOrDash) -> Design {
   text = io.reader_or_stdin(file.path()).read_all().into_text() else fail NotUtf8 {}
   input.parse(text)
+}
+
+fn thin_and_analyze(extrusion: Design) -> Analysis? {
+  extrusion.analyze(try thinning.thin(extrusion, annealing.usual_trials(extrusion)))
 }
 
 fn report_error(exit_code: u8, message: Str) -> u8 {
@@ -43,9 +49,8 @@ fn main() -> u8 {
   }
 
   drawn = extrusion.analyze(extrusion.drawn())
-  thinned = thinning.thin(extrusion, annealing.usual_trials(extrusion))
-    .map(thicknesses => extrusion.analyze(thicknesses))
-  text = report.render(extrusion, drawn, thinned)
+  thinned = if options.as_drawn { none } else { thin_and_analyze(extrusion) }
+  text = report.render(extrusion, drawn, thinned, options.flows)
   io.with_stdout(add => add(text)) catch e {
     return report_error(3, "the output is incomplete: {e.text()}")
   }

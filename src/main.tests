@@ -117,6 +117,26 @@ test "a section that's exactly at its limit passes, and is left as it is" with s
   })
 }
 
+// By hand, Ixx is 291,800 mm⁴. So the flow is V Q / Ixx, where Q is 2,500 mm³ at a corner and 3,125
+// mm³ at the middle of a side. The torque adds 10 N/mm all around, less the 0.12% that the walls
+// carry as flat bars.
+test "--flows prints the shear flows, and --as-drawn thins nothing" with scenarios {
+  loads = "limits stress 100 twist 1\ncase lift shear 0 2918 at 50 0 torque 100"
+  with_tool(() => {
+    result = run_command("--flows --as-drawn -", input: tube + loads)
+    expect result.exit_code == 0 and not result.stdout.lower_ascii().contains("thinned")
+    expect result.stdout.contains("""
+      Shear flow (N/mm) in case lift
+                          Start    Middle       End
+      Wall   Positive  as drawn  as drawn  as drawn
+      floor  A → B       -15.01      9.99     34.99
+      right  B → C        34.99     41.24     34.99
+      roof   C → D        34.99      9.99    -15.01
+      left   D → A       -15.01    -21.26    -15.01
+      """)
+  })
+}
+
 test "input that's refused gets a message, and no report" with scenarios {
   with_tool(() => {
     expect run_command("-", input: tube + "strip up A C 1\nstrip down B D 1")
@@ -145,5 +165,5 @@ test "damaged input is read or refused, and never panics" (position: u16, new_by
   if new_byte is some(byte) { damaged[index] = byte } else { damaged.truncate(index) }
   extrusion = input.parse(damaged.utf8_lossy()) catch _ { return }
   drawn = extrusion.analyze(extrusion.drawn())
-  expect report.render(extrusion, drawn, none).contains("Shear center")
+  expect report.render(extrusion, drawn, none, show_flows: true).contains("Shear center")
 }

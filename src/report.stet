@@ -3,13 +3,13 @@ import ./beam { Properties }
 import ./design { Analysis, Design, Duty }
 import ./columns { Column, lay_out }
 import ./geometry { Point }
-import ./loads { Response }
+import ./loads { LoadCase, Response }
 import ./numbers { fixed, significant }
 
 // The section at one point in the work, with the title of its columns.
 data Stage { title: Str, analysis: read Analysis }
 
-pub fn render(design: Design, drawn: Analysis, thinned: Analysis?) -> Text {
+pub fn render(design: Design, drawn: Analysis, thinned: Analysis?, show_flows: Bool) -> Text {
   var stages: List<Stage> = [Stage { title: "as drawn", analysis: drawn }]
   if thinned is some(analysis) { stages.push(Stage { title: "thinned", analysis }) }
 
@@ -17,6 +17,10 @@ pub fn render(design: Design, drawn: Analysis, thinned: Analysis?) -> Text {
   if not design.beam.layout.cells.is_empty() { parts.push(cell_table(design)) }
   parts.push(property_table(design, stages))
   if design.duty is some(duty) {
+    if show_flows {
+      parts.append(duty.cases.map(load => flow_table(design, load, stages)))
+    }
+
     parts.push(case_table(duty, stages))
     parts.push(wall_table(design, duty, stages))
     if not design.is_met_by(drawn) { parts.push(breaches(design, duty, drawn)) }
@@ -96,6 +100,27 @@ fn property_table(design: Design, stages: [Stage]) -> Text {
   }
 
   lay_out(shown)
+}
+
+fn flow_table(design: Design, load: LoadCase, stages: [Stage]) -> Text {
+  (strips, joints) = (design.beam.section.strips, design.beam.section.joints)
+  routes = strips.map(strip => "{joints[strip.from].name} → {joints[strip.to].name}")
+  var shown: List<Column> = [
+    Column { heading: ["", "Wall"], cells: strips.map(strip => strip.name), align: :left },
+    Column { heading: ["", "Positive"], cells: routes, align: :left },
+  ]
+
+  for stage in stages {
+    flows = load.flows(design.beam, stage.analysis.properties)
+    for (place, s) in [("Start", 0.0), ("Middle", 0.5), ("End", 1.0)] {
+      shown.push(Column {
+        heading: [place, stage.title],
+        cells: flows.map(flow => fixed(flow.at(s), 2)),
+      })
+    }
+  }
+
+  "Shear flow (N/mm) in case {load.name}\n" + lay_out(shown)
 }
 
 fn case_table(duty: Duty, stages: [Stage]) -> Text {
