@@ -137,6 +137,22 @@ test "--flows prints the shear flows, and --as-drawn thins nothing" with scenari
   })
 }
 
+test "a web that stops a hair short of a wall gets a warning, and a real gap doesn't"
+    with scenarios {
+  with_tool(() => {
+    expect run_command("-", input: tube + "joint E 30 49.97\nstrip web A E 1").stdout
+      .starts_with("""
+        5 strips, 5 joints, 1 closed cell
+        Warning: joint E is only 0.030 mm from strip roof, but isn't joined to it.
+        """)
+
+    for joint in ["joint E 30 49.8", "joint E -30 0.01"] {
+      result = run_command("-", input: tube + "{joint}\nstrip web A E 1")
+      expect result.exit_code == 0 and not result.stdout.contains("Warning")
+    }
+  })
+}
+
 test "input that's refused gets a message, and no report" with scenarios {
   with_tool(() => {
     expect run_command("-", input: tube + "strip up A C 1\nstrip down B D 1")

@@ -2,9 +2,11 @@
 import ./beam { Properties }
 import ./design { Analysis, Design, Duty }
 import ./columns { Column, lay_out }
+import ./gaps
 import ./geometry { Point }
 import ./loads { LoadCase, Response }
 import ./numbers { fixed, significant }
+import ./section { Section }
 
 // The section at one point in the work, with the title of its columns.
 data Stage { title: Str, analysis: read Analysis }
@@ -13,7 +15,7 @@ pub fn render(design: Design, drawn: Analysis, thinned: Analysis?, show_flows: B
   var stages: List<Stage> = [Stage { title: "as drawn", analysis: drawn }]
   if thinned is some(analysis) { stages.push(Stage { title: "thinned", analysis }) }
 
-  var parts: List<Text> = [summary(design)]
+  var parts: List<Text> = [summary(design) + gap_warnings(design.beam.section)]
   if not design.beam.layout.cells.is_empty() { parts.push(cell_table(design)) }
   parts.push(property_table(design, stages))
   if design.duty is some(duty) {
@@ -35,6 +37,15 @@ fn summary(design: Design) -> Text {
   joints = design.beam.section.joints.size.with_noun("joint", "joints")
   cells = design.beam.layout.cells.size.with_noun("closed cell", "closed cells")
   "{strips}, {joints}, {cells}\n"
+}
+
+fn gap_warnings(section: Section) -> Text {
+  warnings = gaps.find(section).map(gap => {
+    (joint, strip) = (section.joints[gap.joint].name, section.strips[gap.strip].name)
+    "Warning: joint {joint} is only {fixed(gap.width, 3)} mm from strip {strip}, but isn't joined to it.\n"
+  })
+
+  warnings.join("")
 }
 
 fn cell_table(design: Design) -> Text {

@@ -1,0 +1,34 @@
+// Finds joints that all but touch a strip.
+//
+// A web that's meant to end on a sloping wall, but whose coordinates were rounded, may stop a hair
+// short of it. That's a valid section, with one cell fewer than was meant, so it gets a warning.
+import ./geometry { Point, Segment }
+import ./section { Section }
+
+// In mm. No die leaves a slit this narrow.
+const least_real_gap = 0.1
+
+pub data Gap { joint: Size, strip: Size, width: F64 }
+
+// Returns at most one gap for each joint.
+pub fn find(section: Section) -> List<Gap> {
+  segments = section.strips.map(strip => strip.segment(section.joints))
+  var found = List<Gap>()
+  for index, joint in section.joints {
+    strip = segments.find_where(segment => {
+      joint.at != segment.from
+        and joint.at != segment.to
+        and distance(joint.at, segment) < least_real_gap
+    }) else continue
+
+    found.push(Gap { joint: index, strip, width: distance(joint.at, segments[strip]) })
+  }
+
+  found
+}
+
+fn distance(point: Point, segment: Segment) -> F64 {
+  (span, offset) = (segment.to.mm_from(segment.from), point.mm_from(segment.from))
+  nearest = span.scale((offset.dot(span) / span.length_squared()).clamp(0.0, 1.0))
+  (offset - nearest).length()
+}
