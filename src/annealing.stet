@@ -26,6 +26,9 @@ pub fn usual_trials(design: Design) -> Int {
 
 // Returns the lightest section that it comes across, which may be `start`.
 pub fn anneal(design: Design, take start: Candidate, trials: Int) -> Candidate {
+  proved require design.permits(start.thicknesses) and design.is_adequate(start.thicknesses)
+  claim design.permits(result.thicknesses) and design.is_adequate(result.thicknesses)
+
   var rng = random.new(1), best = start, current = start
   for trial in 0..trials {
     heat = first_heat * cooling.pow(F64(trial) / F64(trials))
@@ -44,6 +47,9 @@ pub fn anneal(design: Design, take start: Candidate, trials: Int) -> Candidate {
 }
 
 fn shake(design: Design, from: [Thickness], edit rng: random.Rng) -> List<Thickness> {
+  proved require design.permits(from)
+  claim design.permits(result)
+
   var thicknesses = copy from
   halvings = rng.below(most_halvings + 1)
   for _ in 0..1 + rng.below(most_walls_moved) {

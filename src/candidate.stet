@@ -13,6 +13,9 @@ pub type Candidate {
 // Analyzes the whole section afresh, since thinning one wall moves the stress in all the others.
 // Returns none if a load case breaks a limit, or if there are no load cases to judge by.
 pub fn evaluate(design: Design, take thicknesses: List<Thickness>) -> Candidate? {
+  claim (result is not none) == (design.duty is not none and design.is_adequate(old thicknesses))
+  claim if result is some(choice) { choice.thicknesses == old thicknesses }
+
   duty = try design.duty
   analysis = design.analyze(thicknesses)
   if not design.is_met_by(analysis) { return none }
@@ -26,6 +29,13 @@ pub fn evaluate(design: Design, take thicknesses: List<Thickness>) -> Candidate?
 
 // The same, with one wall changed.
 pub fn Candidate.with_wall(self, design: Design, wall: Size, thickness: Thickness) -> Candidate? {
+  claim if result is some(choice) { design.is_adequate(choice.thicknesses) }
+  claim if result is some(choice)
+      and design.permits(@thicknesses)
+      and design.walls[wall].permits(design.step, thickness) {
+    design.permits(choice.thicknesses)
+  }
+
   var thicknesses = copy @thicknesses
   thicknesses[wall] = thickness
   evaluate(design, thicknesses)

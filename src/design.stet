@@ -57,8 +57,27 @@ pub data Analysis {
 
 pub fn Design.drawn(self) -> List<Thickness> { @walls.map(wall => wall.drawn) }
 
+pub spec fn Design.permits(self, thicknesses: [Thickness]) -> Bool {
+  thicknesses.size == @walls.size
+    and every index, wall in @walls { wall.permits(@step, thicknesses[index]) }
+}
+
+fn in_mm(thicknesses: [Thickness]) -> List<F64> {
+  thicknesses.map(thickness => geometry.to_mm(thickness))
+}
+
 pub fn Design.analyze(self, take thicknesses: List<Thickness>) -> Analysis {
-  properties = @beam.properties(thicknesses.map(thickness => geometry.to_mm(thickness)))
+  // No load case is left out.
+  claim result.thicknesses == old thicknesses
+  claim if @duty is some(duty) {
+    result.responses.size == duty.cases.size and every index, load in duty.cases {
+      identical(result.responses[index], load.response(@beam, result.properties, @material))
+    }
+  }
+
+  claim identical(result.properties, @beam.properties(in_mm(old thicknesses)))
+
+  properties = @beam.properties(in_mm(thicknesses))
   responses = match @duty {
     some(duty) => duty.cases.map(load => load.response(@beam, properties, @material))
     none => List<Response>()
@@ -69,6 +88,18 @@ pub fn Design.analyze(self, take thicknesses: List<Thickness>) -> Analysis {
 
 // Whether every load case is within the limits.
 pub fn Design.is_met_by(self, analysis: Analysis) -> Bool {
+  claim result
+    == if @duty is some(duty) {
+      every response in analysis.responses { duty.limits.allow(response) }
+    } else {
+      true
+    }
+
   duty = @duty else return true
   analysis.responses.all(response => duty.limits.allow(response))
+}
+
+// Whether every load case is within the limits with these thicknesses.
+pub fn Design.is_adequate(self, thicknesses: [Thickness]) -> Bool {
+  @is_met_by(@analyze(thicknesses))
 }

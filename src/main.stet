@@ -30,6 +30,24 @@ fn read_design(file: cli.FileOrDash) -> Design {
 }
 
 fn thin_and_analyze(extrusion: Design) -> Analysis? {
+  // In what's reported, no wall is overstressed and the beam isn't overtwisted, in any load case.
+  claim if result is some(thinned) {
+    extrusion.duty is some(duty)
+      and thinned.responses.size == duty.cases.size
+      and every response in thinned.responses {
+        -duty.limits.twist <= response.twist <= duty.limits.twist
+          and response.stresses.size == extrusion.walls.size
+          and every stress in response.stresses { stress <= duty.limits.stress }
+      }
+  }
+
+  // No wall gains metal, or loses more than was allowed.
+  claim if result is some(thinned) {
+    every index, wall in extrusion.walls {
+      min(wall.minimum, wall.drawn) <= thinned.thicknesses[index] <= wall.drawn
+    }
+  }
+
   extrusion.analyze(try thinning.thin(extrusion, annealing.usual_trials(extrusion)))
 }
 

@@ -14,6 +14,10 @@ const rounds = 9
 // Returns none if there are no load cases, or if the section doesn't meet its limits as drawn.
 // `trials` is how long to anneal.
 pub fn thin(design: Design, trials: Int) -> List<Thickness>? {
+  claim (result is not none) == (design.duty is not none and design.is_adequate(design.drawn()))
+  claim if result is some(thinned) { design.is_adequate(thinned) }
+  claim if result is some(thinned) { design.permits(thinned) }
+
   var best = try candidate.evaluate(design, design.drawn())
   for round in 1..=rounds { best = settle(design, best, 0.5.powi(round)) }
   trim(design, annealing.anneal(design, best, trials)).thicknesses
@@ -21,6 +25,9 @@ pub fn thin(design: Design, trials: Int) -> List<Thickness>? {
 
 // Moves one wall at a time, for as long as that lowers the cost.
 fn settle(design: Design, take start: Candidate, caution: F64) -> Candidate {
+  proved require design.permits(start.thicknesses) and design.is_adequate(start.thicknesses)
+  claim design.permits(result.thicknesses) and design.is_adequate(result.thicknesses)
+
   var best = start
   loop {
     var has_moved = false
@@ -34,6 +41,11 @@ fn settle(design: Design, take start: Candidate, caution: F64) -> Candidate {
 }
 
 fn improve_wall(design: Design, from: Candidate, wall: Size, caution: F64) -> Candidate? {
+  proved require design.permits(from.thicknesses)
+  claim if result is some(choice) {
+    design.permits(choice.thicknesses) and design.is_adequate(choice.thicknesses)
+  }
+
   now = from.thicknesses[wall]
   steps = (F64(now / design.step) * caution / 2.0).to_int_clamped(1, now)
   thinner = design.walls[wall].thinner(design.step, now, steps)
@@ -51,6 +63,9 @@ fn cost(choice: Candidate, caution: F64) -> F64 { choice.area.ln() + caution * c
 
 // Thins walls until none can lose another step.
 fn trim(design: Design, take start: Candidate) -> Candidate {
+  proved require design.permits(start.thicknesses) and design.is_adequate(start.thicknesses)
+  claim design.permits(result.thicknesses) and design.is_adequate(result.thicknesses)
+
   var best = start
   loop {
     var has_moved = false
