@@ -3,6 +3,8 @@
 // Lengths are whole nanometers, so whether two strips meet never depends on rounding.
 import vectors { Vec2 }
 
+part crossing_proof
+
 pub const nanometers_per_mm = 1_000_000
 
 // A kilometer. It's far beyond any section, and keeps products of coordinates inside an i128.

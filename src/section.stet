@@ -2,6 +2,8 @@
 // since they change while walls are thinned.
 import ./geometry { Point, Segment }
 
+part one_piece_proof
+
 pub data Joint { name: Text, at: Point }
 
 // `from` and `to` are indexes of joints. A flow along the strip is positive if it runs that way.
@@ -16,6 +18,47 @@ pub type Section {
   pub readonly strips: List<Strip>,
   // A tree that reaches every joint from the first. Each branch comes before those beyond it.
   pub readonly tree: List<Branch>,
+}
+  claim every strip in @strips { strip.from < @joints.size and strip.to < @joints.size }
+  claim every strip in @strips { strip.from != strip.to }
+  claim are_apart(@joints)
+  claim not has_crossing(@joints, @strips)
+  claim reaches_every_joint(@tree, @joints.size, @strips)
+
+pub spec fn are_apart(joints: [Joint]) -> Bool {
+  every later in 0..joints.size {
+    every earlier in 0..later { joints[earlier].at != joints[later].at }
+  }
+}
+
+pub spec fn has_crossing(joints: [Joint], strips: [Strip]) -> Bool {
+  any later in 0..strips.size {
+    any earlier in 0..later {
+      strips[earlier].segment(joints).crosses(strips[later].segment(joints))
+    }
+  }
+}
+
+// Each branch is a real strip, and starts from a joint that the branches before it have reached.
+pub spec fn is_tree(tree: [Branch], strips: [Strip]) -> Bool {
+  every index, branch in tree {
+    branch.follows(strips) and reaches(tree, index, branch.parent)
+  }
+}
+
+pub spec fn Branch.follows(self, strips: [Strip]) -> Bool {
+  strips.get(@strip) is some(strip)
+    and ((strip.from == @parent and strip.to == @child)
+      or (strip.to == @parent and strip.from == @child))
+}
+
+// Whether the first `count` branches reach the joint.
+pub spec fn reaches(tree: [Branch], count: Int, joint: Int) -> Bool {
+  joint == 0 or any index, branch in tree { index < count and branch.child == joint }
+}
+
+pub spec fn reaches_every_joint(tree: [Branch], joint_count: Int, strips: [Strip]) -> Bool {
+  is_tree(tree, strips) and every joint in 0..joint_count { reaches(tree, tree.size, joint) }
 }
 
 // Each case holds the names of the joints or strips that are at fault.
@@ -39,6 +82,7 @@ pub fn Refusal.message(self) -> Text {
 
 pub fn Section.new(take joints: List<Joint>, take strips: List<Strip>) -> Section {
   require strips.all(strip => strip.from < joints.size and strip.to < joints.size)
+  claim if succeeds { result.joints == old joints and result.strips == old strips }
 
   if strips.is_empty() { fail Refusal.no_strips }
   if strips.first_where(strip => strip.from == strip.to) is some(strip) {
@@ -62,6 +106,8 @@ pub fn Strip.segment(self, joints: [Joint]) -> Segment {
 }
 
 fn find_same_place(joints: [Joint]) -> (Size, Size)? {
+  claim if result is none { are_apart(joints) }
+
   var first_at = Map<Point, Size>()
   for index, joint in joints {
     if first_at.get(joint.at) is some(earlier) { return (earlier, index) }
@@ -72,6 +118,14 @@ fn find_same_place(joints: [Joint]) -> (Size, Size)? {
 }
 
 fn find_crossing(segments: [Segment]) -> (Size, Size)? {
+  claim if result is some((earlier, later)) {
+    earlier < later < segments.size and segments[earlier].crosses(segments[later])
+  } else {
+    every later in 0..segments.size {
+      every earlier in 0..later { not segments[earlier].crosses(segments[later]) }
+    }
+  }
+
   for later, segment in segments {
     if segments[..later].find_where(other => other.crosses(segment)) is some(earlier) {
       return (earlier, later)
@@ -83,21 +137,42 @@ fn find_crossing(segments: [Segment]) -> (Size, Size)? {
 
 // Searches breadth first from the first joint, and fails if that leaves any joint out.
 fn spanning_tree(joints: [Joint], strips: [Strip]) -> List<Branch> {
+  claim if succeeds { reaches_every_joint(result, joints.size, strips) }
+
   var leaving = List.filled(joints.size, List<Branch>())
   for index, strip in strips {
+    invariant every joint, fan in leaving {
+      every branch in fan { branch.parent == joint and branch.follows(strips) }
+    }
+
     leaving[strip.from].push(Branch { strip: index, parent: strip.from, child: strip.to })
     leaving[strip.to].push(Branch { strip: index, parent: strip.to, child: strip.from })
   }
 
   var tree = List<Branch>(), is_reached = List.filled(joints.size, false)
-  var waiting = Deque<Size>()
+  var queue: List<Size> = [0], next = 0
   is_reached[0] = true
-  waiting.push_back(0)
-  while waiting.pop_front() is some(joint) {
+  while next < queue.size {
+    invariant is_tree(tree, strips)
+    invariant every other, flag in is_reached {
+      if flag { reaches(tree, tree.size, other) }
+    }
+
+    invariant every queued in queue { queued < is_reached.size and is_reached[queued] }
+
+    joint = queue[next]
+    next += 1
     for branch in leaving[joint] {
+      invariant is_tree(tree, strips) and is_reached[joint]
+      invariant every other, flag in is_reached {
+        if flag { reaches(tree, tree.size, other) }
+      }
+
+      invariant every queued in queue { queued < is_reached.size and is_reached[queued] }
+
       if is_reached[branch.child] { continue }
       is_reached[branch.child] = true
-      waiting.push_back(branch.child)
+      queue.push(branch.child)
       tree.push(branch)
     }
   }

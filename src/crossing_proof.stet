@@ -1,0 +1,107 @@
+// Shows that `Segment.crosses` misses nothing, by what it means for two segments to share a point.
+part of geometry
+
+// Whether `s / scale` of the way along `a` is the same point as `t / scale` of the way along `b`.
+pub spec fn meet_at(a: Segment, b: Segment, s: Int, t: Int, scale: Int) -> Bool {
+  a.from.x * scale + (a.to.x - a.from.x) * s == b.from.x * scale + (b.to.x - b.from.x) * t
+    and a.from.y * scale + (a.to.y - a.from.y) * s == b.from.y * scale + (b.to.y - b.from.y) * t
+}
+
+// If any point of `b` is on `a`, and isn't one of `a`'s ends, the two are found to cross.
+pub proof fn no_crossing_is_missed(a: Segment, b: Segment, s: Int, t: Int, scale: Int) {
+  require a.from != a.to and b.from != b.to
+  require 0 < s < scale and 0 <= t <= scale and meet_at(a, b, s, t, scale)
+  claim a.crosses(b) and b.crosses(a)
+
+  turns_follow_the_skew(a, b, s, t, scale)
+  lies_between(a.from.x, a.to.x, s, scale)
+  lies_between(a.from.y, a.to.y, s, scale)
+  lies_between(b.from.x, b.to.x, t, scale)
+  lies_between(b.from.y, b.to.y, t, scale)
+  if skew(a, b) == 0 {
+    parallel_segments_overlap(a, b, s, t, scale)
+  } else if t == 0 {
+    prove a.passes_through(b.from)
+  } else if t == scale {
+    prove a.passes_through(b.to)
+  } else {
+    prove a.splits(b) and b.splits(a)
+  }
+}
+
+// So are two segments with the same ends, whichever way they run.
+pub proof fn no_repeat_is_missed(a: Segment) {
+  claim a.crosses(a) and a.crosses(Segment { from: a.to, to: a.from })
+}
+
+// The cross product of the two directions, which is zero if they're parallel.
+spec fn skew(a: Segment, b: Segment) -> Int {
+  (a.to.x - a.from.x) * (b.to.y - b.from.y) - (a.to.y - a.from.y) * (b.to.x - b.from.x)
+}
+
+proof fn turns_follow_the_skew(a: Segment, b: Segment, s: Int, t: Int, scale: Int) {
+  require meet_at(a, b, s, t, scale)
+  claim scale * turn(a.from, a.to, b.from) == -t * skew(a, b)
+  claim scale * turn(a.from, a.to, b.to) == (scale - t) * skew(a, b)
+  claim scale * turn(b.from, b.to, a.from) == s * skew(a, b)
+  claim scale * turn(b.from, b.to, a.to) == (s - scale) * skew(a, b)
+}
+
+proof fn lies_between(from: Int, to: Int, s: Int, scale: Int) {
+  require 0 <= s <= scale
+
+  spec point = from * scale + (to - from) * s
+  claim min(from, to) * scale <= point <= max(from, to) * scale
+  claim if from != to and 0 < s < scale { min(from, to) * scale < point < max(from, to) * scale }
+}
+
+// One coordinate tells where a point is along a line, unless it's the same all along that line.
+proof fn place_on_line(line: Segment, point: Point) {
+  require turn(line.from, line.to, point) == 0
+  claim if min(line.from.x, line.to.x) < point.x < max(line.from.x, line.to.x) {
+    line.passes_through(point)
+  }
+
+  claim if min(line.from.y, line.to.y) < point.y < max(line.from.y, line.to.y) {
+    line.passes_through(point)
+  }
+
+  claim if line.from.x != line.to.x and point.x == line.from.x { point == line.from }
+  claim if line.from.x != line.to.x and point.x == line.to.x { point == line.to }
+  claim if line.from.x == line.to.x and line.from.y != line.to.y { point.x == line.from.x }
+}
+
+proof fn parallel_segments_overlap(a: Segment, b: Segment, s: Int, t: Int, scale: Int) {
+  require a.from != a.to and b.from != b.to
+  require 0 < s < scale and 0 <= t <= scale and meet_at(a, b, s, t, scale)
+  require turn(a.from, a.to, b.from) == 0 and turn(a.from, a.to, b.to) == 0
+  require turn(b.from, b.to, a.from) == 0 and turn(b.from, b.to, a.to) == 0
+  claim a.crosses(b) and b.crosses(a)
+
+  place_on_line(a, b.from)
+  place_on_line(a, b.to)
+  place_on_line(b, a.from)
+  place_on_line(b, a.to)
+  if a.from.x != a.to.x {
+    ranges_overlap(a.from.x, a.to.x, b.from.x, b.to.x, s, t, scale)
+  } else {
+    ranges_overlap(a.from.y, a.to.y, b.from.y, b.to.y, s, t, scale)
+  }
+}
+
+proof fn ranges_overlap(
+  a_from: Int,
+  a_to: Int,
+  b_from: Int,
+  b_to: Int,
+  s: Int,
+  t: Int,
+  scale: Int,
+) {
+  require a_from != a_to and 0 < s < scale and 0 <= t <= scale
+  require a_from * scale + (a_to - a_from) * s == b_from * scale + (b_to - b_from) * t
+  claim min(a_from, a_to) < max(b_from, b_to) and min(b_from, b_to) < max(a_from, a_to)
+
+  lies_between(a_from, a_to, s, scale)
+  lies_between(b_from, b_to, t, scale)
+}
