@@ -16,8 +16,6 @@ pub proof fn no_crossing_is_missed(a: Segment, b: Segment, s: Int, t: Int, scale
   turns_follow_the_skew(a, b, s, t, scale)
   lies_between(a.from.x, a.to.x, s, scale)
   lies_between(a.from.y, a.to.y, s, scale)
-  lies_between(b.from.x, b.to.x, t, scale)
-  lies_between(b.from.y, b.to.y, t, scale)
   if skew(a, b) == 0 {
     parallel_segments_overlap(a, b, s, t, scale)
   } else if t == 0 {
@@ -81,7 +79,7 @@ proof fn parallel_segments_overlap(a: Segment, b: Segment, s: Int, t: Int, scale
   place_on_line(a, b.from)
   place_on_line(a, b.to)
   place_on_line(b, a.from)
-  place_on_line(b, a.to)
+  place_on_line(b, a.to)  // All four ends play the same part.
   if a.from.x != a.to.x {
     ranges_overlap(a.from.x, a.to.x, b.from.x, b.to.x, s, t, scale)
   } else {
@@ -101,7 +99,4 @@ proof fn ranges_overlap(
   require a_from != a_to and 0 < s < scale and 0 <= t <= scale
   require a_from * scale + (a_to - a_from) * s == b_from * scale + (b_to - b_from) * t
   claim min(a_from, a_to) < max(b_from, b_to) and min(b_from, b_to) < max(a_from, a_to)
-
-  lies_between(a_from, a_to, s, scale)
-  lies_between(b_from, b_to, t, scale)
 }

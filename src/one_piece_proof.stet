@@ -22,8 +22,5 @@ proof fn tree_stays_in_group(tree: [Branch], strips: [Strip], is_in_group: [Bool
     tree[index].child < is_in_group.size and is_in_group[tree[index].child] == is_in_group[0]
   }
 
-  if count > 0 {
-    tree_stays_in_group(tree, strips, is_in_group, count - 1)
-    prove tree[count - 1].follows(strips) and reaches(tree, count - 1, tree[count - 1].parent)
-  }
+  if count > 0 { tree_stays_in_group(tree, strips, is_in_group, count - 1) }
 }

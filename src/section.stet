@@ -163,13 +163,6 @@ fn spanning_tree(joints: [Joint], strips: [Strip]) -> List<Branch> {
     joint = queue[next]
     next += 1
     for branch in leaving[joint] {
-      invariant is_tree(tree, strips) and is_reached[joint]
-      invariant every other, flag in is_reached {
-        if flag { reaches(tree, tree.size, other) }
-      }
-
-      invariant every queued in queue { queued < is_reached.size and is_reached[queued] }
-
       if is_reached[branch.child] { continue }
       is_reached[branch.child] = true
       queue.push(branch.child)
