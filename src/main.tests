@@ -183,3 +183,26 @@ test "damaged input is read or refused, and never panics" (position: u16, new_by
   drawn = extrusion.analyze(extrusion.drawn())
   expect report.render(extrusion, drawn, none, show_flows: true).contains("Shear center")
 }
+
+test "results are finite at the ends of every range" {
+  set_time_limit(120s)
+  (near, far) = each(("0", "0.000001"), ("999999.999999", "1e6"), ("-1e6", "1e6"))
+  (first, second) = (each("0.001", "1e6"), each("0.001", "1e6"))
+  (load, limit, modulus) = (each("1e-300", "-1e12"), each("1e-6", "1e12"), each("1e-6", "1e12"))
+  more = each("", "joint C {near} {far}\nstrip b B C {second}\nstrip c C A {first}")
+  extrusion = input.parse("""
+    joint A {near} {near}
+    joint B {far} {far}
+    strip a A B {first}
+    {more}
+    material E {modulus} G {modulus} density {modulus}
+    limits stress {limit} twist {limit}
+    thinning min 0.001 step 0.001
+    case all shear {load} {load} at -1e6 1e6 torque {load} moment-x {load} axial {load}
+    """)
+
+  drawn = extrusion.analyze(extrusion.drawn())
+  thinned = thinning.thin(extrusion, trials: 50).map(walls => extrusion.analyze(walls))
+  text = report.render(extrusion, drawn, thinned, show_flows: true).lower_ascii()
+  expect not text.contains("nan") and not text.contains("inf")
+}
