@@ -9,7 +9,19 @@
 1. A wall is thinned only if every load case still meets the stress and twist limits.
 2. No wall ends up thicker than I drew it, or is thinned below the minimum that I gave.
 3. The cells that are found are the real holes in my section, and there are always strips − joints + 1 of them.
-4. A section in separate pieces, or with strips that cross away from a joint, is refused. Any other is accepted.
+4. A section in separate pieces, or with strips that cross away from a joint, is refused. One that's properly joined is accepted.
 5. The shear flows balance at every joint and add up to my load, and every cell twists by the same amount.
 6. A load through the shear center causes no twist.
 7. The stress that's printed for a wall is the worst anywhere in it, in any load case.
+
+## Other rules
+- A strip that touches another anywhere but at a joint that they share counts as crossing it. Two joints in one place, a strip from a joint to itself, and a joint that no strip reaches are refused too.
+- A joint that's less than 0.1 mm from a strip, and isn't one of its ends, gets a warning. It isn't joined to that strip.
+- Lengths are rounded to a nanometer. Coordinates run from −1,000,000 to 1,000,000 mm, and thicknesses and the step from 0.001 to 1,000,000 mm. Loads run from −1e12 to 1e12, and limits and material values from 1e-6 to 1e12.
+- No two joints, strips or cases may share a name with one of their own kind, and no setting may be given twice.
+- With no load cases, the report has only the cells and the properties.
+- A wall that's drawn at or below its minimum is left as it is. A minimum that isn't a multiple of the step acts as the next multiple up.
+- A stress or a twist that's exactly at its limit passes. Limits are compared before numbers are rounded for printing.
+- A shear force stays at its point as walls are thinned, so its torque changes as the shear center moves. An axial force follows the centroid.
+- Each strip is thinned by itself, so a symmetric section may not stay symmetric.
+- The same file always gets the same thicknesses.
