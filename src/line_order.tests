@@ -1,7 +1,10 @@
 // The order of a file's lines never changes the thickness that a wall gets.
+import random
 import ./annealing
 import ./design { Thickness }
+import ./geometry { to_mm }
 import ./input
+import ./shapes { random_section }
 import ./thinning
 
 const hat: [u8] = embed "../test/mirrored/hat.txt"
@@ -18,4 +21,43 @@ fn thinned_walls(text: Str, trials: Int? = none) -> Map<Text, Thickness>? {
 
 test "a hat gets the same walls when its lines are shuffled" {
   expect thinned_walls(hat.utf8_lossy()) == thinned_walls(shuffled_hat.utf8_lossy())
+}
+
+// A random section, with three load cases and no limits yet.
+fn random_lines(seed: u64) -> List<Text> {
+  var rng = random.new(seed), lines: List<Text> = ["thinning min 0.7 step 0.2"]
+  section = random_section(seed)
+  for joint in section.joints {
+    lines.push("joint {joint.name} {to_mm(joint.at.x)} {to_mm(joint.at.y)}")
+  }
+
+  for strip in section.strips {
+    (from, to) = (section.joints[strip.from].name, section.joints[strip.to].name)
+    lines.push("strip {strip.name} {from} {to} {1.0 + 3.0 * rng.float()}")
+  }
+
+  for name in ["a", "b", "c"] {
+    amounts = List.filled_by(4, _ => 1000.0 * (rng.float() - 0.5))
+    shear = "shear {amounts[0]} {amounts[1]} at 10 30"
+    lines.push("case {name} {shear} moment-x {amounts[2]} axial {amounts[3]}")
+  }
+
+  lines
+}
+
+// With no room to spare, the section is exactly at its limits, where the last bit of a sum decides.
+test "any section gets the same walls when its lines are shuffled" (seed: u64) {
+  var rng = random.new(seed), lines = random_lines(seed)
+  unlimited = input.parse(lines.join("\n") + "\nlimits stress 1e12 twist 1e12")
+  var stress = 0.0, twist = 1e-6
+  for response in unlimited.analyze(unlimited.drawn()).responses {
+    stress = max(stress, response.peak_stress())
+    twist = max(twist, response.twist.abs())
+  }
+
+  room = each(1.0, 2.0)
+  lines.push("limits stress {stress * room} twist {twist * room}")
+  walls = thinned_walls(lines.join("\n"), trials: 100)
+  rng.shuffle(edit lines)
+  expect walls is not none and thinned_walls(lines.join("\n"), trials: 100) == walls
 }
