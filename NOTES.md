@@ -13,6 +13,7 @@
 5. The shear flows balance at every joint and add up to my load, and every cell twists by the same amount.
 6. A load through the shear center causes no twist.
 7. The stress that's printed for a wall is the worst anywhere in it, in any load case.
+8. The order of the lines in my file never changes the thickness that a wall gets.
 
 ## Other rules
 - A strip that touches another anywhere but at a joint that they share counts as crossing it. Two joints in one place, a strip from a joint to itself, and a joint that no strip reaches are refused too.
@@ -24,4 +25,4 @@
 - A stress or a twist that's exactly at its limit passes. Limits are compared before numbers are rounded for printing.
 - A shear force stays at its point as walls are thinned, so its torque changes as the shear center moves. An axial force follows the centroid.
 - Each strip is thinned by itself, so a symmetric section may not stay symmetric.
-- The same file always gets the same thicknesses.
+- The search takes joints and strips in order of their names, so renaming them may change what it finds. The report lists them in the file's order.

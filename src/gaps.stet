@@ -3,6 +3,7 @@
 // A web that's meant to end on a sloping wall, but whose coordinates were rounded, may stop a hair
 // short of it. That's a valid section, with one cell fewer than was meant, so it gets a warning.
 import ./geometry { Point, Segment }
+import ./listing { Listing }
 import ./section { Section }
 
 // In mm. No die leaves a slit this narrow.
@@ -11,17 +12,19 @@ const least_real_gap = 0.1
 pub data Gap { joint: Size, strip: Size, width: F64 }
 
 // Returns at most one gap for each joint.
-pub fn find(section: Section) -> List<Gap> {
-  segments = section.strips.map(strip => strip.segment(section.joints))
+pub fn find(section: Section, listing: Listing) -> List<Gap> {
+  segments = listing.strips.map(strip => section.strips[strip].segment(section.joints))
   var found = List<Gap>()
-  for index, joint in section.joints {
-    strip = segments.find_where(segment => {
+  for index in listing.joints {
+    joint = section.joints[index]
+    near = segments.find_where(segment => {
       joint.at != segment.from
         and joint.at != segment.to
         and distance(joint.at, segment) < least_real_gap
     }) else continue
 
-    found.push(Gap { joint: index, strip, width: distance(joint.at, segments[strip]) })
+    width = distance(joint.at, segments[near])
+    found.push(Gap { joint: index, strip: listing.strips[near], width })
   }
 
   found

@@ -3,8 +3,13 @@ import ./beam { Beam }
 import ./design { Design, Duty, Thickness, Wall }
 import ./fields { Fields, Mistake }
 import ./geometry { Point, Vector }
+import ./listing { Listing }
 import ./loads { Limits, LoadCase, Material, Shear }
 import ./section { Joint, Section, Strip }
+
+// The design has its joints, strips and cases in order of their names. So it's the same however the
+// lines were ordered, and so is each result, down to how its sums are rounded.
+pub data Drawing { design: Design, listing: Listing }
 
 // A strip as it's written. Its joints may come later in the file.
 data StripLine {
@@ -32,7 +37,7 @@ data Draft {
 }
 
 // Fails with a Mistake in a line, or with the Refusal of the shape as a whole.
-pub fn parse(text: Str) -> Design {
+pub fn parse(text: Str) -> Drawing {
   var draft = Draft {}
   for index, line in text.lines() {
     var words = Fields(index + 1, line)
@@ -149,7 +154,30 @@ fn read_thinning(edit words: Fields) -> Thinning {
   thinning
 }
 
-fn Draft.finish(self) -> Design {
+fn Draft.finish(self) -> Drawing {
+  sorted = Draft {
+    ..self,
+    joints: @joints.sorted_by(joint => joint.name[..]),
+    strips: @strips.sorted_by(strip => strip.name[..]),
+    cases: @cases.sorted_by(load => load.name[..]),
+  }
+
+  extrusion = sorted.design() catch fault {
+    // This fails too, and names the fault that comes first in the file.
+    _ = @design()
+    fail fault
+  }
+
+  listing = Listing {
+    joints: @joints.map(joint => sorted.joints.partition_point(other => other.name < joint.name)),
+    strips: @strips.map(strip => sorted.strips.partition_point(other => other.name < strip.name)),
+    cases: @cases.map(load => sorted.cases.partition_point(other => other.name < load.name)),
+  }
+
+  Drawing { design: extrusion, listing }
+}
+
+fn Draft.design(self) -> Design {
   var joint_numbers = Map<Text, Size>()
   for number, joint in @joints { joint_numbers[joint.name] = number }
 

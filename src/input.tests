@@ -7,7 +7,7 @@ fn complaint(line: Str) -> Text {
 }
 
 test "reads every kind of line, in any order" {
-  parsed = parse("""
+  Drawing { design: parsed, listing } = parse("""
     # An angle.
     case wind at 1 -2.5 shear 30 -40 torque 5 moment-x 6 moment-y 7 axial -8e3
     strip leg A B 1.5875 min 1.25  # a sixteenth of an inch
@@ -21,10 +21,11 @@ test "reads every kind of line, in any order" {
     thinning step 0.05 min 0.8
     """)
 
+  expect listing == Listing { joints: [0, 1, 2], strips: [1, 0], cases: [0] }
   expect parsed.beam.section.joints[1].at == Point { x: 0, y: 33_333_333 }
-  expect parsed.beam.section.strips[1] == Strip { name: "foot", from: 2, to: 0 }
+  expect parsed.beam.section.strips[0] == Strip { name: "foot", from: 2, to: 0 }
   expect parsed.walls
-    == [Wall { drawn: 1_587_500, minimum: 1_250_000 }, Wall { drawn: 3_000_000, minimum: 800_000 }]
+    == [Wall { drawn: 3_000_000, minimum: 800_000 }, Wall { drawn: 1_587_500, minimum: 1_250_000 }]
   expect parsed.step == 50_000
   expect parsed.material
     == Material { elastic_modulus: 71_700.0, shear_modulus: 27_000.0, density: 2810.0 }
@@ -35,7 +36,7 @@ test "reads every kind of line, in any order" {
 }
 
 test "only joints and strips are needed" {
-  parsed = parse(bar.replace("\n", "\r\n"))
+  parsed = parse(bar.replace("\n", "\r\n")).design
   expect parsed.duty is none and parsed.material == Material {} and parsed.step == 100_000
   expect parsed.walls == [Wall { drawn: 2_000_000, minimum: 1_000_000 }]
 }

@@ -12,7 +12,7 @@ const shuffled_hat: [u8] = embed "../test/mirrored/hat-shuffled.txt"
 
 // Each wall's thickness, by its name. Without `trials`, it anneals for as long as the command does.
 fn thinned_walls(text: Str, trials: Int? = none) -> Map<Text, Thickness>? {
-  extrusion = input.parse(text)
+  extrusion = input.parse(text).design
   thinned = try thinning.thin(extrusion, trials else annealing.usual_trials(extrusion))
   var walls = Map<Text, Thickness>()
   for index, strip in extrusion.beam.section.strips { walls[strip.name] = thinned[index] }
@@ -48,7 +48,7 @@ fn random_lines(seed: u64) -> List<Text> {
 // With no room to spare, the section is exactly at its limits, where the last bit of a sum decides.
 test "any section gets the same walls when its lines are shuffled" (seed: u64) {
   var rng = random.new(seed), lines = random_lines(seed)
-  unlimited = input.parse(lines.join("\n") + "\nlimits stress 1e12 twist 1e12")
+  unlimited = input.parse(lines.join("\n") + "\nlimits stress 1e12 twist 1e12").design
   var stress = 0.0, twist = 1e-6
   for response in unlimited.analyze(unlimited.drawn()).responses {
     stress = max(stress, response.peak_stress())

@@ -8,7 +8,7 @@ import system
 import ./annealing
 import ./design { Analysis, Design }
 import ./fields { Mistake }
-import ./input
+import ./input { Drawing }
 import ./report
 import ./section { Refusal }
 import ./thinning
@@ -24,7 +24,7 @@ Options is cli.Cli { file as "FILE" }
 
 type NotUtf8 {}
 
-fn read_design(file: cli.FileOrDash) -> Design {
+fn read_design(file: cli.FileOrDash) -> Drawing {
   text = io.reader_or_stdin(file.path()).read_all().into_text() else fail NotUtf8 {}
   input.parse(text)
 }
@@ -57,7 +57,7 @@ fn report_error(exit_code: u8, message: Str) -> u8 {
 
 fn main() -> u8 {
   options = cli.read<Options>("twist") catch e { return cli.report(e) }
-  extrusion = read_design(options.file) catch e {
+  drawing = read_design(options.file) catch e {
     return match e {
       io.Error(error) => report_error(2, "{error}")
       NotUtf8(_) => report_error(2, "the input isn't UTF-8 text")
@@ -66,9 +66,10 @@ fn main() -> u8 {
     }
   }
 
+  extrusion = drawing.design
   drawn = extrusion.analyze(extrusion.drawn())
   thinned = if options.as_drawn { none } else { thin_and_analyze(extrusion) }
-  text = report.render(extrusion, drawn, thinned, options.flows)
+  text = report.render(extrusion, drawing.listing, drawn, thinned, options.flows)
   io.with_stdout(add => add(text)) catch e {
     return report_error(3, "the output is incomplete: {e.text()}")
   }

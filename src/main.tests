@@ -137,6 +137,17 @@ test "--flows prints the shear flows, and --as-drawn thins nothing" with scenari
   })
 }
 
+test "the report follows the order of the file, and not of the names" with scenarios {
+  loads = "limits stress 100 twist 1\ncase push axial -1\ncase pull axial 1"
+  with_tool(() => {
+    result = run_command("--as-drawn -", input: "strip web A C 2\n" + tube + loads)
+    words = result.stdout.words().list().join(" ")
+    expect words.contains("1 2500.0 A C D 2 2500.0 C A B")
+    expect words.contains("push 0.00 0.0000 pull 0.00 0.0000")
+    expect words.contains("web 2.00 0.00 push floor 2.00 0.00 push")
+  })
+}
+
 test "a web that stops a hair short of a wall gets a warning, and a real gap doesn't"
     with scenarios {
   with_tool(() => {
@@ -179,9 +190,9 @@ test "damaged input is read or refused, and never panics" (position: u16, new_by
   var damaged = copy rail
   index = Int(position) % damaged.size
   if new_byte is some(byte) { damaged[index] = byte } else { damaged.truncate(index) }
-  extrusion = input.parse(damaged.utf8_lossy()) catch _ { return }
+  Drawing { design: extrusion, listing } = input.parse(damaged.utf8_lossy()) catch _ { return }
   drawn = extrusion.analyze(extrusion.drawn())
-  expect report.render(extrusion, drawn, none, show_flows: true).contains("Shear center")
+  expect report.render(extrusion, listing, drawn, none, show_flows: true).contains("Shear center")
 }
 
 test "results are finite at the ends of every range" {
@@ -190,7 +201,7 @@ test "results are finite at the ends of every range" {
   (first, second) = (each("0.001", "1e6"), each("0.001", "1e6"))
   (load, limit, modulus) = (each("1e-300", "-1e12"), each("1e-6", "1e12"), each("1e-6", "1e12"))
   more = each("", "joint C {near} {far}\nstrip b B C {second}\nstrip c C A {first}")
-  extrusion = input.parse("""
+  Drawing { design: extrusion, listing } = input.parse("""
     joint A {near} {near}
     joint B {far} {far}
     strip a A B {first}
@@ -203,6 +214,6 @@ test "results are finite at the ends of every range" {
 
   drawn = extrusion.analyze(extrusion.drawn())
   thinned = thinning.thin(extrusion, trials: 50).map(walls => extrusion.analyze(walls))
-  text = report.render(extrusion, drawn, thinned, show_flows: true).lower_ascii()
+  text = report.render(extrusion, listing, drawn, thinned, show_flows: true).lower_ascii()
   expect not text.contains("nan") and not text.contains("inf")
 }

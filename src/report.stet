@@ -4,6 +4,7 @@ import ./design { Analysis, Design, Duty }
 import ./columns { Column, lay_out }
 import ./gaps
 import ./geometry { Point }
+import ./listing { Listing }
 import ./loads { LoadCase, Response }
 import ./numbers { fixed, significant }
 import ./section { Section }
@@ -11,21 +12,27 @@ import ./section { Section }
 // The section at one point in the work, with the title of its columns.
 data Stage { title: Str, analysis: read Analysis }
 
-pub fn render(design: Design, drawn: Analysis, thinned: Analysis?, show_flows: Bool) -> Text {
+pub fn render(
+  design: Design,
+  listing: Listing,
+  drawn: Analysis,
+  thinned: Analysis?,
+  show_flows: Bool,
+) -> Text {
   var stages: List<Stage> = [Stage { title: "as drawn", analysis: drawn }]
   if thinned is some(analysis) { stages.push(Stage { title: "thinned", analysis }) }
 
-  var parts: List<Text> = [summary(design) + gap_warnings(design.beam.section)]
-  if not design.beam.layout.cells.is_empty() { parts.push(cell_table(design)) }
+  var parts: List<Text> = [summary(design) + gap_warnings(design.beam.section, listing)]
+  if not design.beam.layout.cells.is_empty() { parts.push(cell_table(design, listing)) }
   parts.push(property_table(design, stages))
   if design.duty is some(duty) {
     if show_flows {
-      parts.append(duty.cases.map(load => flow_table(design, load, stages)))
+      parts.append(listing.cases.map(load => flow_table(design, listing, duty.cases[load], stages)))
     }
 
-    parts.push(case_table(duty, stages))
-    parts.push(wall_table(design, duty, stages))
-    if not design.is_met_by(drawn) { parts.push(breaches(design, duty, drawn)) }
+    parts.push(case_table(listing, duty, stages))
+    parts.push(wall_table(design, listing, duty, stages))
+    if not design.is_met_by(drawn) { parts.push(breaches(design, listing, duty, drawn)) }
   }
 
   if thinned is some(analysis) { parts.push(savings(drawn, analysis)) }
@@ -39,8 +46,8 @@ fn summary(design: Design) -> Text {
   "{strips}, {joints}, {cells}\n"
 }
 
-fn gap_warnings(section: Section) -> Text {
-  warnings = gaps.find(section).map(gap => {
+fn gap_warnings(section: Section, listing: Listing) -> Text {
+  warnings = gaps.find(section, listing).map(gap => {
     (joint, strip) = (section.joints[gap.joint].name, section.strips[gap.strip].name)
     "Warning: joint {joint} is only {fixed(gap.width, 3)} mm from strip {strip}, but isn't joined to it.\n"
   })
@@ -48,8 +55,9 @@ fn gap_warnings(section: Section) -> Text {
   warnings.join("")
 }
 
-fn cell_table(design: Design) -> Text {
-  (cells, joints) = (design.beam.layout.cells, design.beam.section.joints)
+fn cell_table(design: Design, listing: Listing) -> Text {
+  cells = listing.cells(design.beam.section, design.beam.layout)
+  joints = design.beam.section.joints
   outlines = cells.map(cell => cell.joints.map(joint => joints[joint].name).join(" "))
   lay_out([
     Column {
@@ -113,8 +121,9 @@ fn property_table(design: Design, stages: [Stage]) -> Text {
   lay_out(shown)
 }
 
-fn flow_table(design: Design, load: LoadCase, stages: [Stage]) -> Text {
-  (strips, joints) = (design.beam.section.strips, design.beam.section.joints)
+fn flow_table(design: Design, listing: Listing, load: LoadCase, stages: [Stage]) -> Text {
+  strips = listing.strips.map(strip => design.beam.section.strips[strip])
+  joints = design.beam.section.joints
   routes = strips.map(strip => "{joints[strip.from].name} → {joints[strip.to].name}")
   var shown: List<Column> = [
     Column { heading: ["", "Wall"], cells: strips.map(strip => strip.name), align: :left },
@@ -126,7 +135,7 @@ fn flow_table(design: Design, load: LoadCase, stages: [Stage]) -> Text {
     for (place, s) in [("Start", 0.0), ("Middle", 0.5), ("End", 1.0)] {
       shown.push(Column {
         heading: [place, stage.title],
-        cells: flows.map(flow => fixed(flow.at(s), 2)),
+        cells: listing.strips.map(strip => fixed(flows[strip].at(s), 2)),
       })
     }
   }
@@ -134,42 +143,40 @@ fn flow_table(design: Design, load: LoadCase, stages: [Stage]) -> Text {
   "Shear flow (N/mm) in case {load.name}\n" + lay_out(shown)
 }
 
-fn case_table(duty: Duty, stages: [Stage]) -> Text {
+fn case_table(listing: Listing, duty: Duty, stages: [Stage]) -> Text {
   names = Column {
     heading: ["", "Load case"],
-    cells: duty.cases.map(load => load.name) + ["(limit)"],
+    cells: listing.cases.map(load => duty.cases[load].name) + ["(limit)"],
     align: :left,
   }
 
   stresses = stages.map(stage => Column {
     heading: ["Stress (MPa)", stage.title],
-    cells: stage.analysis.responses.map(response => fixed(response.peak_stress(), 2))
+    cells: listing.cases.map(load => fixed(stage.analysis.responses[load].peak_stress(), 2))
       + [fixed(duty.limits.stress, 2)],
   })
 
   twists = stages.map(stage => Column {
     heading: ["Twist (°/m)", stage.title],
-    cells: stage.analysis.responses.map(response => fixed(response.twist, 4))
+    cells: listing.cases.map(load => fixed(stage.analysis.responses[load].twist, 4))
       + [fixed(duty.limits.twist, 4)],
   })
 
   lay_out([names] + stresses + twists)
 }
 
-fn wall_table(design: Design, duty: Duty, stages: [Stage]) -> Text {
-  strips = design.beam.section.strips
-  var shown: List<Column> = [
-    Column { heading: ["", "Wall"], cells: strips.map(strip => strip.name), align: :left },
-  ]
+fn wall_table(design: Design, listing: Listing, duty: Duty, stages: [Stage]) -> Text {
+  names = listing.strips.map(strip => design.beam.section.strips[strip].name)
+  var shown: List<Column> = [Column { heading: ["", "Wall"], cells: names, align: :left }]
   for stage in stages {
-    cells = stage.analysis.thicknesses.map(thickness => numbers.thickness(thickness))
+    cells = listing.strips.map(strip => numbers.thickness(stage.analysis.thicknesses[strip]))
     shown.push(Column { heading: ["Thick (mm)", stage.title], cells })
   }
 
   for stage in stages {
     responses = stage.analysis.responses
-    worst = List.filled_by(strips.size, strip => worst_case(responses, strip))
-    stresses = List.filled_by(strips.size, strip => responses[worst[strip]].stresses[strip])
+    worst = List.filled_by(names.size, strip => worst_case(listing, responses, strip))
+    stresses = listing.strips.map(strip => responses[worst[strip]].stresses[strip])
     shown.push(Column {
       heading: ["Stress (MPa)", stage.title],
       cells: stresses.map(stress => fixed(stress, 2)),
@@ -177,7 +184,7 @@ fn wall_table(design: Design, duty: Duty, stages: [Stage]) -> Text {
 
     shown.push(Column {
       heading: ["", "in case"],
-      cells: worst.map(index => duty.cases[index].name),
+      cells: listing.strips.map(strip => duty.cases[worst[strip]].name),
       align: :left,
     })
   }
@@ -185,16 +192,18 @@ fn wall_table(design: Design, duty: Duty, stages: [Stage]) -> Text {
   lay_out(shown)
 }
 
-fn worst_case(responses: [Response], strip: Size) -> Size {
-  responses.find_max_by(response => response.stresses[strip]) else panic("a duty has a load case")
+fn worst_case(listing: Listing, responses: [Response], strip: Size) -> Size {
+  listing.cases.max_by(load => responses[load].stresses[strip]) else panic("a duty has a load case")
 }
 
 // A line for each limit that a load case breaks.
-fn breaches(design: Design, duty: Duty, analysis: Analysis) -> Text {
+fn breaches(design: Design, listing: Listing, duty: Duty, analysis: Analysis) -> Text {
   var text = ""
-  for index, response in analysis.responses {
-    name = duty.cases[index].name
-    for strip, stress in response.stresses {
+  for load in listing.cases {
+    name = duty.cases[load].name
+    response = analysis.responses[load]
+    for strip in listing.strips {
+      stress = response.stresses[strip]
       if duty.limits.allow_stress(stress) { continue }
       wall = design.beam.section.strips[strip].name
       text.add(

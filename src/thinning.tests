@@ -104,21 +104,23 @@ const tube = """
 // With 2 mm walls, J is 250,533 mm⁴, and so the twist is 0.8796 °/m. For a given J, Bredt's formula
 // makes equal walls the lightest.
 test "a tube that's limited by twist gets equal walls" {
-  drawing = input.parse(tube + "limits stress 999 twist 0.88\ncase turn torque {each(100, -100)}")
+  drawing =
+    input.parse(tube + "limits stress 999 twist 0.88\ncase turn torque {each(100, -100)}").design
   expect thin_as_usual(drawing) == [2_000_000, 2_000_000, 2_000_000, 2_000_000]
 }
 
 test "nothing is thinned without a load case, or if any case fails as drawn" {
-  expect thin_as_usual(input.parse(tube + "limits stress 100 twist 1")) is none
+  expect thin_as_usual(input.parse(tube + "limits stress 100 twist 1").design) is none
   expect thin_as_usual(
-    input.parse(tube + "limits stress 100 twist 1\ncase a axial 1\ncase b axial 1e6")
+    input.parse(tube + "limits stress 100 twist 1\ncase a axial 1\ncase b axial 1e6").design
   ) is none
 }
 
 test "a billion steps to choose from don't take long" {
   bar = "joint A 0 0\njoint B 1e6 0\nstrip bar A B 1e6\nthinning min 0.001 step 0.001\n"
-  expect thin_as_usual(input.parse(bar + "limits stress 1 twist 1\ncase pull axial 123456789500"))
-    == [123_456_790_000]
+  expect thin_as_usual(
+    input.parse(bar + "limits stress 1 twist 1\ncase pull axial 123456789500").design
+  ) == [123_456_790_000]
 }
 
 fn area(design: Design, thicknesses: [Thickness]) -> F64 {
