@@ -3,6 +3,9 @@ import server/scenarios { CommandResult, run_command, start_command }
 
 const rail: [u8] = embed "../examples/rail.txt"
 
+// Each NAME.txt has its report in NAME.report.
+const mirrored_samples = embed "../test/mirrored/"
+
 const tube = """
   joint A 0 0
   joint B 100 0
@@ -107,6 +110,28 @@ test "each wall's stress is printed before and after it's thinned" with scenario
 
       """)
   })
+}
+
+fn mirrored_sample(name: Str) -> Text {
+  file = mirrored_samples.first_where(sample => sample.0 == name) else panic("no such sample")
+  file.1.utf8_lossy()
+}
+
+// Every lighter mix was tried for each of these, and none is adequate.
+test "hats and a lipped channel get their lightest mixes" {
+  set_time_limit(120s)
+  name = each(
+    "hat",
+    "hat-shuffled",
+    "hat-loose-twist",
+    "hat-on-its-side",
+    "hat-two-cases",
+    "lipped-channel",
+  )
+  Drawing { design: extrusion, listing } = input.parse(mirrored_sample("{name}.txt"))
+  drawn = extrusion.analyze(extrusion.drawn())
+  expect report.render(extrusion, listing, drawn, thin_and_analyze(extrusion), show_flows: false)
+    == mirrored_sample("{name}.report")
 }
 
 test "a section that's exactly at its limit passes, and is left as it is" with scenarios {
