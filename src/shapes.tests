@@ -51,7 +51,7 @@ pub fn random_section(seed: u64) -> Section {
   shape(points, ends)
 }
 
-fn has_room(points: [(Int, Int)], ends: [(Int, Int)], from: Int, to: Int) -> Bool {
+pub fn has_room(points: [(Int, Int)], ends: [(Int, Int)], from: Int, to: Int) -> Bool {
   line = segment(points[from], points[to])
   is_through_joint = points.any(point => line.crosses(segment(point, point)))
   not is_through_joint and ends.all(((a, b)) => not line.crosses(segment(points[a], points[b])))

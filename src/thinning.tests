@@ -4,6 +4,7 @@ import ./design { Duty, Wall }
 import ./geometry { Point, Vector }
 import ./input
 import ./loads { Limits, LoadCase, Material, Response, Shear }
+import ./mirrored_designs { random_mirrored_design }
 import ./section { Section }
 import ./shapes { is_close, random_section, shape }
 
@@ -156,4 +157,22 @@ test "for small sections, it finds the lightest of all the mixes" {
   drawing = random_design(section, walls, 300_000, u64(each(0..10)))
   thinned = thin_as_usual(drawing) else panic("it meets its limits as drawn")
   expect is_close(area(drawing, thinned), least_area(drawing))
+}
+
+// There's no annealing here, since this mustn't be left to luck.
+test "a small mirrored section is no heavier than any adequate mix with equal mirrored walls" (
+  seed: u64,
+) {
+  set_time_limit(120s)
+  mirrored = random_mirrored_design(seed, most_strips: 8, most_mixes: 20_000.0)
+  drawing = mirrored.design
+  thinned = thin(drawing, trials: 0) else panic("it meets its limits as drawn")
+  expect is_adequate(drawing, thinned)
+
+  least = area(drawing, thinned)
+  for number in 0..mirrored.mix_count() {
+    mix = mirrored.mix(number)
+    if area(drawing, mix) >= least or is_close(area(drawing, mix), least) { continue }
+    expect not is_adequate(drawing, mix)
+  }
 }
