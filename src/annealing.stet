@@ -7,6 +7,7 @@ import random
 import ./candidate { Candidate }
 import ./design { Design, Thickness }
 import ./geometry
+import ./symmetry { Group }
 
 // The temperature starts at this share of an average wall's area, and falls a hundredfold.
 const first_heat = 0.15
@@ -25,7 +26,7 @@ pub fn usual_trials(design: Design) -> Int {
 }
 
 // Returns the lightest section that it comes across, which may be `start`.
-pub fn anneal(design: Design, take start: Candidate, trials: Int) -> Candidate {
+pub fn anneal(design: Design, groups: [Group], take start: Candidate, trials: Int) -> Candidate {
   proved require design.permits(start.thicknesses) and design.is_adequate(start.thicknesses)
   claim design.permits(result.thicknesses) and design.is_adequate(result.thicknesses)
 
@@ -35,7 +36,7 @@ pub fn anneal(design: Design, take start: Candidate, trials: Int) -> Candidate {
     allowance = -(1.0 - rng.float()).ln() * heat * best.area / F64(design.walls.size)
 
     // The area is quick to work out, so it's judged before the section is analyzed.
-    thicknesses = shake(design, current.thicknesses, edit rng)
+    thicknesses = shake(design, groups, current.thicknesses, edit rng)
     if thicknesses == current.thicknesses { continue }
     if area_of(design, thicknesses) > current.area + allowance { continue }
 
@@ -46,23 +47,21 @@ pub fn anneal(design: Design, take start: Candidate, trials: Int) -> Candidate {
   best
 }
 
-fn shake(design: Design, from: [Thickness], edit rng: random.Rng) -> List<Thickness> {
+fn shake(
+  design: Design,
+  groups: [Group],
+  from: [Thickness],
+  edit rng: random.Rng,
+) -> List<Thickness> {
   proved require design.permits(from)
   claim design.permits(result)
 
   var thicknesses = copy from
   halvings = rng.below(most_halvings + 1)
   for _ in 0..1 + rng.below(most_walls_moved) {
-    index = rng.below(design.walls.size)
-    (wall, now) = (design.walls[index], thicknesses[index])
-    steps = 1 + rng.below(max((wall.drawn / design.step) >> halvings, 1))
-    move = if rng.below(2) == 0 {
-      wall.thinner(design.step, now, steps)
-    } else {
-      wall.thicker(design.step, now, steps)
-    }
-
-    if move is some(next) { thicknesses[index] = next }
+    group = groups[rng.below(groups.size)]
+    steps = 1 + rng.below(max((design.walls[group[0]].drawn / design.step) >> halvings, 1))
+    design.move_walls(edit thicknesses, group, if rng.below(2) == 0 { -steps } else { steps })
   }
 
   thicknesses

@@ -27,17 +27,16 @@ pub fn evaluate(design: Design, take thicknesses: List<Thickness>) -> Candidate?
   }
 }
 
-// The same, with one wall changed.
-pub fn Candidate.with_wall(self, design: Design, wall: Size, thickness: Thickness) -> Candidate? {
-  claim if result is some(choice) { design.is_adequate(choice.thicknesses) }
-  claim if result is some(choice)
-      and design.permits(@thicknesses)
-      and design.walls[wall].permits(design.step, thickness) {
-    design.permits(choice.thicknesses)
+// The same, with a group of walls moved. It's none too if they can't move.
+pub fn Candidate.moved(self, design: Design, group: [Size], steps: Int) -> Candidate? {
+  proved require design.permits(@thicknesses)
+  claim if result is some(choice) {
+    design.permits(choice.thicknesses) and design.is_adequate(choice.thicknesses)
   }
 
   var thicknesses = copy @thicknesses
-  thicknesses[wall] = thickness
+  design.move_walls(edit thicknesses, group, steps)
+  if thicknesses == @thicknesses { return none }
   evaluate(design, thicknesses)
 }
 

@@ -62,6 +62,25 @@ pub spec fn Design.permits(self, thicknesses: [Thickness]) -> Bool {
     and every index, wall in @walls { wall.permits(@step, thicknesses[index]) }
 }
 
+// Makes each of these walls thicker by this many steps, or thinner if that's negative, as far as it
+// can go.
+pub fn Design.move_walls(self, edit thicknesses: List<Thickness>, group: [Size], steps: Int) {
+  proved require @permits(thicknesses)
+  claim @permits(thicknesses)
+
+  if steps == 0 { return }
+  for index in group {
+    (wall, now) = (@walls[index], thicknesses[index])
+    move = if steps < 0 {
+      wall.thinner(@step, now, -steps)
+    } else {
+      wall.thicker(@step, now, steps)
+    }
+
+    if move is some(next) { thicknesses[index] = next }
+  }
+}
+
 fn in_mm(thicknesses: [Thickness]) -> List<F64> {
   thicknesses.map(thickness => geometry.to_mm(thickness))
 }

@@ -5,9 +5,14 @@
 // move saves against how close it comes to the limits, and puts metal back where that pays. Each
 // round halves the caution and the size of the moves. Annealing then tries changes to several walls
 // at once, and last it trims whatever it still can.
+//
+// A mirrored section is also searched with its mirrored walls kept equal, and the lightest result
+// wins.
+import parallel
 import ./annealing
 import ./candidate { Candidate }
 import ./design { Design, Thickness }
+import ./symmetry { Group, Mirror }
 
 const rounds = 9
 
@@ -18,21 +23,47 @@ pub fn thin(design: Design, trials: Int) -> List<Thickness>? {
   claim if result is some(thinned) { design.is_adequate(thinned) }
   claim if result is some(thinned) { design.permits(thinned) }
 
-  var best = try candidate.evaluate(design, design.drawn())
-  for round in 1..=rounds { best = settle(design, best, 0.5.powi(round)) }
-  trim(design, annealing.anneal(design, best, trials)).thicknesses
+  drawn = try candidate.evaluate(design, design.drawn())
+  var choices: List<List<Mirror>> = [[]]
+  for mirror in symmetry.mirrors(design) { choices.append(choices.map(kept => kept + [mirror])) }
+
+  found = parallel.map(choices, kept => search(design, kept, drawn, trials))
+  lightest =
+    found.min_by(choice => choice.area) else panic("there's always a search with no mirror")
+  lightest.thicknesses
 }
 
-// Moves one wall at a time, for as long as that lowers the cost.
-fn settle(design: Design, take start: Candidate, caution: F64) -> Candidate {
+// Keeps each wall equal to its images in these mirrors, and then lets them differ.
+fn search(design: Design, kept: [Mirror], take start: Candidate, trials: Int) -> Candidate {
+  proved require design.permits(start.thicknesses) and design.is_adequate(start.thicknesses)
+  claim design.permits(result.thicknesses) and design.is_adequate(result.thicknesses)
+
+  groups = symmetry.groups(design.walls.size, kept)
+  var best = start
+  for round in 1..=rounds { best = settle(design, groups, best, 0.5.powi(round)) }
+  if kept.is_empty() { return polish(design, groups, best, trials) }
+
+  best = polish(design, groups, best, trials / 2)
+  polish(design, symmetry.groups(design.walls.size, []), best, trials / 2)
+}
+
+fn polish(design: Design, groups: [Group], take start: Candidate, trials: Int) -> Candidate {
+  proved require design.permits(start.thicknesses) and design.is_adequate(start.thicknesses)
+  claim design.permits(result.thicknesses) and design.is_adequate(result.thicknesses)
+
+  trim(design, groups, annealing.anneal(design, groups, start, trials))
+}
+
+// Moves one group at a time, for as long as that lowers the cost.
+fn settle(design: Design, groups: [Group], take start: Candidate, caution: F64) -> Candidate {
   proved require design.permits(start.thicknesses) and design.is_adequate(start.thicknesses)
   claim design.permits(result.thicknesses) and design.is_adequate(result.thicknesses)
 
   var best = start
   loop {
     var has_moved = false
-    for wall in 0..design.walls.size {
-      best = improve_wall(design, best, wall, caution) else continue
+    for group in groups {
+      best = improve(design, best, group, caution) else continue
       has_moved = true
     }
 
@@ -40,19 +71,16 @@ fn settle(design: Design, take start: Candidate, caution: F64) -> Candidate {
   }
 }
 
-fn improve_wall(design: Design, from: Candidate, wall: Size, caution: F64) -> Candidate? {
+fn improve(design: Design, from: Candidate, group: Group, caution: F64) -> Candidate? {
   proved require design.permits(from.thicknesses)
   claim if result is some(choice) {
     design.permits(choice.thicknesses) and design.is_adequate(choice.thicknesses)
   }
 
-  now = from.thicknesses[wall]
+  now = from.thicknesses[group[0]]
   steps = (F64(now / design.step) * caution / 2.0).to_int_clamped(1, now)
-  thinner = design.walls[wall].thinner(design.step, now, steps)
-  thicker = design.walls[wall].thicker(design.step, now, steps)
-  for move in [thinner, thicker] {
-    thickness = move else continue
-    trial = from.with_wall(design, wall, thickness) else continue
+  for move in [-steps, steps] {
+    trial = from.moved(design, group, move) else continue
     if cost(trial, caution) < cost(from, caution) { return trial }
   }
 
@@ -61,19 +89,19 @@ fn improve_wall(design: Design, from: Candidate, wall: Size, caution: F64) -> Ca
 
 fn cost(choice: Candidate, caution: F64) -> F64 { choice.area.ln() + caution * choice.crowding }
 
-// Thins walls until none can lose another step.
-fn trim(design: Design, take start: Candidate) -> Candidate {
+// Thins groups until none can lose another step.
+fn trim(design: Design, groups: [Group], take start: Candidate) -> Candidate {
   proved require design.permits(start.thicknesses) and design.is_adequate(start.thicknesses)
   claim design.permits(result.thicknesses) and design.is_adequate(result.thicknesses)
 
   var best = start
   loop {
     var has_moved = false
-    for wall in 0..design.walls.size {
+    for group in groups {
       // The stride doubles, so that a wall with very many steps to spare doesn't take long.
       var steps = 1
-      while design.walls[wall].thinner(design.step, best.thicknesses[wall], steps) is some(next) {
-        best = best.with_wall(design, wall, next) else break
+      while best.moved(design, group, -steps) is some(thinner) {
+        best = thinner
         has_moved = true
         steps *= 2
       }

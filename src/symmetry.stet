@@ -1,0 +1,84 @@
+// Finds the lines that a section is mirrored about.
+//
+// Thinning one wall of a mirrored section moves the shear center off the line, and in an open
+// section that alone can break the twist limit. So a wall and its image have to move together.
+import ./design { Design }
+import ./geometry { Point }
+
+pub type Axis = vertical | horizontal
+
+// `images` has each strip's image. A strip that lies along the line or straight across it is its
+// own.
+pub data Mirror { axis: Axis, images: List<Size> }
+
+// Walls that are drawn alike, have the same minimum, and are kept equal.
+pub type Group = List<Size>
+
+// The mirrors of the shape, its thicknesses and its minimums. The loads don't come into it, since
+// keeping walls equal is worth a try under any.
+pub fn mirrors(design: Design) -> List<Mirror> {
+  Axis.all.filter_map(axis => find_mirror(design, axis))
+}
+
+// How far rounding the coordinates can put a joint from its place, in nanometers.
+const rounding_errors = [0, -1, 1, -2, 2]
+
+fn find_mirror(design: Design, axis: Axis) -> Mirror? {
+  section = design.beam.section
+  joints = try point_images(section.joints.map(joint => axis.across_and_along(joint.at)))
+  var strip_between = Map<(Size, Size), Size>()
+  for index, strip in section.strips {
+    strip_between[(strip.from, strip.to)] = index
+    strip_between[(strip.to, strip.from)] = index
+  }
+
+  var images = List<Size>()
+  for index, strip in section.strips {
+    image = try strip_between.get((joints[strip.from], joints[strip.to]))
+    if design.walls[image] != design.walls[index] { return none }
+    images.push(image)
+  }
+
+  Mirror { axis, images }
+}
+
+fn Axis.across_and_along(self, point: Point) -> (Int, Int) {
+  match self {
+    :vertical => (point.x, point.y)
+    :horizontal => (point.y, point.x)
+  }
+}
+
+// Pairs the points off about the middle of their first coordinates.
+fn point_images(points: [(Int, Int)]) -> List<Size>? {
+  twice_middle = (try points.min()).0 + (try points.max()).0
+  var index_of = Map<(Int, Int), Size>()
+  for index, point in points { index_of[point] = index }
+
+  var images = List<Size>()
+  for (across, along) in points {
+    near = rounding_errors.filter_map(error => index_of.get((twice_middle - across + error, along)))
+    images.push(try near.first())
+  }
+
+  for index, image in images {
+    if images[image] != index { return none }
+  }
+
+  images
+}
+
+// Puts each wall with its images in all these mirrors. With no mirrors, each is by itself.
+pub fn groups(wall_count: Size, kept: [Mirror]) -> List<Group> {
+  var found = List<Group>()
+  for wall in 0..wall_count {
+    var group: Group = [wall]
+    for mirror in kept {
+      for image in group.map(member => mirror.images[member]) { group.push_unique(image) }
+    }
+
+    if group.min() == wall { found.push(group) }
+  }
+
+  found
+}

@@ -1,0 +1,45 @@
+import ./input
+import ./mirrored_designs { random_mirrored_design }
+
+const tube = """
+  joint A 0 0
+  joint B 100 0
+  joint C 100 50
+  joint D 0 50
+  strip a A B 2
+  strip b B C 2
+  strip c C D 2
+  strip d D A 2
+
+  """
+
+fn axes(text: Str) -> List<Axis> { mirrors(input.parse(text).design).map(mirror => mirror.axis) }
+
+test "a mirror has to match the shape, the thicknesses and the minimums" {
+  expect axes(tube) == [:vertical, :horizontal]
+  expect axes(tube.replace("A B 2", "A B 3")) == [:vertical]
+  expect axes(tube.replace("B C 2", "B C 2 min 1.5")) == [:horizontal]
+  expect axes(tube.replace("C 100 50", "C 100.001 50")).is_empty()
+  expect axes(tube + "strip e A C 2").is_empty()
+}
+
+test "rounding to a nanometer doesn't hide a mirror" {
+  vee = "joint A 0 9\njoint B {50.0 / 3.0} 0\njoint C {100.0 / 3.0} 9\nstrip a A B 2\nstrip b B C 2"
+  expect axes(vee) == [:vertical]
+}
+
+test "a group has a wall's images in each mirror that's kept" {
+  found = mirrors(input.parse(tube).design)
+  expect groups(4, []) == [[0], [1], [2], [3]]
+  expect groups(4, found[..1]) == [[0], [1, 3], [2]]
+  expect groups(4, found) == [[0, 2], [1, 3]]
+}
+
+test "a random mirrored section's pairs are found" (seed: u64) {
+  mirrored = random_mirrored_design(seed, most_strips: 30, most_mixes: 1e9)
+  axis: Axis = if mirrored.is_vertical { :vertical } else { :horizontal }
+  found =
+    groups(mirrored.pair_of.size, mirrors(mirrored.design).filter(mirror => mirror.axis == axis))
+  expect found.sum(group => group.size) == mirrored.pair_of.size
+  for pair, group in found { expect group.all(wall => mirrored.pair_of[wall] == pair) }
+}
