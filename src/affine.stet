@@ -1,0 +1,79 @@
+// Affine arithmetic, which follows a quantity as up to eight unknowns each run from -1 to 1.
+//
+// It keeps track of which quantities rise and fall together, so halving the unknowns' ranges leaves
+// a quarter of the error. Over wide ranges plain bounds are often closer, so it keeps those too.
+import arrays
+
+pub const most_unknowns = 8
+
+// The quantity is within `error` of `center` plus each unknown times its slope. It's also from
+// `low` to `high`.
+pub data Affine { center: F64, slopes: [F64; most_unknowns], error: F64, low: F64, high: F64 }
+
+pub const zero = Affine {
+  center: 0.0,
+  slopes: [0.0; most_unknowns],
+  error: 0.0,
+  low: 0.0,
+  high: 0.0,
+}
+
+pub fn Affine.between(low: F64, high: F64, unknown: Size) -> Affine {
+  var quantity = Affine { ..zero, center: (low + high) / 2.0, low, high }
+  quantity.slopes[unknown] = (high - low) / 2.0
+  quantity
+}
+
+// How far it can be from its center.
+pub fn Affine.radius(self) -> F64 { @slopes.sum(slope => slope.abs()) + @error }
+
+// The same quantity, given other bounds that it's known to be within.
+pub fn Affine.within(self, low: F64, high: F64) -> Affine {
+  radius = @radius()
+  Affine { ..self, low: max(low, @center - radius), high: min(high, @center + radius) }
+}
+
+pub fn Affine.shift(self, amount: F64) -> Affine {
+  Affine { ..self, center: @center + amount, low: @low + amount, high: @high + amount }
+}
+
+pub fn Affine.scale(self, factor: F64) -> Affine { zero.plus(self, factor) }
+pub fn Affine.minus(self, other: Affine) -> Affine { @plus(other, -1.0) }
+
+// Adds `other` times `factor`.
+pub fn Affine.plus(self, other: Affine, factor: F64 = 1.0) -> Affine {
+  (low, high) = if factor < 0.0 { (other.high, other.low) } else { (other.low, other.high) }
+  Affine {
+    center: @center + other.center * factor,
+    slopes: arrays.filled_by(index => @slopes[index] + other.slopes[index] * factor),
+    error: @error + other.error * factor.abs(),
+    low: @low + low * factor,
+    high: @high + high * factor,
+  }
+}
+
+pub fn Affine.times(self, other: Affine) -> Affine {
+  var product = @scale(other.center).plus(other.shift(-other.center), @center)
+  product.error += @radius() * other.radius()
+
+  // An unknown's square only runs from 0 to 1.
+  for index in 0..most_unknowns {
+    half_square = @slopes[index] * other.slopes[index] / 2.0
+    product.center += half_square
+    product.error -= half_square.abs()
+  }
+
+  (a, b, c, d) = (@low * other.low, @low * other.high, @high * other.low, @high * other.high)
+  product.within(min(min(a, b), min(c, d)), max(max(a, b), max(c, d)))
+}
+
+// It's none unless the quantity is surely positive.
+pub fn Affine.reciprocal(self) -> Affine? {
+  if not (@low > 0.0) { return none }
+
+  // The curve lies between its chord and the tangent that's parallel to that.
+  (chord, tangent) = (1.0 / @low + 1.0 / @high, 2.0 / (@low * @high).sqrt())
+  var line = @scale(-1.0 / (@low * @high)).shift((chord + tangent) / 2.0)
+  line.error += (chord - tangent).abs() / 2.0
+  line.within(1.0 / @high, 1.0 / @low)
+}
