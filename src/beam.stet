@@ -1,6 +1,8 @@
 // How shear and twisting forces flow through a section's walls, by the theory of thin-walled beams
 // that are free to warp. Forces are in newtons and lengths in millimeters. The z axis points at the
 // viewer, so a positive torque is counterclockwise.
+//
+// envelope.stet bounds these results and the stresses in loads.stet, so it has to change with them.
 import ./bending { Inertia, Line, x_axis, y_axis }
 import ./cells { Layout }
 import ./circulation { Factors, Plan }

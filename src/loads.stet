@@ -34,12 +34,17 @@ pub data Response { twist: F64, stresses: List<F64> }
 
 pub fn Response.peak_stress(self) -> F64 { @stresses.max() else panic("a section has a strip") }
 
-const mm_per_meter = 1000.0
+pub const mm_per_meter = 1000.0
 
 const root_three: F64 = 3.0.sqrt()
 
-fn LoadCase.shear_force(self) -> Vector {
+pub fn LoadCase.shear_force(self) -> Vector {
   if @shear is some(shear) { shear.force } else { Vector.zero() }
+}
+
+// The integral of the bending stress times position, in N·mm.
+pub fn LoadCase.first_moment(self) -> Vector {
+  Vector { x: -@moment_y, y: @moment_x }.scale(mm_per_meter)
 }
 
 // The whole torque about the shear center, in N·mm.
@@ -68,7 +73,7 @@ pub fn LoadCase.response(self, beam: Beam, properties: Properties, material: Mat
   force = @shear_force()
   torque = @total_torque(beam, properties)
   shear_gradient = inertia.stress_gradient(force)
-  gradient = inertia.stress_gradient(Vector { x: -@moment_y, y: @moment_x }.scale(mm_per_meter))
+  gradient = inertia.stress_gradient(@first_moment())
   axial_stress = @axial / inertia.area
   twist_gradient = torque / properties.torsion_constant
 

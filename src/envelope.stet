@@ -1,0 +1,298 @@
+// The mechanics of beam.stet and loads.stet, for a whole range of thicknesses at once. Mirrored
+// walls have to be equal, so x and y are the principal axes, and the shear center is on the
+// mirror's line.
+import ./affine { Affine, zero }
+import ./beam { Beam }
+import ./bending { Inertia, Line, x_axis, y_axis }
+import ./cells { Border }
+import ./geometry { Vector }
+import ./loads { LoadCase, Material, mm_per_meter }
+import ./quadratic { Quadratic }
+import ./symmetry { Axis }
+
+// A Quadratic whose terms vary with the thicknesses.
+data Curve { constant: Affine = zero, linear: Affine = zero, square: Affine = zero }
+
+fn Curve.at(self, s: F64) -> Affine { @constant.plus(@linear, s).plus(@square, s * s) }
+
+fn Curve.center(self) -> Quadratic {
+  Quadratic { constant: @constant.center, linear: @linear.center, square: @square.center }
+}
+
+fn Curve.mean(self) -> Affine { @constant.plus(@linear, 0.5).plus(@square, 1.0 / 3.0) }
+
+// Bending whose stress changes along `direction`.
+data Bending {
+  direction: Vector,
+  // The centroid's coordinate in that direction.
+  centroid: Affine,
+  per_second_moment: Affine,
+  // The flows from a shear force that's equal to the second moment.
+  flows: List<Curve>,
+}
+
+// Each `per_` is a reciprocal.
+pub type Envelope {
+  beam: read Beam,
+  thicknesses: List<Affine>,
+  per_thickness: List<Affine>,
+  per_area: Affine,
+  bendings: List<Bending>,
+  per_torsion_constant: Affine,
+  // The flows from a torque that's equal to the torsion constant.
+  twisting_flows: List<Affine>,
+  // The pivot is a point on the mirror's line, and `across` is square to that line. The moment
+  // about the pivot is that of a unit force, which acts that way through the shear center.
+  pivot: Vector,
+  across: Vector,
+  moment_per_shear: Affine,
+}
+
+// Takes a thickness for each strip. Returns none if the ranges are too wide to say anything about.
+pub fn enclose(beam: Beam, axis: Axis, take thicknesses: List<Affine>, area: Affine) -> Envelope? {
+  var per_thickness = List<Affine>()
+  for thickness in thicknesses { per_thickness.push(try thickness.reciprocal()) }
+  per_area = try area.reciprocal()
+  cubes = thicknesses.map(thickness => thickness.times(thickness).times(thickness))
+  pivot = Inertia(beam.lines, thicknesses.map(thickness => thickness.center)).centroid
+  directions = if axis is :vertical { [x_axis, y_axis] } else { [y_axis, x_axis] }
+
+  var bendings = List<Bending>()
+  for direction in directions {
+    (first, second) = moments(beam.lines, thicknesses, cubes, pivot, direction)
+    offset = first.times(per_area)
+    centroid = offset.shift(pivot.dot(direction))
+    var flows = open_flows(beam, thicknesses, centroid, direction)
+    cell_flows = try circulate(beam, per_thickness, flows.map(flow => flow.mean()), 0.0)
+    for strip, edit flow in flows {
+      flow.constant = flow.constant.plus(strip_flow(beam.layout.borders[strip], cell_flows))
+    }
+
+    per_second_moment = try second.minus(first.times(offset)).reciprocal()
+    bendings.push(Bending { direction, centroid, per_second_moment, flows })
+  }
+
+  cells = beam.layout.cells
+  twisting = try circulate(beam, per_thickness, thicknesses.map(_ => zero), 1.0)
+  var torsion_constant = zero
+  for index, cell in cells {
+    torsion_constant = torsion_constant.plus(twisting[index], 2.0 * cell.area)
+  }
+
+  for strip, line in beam.lines {
+    torsion_constant = torsion_constant.plus(cubes[strip], line.length / 3.0)
+  }
+
+  Envelope {
+    beam,
+    thicknesses,
+    per_thickness,
+    per_area,
+    per_torsion_constant: try torsion_constant.reciprocal(),
+    twisting_flows: beam.layout.borders.map(border => strip_flow(border, twisting)),
+    pivot,
+    across: directions[0],
+    moment_per_shear: bendings[0].moment_about(pivot, beam.lines, cubes),
+    bendings,
+  }
+}
+
+// The first and second moments of the distance from `pivot` along `direction`.
+fn moments(
+  lines: [Line],
+  thicknesses: [Affine],
+  cubes: [Affine],
+  pivot: Vector,
+  direction: Vector,
+) -> (Affine, Affine) {
+  var first = zero, second = zero
+  for strip, line in lines {
+    (middle, span) =
+      ((line.middle() - pivot).dot(direction), (line.end - line.start).dot(direction))
+    first = first.plus(thicknesses[strip], line.length * middle)
+    second = second
+      .plus(thicknesses[strip], line.length * (middle * middle + span * span / 12.0))
+      .plus(cubes[strip], line.length * line.normal.dot(direction).powi(2) / 12.0)
+  }
+
+  (first, second)
+}
+
+fn open_flows(
+  beam: Beam,
+  thicknesses: [Affine],
+  centroid: Affine,
+  direction: Vector,
+) -> List<Curve> {
+  var flows = List.filled_by(beam.lines.size, strip => {
+    line = beam.lines[strip]
+    area = thicknesses[strip].scale(line.length)
+    Curve {
+      linear: area.times(centroid.shift(-line.start.dot(direction))),
+      square: area.scale(-(line.end - line.start).dot(direction) / 2.0),
+    }
+  })
+
+  var surplus = List.filled(beam.section.joints.size, zero)
+  for index, strip in beam.section.strips {
+    surplus[strip.to] = surplus[strip.to].plus(flows[index].at(1.0))
+  }
+
+  for branch in reverse beam.section.tree {
+    drained = surplus[branch.child]
+    runs_inward = beam.section.strips[branch.strip].from == branch.child
+    flows[branch.strip].constant = if runs_inward { drained } else { drained.scale(-1.0) }
+    surplus[branch.parent] = surplus[branch.parent].plus(drained)
+  }
+
+  flows
+}
+
+// The cells whose flows pass through a strip, each with 1 if it runs the strip's way, or else -1.
+fn sides(border: Border) -> List<(Size, F64)> {
+  if border.left == border.right { return [] }
+  [(border.left, 1.0), (border.right, -1.0)].filter_map(
+    ((side, sign)) => side.map(cell => (cell, sign))
+  )
+}
+
+fn strip_flow(border: Border, cell_flows: [Affine]) -> Affine {
+  var flow = zero
+  for (cell, sign) in sides(border) { flow = flow.plus(cell_flows[cell], sign) }
+  flow
+}
+
+// The flow in each cell that, added to the strips' mean flows, gives every cell this twist
+// gradient. It's found by Gauss-Jordan elimination, with each cell's missing slip at the end of its
+// row.
+fn circulate(
+  beam: Beam,
+  per_thickness: [Affine],
+  means: [Affine],
+  twist_gradient: F64,
+) -> List<Affine>? {
+  count = beam.layout.cells.size
+  var rows = beam.layout.cells.map(cell => {
+    List.filled(count, zero) + [zero.shift(2.0 * cell.area * twist_gradient)]
+  })
+
+  for strip, border in beam.layout.borders {
+    flexibility = per_thickness[strip].scale(beam.lines[strip].length)
+    for (cell, sign) in sides(border) {
+      edit row = rows[cell]
+      row[count] = row[count].plus(means[strip].times(flexibility), -sign)
+      for (other, other_sign) in sides(border) {
+        row[other] = row[other].plus(flexibility, sign * other_sign)
+      }
+    }
+  }
+
+  for cell in 0..count {
+    per_pivot = try rows[cell][cell].reciprocal()
+    for column in cell + 1..=count {
+      entry = rows[cell][column].times(per_pivot)
+      for other, edit row in rows {
+        row[column] = if other == cell { entry } else { row[column].minus(row[cell].times(entry)) }
+      }
+    }
+  }
+
+  rows.map(row => row[count])
+}
+
+// The moment of all that carries a unit force: the flows along the walls, and the shear across
+// them.
+fn Bending.moment_about(self, pivot: Vector, lines: [Line], cubes: [Affine]) -> Affine {
+  var moment = zero
+  for strip, line in lines {
+    arm = line.middle() - pivot
+    moment = moment
+      .plus(@flows[strip].mean(), arm.cross(line.end - line.start))
+      .plus(cubes[strip], arm.cross(line.normal) * line.length * line.normal.dot(@direction) / 12.0)
+  }
+
+  moment.times(@per_second_moment)
+}
+
+// The whole torque about the shear center, over the torsion constant.
+fn Envelope.twist_gradient(self, load: LoadCase) -> Affine {
+  var torque = zero.shift(load.torque * mm_per_meter)
+  if load.shear is some(shear) {
+    arm = shear.at.mm_from(@beam.section.joints[0].at) - @pivot
+    torque = torque.shift(arm.cross(shear.force)).plus(@moment_per_shear, -shear.force.dot(@across))
+  }
+
+  torque.times(@per_torsion_constant)
+}
+
+// A Response's twist, and a quantity for each of its stresses that's no larger than it.
+pub fn Envelope.response(self, load: LoadCase, material: Material) -> (Affine, List<Affine>) {
+  twist_gradient = @twist_gradient(load)
+  twist = twist_gradient.scale((mm_per_meter / material.shear_modulus).to_degrees())
+  (twist, List.filled_by(@thicknesses.size, strip => @stress(load, twist_gradient, strip)))
+}
+
+fn Envelope.stress(self, load: LoadCase, twist_gradient: Affine, strip: Size) -> Affine {
+  (line, thickness) = (@beam.lines[strip], @thicknesses[strip])
+  (first_moment, force) = (load.first_moment(), load.shear_force())
+  (s, side) = @worst_place(load, twist_gradient.center, strip)
+  var normal = @per_area.scale(load.axial), across = zero
+  var flow = twist_gradient.times(@twisting_flows[strip])
+  for way in @bendings {
+    facing = line.normal.dot(way.direction)
+    distance = thickness.scale(side * facing / 2.0)
+      .shift(line.start.mix(line.end, s).dot(way.direction))
+      .minus(way.centroid)
+    normal = normal.plus(distance.times(way.per_second_moment), first_moment.dot(way.direction))
+    flow = flow.plus(way.flows[strip].at(s).times(way.per_second_moment), force.dot(way.direction))
+    across = across.plus(way.per_second_moment, force.dot(way.direction) * facing / 8.0)
+  }
+
+  shear = flow.times(@per_thickness[strip]).plus(twist_gradient.times(thickness), -side)
+  von_mises(normal, shear, across.times(thickness.times(thickness)))
+}
+
+const parts_of_a_wall = 32
+
+// About where the stress peaks in the middle of the ranges: how far along the strip, and 1 for its
+// left face or -1 for its right. Any place gives a true bound, but this one gives a close one.
+fn Envelope.worst_place(self, load: LoadCase, twist_gradient: F64, strip: Size) -> (F64, F64) {
+  (line, thickness) = (@beam.lines[strip], @thicknesses[strip].center)
+  var gradient = Vector.zero(), at_origin = load.axial * @per_area.center
+  var flow = Quadratic { constant: twist_gradient * @twisting_flows[strip].center }
+  for way in @bendings {
+    per_moment = way.per_second_moment.center
+    slope = load.first_moment().dot(way.direction) * per_moment
+    gradient += way.direction.scale(slope)
+    at_origin -= slope * way.centroid.center
+    force = load.shear_force().dot(way.direction)
+    flow = flow.plus(way.flows[strip].center().scale(force * per_moment))
+  }
+
+  var place = (0.0, 1.0), peak = 0.0
+  for side in [1.0, -1.0] {
+    for index in 0..=parts_of_a_wall {
+      s = F64(index) / F64(parts_of_a_wall)
+      point = line.start.mix(line.end, s) + line.normal.scale(side * thickness / 2.0)
+      normal = at_origin + gradient.dot(point)
+      shear = flow.at(s) / thickness - side * twist_gradient * thickness
+      squared = normal * normal + 3.0 * shear * shear
+      if squared > peak {
+        peak = squared
+        place = (s, side)
+      }
+    }
+  }
+
+  place
+}
+
+// The von Mises stress is the length of a vector, so it's at least that vector's part along any one
+// direction. This takes the direction that it has at the center.
+fn von_mises(normal: Affine, shear: Affine, across: Affine) -> Affine {
+  size = (normal.center.powi(2) + 3.0 * shear.center.powi(2) + 3.0 * across.center.powi(2)).sqrt()
+  if size == 0.0 { return zero }
+  normal.scale(normal.center / size)
+    .plus(shear, 3.0 * shear.center / size)
+    .plus(across, 3.0 * across.center / size)
+}

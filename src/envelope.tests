@@ -1,0 +1,44 @@
+import random
+import ./mirrored_designs { random_mirrored_design }
+
+// The least that the quantity can be, with its unknowns at these values.
+fn floor(quantity: Affine, unknowns: [F64]) -> F64 {
+  var line = quantity.center
+  for index, unknown in unknowns { line += quantity.slopes[index] * unknown }
+  max(line - quantity.error, quantity.low)
+}
+
+test "the bounds never overstate a twist or a stress, and are close for a single mix" (seed: u64) {
+  var rng = random.new(seed)
+  mirrored = random_mirrored_design(seed, most_strips: 8, most_mixes: 1e12)
+  (drawing, width) = (mirrored.design, each(0.0, 0.01, 0.3, 3.0))
+  duty = drawing.duty else panic("it has load cases")
+  lows = List.filled_by(8, _ => 1.0 + 3.0 * rng.float())
+  ranges = mirrored.pair_of.map(pair => Affine.between(lows[pair], lows[pair] + width, pair))
+  var area = zero
+  for strip, line in drawing.beam.lines { area = area.plus(ranges[strip], line.length) }
+
+  axis: Axis = if mirrored.is_vertical { :vertical } else { :horizontal }
+  found = enclose(drawing.beam, axis, ranges, area)
+  expect found is not none or width > 0.01
+  bounds = found else return
+
+  for _ in 0..10 {
+    unknowns = lows.map(_ => [-1.0, 1.0, 2.0 * rng.float() - 1.0][rng.below(3)])
+    mix = mirrored.pair_of.map(pair => lows[pair] + width * (unknowns[pair] + 1.0) / 2.0)
+    for load in duty.cases {
+      actual = load.response(drawing.beam, drawing.beam.properties(mix), drawing.material)
+      (twist, stresses) = bounds.response(load, drawing.material)
+      for sign in [1.0, -1.0] {
+        gap = (sign * actual.twist - floor(twist.scale(sign), unknowns))
+          / (1.0 + actual.twist.abs())
+        expect gap >= -1e-10 and (width > 0.0 or gap <= 1e-10)
+      }
+
+      for strip, stress in stresses {
+        gap = (actual.stresses[strip] - floor(stress, unknowns)) / (1.0 + actual.peak_stress())
+        expect gap >= -1e-11 and (width > 0.0 or gap <= 0.002)
+      }
+    }
+  }
+}
