@@ -1,0 +1,66 @@
+// Picks one amount from each of several lists, for the least total that reaches a target.
+//
+// It lists the totals of each half of the lists, and matches those up. That takes about the square
+// root of the time that trying every choice would, and far less if many totals are the same.
+
+// `picks` has a position in each list.
+pub data Choice { total: F64, picks: List<Size> }
+
+pub type TooMany {}
+
+// A total, and the number of the choice that gives it. That has a digit for each list.
+data Subtotal { total: F64, number: Int }
+
+// Returns none if no total reaches the target. It fails if a half has more than `most` totals.
+pub fn least_reaching(lists: [List<F64>], target: F64, most: Int) -> Choice? {
+  (front, back) = (lists[..lists.size / 2], lists[lists.size / 2..])
+  (firsts, seconds) = (subtotals(front, most), subtotals(back, most))
+  var least = F64.infinity(), numbers: (Int, Int)? = none
+  for first in firsts {
+    reaching = seconds.partition_point(other => first.total + other.total < target)
+    second = seconds.get(reaching) else continue
+    if first.total + second.total < least {
+      least = first.total + second.total
+      numbers = (first.number, second.number)
+    }
+  }
+
+  (in_front, in_back) = try numbers
+  Choice { total: least, picks: picks(front, in_front) + picks(back, in_back) }
+}
+
+// Totals that only differ in this many last bits count as one.
+const rounding_bits = 10
+
+// Each different total, in rising order.
+fn subtotals(lists: [List<F64>], most: Int) -> List<Subtotal> {
+  var found: List<Subtotal> = [Subtotal { total: 0.0, number: 0 }]
+  for amounts in reverse lists {
+    var next = List<Subtotal>()
+    for pick, amount in amounts {
+      for earlier in found {
+        next.push(Subtotal {
+          total: earlier.total + amount,
+          number: earlier.number * amounts.size + pick,
+        })
+      }
+    }
+
+    next.sort_by(subtotal => subtotal.total)
+    next.dedup_by(subtotal => subtotal.total.bits() >> rounding_bits)
+    if next.size > most { fail TooMany {} }
+    found = next
+  }
+
+  found
+}
+
+fn picks(lists: [List<F64>], number: Int) -> List<Size> {
+  var digits = List<Size>(), rest = number
+  for amounts in lists {
+    digits.push(rest % amounts.size)
+    rest /= amounts.size
+  }
+
+  digits
+}

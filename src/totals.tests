@@ -1,0 +1,23 @@
+import random
+
+test "it finds the least of all the totals that reach the target" (seed: u64) {
+  var rng = random.new(seed), all_totals: List<F64> = [0.0]
+  lists =
+    List.filled_by(1 + rng.below(6), _ => List.filled_by(1 + rng.below(4), _ => F64(rng.below(30))))
+  for amounts in lists {
+    all_totals = all_totals.flat_map(total => amounts.map(amount => total + amount))
+  }
+
+  target = F64(rng.below(25 * lists.size))
+  found = least_reaching(lists, target, most: 64)
+  expect found?.total == all_totals.filter(total => total >= target).min()
+  if found is some(choice) {
+    expect List.filled_by(lists.size, list => lists[list][choice.picks[list]]).sum() == choice.total
+  }
+}
+
+test "only different totals count toward the most that it may list" {
+  lists = List.filled(8, List.filled_by(31, pick => F64(pick)))
+  expect least_reaching(lists, 99.5, most: 121)?.total == 100.0
+  expect least_reaching(lists, 99.5, most: 120) fails TooMany {}
+}
