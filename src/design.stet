@@ -35,6 +35,11 @@ pub fn Wall.thicker(self, step: Thickness, now: Thickness, steps: Int) -> Thickn
   if next > now { next } else { none }
 }
 
+// How many times the wall can get one step thinner, from how it's drawn.
+pub fn Wall.steps_to_lose(self, step: Thickness) -> Int {
+  max(@drawn.ceil_div(step) - @minimum.ceil_div(step), 0)
+}
+
 // What the section has to withstand.
 pub data Duty { limits: Limits, cases: List<LoadCase> } where cases.size > 0
 

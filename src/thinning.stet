@@ -7,11 +7,12 @@
 // at once, and last it trims whatever it still can.
 //
 // A mirrored section is also searched with its mirrored walls kept equal, and the lightest result
-// wins.
+// wins. If it's small, an exhaustive search then makes sure that no such mix is lighter.
 import parallel
 import ./annealing
 import ./candidate { Candidate }
 import ./design { Design, Thickness }
+import ./exhaustive
 import ./symmetry { Group, Mirror }
 
 const rounds = 9
@@ -24,13 +25,21 @@ pub fn thin(design: Design, trials: Int) -> List<Thickness>? {
   claim if result is some(thinned) { design.permits(thinned) }
 
   drawn = try candidate.evaluate(design, design.drawn())
+  mirrors = symmetry.mirrors(design)
   var choices: List<List<Mirror>> = [[]]
-  for mirror in symmetry.mirrors(design) { choices.append(choices.map(kept => kept + [mirror])) }
+  for mirror in mirrors { choices.append(choices.map(kept => kept + [mirror])) }
 
   found = parallel.map(choices, kept => search(design, kept, drawn, trials))
-  lightest =
+  var best =
     found.min_by(choice => choice.area) else panic("there's always a search with no mirror")
-  lightest.thicknesses
+  if exhaustive.can_search(design) {
+    for mirror in mirrors {
+      lighter = exhaustive.lightest(design, mirror, best.area) else continue
+      best = polish(design, symmetry.groups(design.walls.size, []), lighter, trials)
+    }
+  }
+
+  best.thicknesses
 }
 
 // Keeps each wall equal to its images in these mirrors, and then lets them differ.

@@ -1,0 +1,60 @@
+// Finds the very lightest mix in which a small section's mirrored walls are equal, by branch and
+// bound. There can be trillions, but each is either tried or ruled out, and it never stops early.
+import ./affine
+import ./candidate { Candidate }
+import ./design { Design }
+import ./mixes { Mixes }
+import ./symmetry { Group, Mirror }
+
+// At the usual step and minimum, that's a wall of 13 mm.
+const most_steps = 120
+
+// Areas that differ by less than this fraction count as equal.
+const tie = 1e-9
+
+pub fn can_search(design: Design) -> Bool {
+  design.walls.size <= affine.most_unknowns
+    and design.walls.all(wall => wall.steps_to_lose(design.step) <= most_steps)
+}
+
+// Returns none if no such mix is adequate and lighter than `area_to_beat`.
+pub fn lightest(design: Design, mirror: Mirror, area_to_beat: F64) -> Candidate? {
+  require can_search(design)
+  claim if result is some(choice) {
+    design.permits(choice.thicknesses) and design.is_adequate(choice.thicknesses)
+  }
+
+  mirrored = Mixes(design, mirror)
+  var best: Candidate? = none, pending: List<mixes.Block> = [mirrored.whole()]
+  while pending.pop() is some(next) {
+    best_area = best?.area else area_to_beat
+    most_area = best_area * (1.0 - tie)
+    block = mirrored.narrow(next, most_area) else continue
+    possible = mirrored.lightest_possible(block, best_area) catch _ {
+      pending.append(mirrored.halves(block))
+      continue
+    }
+
+    mix = possible else continue
+    if mix.total > most_area { continue }
+    match evaluate(design, mirrored.groups, mix.picks) {
+      some(lighter) => best = lighter
+      none => pending.append(mirrored.halves(block))
+    }
+  }
+
+  best
+}
+
+fn evaluate(design: Design, groups: [Group], steps_lost: [Size]) -> Candidate? {
+  claim if result is some(choice) {
+    design.permits(choice.thicknesses) and design.is_adequate(choice.thicknesses)
+  }
+
+  var thicknesses = design.drawn()
+  for index, group in groups {
+    design.move_walls(edit thicknesses, group, -steps_lost[index])
+  }
+
+  candidate.evaluate(design, thicknesses)
+}

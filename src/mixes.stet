@@ -1,0 +1,202 @@
+// The mixes of thicknesses in which a section's mirrored walls are equal, and how to rule them out
+// a block at a time.
+import ./affine { Affine, most_unknowns }
+import ./design { Design, Wall }
+import ./envelope
+import ./geometry { to_mm }
+import ./symmetry { Axis, Group, Mirror }
+import ./totals { Choice }
+
+// A bound has to be past a limit by this fraction, so that rounding doesn't rule a mix out.
+const margin = 1e-10
+
+// This keeps the lists of areas to some tens of megabytes. A block that has more is just split.
+const most_areas_listed = 30_000
+
+// How many steps a group may lose, from its thickness as drawn.
+data Span { fewest: Int, most: Int }
+
+// The mixes with each group in its span.
+pub type Block {
+  spans: List<Span>,
+  // None of them is adequate with less area than this.
+  least_area: F64 = 0.0,
+  // The fraction by which each span moves the area, plus that for the tightest stress or twist.
+  influences: [F64; most_unknowns] = [1.0; most_unknowns],
+}
+
+pub type Mixes { design: read Design, axis: Axis, pub readonly groups: List<Group> }
+
+pub fn Mixes.new(design: Design, mirror: Mirror) -> Mixes {
+  Mixes { design, axis: mirror.axis, groups: symmetry.groups(design.walls.size, [mirror]) }
+}
+
+pub fn Mixes.whole(self) -> Block {
+  spans = List.filled_by(@groups.size, group => {
+    Span { fewest: 0, most: @wall(group).steps_to_lose(@design.step) }
+  })
+
+  Block { spans }
+}
+
+fn Mixes.wall(self, group: Size) -> Wall { @design.walls[@groups[group][0]] }
+
+fn Mixes.length(self, group: Size) -> F64 {
+  @groups[group].sum(wall => @design.beam.lines[wall].length)
+}
+
+// In mm.
+fn Mixes.thickness(self, group: Size, steps_lost: Int) -> F64 {
+  wall = @wall(group)
+  if steps_lost == 0 { return to_mm(wall.drawn) }
+  to_mm(wall.thinner(@design.step, wall.drawn, steps_lost) else panic("it has steps to lose"))
+}
+
+// Each group's thickness, as an unknown.
+fn Mixes.ranges(self, block: Block) -> List<Affine> {
+  List.filled_by(@groups.size, group => {
+    span = block.spans[group]
+    Affine.between(@thickness(group, span.most), @thickness(group, span.fewest), group)
+  })
+}
+
+// Returns a part of the block that has all its adequate mixes of up to `most_area`, or none if it
+// surely has no such mix.
+pub fn Mixes.narrow(self, take block: Block, most_area: F64) -> Block? {
+  ranges = @ranges(block)
+  var area = affine.zero
+  for group, range in ranges { area = area.plus(range, @length(group)) }
+
+  block.least_area = max(block.least_area, area.low)
+  if block.least_area > min(most_area, area.high * (1.0 + margin)) { return none }
+  block = try @keep_within(block, ranges, area, most_area)
+
+  usages = @usages(ranges, area.within(block.least_area, most_area))
+  for usage in usages {
+    block = try @keep_within(block, ranges, usage, 1.0 + margin)
+    block.least_area = max(block.least_area, least_area(area, usage, 1.0 + margin))
+    if block.least_area > most_area { return none }
+  }
+
+  tightest = usages.max_by(usage => usage.center) else affine.zero
+  for group, edit influence in block.influences {
+    influence =
+      area.slopes[group] / area.center + tightest.slopes[group].abs() / max(tightest.center, 1.0)
+  }
+
+  block
+}
+
+// Lower bounds on the stresses and twists, as fractions of their limits. It leaves out those that
+// rule nothing out.
+fn Mixes.usages(self, ranges: [Affine], area: Affine) -> List<Affine> {
+  duty = @design.duty else return []
+  var thicknesses = List.filled(@design.walls.size, affine.zero), usages = List<Affine>()
+  for index, group in @groups {
+    for wall in group { thicknesses[wall] = ranges[index] }
+  }
+
+  bounds = envelope.enclose(@design.beam, @axis, thicknesses, area) else return []
+  for load in duty.cases {
+    (twist, stresses) = bounds.response(load, @design.material)
+    for stress in stresses { usages.push(stress.scale(1.0 / duty.limits.stress)) }
+    for sign in [1.0, -1.0] { usages.push(twist.scale(sign / duty.limits.twist)) }
+  }
+
+  usages.retain(usage => usage.high > 1.0)
+  usages
+}
+
+// Drops from the ends of each span the thicknesses that put the quantity over its limit, whatever
+// the other groups do. Returns none if that leaves nothing.
+fn Mixes.keep_within(
+  self,
+  take block: Block,
+  ranges: [Affine],
+  quantity: Affine,
+  limit: F64,
+) -> Block? {
+  slack = limit - (quantity.center - quantity.radius())
+  if slack < 0.0 or quantity.low > limit { return none }
+
+  for group, edit span in block.spans {
+    (range, slope) = (ranges[group], quantity.slopes[group])
+    if 2.0 * slope.abs() <= slack { continue }
+
+    reach = slack / slope.abs() * range.radius()
+    loop {
+      if slope > 0.0 and @thickness(group, span.fewest) > range.low + reach {
+        span.fewest += 1
+      } else if slope < 0.0 and @thickness(group, span.most) < range.high - reach {
+        span.most -= 1
+      } else {
+        break
+      }
+
+      if span.fewest > span.most { return none }
+    }
+  }
+
+  block
+}
+
+// The least area that could bring the quantity down to its limit. From the thinnest mix, it adds
+// metal where that helps most.
+fn least_area(area: Affine, quantity: Affine, limit: F64) -> F64 {
+  var least = area.low, excess = quantity.center - quantity.slopes.sum() - quantity.error - limit
+  if not (excess > 0.0) { return least }
+
+  var helpful = List<(F64, F64)>()
+  for group, slope in quantity.slopes {
+    if slope < 0.0 { helpful.push((-2.0 * slope, 2.0 * area.slopes[group])) }
+  }
+
+  helpful.sort_by(((relief, cost)) => cost / relief)
+  for (relief, cost) in helpful {
+    if relief >= excess { return least + cost * excess / relief }
+    least += cost
+    excess -= relief
+  }
+
+  least
+}
+
+// The block's lightest mix that has area enough to be adequate. Its picks are the steps that each
+// group loses. It fails with TooMany if the block's areas lie so close together that many are sure
+// to be under `best_area`, since it's then quicker to split the block.
+pub fn Mixes.lightest_possible(self, block: Block, best_area: F64) -> Choice? {
+  areas = List.filled_by(@groups.size, group => {
+    (span, length) = (block.spans[group], @length(group))
+    List.filled_by(
+      span.most - span.fewest + 1,
+      pick => length * @thickness(group, span.fewest + pick),
+    )
+  })
+
+  spread = areas.sum(falling => falling[0] - falling[falling.size - 1])
+  most = (spread / (best_area - block.least_area)).to_int_clamped(1, most_areas_listed)
+  var choice = try totals.least_reaching(areas, block.least_area * (1.0 - margin), most)
+  for group, span in block.spans { choice.picks[group] += span.fewest }
+  choice
+}
+
+// Splits the span that does most to loosen the bounds, and puts the thinner half last. A single mix
+// has no halves.
+pub fn Mixes.halves(self, block: Block) -> List<Block> {
+  var scores = List<(F64, Size)>()
+  for group, range in @ranges(block) {
+    if range.low == range.high { continue }
+
+    // Any span would be right. Cubing was quickest on the hardest sections that were tried.
+    scores.push((range.radius() / range.center * block.influences[group].powi(3), group))
+  }
+
+  (_, chosen) = scores.max() else return []
+  span = block.spans[chosen]
+  middle = (span.fewest + span.most) / 2
+  [Span { ..span, most: middle }, Span { ..span, fewest: middle + 1 }].map(part => {
+    var half = copy block
+    half.spans[chosen] = part
+    half
+  })
+}
