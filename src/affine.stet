@@ -77,3 +77,18 @@ pub fn Affine.reciprocal(self) -> Affine? {
   line.error += (chord - tangent).abs() / 2.0
   line.within(1.0 / @high, 1.0 / @low)
 }
+
+// A quantity that's surely positive.
+pub type Divisor { pub readonly value: Affine, pub readonly inverse: Affine }
+
+pub fn Affine.divisor(self) -> Divisor? { Divisor { value: self, inverse: try @reciprocal() } }
+
+pub fn Affine.over(self, divisor: Divisor) -> Affine {
+  plain = @times(divisor.inverse)
+
+  // If the two rise together, it's closer to divide only what's left after their usual ratio.
+  ratio = @center / max(divisor.value.center, divisor.value.low)
+  by_ratio = @plus(divisor.value, -ratio).times(divisor.inverse).shift(ratio)
+  closer = if by_ratio.error < plain.error { by_ratio } else { plain }
+  closer.within(max(plain.low, by_ratio.low), min(plain.high, by_ratio.high))
+}

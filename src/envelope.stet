@@ -1,7 +1,7 @@
 // The mechanics of beam.stet and loads.stet, for a whole range of thicknesses at once. Mirrored
 // walls have to be equal, so x and y are the principal axes, and the shear center is on the
 // mirror's line.
-import ./affine { Affine, zero }
+import ./affine { Affine, Divisor, zero }
 import ./beam { Beam }
 import ./bending { Inertia, Line, x_axis, y_axis }
 import ./cells { Border }
@@ -26,19 +26,17 @@ data Bending {
   direction: Vector,
   // The centroid's coordinate in that direction.
   centroid: Affine,
-  per_second_moment: Affine,
+  second_moment: Divisor,
   // The flows from a shear force that's equal to the second moment.
   flows: List<Curve>,
 }
 
-// Each `per_` is a reciprocal.
 pub type Envelope {
   beam: read Beam,
-  thicknesses: List<Affine>,
-  per_thickness: List<Affine>,
+  thicknesses: List<Divisor>,
   per_area: Affine,
   bendings: List<Bending>,
-  per_torsion_constant: Affine,
+  torsion_constant: Divisor,
   // The flows from a torque that's equal to the torsion constant.
   twisting_flows: List<Affine>,
   // The pivot is a point on the mirror's line, and `across` is square to that line. The moment
@@ -49,9 +47,9 @@ pub type Envelope {
 }
 
 // Takes a thickness for each strip. Returns none if the ranges are too wide to say anything about.
-pub fn enclose(beam: Beam, axis: Axis, take thicknesses: List<Affine>, area: Affine) -> Envelope? {
-  var per_thickness = List<Affine>()
-  for thickness in thicknesses { per_thickness.push(try thickness.reciprocal()) }
+pub fn enclose(beam: Beam, axis: Axis, thicknesses: [Affine], area: Affine) -> Envelope? {
+  var divisors = List<Divisor>()
+  for thickness in thicknesses { divisors.push(try thickness.divisor()) }
   per_area = try area.reciprocal()
   cubes = thicknesses.map(thickness => thickness.times(thickness).times(thickness))
   pivot = Inertia(beam.lines, thicknesses.map(thickness => thickness.center)).centroid
@@ -63,17 +61,17 @@ pub fn enclose(beam: Beam, axis: Axis, take thicknesses: List<Affine>, area: Aff
     offset = first.times(per_area)
     centroid = offset.shift(pivot.dot(direction))
     var flows = open_flows(beam, thicknesses, centroid, direction)
-    cell_flows = try circulate(beam, per_thickness, flows.map(flow => flow.mean()), 0.0)
+    cell_flows = try circulate(beam, divisors, flows.map(flow => flow.mean()), 0.0)
     for strip, edit flow in flows {
       flow.constant = flow.constant.plus(strip_flow(beam.layout.borders[strip], cell_flows))
     }
 
-    per_second_moment = try second.minus(first.times(offset)).reciprocal()
-    bendings.push(Bending { direction, centroid, per_second_moment, flows })
+    second_moment = try second.minus(first.times(offset)).divisor()
+    bendings.push(Bending { direction, centroid, second_moment, flows })
   }
 
   cells = beam.layout.cells
-  twisting = try circulate(beam, per_thickness, thicknesses.map(_ => zero), 1.0)
+  twisting = try circulate(beam, divisors, thicknesses.map(_ => zero), 1.0)
   var torsion_constant = zero
   for index, cell in cells {
     torsion_constant = torsion_constant.plus(twisting[index], 2.0 * cell.area)
@@ -85,10 +83,9 @@ pub fn enclose(beam: Beam, axis: Axis, take thicknesses: List<Affine>, area: Aff
 
   Envelope {
     beam,
-    thicknesses,
-    per_thickness,
+    thicknesses: divisors,
     per_area,
-    per_torsion_constant: try torsion_constant.reciprocal(),
+    torsion_constant: try torsion_constant.divisor(),
     twisting_flows: beam.layout.borders.map(border => strip_flow(border, twisting)),
     pivot,
     across: directions[0],
@@ -167,7 +164,7 @@ fn strip_flow(border: Border, cell_flows: [Affine]) -> Affine {
 // row.
 fn circulate(
   beam: Beam,
-  per_thickness: [Affine],
+  thicknesses: [Divisor],
   means: [Affine],
   twist_gradient: F64,
 ) -> List<Affine>? {
@@ -177,7 +174,7 @@ fn circulate(
   })
 
   for strip, border in beam.layout.borders {
-    flexibility = per_thickness[strip].scale(beam.lines[strip].length)
+    flexibility = thicknesses[strip].inverse.scale(beam.lines[strip].length)
     for (cell, sign) in sides(border) {
       edit row = rows[cell]
       row[count] = row[count].plus(means[strip].times(flexibility), -sign)
@@ -188,9 +185,9 @@ fn circulate(
   }
 
   for cell in 0..count {
-    per_pivot = try rows[cell][cell].reciprocal()
+    diagonal = try rows[cell][cell].divisor()
     for column in cell + 1..=count {
-      entry = rows[cell][column].times(per_pivot)
+      entry = rows[cell][column].over(diagonal)
       for other, edit row in rows {
         row[column] = if other == cell { entry } else { row[column].minus(row[cell].times(entry)) }
       }
@@ -211,7 +208,7 @@ fn Bending.moment_about(self, pivot: Vector, lines: [Line], cubes: [Affine]) -> 
       .plus(cubes[strip], arm.cross(line.normal) * line.length * line.normal.dot(@direction) / 12.0)
   }
 
-  moment.times(@per_second_moment)
+  moment.over(@second_moment)
 }
 
 // The whole torque about the shear center, over the torsion constant.
@@ -222,7 +219,7 @@ fn Envelope.twist_gradient(self, load: LoadCase) -> Affine {
     torque = torque.shift(arm.cross(shear.force)).plus(@moment_per_shear, -shear.force.dot(@across))
   }
 
-  torque.times(@per_torsion_constant)
+  torque.over(@torsion_constant)
 }
 
 // A Response's twist, and a quantity for each of its stresses that's no larger than it.
@@ -233,7 +230,7 @@ pub fn Envelope.response(self, load: LoadCase, material: Material) -> (Affine, L
 }
 
 fn Envelope.stress(self, load: LoadCase, twist_gradient: Affine, strip: Size) -> Affine {
-  (line, thickness) = (@beam.lines[strip], @thicknesses[strip])
+  (line, thickness) = (@beam.lines[strip], @thicknesses[strip].value)
   (first_moment, force) = (load.first_moment(), load.shear_force())
   (s, side) = @worst_place(load, twist_gradient.center, strip)
   var normal = @per_area.scale(load.axial), across = zero
@@ -243,12 +240,12 @@ fn Envelope.stress(self, load: LoadCase, twist_gradient: Affine, strip: Size) ->
     distance = thickness.scale(side * facing / 2.0)
       .shift(line.start.mix(line.end, s).dot(way.direction))
       .minus(way.centroid)
-    normal = normal.plus(distance.times(way.per_second_moment), first_moment.dot(way.direction))
-    flow = flow.plus(way.flows[strip].at(s).times(way.per_second_moment), force.dot(way.direction))
-    across = across.plus(way.per_second_moment, force.dot(way.direction) * facing / 8.0)
+    normal = normal.plus(distance.over(way.second_moment), first_moment.dot(way.direction))
+    flow = flow.plus(way.flows[strip].at(s).over(way.second_moment), force.dot(way.direction))
+    across = across.plus(way.second_moment.inverse, force.dot(way.direction) * facing / 8.0)
   }
 
-  shear = flow.times(@per_thickness[strip]).plus(twist_gradient.times(thickness), -side)
+  shear = flow.over(@thicknesses[strip]).plus(twist_gradient.times(thickness), -side)
   von_mises(normal, shear, across.times(thickness.times(thickness)))
 }
 
@@ -257,11 +254,11 @@ const parts_of_a_wall = 32
 // About where the stress peaks in the middle of the ranges: how far along the strip, and 1 for its
 // left face or -1 for its right. Any place gives a true bound, but this one gives a close one.
 fn Envelope.worst_place(self, load: LoadCase, twist_gradient: F64, strip: Size) -> (F64, F64) {
-  (line, thickness) = (@beam.lines[strip], @thicknesses[strip].center)
+  (line, thickness) = (@beam.lines[strip], @thicknesses[strip].value.center)
   var gradient = Vector.zero(), at_origin = load.axial * @per_area.center
   var flow = Quadratic { constant: twist_gradient * @twisting_flows[strip].center }
   for way in @bendings {
-    per_moment = way.per_second_moment.center
+    per_moment = way.second_moment.inverse.center
     slope = load.first_moment().dot(way.direction) * per_moment
     gradient += way.direction.scale(slope)
     at_origin -= slope * way.centroid.center
@@ -288,11 +285,18 @@ fn Envelope.worst_place(self, load: LoadCase, twist_gradient: F64, strip: Size) 
 }
 
 // The von Mises stress is the length of a vector, so it's at least that vector's part along any one
-// direction. This takes the direction that it has at the center.
+// direction. This takes the direction that it has at the center, less what's in doubt.
 fn von_mises(normal: Affine, shear: Affine, across: Affine) -> Affine {
-  size = (normal.center.powi(2) + 3.0 * shear.center.powi(2) + 3.0 * across.center.powi(2)).sqrt()
+  (a, b, c) = (sure_part(normal), sure_part(shear), sure_part(across))
+  size = (a * a + 3.0 * b * b + 3.0 * c * c).sqrt()
   if size == 0.0 { return zero }
-  normal.scale(normal.center / size)
-    .plus(shear, 3.0 * shear.center / size)
-    .plus(across, 3.0 * across.center / size)
+  normal.scale(a / size).plus(shear, 3.0 * b / size).plus(across, 3.0 * c / size)
+}
+
+fn sure_part(stress: Affine) -> F64 {
+  if stress.center > 0.0 {
+    max(stress.center - stress.error, 0.0)
+  } else {
+    min(stress.center + stress.error, 0.0)
+  }
 }

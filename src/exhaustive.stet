@@ -10,7 +10,7 @@ import ./symmetry { Group, Mirror }
 const most_steps = 120
 
 // Areas that differ by less than this fraction count as equal.
-const tie = 1e-9
+const tie = 1e-6
 
 pub fn can_search(design: Design) -> Bool {
   design.walls.size <= affine.most_unknowns

@@ -11,7 +11,7 @@ import ./totals { Choice }
 const margin = 1e-10
 
 // This keeps the lists of areas to some tens of megabytes. A block that has more is just split.
-const most_areas_listed = 30_000
+const most_areas_listed = 300_000
 
 // How many steps a group may lose, from its thickness as drawn.
 data Span { fewest: Int, most: Int }
@@ -187,8 +187,9 @@ pub fn Mixes.halves(self, block: Block) -> List<Block> {
   for group, range in @ranges(block) {
     if range.low == range.high { continue }
 
-    // Any span would be right. Cubing was quickest on the hardest sections that were tried.
-    scores.push((range.radius() / range.center * block.influences[group].powi(3), group))
+    // Any span would be right. This blend was quickest on the hardest sections that were tried.
+    width = range.radius() / range.center
+    scores.push((width * (block.influences[group] + 0.1 * width).powi(3), group))
   }
 
   (_, chosen) = scores.max() else return []

@@ -176,3 +176,10 @@ test "a small mirrored section is no heavier than any adequate mix with equal mi
     expect not is_adequate(drawing, mix)
   }
 }
+
+// The bar needs 104 mm², and equal halves would have 110.
+test "mirrored walls may differ where that's lighter" {
+  bar = "joint A -50 0\njoint B 0 0\njoint C 50 0\nstrip a A B 4\nstrip b B C 4\n"
+  drawing = input.parse(bar + "limits stress 100 twist 1\ncase pull axial 10400").design
+  expect thin_as_usual(drawing) is some(thinned) and thinned.sorted() == [1_000_000, 1_100_000]
+}

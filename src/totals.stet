@@ -44,11 +44,13 @@ fn subtotals(lists: [List<F64>], most: Int) -> List<Subtotal> {
           number: earlier.number * amounts.size + pick,
         })
       }
+
+      if next.size <= 2 * most and pick < amounts.size - 1 { continue }
+      next.sort_by(subtotal => subtotal.total)
+      next.dedup_by(subtotal => subtotal.total.bits() >> rounding_bits)
+      if next.size > most { fail TooMany {} }
     }
 
-    next.sort_by(subtotal => subtotal.total)
-    next.dedup_by(subtotal => subtotal.total.bits() >> rounding_bits)
-    if next.size > most { fail TooMany {} }
     found = next
   }
 
