@@ -1,9 +1,7 @@
 # Notes
 
 ## Open questions about the spec
-- **How light is "lightest"?** Finding the very lightest mix of thicknesses means trying them all. The program searches, and stops at a design in which no wall can lose another step. It never makes a wall thicker than it was drawn.
-- **Which stress is limited?** The spec doesn't say. It's the largest von Mises stress anywhere in a wall, from shear, twist, bending and axial force together. Buckling isn't checked, though thin walls can fail that way first.
-- **What if the section fails its limits as drawn?** Then nothing is thinned, and the report says what fails.
+- **What are "the usual step and thicknesses" in rule 9?** They're taken as at most 120 steps from each wall's minimum to how it's drawn, which is 13 mm at the defaults. Within that the search never stops early, even on the rare section for which it takes many minutes.
 
 ## Rules that must always hold
 1. A wall is thinned only if every load case still meets the stress and twist limits.
@@ -14,8 +12,11 @@
 6. A load through the shear center causes no twist.
 7. The stress that's printed for a wall is the worst anywhere in it, in any load case.
 8. The order of the lines in my file never changes the thickness that a wall gets.
+9. Where the section, its minimums and its loads are mirrored about a vertical or horizontal line, and it has at most eight strips at the usual step and thicknesses, the result is no heavier than any adequate mix in which mirrored walls are equal.
 
 ## Other rules
+- If the section fails its limits as drawn, nothing is thinned, and the report says what fails.
+- A joint still counts as mirrored if rounding has put it up to 2 nm nearer to the line, or further from it, than its image.
 - A strip that touches another anywhere but at a joint that they share counts as crossing it. Two joints in one place, a strip from a joint to itself, and a joint that no strip reaches are refused too.
 - A joint that's less than 0.1 mm from a strip, and isn't one of its ends, gets a warning. It isn't joined to that strip.
 - Lengths are rounded to a nanometer. Coordinates run from −1,000,000 to 1,000,000 mm, and thicknesses and the step from 0.001 to 1,000,000 mm. Loads run from −1e12 to 1e12, and limits and material values from 1e-6 to 1e12.
@@ -24,5 +25,5 @@
 - A wall that's drawn at or below its minimum is left as it is. A minimum that isn't a multiple of the step acts as the next multiple up.
 - A stress or a twist that's exactly at its limit passes. Limits are compared before numbers are rounded for printing.
 - A shear force stays at its point as walls are thinned, so its torque changes as the shear center moves. An axial force follows the centroid.
-- Each strip is thinned by itself, so a symmetric section may not stay symmetric.
+- Of mixes that weigh the same, a mirrored section may get an uneven one.
 - The search takes joints and strips in order of their names, so renaming them may change what it finds. The report lists them in the file's order.

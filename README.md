@@ -50,11 +50,29 @@ any order, and `#` starts a comment.
 - The beam is free to warp. Near a clamped end, an open section has further stresses.
 - The stress is the largest von Mises stress anywhere in a wall. **Buckling, fatigue and bending
   deflection aren't checked,** so choose minimum thicknesses with those in mind.
-- The thinned walls come from a search. No single wall can lose another step, but a lighter mix may
-  exist.
 
-Thinning takes about half a second for 140 strips, 20 seconds for 1,000 and 90 for 1,500. Analysis
-alone takes a few seconds for 20,000 strips (10,000 cells), and about a minute for 80,000.
+## How light the result is
+
+You can count on these:
+- Every load case still meets both limits, and no single wall can lose another step.
+- The order of the lines in your file never changes the thickness that a wall gets.
+- **A mirrored section of up to eight strips is no heavier than any adequate mix in which mirrored
+  walls are equal,** to one part in a million. Its shape, drawn thicknesses and minimums have to be
+  mirrored about a vertical or horizontal line, and its loads may be anything. No wall may be drawn
+  more than 120 steps above its minimum, which allows 13 mm at the default step and minimum.
+
+The rest comes from a search, so a lighter mix may exist. A mirrored section of any size is searched
+both with its mirrored walls equal and without, and you get an uneven mix if it finds a lighter one.
+The search can fall well short on an open section that's only nearly mirrored, if the twist limit is
+tight, so draw such a section exactly mirrored where you can.
+
+Thinning a small section usually takes under a second. Ruling out every mirrored mix took over ten
+seconds for 7 of 1,200 random sections, and several minutes or more for the worst, a flat bar in
+eight pieces. Those have many strips along the mirror's line, or cells with thick walls, and a
+coarser step or fewer strips makes them quicker. Thinning takes a second or two for 140 strips, and
+from 6 seconds for a grid of 1,000 to three minutes for a ribbed floor of 1,000. A mirrored section
+uses up to four cores. Analysis alone takes a few seconds for 20,000 strips (10,000 cells), and about
+a minute for 50,000.
 
 ## How it's checked
 
@@ -73,4 +91,7 @@ alone takes a few seconds for 20,000 strips (10,000 cells), and about a minute f
   balance, a force through the shear center causes no twist, and the twisting stiffness and shear
   center match a second method, which solves for warping.
 - No wall can lose another step. On 30 small problems, the search matches the lightest of all mixes.
+- No mirrored mix beats the result on a small mirrored section. That's compared with trying every
+  such mix, on random sections.
+- Shuffling a file's lines leaves each wall's thickness the same.
 - Reading the file, and printing the report.

@@ -45,6 +45,7 @@ fn subtotals(lists: [List<F64>], most: Int) -> List<Subtotal> {
         })
       }
 
+      // Repeats are dropped at the end, and sooner if the list grows long.
       if next.size <= 2 * most and pick < amounts.size - 1 { continue }
       next.sort_by(subtotal => subtotal.total)
       next.dedup_by(subtotal => subtotal.total.bits() >> rounding_bits)
