@@ -2,7 +2,6 @@
 //
 // It keeps track of which quantities rise and fall together, so halving the unknowns' ranges leaves
 // a quarter of the error. Over wide ranges plain bounds are often closer, so it keeps those too.
-import arrays
 
 pub const most_unknowns = 8
 
@@ -43,9 +42,11 @@ pub fn Affine.minus(self, other: Affine) -> Affine { @plus(other, -1.0) }
 // Adds `other` times `factor`.
 pub fn Affine.plus(self, other: Affine, factor: F64 = 1.0) -> Affine {
   (low, high) = if factor < 0.0 { (other.high, other.low) } else { (other.low, other.high) }
+  var slopes = @slopes
+  for index, edit slope in slopes { slope += other.slopes[index] * factor }
   Affine {
     center: @center + other.center * factor,
-    slopes: arrays.filled_by(index => @slopes[index] + other.slopes[index] * factor),
+    slopes,
     error: @error + other.error * factor.abs(),
     low: @low + low * factor,
     high: @high + high * factor,
