@@ -67,7 +67,7 @@ The search can fall well short on an open section that's only nearly mirrored, i
 tight, so draw such a section exactly mirrored where you can.
 
 Thinning a small section usually takes under a second. Ruling out every mirrored mix took over ten
-seconds for 7 of 1,200 random sections, and several minutes or more for the worst, a flat bar in
+seconds for 8 of 1,200 random sections, and about two minutes for the worst, a flat bar in
 eight pieces. Those have many strips along the mirror's line, or cells with thick walls, and a
 coarser step or fewer strips makes them quicker. Thinning takes a second or two for 140 strips, and
 from 6 seconds for a grid of 1,000 to three minutes for a ribbed floor of 1,000. A mirrored section

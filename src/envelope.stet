@@ -222,22 +222,43 @@ fn Envelope.twist_gradient(self, load: LoadCase) -> Affine {
   torque.over(@torsion_constant)
 }
 
-// A Response's twist, and a quantity for each of its stresses that's no larger than it.
-pub fn Envelope.response(self, load: LoadCase, material: Material) -> (Affine, List<Affine>) {
+// A Response's twist, and for each strip, quantities that its stress is no less than.
+pub fn Envelope.response(self, load: LoadCase, material: Material) -> (Affine, List<List<Affine>>) {
   twist_gradient = @twist_gradient(load)
-  twist = twist_gradient.scale((mm_per_meter / material.shear_modulus).to_degrees())
-  (twist, List.filled_by(@thicknesses.size, strip => @stress(load, twist_gradient, strip)))
+  stresses = List.filled_by(@thicknesses.size, strip => {
+    var bounds: List<Affine> = [@stress(load, twist_gradient, strip, faces)]
+
+    // While the torque is in doubt, the centerline can give the closer bound, as it feels that
+    // least.
+    if twist_gradient.radius() > twist_gradient.center.abs() {
+      bounds.push(@stress(load, twist_gradient, strip, centerline))
+    }
+
+    bounds
+  })
+
+  (twist_gradient.scale((mm_per_meter / material.shear_modulus).to_degrees()), stresses)
 }
 
-fn Envelope.stress(self, load: LoadCase, twist_gradient: Affine, strip: Size) -> Affine {
+// A wall's layers run from 1 at its left face to -1 at its right.
+const faces = [1.0, -1.0]
+const centerline = [0.0]
+
+fn Envelope.stress(
+  self,
+  load: LoadCase,
+  twist_gradient: Affine,
+  strip: Size,
+  layers: [F64],
+) -> Affine {
   (line, thickness) = (@beam.lines[strip], @thicknesses[strip].value)
   (first_moment, force) = (load.first_moment(), load.shear_force())
-  (s, side) = @worst_place(load, twist_gradient.center, strip)
+  (s, layer) = @worst_place(load, twist_gradient.center, strip, layers)
   var normal = @per_area.scale(load.axial), across = zero
   var flow = twist_gradient.times(@twisting_flows[strip])
   for way in @bendings {
     facing = line.normal.dot(way.direction)
-    distance = thickness.scale(side * facing / 2.0)
+    distance = thickness.scale(layer * facing / 2.0)
       .shift(line.start.mix(line.end, s).dot(way.direction))
       .minus(way.centroid)
     normal = normal.plus(distance.over(way.second_moment), first_moment.dot(way.direction))
@@ -245,15 +266,21 @@ fn Envelope.stress(self, load: LoadCase, twist_gradient: Affine, strip: Size) ->
     across = across.plus(way.second_moment.inverse, force.dot(way.direction) * facing / 8.0)
   }
 
-  shear = flow.over(@thicknesses[strip]).plus(twist_gradient.times(thickness), -side)
+  shear = flow.over(@thicknesses[strip]).plus(twist_gradient.times(thickness), -layer)
   von_mises(normal, shear, across.times(thickness.times(thickness)))
 }
 
 const parts_of_a_wall = 32
 
-// About where the stress peaks in the middle of the ranges: how far along the strip, and 1 for its
-// left face or -1 for its right. Any place gives a true bound, but this one gives a close one.
-fn Envelope.worst_place(self, load: LoadCase, twist_gradient: F64, strip: Size) -> (F64, F64) {
+// About where the stress peaks in the middle of the ranges: how far along the strip, and in which
+// layer. Any place gives a true bound, but this one gives a close one.
+fn Envelope.worst_place(
+  self,
+  load: LoadCase,
+  twist_gradient: F64,
+  strip: Size,
+  layers: [F64],
+) -> (F64, F64) {
   (line, thickness) = (@beam.lines[strip], @thicknesses[strip].value.center)
   var gradient = Vector.zero(), at_origin = load.axial * @per_area.center
   var flow = Quadratic { constant: twist_gradient * @twisting_flows[strip].center }
@@ -267,16 +294,16 @@ fn Envelope.worst_place(self, load: LoadCase, twist_gradient: F64, strip: Size) 
   }
 
   var place = (0.0, 1.0), peak = 0.0
-  for side in [1.0, -1.0] {
+  for layer in layers {
     for index in 0..=parts_of_a_wall {
       s = F64(index) / F64(parts_of_a_wall)
-      point = line.start.mix(line.end, s) + line.normal.scale(side * thickness / 2.0)
+      point = line.start.mix(line.end, s) + line.normal.scale(layer * thickness / 2.0)
       normal = at_origin + gradient.dot(point)
-      shear = flow.at(s) / thickness - side * twist_gradient * thickness
+      shear = flow.at(s) / thickness - layer * twist_gradient * thickness
       squared = normal * normal + 3.0 * shear * shear
       if squared > peak {
         peak = squared
-        place = (s, side)
+        place = (s, layer)
       }
     }
   }

@@ -35,8 +35,10 @@ test "the bounds never overstate a twist or a stress, and are close for a single
         expect gap >= -1e-10 and (width > 0.0 or gap <= 1e-10)
       }
 
-      for strip, stress in stresses {
-        gap = (actual.stresses[strip] - floor(stress, unknowns)) / (1.0 + actual.peak_stress())
+      for strip, floors in stresses {
+        least =
+          floors.map(stress => floor(stress, unknowns)).max() else panic("a strip has a bound")
+        gap = (actual.stresses[strip] - least) / (1.0 + actual.peak_stress())
         expect gap >= -1e-11 and (width > 0.0 or gap <= 0.002)
       }
     }

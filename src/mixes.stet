@@ -99,7 +99,10 @@ fn Mixes.usages(self, ranges: [Affine], area: Affine) -> List<Affine> {
   bounds = envelope.enclose(@design.beam, @axis, thicknesses, area) else return []
   for load in duty.cases {
     (twist, stresses) = bounds.response(load, @design.material)
-    for stress in stresses { usages.push(stress.scale(1.0 / duty.limits.stress)) }
+    for floors in stresses {
+      for stress in floors { usages.push(stress.scale(1.0 / duty.limits.stress)) }
+    }
+
     for sign in [1.0, -1.0] { usages.push(twist.scale(sign / duty.limits.twist)) }
   }
 
