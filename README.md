@@ -48,6 +48,8 @@ any order, and `#` starts a comment.
 - Walls are thin beside the section, and elastic. Each is a rectangle around its centerline, so
   fillets, overlaps at joints and stress concentrations are left out.
 - The beam is free to warp. Near a clamped end, an open section has further stresses.
+- A stress or a twist that's exactly at its limit passes. To allow for rounding, so does one that's
+  over by up to one part in ten billion.
 - The stress is the largest von Mises stress anywhere in a wall. **Buckling, fatigue and bending
   deflection aren't checked,** so choose minimum thicknesses with those in mind.
 

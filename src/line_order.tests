@@ -45,7 +45,8 @@ fn random_lines(seed: u64) -> List<Text> {
   lines
 }
 
-// With no room to spare, the section is exactly at its limits, where the last bit of a sum decides.
+// With the least room, the section has used up the allowance for rounding, so the last bits of a
+// sum decide.
 test "any section gets the same walls when its lines are shuffled" (seed: u64) {
   var rng = random.new(seed), lines = random_lines(seed)
   unlimited = input.parse(lines.join("\n") + "\nlimits stress 1e12 twist 1e12").design
@@ -55,8 +56,8 @@ test "any section gets the same walls when its lines are shuffled" (seed: u64) {
     twist = max(twist, response.twist.abs())
   }
 
-  room = each(1.0, 2.0)
-  lines.push("limits stress {stress * room} twist {twist * room}")
+  room = each((1.0 + 2.0 * F64.epsilon()) / (1.0 + 1e-10), 1.0, 2.0)
+  lines.push("limits stress {stress * room} twist {max(twist * room, 1e-6)}")
   walls = thinned_walls(lines.join("\n"), trials: 100)
   rng.shuffle(edit lines)
   expect walls is not none and thinned_walls(lines.join("\n"), trials: 100) == walls

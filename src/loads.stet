@@ -124,14 +124,21 @@ fn WallStress.face_peak_squared(self, side: F64) -> F64 {
   )
 }
 
-pub fn Limits.allow_stress(self, stress: F64) -> Bool { stress <= @stress }
-pub fn Limits.allow_twist(self, twist: F64) -> Bool { twist.abs() <= @twist }
+// A result that's exactly at its limit may be computed a little over it, so this fraction is let
+// through. It's far more than rounding adds, and less than the finest step takes from any wall.
+const rounding_allowance = 1e-10
+
+pub fn Limits.most_stress(self) -> F64 { @stress * (1.0 + rounding_allowance) }
+pub fn Limits.most_twist(self) -> F64 { @twist * (1.0 + rounding_allowance) }
+
+pub fn Limits.allow_stress(self, stress: F64) -> Bool { stress <= @most_stress() }
+pub fn Limits.allow_twist(self, twist: F64) -> Bool { twist.abs() <= @most_twist() }
 
 pub fn Limits.allow(self, response: Response) -> Bool {
   // A twist counts whichever way it turns, and a result that isn't a number never passes.
   claim result
-    == (-@twist <= response.twist <= @twist
-      and every stress in response.stresses { stress <= @stress })
+    == (-@most_twist() <= response.twist <= @most_twist()
+      and every stress in response.stresses { stress <= @most_stress() })
 
   @allow_twist(response.twist) and response.stresses.all(stress => @allow_stress(stress))
 }

@@ -31,13 +31,14 @@ fn read_design(file: cli.FileOrDash) -> Drawing {
 
 fn thin_and_analyze(extrusion: Design) -> Analysis? {
   // In what's reported, no wall is overstressed and the beam isn't overtwisted, in any load case.
+  // The allowance for rounding is written out again here, so that it can't grow unnoticed.
   claim if result is some(thinned) {
     extrusion.duty is some(duty)
       and thinned.responses.size == duty.cases.size
       and every response in thinned.responses {
-        -duty.limits.twist <= response.twist <= duty.limits.twist
+        response.twist.abs() <= duty.limits.twist * (1.0 + 1e-10)
           and response.stresses.size == extrusion.walls.size
-          and every stress in response.stresses { stress <= duty.limits.stress }
+          and every stress in response.stresses { stress <= duty.limits.stress * (1.0 + 1e-10) }
       }
   }
 

@@ -142,6 +142,18 @@ test "a section that's exactly at its limit passes, and is left as it is" with s
   })
 }
 
+// In floats, 23,000 N over 100 mm times 2.3 mm comes to a little more than 100 MPa.
+test "rounding doesn't push a section that's exactly at its limit over it" with scenarios {
+  bar = "limits stress 100 twist 1\ncase a axial 23000\njoint A 0 0\njoint B 100 0\nstrip bar A B "
+  with_tool(() => {
+    for drawn in ["2.30", "4.00"] {
+      result = run_command("-", input: bar + drawn)
+      expect result.exit_code == 0 and not result.stdout.contains("over the limit")
+      expect result.stdout.words().list().join(" ").contains("bar {drawn} 2.30 ")
+    }
+  })
+}
+
 // By hand, Ixx is 291,800 mm⁴. So the flow is V Q / Ixx, where Q is 2,500 mm³ at a corner and 3,125
 // mm³ at the middle of a side. The torque adds 10 N/mm all around, less the 0.12% that the walls
 // carry as flat bars.

@@ -100,10 +100,10 @@ fn Mixes.usages(self, ranges: [Affine], area: Affine) -> List<Affine> {
   for load in duty.cases {
     (twist, stresses) = bounds.response(load, @design.material)
     for floors in stresses {
-      for stress in floors { usages.push(stress.scale(1.0 / duty.limits.stress)) }
+      for stress in floors { usages.push(stress.scale(1.0 / duty.limits.most_stress())) }
     }
 
-    for sign in [1.0, -1.0] { usages.push(twist.scale(sign / duty.limits.twist)) }
+    for sign in [1.0, -1.0] { usages.push(twist.scale(sign / duty.limits.most_twist())) }
   }
 
   usages.retain(usage => usage.high > 1.0)

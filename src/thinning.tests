@@ -16,8 +16,8 @@ fn responses(design: Design, cases: [LoadCase], thicknesses: [Thickness]) -> Lis
 fn is_adequate(design: Design, thicknesses: [Thickness]) -> Bool {
   duty = design.duty else panic("these tests have load cases")
   responses(design, duty.cases, thicknesses).all(response => {
-    response.twist.abs() <= duty.limits.twist
-      and response.stresses.all(stress => stress <= duty.limits.stress)
+    response.twist.abs() <= duty.limits.twist * (1.0 + 1e-10)
+      and response.stresses.all(stress => stress <= duty.limits.stress * (1.0 + 1e-10))
   })
 }
 
