@@ -83,6 +83,7 @@ a minute for 50,000.
   limits, in every load case. That those numbers are physically right is only tested.
 - No wall is made thicker than it was drawn, or thinned below its minimum. Nothing is thinned if the
   section fails as drawn or has no load cases.
+- No single wall of the result could lose another step and still meet the limits.
 - A section that's accepted is in one piece, and its strips meet only at joints that they share.
 
 **Checked on every run:** the cells number strips − joints + 1. The program would stop if they didn't.
@@ -92,7 +93,7 @@ a minute for 50,000.
 - Stiffness, shear center and stresses match handbook formulas. On random sections, the flows
   balance, a force through the shear center causes no twist, and the twisting stiffness and shear
   center match a second method, which solves for warping.
-- No wall can lose another step. On 30 small problems, the search matches the lightest of all mixes.
+- On 30 small problems, the search matches the lightest of all mixes.
 - No mirrored mix beats the result on a small mirrored section. That's compared with trying every
   such mix, on random sections.
 - Shuffling a file's lines leaves each wall's thickness the same.

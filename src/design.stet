@@ -16,11 +16,19 @@ pub spec fn Wall.permits(self, step: Thickness, thickness: Int) -> Bool {
   thickness == @drawn or (@minimum <= thickness < @drawn and thickness % step == 0)
 }
 
+// Whether `next` is the first whole number of steps below `now`, and the wall may be that thin.
+pub spec fn Wall.steps_down_to(self, step: Thickness, now: Int, next: Int) -> Bool {
+  next % step == 0 and @minimum <= next < now <= next + step
+}
+
 // The thickness that's this many steps thinner than `now`, or as near to that as the wall can go.
 // It's none if the wall can't get any thinner.
 pub fn Wall.thinner(self, step: Thickness, now: Thickness, steps: Int) -> Thickness? {
   require steps >= 1
   claim if result is some(next) and now <= @drawn { next < now and @permits(step, next) }
+  claim every next: Thickness {
+    if steps == 1 and @steps_down_to(step, now, next) { result == next }
+  }
 
   next = max(now.ceil_div(step) - steps, @minimum.ceil_div(step)) * step
   if next < now { next } else { none }
@@ -67,14 +75,34 @@ pub spec fn Design.permits(self, thicknesses: [Thickness]) -> Bool {
     and every index, wall in @walls { wall.permits(@step, thicknesses[index]) }
 }
 
+// Whether `after` is `before` with just this wall one step thinner.
+pub spec fn Design.loses_a_step(self, index: Int, before: [Thickness], after: [Thickness]) -> Bool {
+  0 <= index < @walls.size
+    and @walls.size == before.size == after.size
+    and @walls[index].steps_down_to(@step, before[index], after[index])
+    and every other in 0..before.size { other == index or after[other] == before[other] }
+}
+
 // Makes each of these walls thicker by this many steps, or thinner if that's negative, as far as it
 // can go.
 pub fn Design.move_walls(self, edit thicknesses: List<Thickness>, group: [Size], steps: Int) {
   proved require @permits(thicknesses)
   claim @permits(thicknesses)
+  claim every thinner: List<Thickness> {
+    if group.size == 1 and steps == -1 and @loses_a_step(group[0], old thicknesses, thinner) {
+      thicknesses == thinner
+    }
+  }
 
   if steps == 0 { return }
-  for index in group {
+  for moved, index in group {
+    invariant moved > 0 or thicknesses == old thicknesses
+    invariant every thinner: List<Thickness> {
+      if moved == 1 and steps == -1 and @loses_a_step(group[0], old thicknesses, thinner) {
+        thicknesses == thinner
+      }
+    }
+
     (wall, now) = (@walls[index], thicknesses[index])
     move = if steps < 0 {
       wall.thinner(@step, now, -steps)

@@ -6,7 +6,7 @@ import cli
 import io
 import system
 import ./annealing
-import ./design { Analysis, Design }
+import ./design { Analysis, Design, Thickness }
 import ./fields { Mistake }
 import ./input { Drawing }
 import ./report
@@ -48,6 +48,21 @@ fn thin_and_analyze(extrusion: Design) -> Analysis? {
       min(wall.minimum, wall.drawn) <= thinned.thicknesses[index] <= wall.drawn
     }
   }
+
+  // No single wall could be a step thinner.
+  claim if result is some(thinned) {
+    every wall in 0..extrusion.walls.size {
+      every thinner: List<Thickness> {
+        if extrusion.loses_a_step(wall, thinned.thicknesses, thinner) {
+          not extrusion.is_adequate(thinner)
+        }
+      }
+    }
+  }
+
+  // A section that meets its limits as drawn always gets a result.
+  claim (result is not none)
+    == (extrusion.duty is not none and extrusion.is_adequate(extrusion.drawn()))
 
   extrusion.analyze(try thinning.thin(extrusion, annealing.usual_trials(extrusion)))
 }

@@ -14,6 +14,11 @@ pub data Mirror { axis: Axis, images: List<Size> }
 // Walls that are drawn alike, have the same minimum, and are kept equal.
 pub type Group = List<Size>
 
+// Whether each wall is in a group by itself.
+pub spec fn are_single(groups: [Group], wall_count: Int) -> Bool {
+  groups.size == wall_count and every wall, group in groups { group.size == 1 and group[0] == wall }
+}
+
 // The mirrors of the shape, its thicknesses and its minimums. The loads don't come into it, since
 // keeping walls equal is worth a try under any.
 pub fn mirrors(design: Design) -> List<Mirror> {
@@ -70,6 +75,8 @@ fn point_images(points: [(Int, Int)]) -> List<Size>? {
 
 // Puts each wall with its images in all these mirrors. With no mirrors, each is by itself.
 pub fn groups(wall_count: Size, kept: [Mirror]) -> List<Group> {
+  claim if kept.is_empty() { are_single(result, wall_count) }
+
   var found = List<Group>()
   for wall in 0..wall_count {
     var group: Group = [wall]

@@ -13,9 +13,22 @@ import ./annealing
 import ./candidate { Candidate }
 import ./design { Design, Thickness }
 import ./exhaustive
-import ./symmetry { Group, Mirror }
+import ./symmetry { Group, Mirror, are_single }
 
 const rounds = 9
+
+// Whether taking one more step from any one wall would break a limit.
+spec fn is_trimmed(design: Design, thicknesses: [Thickness]) -> Bool {
+  every wall in 0..design.walls.size { is_wall_trimmed(design, thicknesses, wall) }
+}
+
+spec fn is_wall_trimmed(design: Design, thicknesses: [Thickness], wall: Int) -> Bool {
+  every thinner: List<Thickness> {
+    if design.duty is not none and design.loses_a_step(wall, thicknesses, thinner) {
+      not design.is_adequate(thinner)
+    }
+  }
+}
 
 // Returns none if there are no load cases, or if the section doesn't meet its limits as drawn.
 // `trials` is how long to anneal.
@@ -23,6 +36,7 @@ pub fn thin(design: Design, trials: Int) -> List<Thickness>? {
   claim (result is not none) == (design.duty is not none and design.is_adequate(design.drawn()))
   claim if result is some(thinned) { design.is_adequate(thinned) }
   claim if result is some(thinned) { design.permits(thinned) }
+  claim if result is some(thinned) { is_trimmed(design, thinned) }
 
   drawn = try candidate.evaluate(design, design.drawn())
   mirrors = symmetry.mirrors(design)
@@ -46,6 +60,7 @@ pub fn thin(design: Design, trials: Int) -> List<Thickness>? {
 fn search(design: Design, kept: [Mirror], take start: Candidate, trials: Int) -> Candidate {
   proved require design.permits(start.thicknesses) and design.is_adequate(start.thicknesses)
   claim design.permits(result.thicknesses) and design.is_adequate(result.thicknesses)
+  claim is_trimmed(design, result.thicknesses)
 
   groups = symmetry.groups(design.walls.size, kept)
   var best = start
@@ -59,6 +74,7 @@ fn search(design: Design, kept: [Mirror], take start: Candidate, trials: Int) ->
 fn polish(design: Design, groups: [Group], take start: Candidate, trials: Int) -> Candidate {
   proved require design.permits(start.thicknesses) and design.is_adequate(start.thicknesses)
   claim design.permits(result.thicknesses) and design.is_adequate(result.thicknesses)
+  claim if are_single(groups, design.walls.size) { is_trimmed(design, result.thicknesses) }
 
   trim(design, groups, annealing.anneal(design, groups, start, trials))
 }
@@ -102,11 +118,16 @@ fn cost(choice: Candidate, caution: F64) -> F64 { choice.area.ln() + caution * c
 fn trim(design: Design, groups: [Group], take start: Candidate) -> Candidate {
   proved require design.permits(start.thicknesses) and design.is_adequate(start.thicknesses)
   claim design.permits(result.thicknesses) and design.is_adequate(result.thicknesses)
+  claim if are_single(groups, design.walls.size) { is_trimmed(design, result.thicknesses) }
 
   var best = start
   loop {
     var has_moved = false
-    for group in groups {
+    for index, group in groups {
+      invariant if are_single(groups, design.walls.size) and not has_moved {
+        every wall in 0..index { is_wall_trimmed(design, best.thicknesses, wall) }
+      }
+
       // The stride doubles, so that a wall with very many steps to spare doesn't take long.
       var steps = 1
       while best.moved(design, group, -steps) is some(thinner) {
