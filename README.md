@@ -84,12 +84,13 @@ a minute for 50,000.
 - No wall is made thicker than it was drawn, or thinned below its minimum. Nothing is thinned if the
   section fails as drawn or has no load cases.
 - No single wall of the result could lose another step and still meet the limits.
-- A section that's accepted is in one piece, and its strips meet only at joints that they share.
+- A section is accepted just when it's properly joined: it's in one piece, no two joints are in one
+  place, and each strip joins two joints and meets others only at joints that they share.
 
 **Checked on every run:** the cells number strips − joints + 1. The program would stop if they didn't.
 
 **Only tested**
-- Valid sections are accepted, and the cells that are found are their real holes.
+- The cells that are found are their real holes.
 - Stiffness, shear center and stresses match handbook formulas. On random sections, the flows
   balance, a force through the shear center causes no twist, and the twisting stiffness and shear
   center match a second method, which solves for warping.

@@ -1,4 +1,5 @@
-// Shows that `Segment.crosses` misses nothing, by what it means for two segments to share a point.
+// Shows that `Segment.crosses` misses nothing and makes nothing up, by what it means for two
+// segments to share a point.
 part of geometry
 
 // Whether `s / scale` of the way along `a` is the same point as `t / scale` of the way along `b`.
@@ -30,6 +31,56 @@ pub proof fn no_crossing_is_missed(a: Segment, b: Segment, s: Int, t: Int, scale
 // So are two segments with the same ends, whichever way they run.
 pub proof fn no_repeat_is_missed(a: Segment) {
   claim a.crosses(a) and a.crosses(Segment { from: a.to, to: a.from })
+}
+
+pub spec data Meeting { s: Int, t: Int, scale: Int }
+
+// Whether that's a point of both segments, and isn't an end of both.
+pub spec fn Meeting.is_crossing(self, a: Segment, b: Segment) -> Bool {
+  0 <= @s <= @scale
+    and 0 <= @t <= @scale
+    and (0 < @s < @scale or 0 < @t < @scale)
+    and meet_at(a, b, @s, @t, @scale)
+}
+
+// Segments are only found to cross if there really is such a point.
+pub proof fn no_crossing_is_made_up(a: Segment, b: Segment) {
+  require a.crosses(b)
+  claim any meeting: Meeting { meeting.is_crossing(a, b) }
+
+  if a.splits(b) and b.splits(a) {
+    sign = skew(a, b).sign()
+    (s, t) = (sign * turn(b.from, b.to, a.from), -sign * turn(a.from, a.to, b.from))
+    prove Meeting { s, t, scale: skew(a, b).abs() }.is_crossing(a, b)
+  } else if a.passes_through(b.from) {
+    (s, scale) = fraction_along(a, b.from)
+    prove Meeting { s, t: 0, scale }.is_crossing(a, b)
+  } else if a.passes_through(b.to) {
+    (s, scale) = fraction_along(a, b.to)
+    prove Meeting { s, t: scale, scale }.is_crossing(a, b)
+  } else if b.passes_through(a.from) {
+    (t, scale) = fraction_along(b, a.from)
+    prove Meeting { s: 0, t, scale }.is_crossing(a, b)
+  } else if b.passes_through(a.to) {
+    (t, scale) = fraction_along(b, a.to)
+    prove Meeting { s: scale, t, scale }.is_crossing(a, b)
+  } else {
+    prove Meeting { s: 1, t: 1, scale: 2 }.is_crossing(a, b)
+  }
+}
+
+// How far along the segment the point is, as a numerator and a denominator.
+spec fn fraction_along(line: Segment, point: Point) -> (Int, Int) {
+  require line.passes_through(point)
+  claim 0 < result.0 < result.1
+  claim line.from.x * result.1 + (line.to.x - line.from.x) * result.0 == point.x * result.1
+  claim line.from.y * result.1 + (line.to.y - line.from.y) * result.0 == point.y * result.1
+
+  if line.from.x != line.to.x {
+    ((point.x - line.from.x).abs(), (line.to.x - line.from.x).abs())
+  } else {
+    ((point.y - line.from.y).abs(), (line.to.y - line.from.y).abs())
+  }
 }
 
 // The cross product of the two directions, which is zero if they're parallel.

@@ -39,6 +39,27 @@ pub spec fn has_crossing(joints: [Joint], strips: [Strip]) -> Bool {
   }
 }
 
+// However the joints are split into two groups, some strip runs between the groups.
+pub spec fn is_one_piece(joint_count: Int, strips: [Strip]) -> Bool {
+  every is_in_group: List<Bool> {
+    if is_in_group.size == joint_count and no_strip_leaves(is_in_group, strips) {
+      every flag in is_in_group { flag == is_in_group[0] }
+    }
+  }
+}
+
+pub spec fn no_strip_leaves(is_in_group: [Bool], strips: [Strip]) -> Bool {
+  every strip in strips { is_in_group.get(strip.from) == is_in_group.get(strip.to) }
+}
+
+pub spec fn is_properly_joined(joints: [Joint], strips: [Strip]) -> Bool {
+  strips.size > 0
+    and every strip in strips { strip.from != strip.to }
+    and are_apart(joints)
+    and not has_crossing(joints, strips)
+    and is_one_piece(joints.size, strips)
+}
+
 // Each branch is a real strip, and starts from a joint that the branches before it have reached.
 pub spec fn is_tree(tree: [Branch], strips: [Strip]) -> Bool {
   every index, branch in tree {
@@ -83,6 +104,9 @@ pub fn Refusal.message(self) -> Text {
 pub fn Section.new(take joints: List<Joint>, take strips: List<Strip>) -> Section {
   require strips.all(strip => strip.from < joints.size and strip.to < joints.size)
   claim if succeeds { result.joints == old joints and result.strips == old strips }
+  claim succeeds == is_properly_joined(old joints, old strips)
+  claim never panics
+  claim terminates
 
   if strips.is_empty() { fail Refusal.no_strips }
   if strips.first_where(strip => strip.from == strip.to) is some(strip) {
@@ -98,6 +122,7 @@ pub fn Section.new(take joints: List<Joint>, take strips: List<Strip>) -> Sectio
   }
 
   tree = spanning_tree(joints, strips)
+  proof tree_makes_one_piece(tree, joints.size, strips)
   Section { joints, strips, tree }
 }
 
@@ -106,7 +131,10 @@ pub fn Strip.segment(self, joints: [Joint]) -> Segment {
 }
 
 fn find_same_place(joints: [Joint]) -> (Size, Size)? {
-  claim if result is none { are_apart(joints) }
+  claim (result is none) == are_apart(joints)
+  claim if result is some((earlier, later)) {
+    earlier < later < joints.size and joints[earlier].at == joints[later].at
+  }
 
   var first_at = Map<Point, Size>()
   for index, joint in joints {
@@ -137,18 +165,14 @@ fn find_crossing(segments: [Segment]) -> (Size, Size)? {
 
 // Searches breadth first from the first joint, and fails if that leaves any joint out.
 fn spanning_tree(joints: [Joint], strips: [Strip]) -> List<Branch> {
+  proved require joints.size > 0
+  proved require every strip in strips { strip.from < joints.size and strip.to < joints.size }
   claim if succeeds { reaches_every_joint(result, joints.size, strips) }
+  claim if fails { not is_one_piece(joints.size, strips) }
+  claim never panics
+  claim terminates
 
-  var leaving = List.filled(joints.size, List<Branch>())
-  for index, strip in strips {
-    invariant every joint, fan in leaving {
-      every branch in fan { branch.parent == joint and branch.follows(strips) }
-    }
-
-    leaving[strip.from].push(Branch { strip: index, parent: strip.from, child: strip.to })
-    leaving[strip.to].push(Branch { strip: index, parent: strip.to, child: strip.from })
-  }
-
+  leaving = branches_by_joint(joints.size, strips)
   var tree = List<Branch>(), is_reached = List.filled(joints.size, false)
   var queue: List<Size> = [0], next = 0
   is_reached[0] = true
@@ -159,6 +183,13 @@ fn spanning_tree(joints: [Joint], strips: [Strip]) -> List<Branch> {
     }
 
     invariant every queued in queue { queued < is_reached.size and is_reached[queued] }
+    invariant is_reached[0] and queue.size == is_reached.count(flag => flag)
+    invariant every other, flag in is_reached { not flag or queue.has(other) }
+    invariant every at in 0..next {
+      every branch in leaving[queue[at]] { is_reached[branch.child] }
+    }
+
+    decreases joints.size - next
 
     joint = queue[next]
     next += 1
@@ -171,8 +202,42 @@ fn spanning_tree(joints: [Joint], strips: [Strip]) -> List<Branch> {
   }
 
   if is_reached.find(false) is some(missed) {
+    prove no_strip_leaves(is_reached, strips)
     fail Refusal.separate_pieces(joints[0].name, joints[missed].name)
   }
 
   tree
+}
+
+// Each strip is listed twice, as a branch from each of its ends.
+fn branches_by_joint(joint_count: Size, strips: [Strip]) -> List<List<Branch>> {
+  proved require every strip in strips { strip.from < joint_count and strip.to < joint_count }
+  claim result.size == joint_count
+  claim every joint, fan in result {
+    every branch in fan { branch.parent == joint and branch.follows(strips) }
+  }
+
+  claim every strip in strips {
+    leads_to(result[strip.from], strip.to) and leads_to(result[strip.to], strip.from)
+  }
+
+  var leaving = List.filled(joint_count, List<Branch>())
+  for index, strip in strips {
+    invariant every joint, fan in leaving {
+      every branch in fan { branch.parent == joint and branch.follows(strips) }
+    }
+
+    invariant every done in strips[..index] {
+      leads_to(leaving[done.from], done.to) and leads_to(leaving[done.to], done.from)
+    }
+
+    leaving[strip.from].push(Branch { strip: index, parent: strip.from, child: strip.to })
+    leaving[strip.to].push(Branch { strip: index, parent: strip.to, child: strip.from })
+  }
+
+  leaving
+}
+
+spec fn leads_to(fan: [Branch], joint: Int) -> Bool {
+  any branch in fan { branch.child == joint }
 }
