@@ -1,5 +1,4 @@
-// Random designs whose sections, minimums and loads are mirrored about a vertical or horizontal
-// line.
+// Random designs whose sections and minimums are mirrored about a vertical or horizontal line.
 import random
 import ./beam { Beam }
 import ./design { Design, Duty, Thickness, Wall }
@@ -7,18 +6,30 @@ import ./geometry { Point, Vector, nanometers_per_mm }
 import ./loads { Limits, LoadCase, Material, Shear }
 import ./shapes { has_room, shape }
 
-// A pair is a strip and its image, or one strip that's its own image. Each pair has `choices`
-// thicknesses.
-pub data MirroredDesign { design: Design, is_vertical: Bool, pair_of: List<Int>, choices: Int }
+// A pair is a strip and its image, or one strip that's its own image. `choices` has the thicknesses
+// that each pair may have, in rising order.
+pub data MirroredDesign {
+  design: Design,
+  is_vertical: Bool,
+  pair_of: List<Int>,
+  choices: List<List<Thickness>>,
+}
 
-pub fn MirroredDesign.mix_count(self) -> Int { @choices.pow(@pair_of[@pair_of.size - 1] + 1) }
+pub fn MirroredDesign.mix_count(self) -> Int {
+  var count = 1
+  for thicknesses in @choices { count *= thicknesses.size }
+  count
+}
 
 // The mixes in which mirrored walls are equal are numbered from 0.
 pub fn MirroredDesign.mix(self, number: Int) -> List<Thickness> {
-  List.filled_by(@pair_of.size, strip => {
-    steps = number / @choices.pow(@pair_of[strip]) % @choices
-    @design.walls[strip].minimum + steps * @design.step
-  })
+  var picks = List<Thickness>(), rest = number
+  for thicknesses in @choices {
+    picks.push(thicknesses[rest % thicknesses.size])
+    rest /= thicknesses.size
+  }
+
+  @pair_of.map(pair => picks[pair])
 }
 
 // A shape that's mirrored about x = 0, in mm.
@@ -78,11 +89,17 @@ fn place(point: (Int, Int), is_vertical: Bool) -> (Int, Int) {
   if is_vertical { (point.0 + 7, point.1 - 3) } else { (point.1 + 7, point.0 - 3) }
 }
 
-// One case that's its own image, or two that are each other's.
+// One case that's its own image, two that are each other's, or one that's lopsided.
 fn random_cases(edit rng: random.Rng, is_vertical: Bool) -> List<LoadCase> {
   amounts = List.filled_by(6, _ => if rng.below(3) == 0 { 0.0 } else { rng.float() - 0.5 })
   (offset, height) = (rng.below(20), rng.below(40))
-  sides: List<Int> = if rng.below(2) == 0 { [0] } else { [1, -1] }
+  sides: List<Int> = match rng.below(4) {
+    0 => [0]
+    1 => [1, -1]
+    2 => [1]
+    else => [-1]
+  }
+
   sides.map(side => {
     (x, y) = place((side * offset, height), is_vertical)
     force = Vector { x: F64(side) * amounts[0], y: amounts[1] }.scale(8000.0)
@@ -101,40 +118,92 @@ fn random_cases(edit rng: random.Rng, is_vertical: Bool) -> List<LoadCase> {
   })
 }
 
-// It meets its limits as drawn. Each pair gets as many choices as `most_mixes` allows, from 2
-// to 31.
+// How many thicknesses each pair gets, from 1 to 121. Either they all get the same, or they take
+// turns at what's left of `most_mixes`.
+fn random_counts(edit rng: random.Rng, pairs: Int, most_mixes: F64) -> List<Int> {
+  if rng.below(2) == 0 {
+    return List.filled(pairs, most_mixes.pow(1.0 / F64(pairs)).to_int_clamped(2, 121))
+  }
+
+  var counts = List<Int>(), left = most_mixes
+  for _ in 0..pairs {
+    most = left.to_int_clamped(1, 121)
+    count = if rng.below(3) == 0 { most } else { 1 + rng.below(most) }
+    counts.push(count)
+    left /= F64(count)
+  }
+
+  rng.shuffle(edit counts)
+  counts
+}
+
+// Its minimum and how it's drawn may each be between two steps. With one thickness, it may be drawn
+// below its minimum.
+fn random_wall(edit rng: random.Rng, step: Int, count: Int) -> Wall {
+  lowest = (1_000_000.ceil_div(step) + rng.below(2)) * step
+  shortfalls = List.filled_by(2, _ => if rng.below(3) == 0 { rng.below(step) } else { 0 })
+  (drawn, minimum) = (lowest + (count - 1) * step - shortfalls[0], lowest - shortfalls[1])
+  if count == 1 and rng.below(2) == 0 {
+    return Wall { drawn: drawn + rng.below(3_000_000), minimum: drawn + 3_000_000 }
+  }
+
+  Wall { drawn, minimum }
+}
+
+// This follows README.md, and uses none of Wall's methods.
+fn thicknesses_of(wall: Wall, step: Int) -> List<Thickness> {
+  var found = List<Thickness>(), thickness = step
+  while thickness < wall.drawn {
+    if thickness >= wall.minimum { found.push(thickness) }
+    thickness += step
+  }
+
+  found + [wall.drawn]
+}
+
+// The least limits that each of these mixes meets.
+pub fn limits_for(design: Design, cases: [LoadCase], mixes: [List<Thickness>]) -> Limits {
+  var stress = 1.0, twist = 0.01
+  for mix in mixes {
+    properties = design.analyze(mix).properties
+    for load in cases {
+      response = load.response(design.beam, properties, design.material)
+      stress = max(stress, response.peak_stress())
+      twist = max(twist, response.twist.abs())
+    }
+  }
+
+  Limits { stress, twist }
+}
+
+// It meets its limits as drawn, and has up to `most_mixes` mixes. No wall is drawn more than 120
+// steps above its minimum.
 pub fn random_mirrored_design(seed: u64, most_strips: Int, most_mixes: F64) -> MirroredDesign {
   var rng = random.new(seed)
   sketch = random_sketch(edit rng, most_strips)
   is_vertical = rng.below(2) == 0
-  choices = most_mixes.pow(1.0 / F64(sketch.pairs)).to_int_clamped(2, 31)
-  step = 100_000 * (1 + rng.below(31 / choices))
-  minimums = List.filled_by(sketch.pairs, _ => (1_000_000.ceil_div(step) + rng.below(2)) * step)
+  counts = random_counts(edit rng, sketch.pairs, most_mixes)
+  longest = counts.max() else panic("a sketch has a strip")
+  step = [100_000, 100_000, 25_400][rng.below(3)] * (1 + rng.below(max(31 / longest, 1)))
+  walls = counts.map(count => random_wall(edit rng, step, count))
   unloaded = Design {
     beam: Beam(shape(sketch.points.map(point => place(point, is_vertical)), sketch.ends)),
-    walls: sketch.pair_of.map(pair => Wall {
-      drawn: minimums[pair] + (choices - 1) * step,
-      minimum: minimums[pair],
-    }),
+    walls: sketch.pair_of.map(pair => walls[pair]),
     material: Material {},
     step,
     duty: none,
   }
 
-  var cases = List<LoadCase>(), stress = 1.0, twist = 0.01
+  var cases = List<LoadCase>()
   for _ in 0..1 + rng.below(2) { cases.append(random_cases(edit rng, is_vertical)) }
-  properties = unloaded.analyze(unloaded.drawn()).properties
-  for load in cases {
-    response = load.response(unloaded.beam, properties, unloaded.material)
-    stress = max(stress, response.peak_stress())
-    twist = max(twist, response.twist.abs())
-  }
+  least = limits_for(unloaded, cases, [unloaded.drawn()])
 
   // This puts the lightest mix somewhere between the minimums and the walls as drawn.
-  room = F64(unloaded.walls[0].drawn) / F64(unloaded.walls[0].minimum)
+  choices = walls.map(wall => thicknesses_of(wall, step))
+  room = choices.sum(all => F64(all[all.size - 1])) / choices.sum(all => F64(all[0]))
   limits = Limits {
-    stress: stress * room.pow(rng.float()),
-    twist: twist * room.pow(3.0 * rng.float()),
+    stress: least.stress * room.pow(rng.float()),
+    twist: least.twist * room.pow(3.0 * rng.float()),
   }
 
   MirroredDesign {
@@ -143,4 +212,17 @@ pub fn random_mirrored_design(seed: u64, most_strips: Int, most_mixes: F64) -> M
     pair_of: sketch.pair_of,
     choices,
   }
+}
+
+test "the designs have every kind of wall and load that README.md allows" {
+  designs = List.filled_by(100, seed => random_mirrored_design(u64(seed), 8, 7000.0).design)
+  walls = designs.flat_map(drawing => drawing.walls.map(wall => (wall, drawing.step)))
+  expect walls.all(((wall, step)) => wall.steps_to_lose(step) <= 120)
+  expect walls.any(((wall, step)) => wall.drawn - wall.minimum == 120 * step)
+  expect walls.any(((wall, step)) => wall.drawn > wall.minimum + step and wall.drawn % step != 0)
+  expect walls.any(((wall, step)) => wall.drawn > wall.minimum + step and wall.minimum % step != 0)
+  expect walls.any(((wall, step)) => wall.drawn < wall.minimum - step)
+  expect designs.any(drawing => {
+    drawing.duty is some(duty) and duty.cases.size == 1 and duty.cases[0].torque != 0.0
+  })
 }
