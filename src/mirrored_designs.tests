@@ -162,7 +162,7 @@ fn thicknesses_of(wall: Wall, step: Int) -> List<Thickness> {
 }
 
 // The least limits that each of these mixes meets.
-pub fn limits_for(design: Design, cases: [LoadCase], mixes: [List<Thickness>]) -> Limits {
+fn limits_for(design: Design, cases: [LoadCase], mixes: [List<Thickness>]) -> Limits {
   var stress = 1.0, twist = 0.01
   for mix in mixes {
     properties = design.analyze(mix).properties
@@ -174,6 +174,16 @@ pub fn limits_for(design: Design, cases: [LoadCase], mixes: [List<Thickness>]) -
   }
 
   Limits { stress, twist }
+}
+
+// Picks a mix, and gives the design the least limits that it meets, both with that mix and as
+// drawn.
+pub fn MirroredDesign.with_tight_mix(self, seed: u64) -> (Design, List<Thickness>) {
+  var rng = random.new(seed)
+  mix = @mix(rng.below(@mix_count()))
+  duty = @design.duty else panic("it has load cases")
+  limits = limits_for(@design, duty.cases, [mix, @design.drawn()])
+  (Design { ..@design, duty: Duty { ..duty, limits } }, mix)
 }
 
 // It meets its limits as drawn, and has up to `most_mixes` mixes. No wall is drawn more than 120
