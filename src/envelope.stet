@@ -1,6 +1,6 @@
 // The mechanics of beam.stet and loads.stet, for a whole range of thicknesses at once. Mirrored
 // walls have to be equal, so x and y are the principal axes, and the shear center is on the
-// mirror's line.
+// mirror's line. If the mirror isn't exact that's only nearly so, and the rest is worked out too.
 import ./affine { Affine, Divisor, zero }
 import ./beam { Beam }
 import ./bending { Inertia, Line, x_axis, y_axis }
@@ -8,7 +8,7 @@ import ./cells { Border }
 import ./geometry { Vector }
 import ./loads { LoadCase, Material, mm_per_meter }
 import ./quadratic { Quadratic }
-import ./symmetry { Axis }
+import ./symmetry { Mirror }
 
 // A Quadratic whose terms vary with the thicknesses.
 data Curve { constant: Affine = zero, linear: Affine = zero, square: Affine = zero }
@@ -29,6 +29,18 @@ data Bending {
   second_moment: Divisor,
   // The flows from a shear force that's equal to the second moment.
   flows: List<Curve>,
+  // The moment about the pivot of all that carries a unit force.
+  moment: Affine = zero,
+  // How much of a load in the other direction is taken off this one's. It's none for an exact
+  // mirror.
+  coupling: Affine? = none,
+}
+
+// Adds what a force or a first moment does by this bending, given what one unit of it does.
+fn Bending.add(self, total: Affine, per_unit: Affine, load: Vector) -> Affine {
+  sum = total.plus(per_unit, load.dot(@direction))
+  coupling = @coupling else return sum
+  sum.plus(per_unit.times(coupling), -(load.x * @direction.y + load.y * @direction.x))
 }
 
 pub type Envelope {
@@ -39,21 +51,18 @@ pub type Envelope {
   torsion_constant: Divisor,
   // The flows from a torque that's equal to the torsion constant.
   twisting_flows: List<Affine>,
-  // The pivot is a point on the mirror's line, and `across` is square to that line. The moment
-  // about the pivot is that of a unit force, which acts that way through the shear center.
+  // A point on the mirror's line.
   pivot: Vector,
-  across: Vector,
-  moment_per_shear: Affine,
 }
 
 // Takes a thickness for each strip. Returns none if the ranges are too wide to say anything about.
-pub fn enclose(beam: Beam, axis: Axis, thicknesses: [Affine], area: Affine) -> Envelope? {
+pub fn enclose(beam: Beam, mirror: Mirror, thicknesses: [Affine], area: Affine) -> Envelope? {
   var divisors = List<Divisor>()
   for thickness in thicknesses { divisors.push(try thickness.divisor()) }
   per_area = try area.reciprocal()
   cubes = thicknesses.map(thickness => thickness.times(thickness).times(thickness))
   pivot = Inertia(beam.lines, thicknesses.map(thickness => thickness.center)).centroid
-  directions = if axis is :vertical { [x_axis, y_axis] } else { [y_axis, x_axis] }
+  directions = if mirror.axis is :vertical { [x_axis, y_axis] } else { [y_axis, x_axis] }
 
   var bendings = List<Bending>()
   for direction in directions {
@@ -68,6 +77,21 @@ pub fn enclose(beam: Beam, axis: Axis, thicknesses: [Affine], area: Affine) -> E
 
     second_moment = try second.minus(first.times(offset)).divisor()
     bendings.push(Bending { direction, centroid, second_moment, flows })
+  }
+
+  if not mirror.is_exact {
+    product = product_moment(beam.lines, thicknesses, cubes, pivot, per_area)
+    couplings = [1, 0].map(other => product.over(bendings[other].second_moment))
+    for index, edit way in bendings {
+      way.coupling = couplings[index]
+      way.second_moment =
+        try way.second_moment.value.minus(product.times(couplings[index])).divisor()
+    }
+  }
+
+  // A force along an exact mirror's line has no moment about a point on that line.
+  for index, edit way in bendings {
+    if index == 0 or not mirror.is_exact { way.moment = way.moment_about(pivot, beam.lines, cubes) }
   }
 
   cells = beam.layout.cells
@@ -88,8 +112,6 @@ pub fn enclose(beam: Beam, axis: Axis, thicknesses: [Affine], area: Affine) -> E
     torsion_constant: try torsion_constant.divisor(),
     twisting_flows: beam.layout.borders.map(border => strip_flow(border, twisting)),
     pivot,
-    across: directions[0],
-    moment_per_shear: bendings[0].moment_about(pivot, beam.lines, cubes),
     bendings,
   }
 }
@@ -113,6 +135,27 @@ fn moments(
   }
 
   (first, second)
+}
+
+// The integral of x times y, from the centroid.
+fn product_moment(
+  lines: [Line],
+  thicknesses: [Affine],
+  cubes: [Affine],
+  pivot: Vector,
+  per_area: Affine,
+) -> Affine {
+  var first_x = zero, first_y = zero, product = zero
+  for strip, line in lines {
+    (middle, span) = (line.middle() - pivot, line.end - line.start)
+    first_x = first_x.plus(thicknesses[strip], line.length * middle.x)
+    first_y = first_y.plus(thicknesses[strip], line.length * middle.y)
+    product = product
+      .plus(thicknesses[strip], line.length * (middle.x * middle.y + span.x * span.y / 12.0))
+      .plus(cubes[strip], line.length * line.normal.x * line.normal.y / 12.0)
+  }
+
+  product.minus(first_x.times(first_y).times(per_area))
 }
 
 fn open_flows(
@@ -216,7 +259,10 @@ fn Envelope.twist_gradient(self, load: LoadCase) -> Affine {
   var torque = zero.shift(load.torque * mm_per_meter)
   if load.shear is some(shear) {
     arm = shear.at.mm_from(@beam.section.joints[0].at) - @pivot
-    torque = torque.shift(arm.cross(shear.force)).plus(@moment_per_shear, -shear.force.dot(@across))
+    torque = torque.shift(arm.cross(shear.force))
+    for way in @bendings {
+      torque = way.add(torque, way.moment, shear.force.scale(-1.0))
+    }
   }
 
   torque.over(@torsion_constant)
@@ -261,9 +307,9 @@ fn Envelope.stress(
     distance = thickness.scale(layer * facing / 2.0)
       .shift(line.start.mix(line.end, s).dot(way.direction))
       .minus(way.centroid)
-    normal = normal.plus(distance.over(way.second_moment), first_moment.dot(way.direction))
-    flow = flow.plus(way.flows[strip].at(s).over(way.second_moment), force.dot(way.direction))
-    across = across.plus(way.second_moment.inverse, force.dot(way.direction) * facing / 8.0)
+    normal = way.add(normal, distance.over(way.second_moment), first_moment)
+    flow = way.add(flow, way.flows[strip].at(s).over(way.second_moment), force)
+    across = way.add(across, way.second_moment.inverse, force.scale(facing / 8.0))
   }
 
   shear = flow.over(@thicknesses[strip]).plus(twist_gradient.times(thickness), -layer)

@@ -10,7 +10,7 @@ fn floor(quantity: Affine, unknowns: [F64]) -> F64 {
 
 test "the bounds never overstate a twist or a stress, and are close for a single mix" (seed: u64) {
   var rng = random.new(seed)
-  mirrored = random_mirrored_design(seed, most_strips: 8, most_mixes: 1e12)
+  mirrored = random_mirrored_design(seed, most_strips: 8, most_mixes: 1e12).nudged(each(0, 1), seed)
   (drawing, width) = (mirrored.design, each(0.0, 0.01, 0.3, 3.0))
   duty = drawing.duty else panic("it has load cases")
   lows = List.filled_by(8, _ => 1.0 + 3.0 * rng.float())
@@ -18,8 +18,7 @@ test "the bounds never overstate a twist or a stress, and are close for a single
   var area = zero
   for strip, line in drawing.beam.lines { area = area.plus(ranges[strip], line.length) }
 
-  axis: Axis = if mirrored.is_vertical { :vertical } else { :horizontal }
-  found = enclose(drawing.beam, axis, ranges, area)
+  found = enclose(drawing.beam, mirrored.mirror(), ranges, area)
   expect found is not none or width > 0.01
   bounds = found else return
 

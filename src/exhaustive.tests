@@ -11,9 +11,7 @@ test "it finds the same least area as trying every mirrored mix does" (seed: u64
     least = min(least, choice.area)
   }
 
-  mirrors = symmetry.mirrors(mirrored.design)
-  mirror = mirrors.first_where(found => (found.axis is :vertical) == mirrored.is_vertical)
-    else panic("it's mirrored")
+  mirror = mirrored.mirror()
   for factor in [1.001, 100.0] {
     expect lightest(mirrored.design, mirror, least * factor) is some(found)
       and is_close(found.area, least, 1e-6)

@@ -4,7 +4,9 @@ import ./beam { Beam }
 import ./design { Design, Duty, Thickness, Wall }
 import ./geometry { Point, Vector, nanometers_per_mm }
 import ./loads { Limits, LoadCase, Material, Shear }
+import ./section { Section }
 import ./shapes { has_room, shape }
+import ./symmetry { Mirror }
 
 // A pair is a strip and its image, or one strip that's its own image. `choices` has the thicknesses
 // that each pair may have, in rising order.
@@ -30,6 +32,24 @@ pub fn MirroredDesign.mix(self, number: Int) -> List<Thickness> {
   }
 
   @pair_of.map(pair => picks[pair])
+}
+
+pub fn MirroredDesign.mirror(self) -> Mirror {
+  symmetry.mirrors(@design).first_where(found => (found.axis is :vertical) == @is_vertical)
+    else panic("it's mirrored")
+}
+
+// Moves each joint by up to this many nanometers across the mirror's line, as rounding may. The
+// limits stay as they were.
+pub fn MirroredDesign.nudged(self, most: Int, seed: u64) -> MirroredDesign {
+  var rng = random.new(seed), joints = copy @design.beam.section.joints
+  for edit joint in joints {
+    shift = rng.below(most + 1)
+    if @is_vertical { joint.at.x += shift } else { joint.at.y += shift }
+  }
+
+  beam = Beam(Section(joints, @design.beam.section.strips))
+  MirroredDesign { ..self, design: Design { ..@design, beam } }
 }
 
 // A shape that's mirrored about x = 0, in mm.

@@ -4,7 +4,7 @@ import ./affine { Affine, most_unknowns }
 import ./design { Design, Wall }
 import ./envelope
 import ./geometry { to_mm }
-import ./symmetry { Axis, Group, Mirror }
+import ./symmetry { Group, Mirror }
 import ./totals { Choice }
 
 // A bound has to be past a limit by this fraction, so that rounding doesn't rule a mix out.
@@ -25,10 +25,10 @@ pub type Block {
   influences: [F64; most_unknowns] = [1.0; most_unknowns],
 }
 
-pub type Mixes { design: read Design, axis: Axis, pub readonly groups: List<Group> }
+pub type Mixes { design: read Design, mirror: read Mirror, pub readonly groups: List<Group> }
 
 pub fn Mixes.new(design: Design, mirror: Mirror) -> Mixes {
-  Mixes { design, axis: mirror.axis, groups: symmetry.groups(design.walls.size, [mirror]) }
+  Mixes { design, mirror, groups: symmetry.groups(design.walls.size, [mirror]) }
 }
 
 pub fn Mixes.whole(self) -> Block {
@@ -96,7 +96,7 @@ fn Mixes.usages(self, ranges: [Affine], area: Affine) -> List<Affine> {
     for wall in group { thicknesses[wall] = ranges[index] }
   }
 
-  bounds = envelope.enclose(@design.beam, @axis, thicknesses, area) else return []
+  bounds = envelope.enclose(@design.beam, @mirror, thicknesses, area) else return []
   for load in duty.cases {
     (twist, stresses) = bounds.response(load, @design.material)
     for floors in stresses {

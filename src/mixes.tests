@@ -1,4 +1,5 @@
 import ./design { Thickness }
+import ./input
 import ./mirrored_designs { random_mirrored_design }
 
 fn Mixes.has(self, block: Block, mix: [Thickness]) -> Bool {
@@ -27,10 +28,19 @@ fn expect_never_ruled_out(design: Design, mirror: Mirror, mix: [Thickness], room
 }
 
 test "a mix that's exactly at its limits is never ruled out, with up to 121⁸ mixes" (seed: u64) {
-  mirrored = random_mirrored_design(seed, most_strips: 8, most_mixes: 1e17)
+  mirrored = random_mirrored_design(seed, most_strips: 8, most_mixes: 1e17).nudged(each(0, 1), seed)
   (drawing, mix) = mirrored.with_tight_mix(seed)
-  axis: Axis = if mirrored.is_vertical { :vertical } else { :horizontal }
-  mirror =
-    symmetry.mirrors(drawing).first_where(found => found.axis == axis) else panic("it's mirrored")
-  expect_never_ruled_out(drawing, mirror, mix, room: each(1.000_001, 1.5))
+  expect_never_ruled_out(drawing, mirrored.mirror(), mix, room: each(1.000_001, 1.5))
+}
+
+// The tip is half a nanometer off the middle, which bounds for an exact mirror would overlook.
+test "nor is one of a vee that's only mirrored to within rounding" {
+  vee = "joint A 0 9\njoint B 16.666667 0\njoint C 33.333333 9\nstrip a A B 4\nstrip b B C 4\n"
+  load = each("moment-x 10 moment-y 30", "moment-x 10 moment-y -30", "shear 0 900 at 16 0")
+  loose = input.parse(vee + "limits stress 1 twist 1\ncase a {load}").design
+  mix: List<Thickness> = [2_000_000, 2_000_000]
+  response = loose.analyze(mix).responses[0]
+  limits = "limits stress {response.peak_stress()} twist {max(response.twist.abs(), 1.0)}"
+  drawing = input.parse(vee + "{limits}\ncase a {load}").design
+  expect_never_ruled_out(drawing, symmetry.mirrors(drawing)[0], mix, room: 1.5)
 }

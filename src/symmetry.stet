@@ -8,8 +8,8 @@ import ./geometry { Point }
 pub type Axis = vertical | horizontal
 
 // `images` has each strip's image. A strip that lies along the line or straight across it is its
-// own.
-pub data Mirror { axis: Axis, images: List<Size> }
+// own. A mirror isn't exact if rounding has left some joint a little off its place.
+pub data Mirror { axis: Axis, images: List<Size>, is_exact: Bool }
 
 // Walls that are drawn alike, have the same minimum, and are kept equal.
 pub type Group = List<Size>
@@ -30,7 +30,8 @@ const rounding_errors = [0, -1, 1, -2, 2]
 
 fn find_mirror(design: Design, axis: Axis) -> Mirror? {
   section = design.beam.section
-  joints = try point_images(section.joints.map(joint => axis.across_and_along(joint.at)))
+  points = section.joints.map(joint => axis.across_and_along(joint.at))
+  joints = try point_images(points)
   var strip_between = Map<(Size, Size), Size>()
   for index, strip in section.strips {
     strip_between[(strip.from, strip.to)] = index
@@ -44,7 +45,8 @@ fn find_mirror(design: Design, axis: Axis) -> Mirror? {
     images.push(image)
   }
 
-  Mirror { axis, images }
+  twice_middles = List.filled_by(points.size, joint => points[joint].0 + points[joints[joint]].0)
+  Mirror { axis, images, is_exact: twice_middles.min() == twice_middles.max() }
 }
 
 fn Axis.across_and_along(self, point: Point) -> (Int, Int) {

@@ -26,6 +26,8 @@ test "a mirror has to match the shape, the thicknesses and the minimums" {
 test "rounding to a nanometer doesn't hide a mirror" {
   vee = "joint A 0 9\njoint B {50.0 / 3.0} 0\njoint C {100.0 / 3.0} 9\nstrip a A B 2\nstrip b B C 2"
   expect axes(vee) == [:vertical]
+  expect mirrors(input.parse(vee).design).all(mirror => not mirror.is_exact)
+  expect mirrors(input.parse(tube).design).all(mirror => mirror.is_exact)
 }
 
 test "a group has a wall's images in each mirror that's kept" {
