@@ -3,7 +3,7 @@
 // Lengths are whole nanometers, so whether two strips meet never depends on rounding.
 import vectors { Vec2 }
 
-part crossing_proof
+part crossing_proof, ray_proof
 
 pub const nanometers_per_mm = 1_000_000
 
