@@ -33,6 +33,14 @@ pub proof fn no_repeat_is_missed(a: Segment) {
   claim a.crosses(a) and a.crosses(Segment { from: a.to, to: a.from })
 }
 
+// Whether two segments cross doesn't depend on which is first, or on which way either runs.
+pub proof fn crossing_has_no_direction(a: Segment, b: Segment) {
+  spec (back_a, back_b) = (Segment { from: a.to, to: a.from }, Segment { from: b.to, to: b.from })
+  claim a.crosses(b) == b.crosses(a)
+  claim a.crosses(b) == back_a.crosses(b) and a.crosses(b) == a.crosses(back_b)
+  claim a.crosses(b) == back_a.crosses(back_b)
+}
+
 pub spec data Meeting { s: Int, t: Int, scale: Int }
 
 // Whether that's a point of both segments, and isn't an end of both.

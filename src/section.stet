@@ -24,6 +24,7 @@ pub type Section {
   claim are_apart(@joints)
   claim not has_crossing(@joints, @strips)
   claim reaches_every_joint(@tree, @joints.size, @strips)
+  claim @strips.size > 0 and @tree.size == @joints.size - 1
 
 pub spec fn are_apart(joints: [Joint]) -> Bool {
   every later in 0..joints.size {
@@ -60,10 +61,13 @@ pub spec fn is_properly_joined(joints: [Joint], strips: [Strip]) -> Bool {
     and is_one_piece(joints.size, strips)
 }
 
-// Each branch is a real strip, and starts from a joint that the branches before it have reached.
+// Each branch is a real strip, from a joint that the branches before it have reached to one that
+// they haven't.
 pub spec fn is_tree(tree: [Branch], strips: [Strip]) -> Bool {
   every index, branch in tree {
-    branch.follows(strips) and reaches(tree, index, branch.parent)
+    branch.follows(strips)
+      and reaches(tree, index, branch.parent)
+      and not reaches(tree, index, branch.child)
   }
 }
 
@@ -168,6 +172,7 @@ fn spanning_tree(joints: [Joint], strips: [Strip]) -> List<Branch> {
   proved require joints.size > 0
   proved require every strip in strips { strip.from < joints.size and strip.to < joints.size }
   claim if succeeds { reaches_every_joint(result, joints.size, strips) }
+  claim if succeeds { result.size == joints.size - 1 }
   claim if fails { not is_one_piece(joints.size, strips) }
   claim never panics
   claim terminates
@@ -177,10 +182,8 @@ fn spanning_tree(joints: [Joint], strips: [Strip]) -> List<Branch> {
   var queue: List<Size> = [0], next = 0
   is_reached[0] = true
   while next < queue.size {
-    invariant is_tree(tree, strips)
-    invariant every other, flag in is_reached {
-      if flag { reaches(tree, tree.size, other) }
-    }
+    invariant is_tree(tree, strips) and tree.size == queue.size - 1
+    invariant every other, flag in is_reached { flag == reaches(tree, tree.size, other) }
 
     invariant every queued in queue { queued < is_reached.size and is_reached[queued] }
     invariant is_reached[0] and queue.size == is_reached.count(flag => flag)
