@@ -3,9 +3,9 @@
 // A side is a strip in one of its two directions, and belongs to the region on its left. Side 2n
 // runs the way of strip n, and side 2n + 1 runs against it.
 import ./geometry { Point, Segment, comes_before }
-import ./section { Section }
+import ./section { Section, is_in_one_piece, reaches }
 
-part fans_proof
+part fans_proof, separation_proof, tree_walk_proof, euler_proof
 
 // `from` and `to` are indexes of joints.
 pub data Side { from: Size, to: Size, segment: Segment }
@@ -45,10 +45,13 @@ fn Side.comes_before(self, other: Side) -> Bool {
 pub fn find(section: Section, sides: [Side]) -> Regions {
   proved require are_sides_of(section, sides)
   claim result.covers(sides.size)
+  claim result.walks.size == section.strips.size - section.joints.size + 2
 
   fans = fans_of(section, sides)
   next = successors(sides, fans)
-  follow(next)
+  found = follow(next)
+  proof euler_formula(section, sides, fans, next, found)
+  found
 }
 
 // Whether each side is on just one region's walk, and each region has a side.
