@@ -86,8 +86,10 @@ a minute for 50,000.
 - No single wall of the result could lose another step and still meet the limits.
 - A section is accepted just when it's properly joined: it's in one piece, no two joints are in one
   place, and each strip joins two joints and meets others only at joints that they share.
+- The cells number strips − joints + 1.
 
-**Checked on every run:** the cells number strips − joints + 1. The program would stop if they didn't.
+**Checked on every run:** each cell has a positive area, and only the outside doesn't. The program
+would stop if that weren't so.
 
 **Only tested**
 - The cells that are found are their real holes.

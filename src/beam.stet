@@ -17,6 +17,7 @@ pub type Beam {
   pub readonly lines: List<Line>,
   plan: Plan,
 }
+  claim @layout.cells.size == @section.strips.size - @section.joints.size + 1
 
 // What a beam is like with one choice of thicknesses. Each list has an item for each strip.
 pub data Properties {

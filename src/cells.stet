@@ -26,27 +26,29 @@ fn signed_area(section: Section, walk: [Side]) -> F64 {
 }
 
 pub fn find(section: Section) -> Layout {
-  // This is Euler's formula. It holds because of the check at the end.
   claim result.cells.size == section.strips.size - section.joints.size + 1
 
   sides = regions.sides_of(section)
-  var cells = List<Cell>(), cell_of_side = List<Size?>.filled(sides.size, none)
-  for region in regions.find(section, sides).walks {
-    walk = region.map(side => sides[side])
-    area = signed_area(section, walk)
-    if area <= 0.0 { continue }  // This is the outside.
+  found = regions.find(section, sides)
+  var cells = found.walks.map(walk => {
+    outline = walk.map(side => sides[side])
+    Cell { area: signed_area(section, outline), joints: outline.map(side => side.from) }
+  })
 
-    for side in region { cell_of_side[side] = cells.size }
-    cells.push(Cell { area, joints: walk.map(side => side.from) })
-  }
+  // The outside is the one region whose walk doesn't run counterclockwise.
+  outside = cells.find_min_by(cell => cell.area) else panic("a section has a region")
+  if cells.count(cell => cell.area <= 0.0) != 1 { panic("just one region should be the outside") }
+  _ = cells.remove(outside)
 
-  if cells.size != section.strips.size - section.joints.size + 1 {
-    panic("the cells that were found don't number strips - joints + 1")
-  }
-
-  borders = List.filled_by(section.strips.size, strip => {
-    Border { left: cell_of_side[2 * strip], right: cell_of_side[2 * strip + 1] }
+  borders = List.filled_by(section.strips.size, strip => Border {
+    left: cell_of(found.region_of[2 * strip], outside),
+    right: cell_of(found.region_of[2 * strip + 1], outside),
   })
 
   Layout { cells, borders }
+}
+
+fn cell_of(region: Size, outside: Size) -> Size? {
+  if region == outside { return none }
+  if region < outside { region } else { region - 1 }
 }
