@@ -66,6 +66,49 @@ test "a force through the shear center causes no twist" (seed: u64, force_x: i8,
   expect respond(beam, walls, LoadCase { name: "", shear }).twist.abs() < rounding.twist
 }
 
+// These are the flows that --flows prints. The torque is taken about the first joint, so the test
+// doesn't use the shear center.
+test "a load's flows balance, add up to its force and torque, and twist every cell alike" (
+  seed: u64,
+) {
+  beam = Beam(random_section(seed))
+  properties = beam.properties(random_thicknesses(beam.section, seed))
+  var rng = random.new(seed)
+  amounts = List.filled_by(5, _ => (rng.float() - 0.5) * 200.0)
+  shear = shear_at(amounts[0], amounts[1], amounts[2], amounts[3])
+  load = LoadCase { name: "", shear, torque: amounts[4] / 10.0 }
+  flows = load.flows(beam, properties)
+  twist = load.response(beam, properties, Material { shear_modulus: 27e3 }).twist
+  twist_gradient = 27e3 * twist.to_radians() / 1000.0
+  gradient = properties.inertia.stress_gradient(shear.force)
+
+  var inflows = beam.section.joints.map(_ => 0.0), slips = beam.layout.cells.map(_ => 0.0)
+  var force = Vector.zero(), torque = 0.0
+  for index, strip in beam.section.strips {
+    (line, flow, thickness) = (beam.lines[index], flows[index], properties.thicknesses[index])
+    inflows[strip.from] -= flow.at(0.0)
+    inflows[strip.to] += flow.at(1.0)
+
+    mean = (flow.at(0.0) + 4.0 * flow.at(0.5) + flow.at(1.0)) / 6.0
+    carried = (line.end - line.start).scale(mean)
+      + line.normal.scale(line.length * shear_across(line, thickness, gradient))
+    force += carried
+    torque += line.middle().cross(carried) + twist_gradient * line.length * thickness.powi(3) / 3.0
+
+    border = beam.layout.borders[index]
+    if border.left is some(cell) { slips[cell] += mean * line.length / thickness }
+    if border.right is some(cell) { slips[cell] -= mean * line.length / thickness }
+  }
+
+  arm = shear.at.mm_from(beam.section.joints[0].at)
+  expect inflows.all(inflow => inflow.is_near(0.0, 1e-8))
+  expect (force - shear.force).length() < 1e-7
+  expect torque.is_near(load.torque * 1000.0 + arm.cross(shear.force), 1e-6)
+  for index, cell in beam.layout.cells {
+    expect slips[index].is_near(2.0 * cell.area * twist_gradient, 1e-7)
+  }
+}
+
 test "a wall's stress is the largest at any spot in it" (seed: u64) {
   beam = Beam(random_section(seed))
   properties = beam.properties(random_thicknesses(beam.section, seed))

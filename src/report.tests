@@ -1,0 +1,84 @@
+// Reads the table of walls back as an engineer would. The proofs stop before it's printed.
+import random
+import ./input
+import ./shapes { random_section }
+import ./thinning
+
+// Thicknesses are in mm, as they're written.
+data StripLine { name: Text, ends: Text, drawn: Text, minimum: Text }
+
+fn file_of(joints: Str, strips: [StripLine], cases: [Text], limits: Str) -> Text {
+  lines = strips.map(strip => "strip {strip.name} {strip.ends} {strip.drawn} min {strip.minimum}")
+  (lines + cases + ["{joints}{limits}"]).join("\n")
+}
+
+// What one case does, in a file that has no others. Returns the twist, and each wall's stress.
+fn respond(joints: Str, strips: [StripLine], load: Str) -> (F64, Map<Text, F64>) {
+  alone = input.parse(file_of(joints, strips, [load], "limits stress 1 twist 1")).design
+  response = alone.analyze(alone.drawn()).responses[0]
+  var stresses = Map<Text, F64>()
+  for index, strip in alone.beam.section.strips { stresses[strip.name] = response.stresses[index] }
+  (response.twist.abs(), stresses)
+}
+
+fn number(word: Str) -> F64 { word.to_float() else panic("{word} isn't a number") }
+
+test "the printed walls meet the limits, and each has its worst stress in any case" (seed: u64) {
+  var rng = random.new(seed), joints = ""
+  section = random_section(seed)
+  for joint in section.joints {
+    joints.add("joint {joint.name} {joint.at.x}e-6 {joint.at.y}e-6\n")
+  }
+
+  var strips = section.strips.map(strip => StripLine {
+    name: strip.name,
+    ends: "j{strip.from} j{strip.to}",
+    drawn: "{1000 + rng.below(3000)}e-3",
+    minimum: "{300 + rng.below(1200)}e-3",
+  })
+
+  rng.shuffle(edit strips)
+  names = ["wind", "crane", "snow"]
+  cases = names.map(name => {
+    amounts = List.filled_by(4, _ => rng.below(1000) - 500)
+    "case {name} shear {amounts[0]} 9 at 0 30 moment-x {amounts[1]} moment-y {amounts[2]} axial {amounts[3]}"
+  })
+
+  var most_stress = 0.0, most_twist = 1e-6
+  for load in cases {
+    (twist, stresses) = respond(joints, strips, load)
+    most_twist = max(most_twist, 3.0 * twist)
+    for _, stress in stresses { most_stress = max(most_stress, 1.5 * stress) }
+  }
+
+  limits = "limits stress {most_stress} twist {most_twist}\nthinning step 0.127"
+  drawing = input.parse(file_of(joints, strips, cases, limits))
+  extrusion = drawing.design
+  thinned = thinning.thin(extrusion, trials: 20).map(walls => extrusion.analyze(walls))
+  text = render(extrusion, drawing.listing, extrusion.analyze(extrusion.drawn()), thinned, false)
+
+  // The columns are the wall, two thicknesses, and each stress with its case.
+  rows = text.lines().map(line => line.words().list()).filter(words => {
+    words.size == 7 and strips.any(strip => strip.name == words[0])
+  })
+
+  expect rows.map(row => row[0]) == strips.map(strip => strip.name[..])
+  for index, strip in strips {
+    (drawn, minimum) = (number(strip.drawn), number(strip.minimum))
+    expect number(rows[index][1]) == drawn
+    expect min(minimum, drawn) <= number(rows[index][2]) <= drawn
+  }
+
+  for (thickness, stress, name) in [(1, 3, 4), (2, 5, 6)] {
+    printed =
+      List.filled_by(strips.size, at => StripLine { ..strips[at], drawn: rows[at][thickness] })
+    responses = cases.map(load => respond(joints, printed, load))
+    expect responses.all(((twist, _)) => twist <= most_twist * (1.0 + 1e-10))
+    for row in rows {
+      by_case = responses.map(((_, stresses)) => stresses[row[0]])
+      worst = by_case.max() else panic("there are three cases")
+      expect worst <= most_stress * (1.0 + 1e-10) and row[stress] == worst.to_fixed(2)
+      expect names.find(row[name]) is some(named) and by_case[named] == worst
+    }
+  }
+}
