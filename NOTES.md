@@ -2,6 +2,7 @@
 
 ## Open questions about the spec
 - **What are "the usual step and thicknesses" in rule 9?** They're taken as at most 120 steps from each wall's minimum to how it's drawn, which is 13 mm at the defaults. Within that the search never stops early, even on the rare section for which it takes many minutes.
+- **How near is "exactly at its limit"?** Rounding makes an exact comparison fail sections that are at their limit, so a computed stress or twist may be over by one part in ten billion. Rules 1, 9 and 10 go by that too.
 
 ## Rules that must always hold
 1. A wall is thinned only if every load case still meets the stress and twist limits.
@@ -12,7 +13,8 @@
 6. A load through the shear center causes no twist.
 7. The stress that's printed for a wall is the worst anywhere in it, in any load case.
 8. The order of the lines in my file never changes the thickness that a wall gets.
-9. Where the section, its minimums and its loads are mirrored about a vertical or horizontal line, and it has at most eight strips at the usual step and thicknesses, the result is no heavier than any adequate mix in which mirrored walls are equal.
+9. Where the section and its minimums are mirrored about a vertical or horizontal line, and it has at most eight strips at the usual step and thicknesses, the result is no heavier than any adequate mix in which mirrored walls are equal, whatever the loads.
+10. No single wall of the result can lose another step and still meet the limits.
 
 ## Other rules
 - If the section fails its limits as drawn, nothing is thinned, and the report says what fails.
@@ -23,7 +25,7 @@
 - No two joints, strips or cases may share a name with one of their own kind, and no setting may be given twice.
 - With no load cases, the report has only the cells and the properties.
 - A wall that's drawn at or below its minimum is left as it is. A minimum that isn't a multiple of the step acts as the next multiple up.
-- A stress or a twist that's exactly at its limit passes. So that rounding can't fail it, a computed value may be over by one part in ten billion. Limits are compared before numbers are rounded for printing.
+- A stress or a twist that's exactly at its limit passes. Limits are compared before numbers are rounded for printing.
 - A shear force stays at its point as walls are thinned, so its torque changes as the shear center moves. An axial force follows the centroid.
 - Of mixes that weigh the same, a mirrored section may get an uneven one.
 - The search takes joints and strips in order of their names, so renaming them may change what it finds. The report lists them in the file's order.

@@ -69,35 +69,48 @@ The search can fall well short on an open section that's only nearly mirrored, i
 tight, so draw such a section exactly mirrored where you can.
 
 Thinning a small section usually takes under a second. Ruling out every mirrored mix took over ten
-seconds for 8 of 1,200 random sections, and about two minutes for the worst, a flat bar in
-eight pieces. Those have many strips along the mirror's line, or cells with thick walls, and a
-coarser step or fewer strips makes them quicker. Thinning takes a second or two for 140 strips, and
-from 6 seconds for a grid of 1,000 to three minutes for a ribbed floor of 1,000. A mirrored section
-uses up to four cores. Analysis alone takes a few seconds for 20,000 strips (10,000 cells), and about
-a minute for 50,000.
+seconds for 8 of 1,200 random sections, and about two minutes for the worst, a flat bar in eight
+pieces. Those have many strips along the mirror's line, or cells with thick walls, and a coarser
+step or fewer strips makes them quicker. They can take several times as long if they're only
+mirrored to within rounding. Thinning takes a second or two for 140 strips, and from 6 seconds for a
+grid of 1,000 to three minutes for a ribbed floor of 1,000. A mirrored section uses up to four
+cores. Analysis alone takes a few seconds for 20,000 strips (10,000 cells), and about a minute for
+50,000.
 
 ## How it's checked
 
+The proofs begin once the file has been read, and stop before the report is printed. Apart from the
+one about acceptance, they don't rule out a crash or a search that never ends.
+
 **Proved**
 - With the thinned walls, the stress computed for every wall and the computed twist are within the
-  limits, in every load case. That those numbers are physically right is only tested.
+  limits, to one part in ten billion, in every load case.
+- No single wall of the result could lose another step and still meet the limits. This and the last
+  go by the computed stress and twist. That those are physically right is only tested.
 - No wall is made thicker than it was drawn, or thinned below its minimum. Nothing is thinned if the
   section fails as drawn or has no load cases.
-- No single wall of the result could lose another step and still meet the limits.
-- A section is accepted just when it's properly joined: it's in one piece, no two joints are in one
-  place, and each strip joins two joints and meets others only at joints that they share.
-- The cells number strips − joints + 1.
+- A section is accepted just when it's properly joined: it has a strip, it's in one piece, no two
+  joints are in one place, and each strip joins two joints and meets others only at joints that
+  they share.
+- The cells number strips − joints + 1. They're found by walking around each region, and leaving
+  one out as the outside. That they're the section's real holes is only tested.
 
-**Checked on every run:** each cell has a positive area, and only the outside doesn't. The program
-would stop if that weren't so.
+**Checked on every run:** each cell has a positive area, and the outside doesn't. The program would
+stop if that weren't so.
 
 **Only tested**
-- The cells that are found are their real holes.
+- The cells are the real holes, and have the right areas.
 - Stiffness, shear center and stresses match handbook formulas. On random sections, the flows
-  balance, a force through the shear center causes no twist, and the twisting stiffness and shear
-  center match a second method, which solves for warping.
+  balance, add up to the load and twist every cell alike, a force through the shear center causes no
+  twist, and the twisting stiffness and shear center match a second method, which solves for warping.
+- A stress or a twist that's exactly at its limit passes, and one that's a billionth over fails.
+  That's tried on thousands of bars, and on a zigzag of 1,000 strips.
 - On 30 small problems, the search matches the lightest of all mixes.
-- No mirrored mix beats the result on a small mirrored section. That's compared with trying every
-  such mix, on random sections.
+- No mirrored mix beats the result on a small mirrored section. The random sections have lopsided
+  loads too, and walls of up to 120 steps that may be drawn between two steps or below their minimum,
+  or have a minimum between two. With up to 20,000 mixes, each one is tried. Beyond that, one is
+  picked that only just meets the limits, and the search mustn't rule it out, even if the section is
+  only mirrored to within rounding.
 - Shuffling a file's lines leaves each wall's thickness the same.
-- Reading the file, and printing the report.
+- Reading the file, and printing the report. On random sections, the printed walls are read back and
+  meet the limits, and each printed stress is the wall's worst in any case.
