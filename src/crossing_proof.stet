@@ -137,8 +137,8 @@ proof fn parallel_segments_overlap(a: Segment, b: Segment, s: Int, t: Int, scale
 
   place_on_line(a, b.from)
   place_on_line(a, b.to)
-  place_on_line(b, a.from)
-  place_on_line(b, a.to)  // All four ends play the same part.
+  place_on_line(b, a.from)  // The prover can do without this one, but a reader would miss it.
+  place_on_line(b, a.to)    // All four ends play the same part.
   if a.from.x != a.to.x {
     ranges_overlap(a.from.x, a.to.x, b.from.x, b.to.x, s, t, scale)
   } else {

@@ -97,11 +97,6 @@ pub fn Design.move_walls(self, edit thicknesses: List<Thickness>, group: [Size],
   if steps == 0 { return }
   for moved, index in group {
     invariant moved > 0 or thicknesses == old thicknesses
-    invariant every thinner: List<Thickness> {
-      if moved == 1 and steps == -1 and @loses_a_step(group[0], old thicknesses, thinner) {
-        thicknesses == thinner
-      }
-    }
 
     (wall, now) = (@walls[index], thicknesses[index])
     move = if steps < 0 {

@@ -61,6 +61,8 @@ proof fn branches_are_counted(section: Section, count: Int) {
 
   if count > 0 {
     branches_are_counted(section, count - 1)
+
+    // A branch leads to a new joint, so no earlier one is the same strip.
     prove not is_branch(section, count - 1, section.tree[count - 1].strip)
     count_differs_at(
       range_list(0, section.strips.size),
@@ -195,7 +197,6 @@ proof fn merging_loses_a_region(section: Section, found: Regions, strip: Int) {
   claim regions_left(section, found, strip + 1) == regions_left(section, found, strip) - 1
 
   merging_settles(section, found, strip, left)
-  merging_settles(section, found, strip, right)
   count_differs_at(
     range_list(0, found.walks.size),
     merged(section, found, strip, left),

@@ -92,9 +92,6 @@ proof fn fan_can_be_sorted(section: Section, sides: [Side], fan: [Size]) {
       every c in fan { are_ordered(sides[a], sides[b], sides[c]) }
     }
   } by {
-    sides_are_clear(section, sides, a, b)
-    sides_are_clear(section, sides, b, c)
-    sides_are_clear(section, sides, c, a)
     geometry.rays_are_ordered(
       sides[a].segment.from,
       sides[a].segment.to,
@@ -109,7 +106,6 @@ proof fn fan_can_be_sorted(section: Section, sides: [Side], fan: [Size]) {
     }
   } by {
     sides_are_clear(section, sides, a, b)
-    sides_are_clear(section, sides, b, a)
     if a != b {
       geometry.rays_never_tie(sides[a].segment.from, sides[a].segment.to, sides[b].segment.to)
     }

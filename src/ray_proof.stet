@@ -7,8 +7,6 @@ pub proof fn rays_are_ordered(center: Point, a: Point, b: Point, c: Point) {
   require a != center and b != center and c != center
   claim not (comes_before(center, a, b) and comes_before(center, b, a))
   claim if comes_before(center, a, c) { comes_before(center, a, b) or comes_before(center, b, c) }
-
-  turns_balance(center, a, b, c)
 }
 
 // Two strips from one joint can only tie in that order if they overlap.
@@ -87,9 +85,7 @@ proof fn rising_walls_enter_shadows(wall: Segment, side: Segment) {
   in_line_is_through(wall, a)
   in_line_is_through(wall, b)
   turns_balance(a, b, p, q)
-  turns_balance(b, a, p, q)
   turns_balance(p, q, a, b)
-  turns_balance(q, p, a, b)
 }
 
 proof fn in_line_is_through(line: Segment, point: Point) {

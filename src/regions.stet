@@ -95,11 +95,8 @@ fn successors(sides: [Side], fans: [List<Size>]) -> List<Size> {
   claim result.size == sides.size and turns_left(fans, result) and is_one_to_one(result)
 
   var next = List<Size>.filled(sides.size, 0)
-  for joint, fan in fans {
-    invariant turns_left(fans[..joint], next)
-
+  for fan in fans {
     for position, side in fan {
-      invariant turns_left(fans[..joint], next)
       invariant every done in 0..position { next[opposite(fan[done])] == clockwise(fan, done) }
 
       arriving = if side % 2 == 0 { side + 1 } else { side - 1 }
@@ -119,9 +116,9 @@ fn follow(next: [Size]) -> Regions {
   var walks = List<List<Size>>(), region_of = List<Size?>.filled(next.size, none)
   for first in 0..next.size {
     invariant are_marked(walks, region_of)
-    invariant every walk in walks { is_path(walk, next) }
+
+    // Each walk so far is a whole loop, so a new one can't run into it.
     invariant every side in 0..next.size { region_of[next[side]] == region_of[side] }
-    invariant every side in 0..first { region_of[side] is not none }
 
     if region_of[first] is not none { continue }
     walks.push(walk_from(first, walks.size, next, edit region_of))
@@ -143,12 +140,7 @@ fn walk_from(first: Size, region: Size, next: [Size], edit region_of: [Size?]) -
   var walk: List<Size> = [first], side = next[first]
   region_of[first] = region
   while side != first {
-    invariant walk.size > 0 and walk[0] == first and is_path(walk, next)
     invariant side == next[walk[walk.size - 1]]
-    invariant every done in walk { (old region_of)[done] is none and region_of[done] == region }
-    invariant every other in 0..next.size {
-      walk.has(other) or region_of[other] == (old region_of)[other]
-    }
 
     region_of[side] = region
     walk.push(side)

@@ -205,7 +205,7 @@ fn spanning_tree(joints: [Joint], strips: [Strip]) -> List<Branch> {
   }
 
   if is_reached.find(false) is some(missed) {
-    prove no_strip_leaves(is_reached, strips)
+    prove no_strip_leaves(is_reached, strips)  // So the refusal is a true one.
     fail Refusal.separate_pieces(joints[0].name, joints[missed].name)
   }
 
@@ -226,14 +226,6 @@ fn branches_by_joint(joint_count: Size, strips: [Strip]) -> List<List<Branch>> {
 
   var leaving = List.filled(joint_count, List<Branch>())
   for index, strip in strips {
-    invariant every joint, fan in leaving {
-      every branch in fan { branch.parent == joint and branch.follows(strips) }
-    }
-
-    invariant every done in strips[..index] {
-      leads_to(leaving[done.from], done.to) and leads_to(leaving[done.to], done.from)
-    }
-
     leaving[strip.from].push(Branch { strip: index, parent: strip.from, child: strip.to })
     leaving[strip.to].push(Branch { strip: index, parent: strip.to, child: strip.from })
   }

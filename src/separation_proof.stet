@@ -54,7 +54,6 @@ proof fn strip_blocks_across(section: Section, sides: [Side], strip: Int, side: 
       != (is_shaded(section, sides, ends.from, side) != is_shaded(section, sides, ends.to, side)))
 
   sides_are_clear(section, sides, 2 * strip, side)
-  sides_are_clear(section, sides, side, 2 * strip)
   if strip != side / 2 {
     geometry.walls_enter_shadows(sides[2 * strip].segment, sides[side].segment)
   }

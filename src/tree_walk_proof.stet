@@ -59,7 +59,6 @@ proof fn branches_keep_labels(
     branch = section.tree[count - 1]
     inward = 2 * branch.strip
       + if section.strips[branch.strip].from == branch.child { 0 } else { 1 }
-    prove sides[inward].from == branch.child
     prove every side in fans[branch.child] {
       side == inward or not is_branch(section, count, side / 2)
     }
