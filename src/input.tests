@@ -80,3 +80,8 @@ test "numbers have to be in range" {
     .starts_with("4: expected a stress in MPa")
   expect complaint("joint C -1e6 1e6\nstrip s A C 0.001 min 1e6") == "accepted"
 }
+
+test "a comment that ends in a lone carriage return doesn't hide the next load case" {
+  expect complaint("limits stress 100 twist 1\ncase a axial 100  # light\rcase b axial 1900")
+    == "5: there's a line break other than LF or CR LF"
+}
