@@ -85,3 +85,36 @@ test "a comment that ends in a lone carriage return doesn't hide the next load c
   expect complaint("limits stress 100 twist 1\ncase a axial 100  # light\rcase b axial 1900")
     == "5: there's a line break other than LF or CR LF"
 }
+
+// These are all of Unicode's line breaks.
+table Ending          | text: Str {
+  lf                  | "\n"
+  cr_lf               | "\r\n"
+  cr                  | "\r"
+  vertical_tab        | "\u{b}"
+  form_feed           | "\u{c}"
+  next_line           | "\u{85}"
+  line_separator      | "\u{2028}"
+  paragraph_separator | "\u{2029}"
+}
+
+test "however its lines end, a file is either refused or read whole" {
+  lines = (bar + "limits stress 1 twist 1\ncase a axial 1\ncase b torque 1\nmaterial G 9").lines()
+  (usual, odd) = (each(Ending.all), each(Ending.all))
+  (odd_line, comment) = (each(0..lines.size), each("", " ", "#", " # in N·m"))
+  var text = ""
+  for index, line in lines {
+    ending = if index == odd_line { odd } else { usual }
+    text.add("{line}{comment}{ending.text}")
+  }
+
+  drawing = parse(text) catch _ {
+    expect not [usual, odd].all(ending => ending is :lf | :cr_lf)
+    return
+  }
+
+  (found, whole) = (drawing.design, parse(lines.join("\n")).design)
+  expect found.walls == whole.walls
+    and found.duty == whole.duty
+    and found.material == whole.material
+}
