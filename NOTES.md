@@ -22,6 +22,7 @@
 - A strip that touches another anywhere but at a joint that they share counts as crossing it. Two joints in one place, a strip from a joint to itself, and a joint that no strip reaches are refused too.
 - A joint that's less than 0.1 mm from a strip, and isn't one of its ends, gets a warning. It isn't joined to that strip.
 - Lengths are rounded to a nanometer. Coordinates run from −1,000,000 to 1,000,000 mm, and thicknesses and the step from 0.001 to 1,000,000 mm. Loads run from −1e12 to 1e12, and limits and material values from 1e-6 to 1e12.
+- Lines end with LF or CR LF. Any other line break inside a line is refused, even in a comment.
 - No two joints, strips or cases may share a name with one of their own kind, and no setting may be given twice.
 - With no load cases, the report has only the cells and the properties.
 - A wall that's drawn at or below its minimum is left as it is. A minimum that isn't a multiple of the step acts as the next multiple up.

@@ -11,8 +11,16 @@ pub type Fields { pub readonly line_number: Int, words: Deque<Text>, seen_option
 const max_amount = 1e12
 const min_positive = 1e-6
 
+// An editor may show any of these as the end of a line, and so what follows as no part of a
+// comment.
+const other_line_breaks: [Char; 6] = ['\r', '\u{b}', '\u{c}', '\u{85}', '\u{2028}', '\u{2029}']
+
 // A comment runs from # to the end of the line.
 pub fn Fields.new(line_number: Int, line: Str) -> Fields {
+  if line.trim().chars.any(char => other_line_breaks.has(char)) {
+    fail Mistake { line_number, message: "there's a line break other than LF or CR LF" }
+  }
+
   var words = Deque<Text>()
   for word in line.cut('#').0.words() { words.push_back(word) }
   Fields { line_number, words, seen_options: Set() }
