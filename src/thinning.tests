@@ -8,6 +8,8 @@ import ./mirrored_designs { random_mirrored_design }
 import ./section { Section }
 import ./shapes { is_close, random_section, shape }
 
+const hat: [u8] = embed "../test/mirrored/hat.txt"
+
 fn responses(design: Design, cases: [LoadCase], thicknesses: [Thickness]) -> List<Response> {
   properties = design.beam.properties(thicknesses.map(thickness => F64(thickness) / 1e6))
   cases.map(load => load.response(design.beam, properties, design.material))
@@ -192,4 +194,18 @@ test "mirrored walls may differ where that's lighter" {
   bar = "joint A -50 0\njoint B 0 0\njoint C 50 0\nstrip a A B 4\nstrip b B C 4\n"
   drawing = input.parse(bar + "limits stress 100 twist 1\ncase pull axial 10400").design
   expect thin_as_usual(drawing) is some(thinned) and thinned.sorted() == [1_000_000, 1_100_000]
+}
+
+// In mm². The plain hat's lightest mix has 293.
+fn thinned_area(text: Str) -> F64 {
+  drawing = input.parse(text).design
+  area(drawing, thin_as_usual(drawing) else panic("it meets its limits as drawn")) / 1e6
+}
+
+test "a hat is as light with one web drawn as two strips, or one lip a nanometer longer" {
+  (plain, changed) = each(
+    ("strip s2 j2 j3 4", "joint mark -30 20\nstrip s2a j2 mark 4\nstrip s2b mark j3 4"),
+    ("joint j7 55 12", "joint j7 55 12.000001"),
+  )
+  expect thinned_area(hat.utf8_lossy().replace(plain, changed)) <= 293.001
 }
