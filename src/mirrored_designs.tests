@@ -4,7 +4,7 @@ import ./beam { Beam }
 import ./design { Design, Duty, Thickness, Wall }
 import ./geometry { Point, Vector, nanometers_per_mm }
 import ./loads { Limits, LoadCase, Material, Shear }
-import ./section { Section }
+import ./section { Joint, Section, Strip }
 import ./shapes { has_room, shape }
 import ./symmetry { Mirror }
 
@@ -39,17 +39,45 @@ pub fn MirroredDesign.mirror(self) -> Mirror {
     else panic("it's mirrored")
 }
 
-// Moves each joint by up to this many nanometers across the mirror's line, as rounding may. The
-// limits stay as they were.
+// Moves each joint by up to this many nanometers each way, as rounding may. The limits stay as they
+// were.
 pub fn MirroredDesign.nudged(self, most: Int, seed: u64) -> MirroredDesign {
   var rng = random.new(seed), joints = copy @design.beam.section.joints
   for edit joint in joints {
-    shift = rng.below(most + 1)
-    if @is_vertical { joint.at.x += shift } else { joint.at.y += shift }
+    joint.at.x += rng.below(most + 1)
+    joint.at.y += rng.below(most + 1)
   }
 
   beam = Beam(Section(joints, @design.beam.section.strips))
   MirroredDesign { ..self, design: Design { ..@design, beam } }
+}
+
+// The same shape, with strips cut in two at random places until it has this many. Both parts of a
+// strip stay in its pair. The limits stay as they were.
+pub fn MirroredDesign.cut_into(self, strip_count: Int, seed: u64) -> MirroredDesign {
+  var rng = random.new(seed), walls = copy @design.walls, pair_of = copy @pair_of
+  var joints = copy @design.beam.section.joints, strips = copy @design.beam.section.strips
+  var uncut = strips.map(strip => (strip.segment(joints), 0.0, 1.0))
+  while strips.size < strip_count {
+    index = rng.below(strips.size)
+    (whole, start, end) = uncut[index]
+    share = start + (end - start) * (0.1 + 0.8 * rng.float())
+    at = Point {
+      x: whole.from.x + (F64(whole.to.x - whole.from.x) * share).round().to_int_clamped(),
+      y: whole.from.y + (F64(whole.to.y - whole.from.y) * share).round().to_int_clamped(),
+    }
+
+    strips.push(Strip { name: "s{strips.size}", from: joints.size, to: strips[index].to })
+    strips[index].to = joints.size
+    joints.push(Joint { name: "j{joints.size}", at })
+    uncut[index] = (whole, start, share)
+    uncut.push((whole, share, end))
+    walls.push(walls[index])
+    pair_of.push(pair_of[index])
+  }
+
+  beam = Beam(Section(joints, strips))
+  MirroredDesign { ..self, design: Design { ..@design, beam, walls }, pair_of }
 }
 
 // A shape that's mirrored about x = 0, in mm.

@@ -23,6 +23,25 @@ test "a mirror has to match the shape, the thicknesses and the minimums" {
   expect axes(tube + "strip e A C 2").is_empty()
 }
 
+test "a joint that has no image has to be in the middle of a straight, even wall" {
+  cut = tube.replace("strip b B C 2", "joint E 100 20\nstrip b B E 2\nstrip e C E 2")
+  expect axes(cut) == [:vertical, :horizontal]
+  expect groups(5, mirrors(input.parse(cut).design)[..1]).map(group => group.sorted())
+    == [[0], [1, 3, 4], [2]]
+  expect axes(cut.replace("E 100 20", "E 100.001 20")).is_empty()
+  expect axes(cut.replace("C E 2", each("C E 3", "C E 2 min 1.5"))).is_empty()
+  expect axes(cut + "joint F 90 20\nstrip fin E F 2").is_empty()
+}
+
+test "a group takes in every wall that its mirrors lead to" {
+  cut = tube.replace(
+    "strip a A B 2",
+    "joint E 30 0\njoint F 70 0\nstrip a A E 2\nstrip e E F 2\nstrip f F B 2",
+  )
+  found = groups(6, mirrors(input.parse(cut).design))
+  expect found.map(group => group.sorted()) == [[0, 2, 4, 5], [1, 3]]
+}
+
 test "rounding to a nanometer doesn't hide a mirror" {
   vee = "joint A 0 9\njoint B {50.0 / 3.0} 0\njoint C {100.0 / 3.0} 9\nstrip a A B 2\nstrip b B C 2"
   expect axes(vee) == [:vertical]
@@ -37,8 +56,10 @@ test "a group has a wall's images in each mirror that's kept" {
   expect groups(4, found) == [[0, 2], [1, 3]]
 }
 
-test "a random mirrored section's pairs are found" (seed: u64) {
+test "a random mirrored section's pairs are found, however it's cut into strips" (seed: u64) {
   mirrored = random_mirrored_design(seed, most_strips: 30, most_mixes: 1e9)
+    .nudged(each(0, 1), seed)
+    .cut_into(each(0, 10, 40), seed)
   axis: Axis = if mirrored.is_vertical { :vertical } else { :horizontal }
   found =
     groups(mirrored.pair_of.size, mirrors(mirrored.design).filter(mirror => mirror.axis == axis))

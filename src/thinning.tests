@@ -189,6 +189,15 @@ test "nor is it heavier than a mirrored mix that's exactly at its limits" (seed:
   expect area(drawing, thinned) <= area(drawing, mix) * 1.000_001
 }
 
+test "that holds however its walls are cut into strips" (seed: u64) {
+  set_time_limit(120s)
+  mirrored = random_mirrored_design(seed, most_strips: 7, most_mixes: 1e6).cut_into(8, seed)
+  (drawing, mix) = mirrored.with_tight_mix(seed)
+  thinned = thin(drawing, trials: 0) else panic("it meets its limits as drawn")
+  expect is_adequate(drawing, thinned)
+  expect area(drawing, thinned) <= area(drawing, mix) * 1.000_001
+}
+
 // The bar needs 104 mm², and equal halves would have 110.
 test "mirrored walls may differ where that's lighter" {
   bar = "joint A -50 0\njoint B 0 0\njoint C 50 0\nstrip a A B 4\nstrip b B C 4\n"
