@@ -18,7 +18,8 @@
 
 ## Other rules
 - If the section fails its limits as drawn, nothing is thinned, and the report says what fails.
-- A joint still counts as mirrored if rounding has put it up to 2 nm nearer to the line, or further from it, than its image.
+- A joint still counts as mirrored if rounding has put it up to 2 nm from its place, in x and in y. The mirror's line is halfway between the outermost joints.
+- A joint in the middle of a straight wall needs no image, if the wall has the same thickness and minimum on both sides of it. In rule 9, the strips on its two sides then count as one wall, but as two strips.
 - A strip that touches another anywhere but at a joint that they share counts as crossing it. Two joints in one place, a strip from a joint to itself, and a joint that no strip reaches are refused too.
 - A joint that's less than 0.1 mm from a strip, and isn't one of its ends, gets a warning. It isn't joined to that strip.
 - Lengths are rounded to a nanometer. Coordinates run from −1,000,000 to 1,000,000 mm, and thicknesses and the step from 0.001 to 1,000,000 mm. Loads run from −1e12 to 1e12, and limits and material values from 1e-6 to 1e12.

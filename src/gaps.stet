@@ -2,7 +2,6 @@
 //
 // A web that's meant to end on a sloping wall, but whose coordinates were rounded, may stop a hair
 // short of it. That's a valid section, with one cell fewer than was meant, so it gets a warning.
-import ./geometry { Point, Segment }
 import ./listing { Listing }
 import ./section { Section }
 
@@ -20,18 +19,12 @@ pub fn find(section: Section, listing: Listing) -> List<Gap> {
     near = segments.find_where(segment => {
       joint.at != segment.from
         and joint.at != segment.to
-        and distance(joint.at, segment) < least_real_gap
+        and segment.mm_to(joint.at) < least_real_gap
     }) else continue
 
-    width = distance(joint.at, segments[near])
+    width = segments[near].mm_to(joint.at)
     found.push(Gap { joint: index, strip: listing.strips[near], width })
   }
 
   found
-}
-
-fn distance(point: Point, segment: Segment) -> F64 {
-  (span, offset) = (segment.to.mm_from(segment.from), point.mm_from(segment.from))
-  nearest = span.scale((offset.dot(span) / span.length_squared()).clamp(0.0, 1.0))
-  (offset - nearest).length()
 }

@@ -24,6 +24,13 @@ pub fn Point.mm_from(self, origin: Point) -> Vector {
   Vector { x: to_mm(@x - origin.x), y: to_mm(@y - origin.y) }
 }
 
+// The distance to the point from the nearest part of the segment, whose ends have to differ.
+pub fn Segment.mm_to(self, point: Point) -> F64 {
+  (span, offset) = (@to.mm_from(@from), point.mm_from(@from))
+  nearest = span.scale((offset.dot(span) / span.length_squared()).clamp(0.0, 1.0))
+  (offset - nearest).length()
+}
+
 // Twice the area of the triangle. It's positive if the corners run counterclockwise, negative if
 // they run clockwise, and zero if they're in line.
 pub fn turn(a: Point, b: Point, c: Point) -> i128 {

@@ -39,6 +39,24 @@ pub fn MirroredDesign.mirror(self) -> Mirror {
     else panic("it's mirrored")
 }
 
+// The strips of each pair, except that each part of a strip along the line is its own image.
+pub fn MirroredDesign.groups(self) -> List<List<Size>> {
+  section = @design.beam.section
+  var found = Map<Int, List<Size>>()
+  for index, strip in section.strips {
+    is_on_line = [strip.from, strip.to].all(joint => {
+      at = section.joints[joint].at
+      (x, y) = place((0, 0), @is_vertical)
+      off = if @is_vertical { at.x - x * nanometers_per_mm } else { at.y - y * nanometers_per_mm }
+      off.abs() <= 1
+    })
+
+    found.get_or_insert(if is_on_line { -1 - index } else { @pair_of[index] }, []).push(index)
+  }
+
+  found.values()
+}
+
 // Moves each joint by up to this many nanometers each way, as rounding may. The limits stay as they
 // were.
 pub fn MirroredDesign.nudged(self, most: Int, seed: u64) -> MirroredDesign {

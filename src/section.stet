@@ -213,7 +213,7 @@ fn spanning_tree(joints: [Joint], strips: [Strip]) -> List<Branch> {
 }
 
 // Each strip is listed twice, as a branch from each of its ends.
-fn branches_by_joint(joint_count: Size, strips: [Strip]) -> List<List<Branch>> {
+pub fn branches_by_joint(joint_count: Size, strips: [Strip]) -> List<List<Branch>> {
   proved require every strip in strips { strip.from < joint_count and strip.to < joint_count }
   claim result.size == joint_count
   claim every joint, fan in result {

@@ -2,14 +2,17 @@
 //
 // Thinning one wall of a mirrored section moves the shear center off the line, and in an open
 // section that alone can break the twist limit. So a wall and its image have to move together.
+import graph
 import ./design { Design }
-import ./geometry { Point }
+import ./geometry { Point, Segment, to_mm }
+import ./section { Branch, Section, branches_by_joint }
 
 pub type Axis = vertical | horizontal
 
-// `images` has each strip's image. A strip that lies along the line or straight across it is its
-// own. A mirror isn't exact if rounding has left some joint a little off its place.
-pub data Mirror { axis: Axis, images: List<Size>, is_exact: Bool }
+// `images` has the strips that make up each strip's image. A strip that lies along the line or
+// straight across it is its own. A mirror is only exact if every joint has an image, and rounding
+// has left none of them a little off its place.
+pub data Mirror { axis: Axis, images: List<List<Size>>, is_exact: Bool }
 
 // Walls that are drawn alike, have the same minimum, and are kept equal.
 pub type Group = List<Size>
@@ -26,27 +29,52 @@ pub fn mirrors(design: Design) -> List<Mirror> {
 }
 
 // How far rounding the coordinates can put a joint from its place, in nanometers.
-const rounding_errors = [0, -1, 1, -2, 2]
+const most_error = 2
+const rounding_errors = [0, -1, 1, -most_error, most_error]
 
 fn find_mirror(design: Design, axis: Axis) -> Mirror? {
   section = design.beam.section
-  points = section.joints.map(joint => axis.across_and_along(joint.at))
-  joints = try point_images(points)
-  var strip_between = Map<(Size, Size), Size>()
-  for index, strip in section.strips {
-    strip_between[(strip.from, strip.to)] = index
-    strip_between[(strip.to, strip.from)] = index
+  (joints, is_exact) = point_images(section.joints.map(joint => axis.across_and_along(joint.at)))
+  runs = try straight_runs(section, joints)
+  var images = List.filled(section.strips.size, List<Size>())
+  for (from, to), run in runs {
+    image = try runs.get((try joints[from], try joints[to]))
+    for strip in run {
+      if image.any(other => design.walls[other] != design.walls[strip]) { return none }
+      images[strip] = image
+    }
   }
 
-  var images = List<Size>()
-  for index, strip in section.strips {
-    image = try strip_between.get((joints[strip.from], joints[strip.to]))
-    if design.walls[image] != design.walls[index] { return none }
-    images.push(image)
+  Mirror { axis, images, is_exact }
+}
+
+// A wall may be drawn as several strips where its image is drawn as one. So this joins up the
+// strips between the joints that have images, and gives each run by its ends, both ways round. It's
+// none if any other joint is a corner, a fork or a tip.
+fn straight_runs(section: Section, images: [Size?]) -> Map<(Size, Size), List<Size>>? {
+  leaving = branches_by_joint(section.joints.size, section.strips)
+  var runs = Map<(Size, Size), List<Size>>()
+  for from, fan in leaving {
+    if images[from] is none { continue }
+    for first in fan {
+      var run: List<Branch> = [first], last = first
+      while images[last.child] is none {
+        [one, other] = leaving[last.child] else return none
+        last = if one.strip == last.strip { other } else { one }
+        run.push(last)
+      }
+
+      if last.child == from { return none }
+      line = Segment { from: section.joints[from].at, to: section.joints[last.child].at }
+      if run.any(branch => line.mm_to(section.joints[branch.parent].at) > to_mm(most_error)) {
+        return none
+      }
+
+      runs[(from, last.child)] = run.map(branch => branch.strip)
+    }
   }
 
-  twice_middles = List.filled_by(points.size, joint => points[joint].0 + points[joints[joint]].0)
-  Mirror { axis, images, is_exact: twice_middles.min() == twice_middles.max() }
+  if runs.is_empty() { none } else { runs }
 }
 
 fn Axis.across_and_along(self, point: Point) -> (Int, Int) {
@@ -56,38 +84,43 @@ fn Axis.across_and_along(self, point: Point) -> (Int, Int) {
   }
 }
 
-// Pairs the points off about the middle of their first coordinates.
-fn point_images(points: [(Int, Int)]) -> List<Size>? {
-  twice_middle = (try points.min()).0 + (try points.max()).0
+// Pairs off the points that it can, about the middle of their first coordinates. It also says
+// whether every point has an exact image.
+fn point_images(points: [(Int, Int)]) -> (List<Size?>, Bool) {
+  sorted = points.sorted()
+  twice_middle = sorted[0].0 + sorted[sorted.size - 1].0
   var index_of = Map<(Int, Int), Size>()
   for index, point in points { index_of[point] = index }
 
-  var images = List<Size>()
-  for (across, along) in points {
-    near = rounding_errors.filter_map(error => index_of.get((twice_middle - across + error, along)))
-    images.push(try near.first())
-  }
+  errors = rounding_errors.flat_map(along => rounding_errors.map(across => (across, along)))
+  nearest = points.map(((across, along)) => {
+    errors
+      .filter_map(error => index_of.get((twice_middle - across + error.0, along + error.1)))
+      .first()
+  })
 
-  for index, image in images {
-    if images[image] != index { return none }
-  }
+  images = List.filled_by(points.size, index => {
+    if nearest[index] is some(image) and nearest[image] == index { nearest[index] } else { none }
+  })
 
-  images
+  (images, points.all(((across, along)) => index_of.has((twice_middle - across, along))))
 }
 
-// Puts each wall with its images in all these mirrors. With no mirrors, each is by itself.
+// Puts each wall with its images in all these mirrors, and with theirs. With no mirrors, each is by
+// itself.
 pub fn groups(wall_count: Size, kept: [Mirror]) -> List<Group> {
   claim if kept.is_empty() { are_single(result, wall_count) }
 
-  var found = List<Group>()
-  for wall in 0..wall_count {
-    var group: Group = [wall]
-    for mirror in kept {
-      for image in group.map(member => mirror.images[member]) { group.push_unique(image) }
-    }
+  if kept.is_empty() { return List.filled_by(wall_count, wall => [wall]) }
 
-    if group.min() == wall { found.push(group) }
+  var linked = graph.UnionFind.new()
+  for mirror in kept {
+    for wall, image in mirror.images {
+      for other in image { _ = linked.union(wall, other) }
+    }
   }
 
-  found
+  var found = Map<Size, Group>()
+  for wall in 0..wall_count { found.get_or_insert(linked.find(wall), []).push(wall) }
+  found.values()
 }

@@ -26,8 +26,7 @@ test "a mirror has to match the shape, the thicknesses and the minimums" {
 test "a joint that has no image has to be in the middle of a straight, even wall" {
   cut = tube.replace("strip b B C 2", "joint E 100 20\nstrip b B E 2\nstrip e C E 2")
   expect axes(cut) == [:vertical, :horizontal]
-  expect groups(5, mirrors(input.parse(cut).design)[..1]).map(group => group.sorted())
-    == [[0], [1, 3, 4], [2]]
+  expect groups(5, mirrors(input.parse(cut).design)[..1]) == [[0], [1, 3, 4], [2]]
   expect axes(cut.replace("E 100 20", "E 100.001 20")).is_empty()
   expect axes(cut.replace("C E 2", each("C E 3", "C E 2 min 1.5"))).is_empty()
   expect axes(cut + "joint F 90 20\nstrip fin E F 2").is_empty()
@@ -39,7 +38,7 @@ test "a group takes in every wall that its mirrors lead to" {
     "joint E 30 0\njoint F 70 0\nstrip a A E 2\nstrip e E F 2\nstrip f F B 2",
   )
   found = groups(6, mirrors(input.parse(cut).design))
-  expect found.map(group => group.sorted()) == [[0, 2, 4, 5], [1, 3]]
+  expect found == [[0, 2, 4, 5], [1, 3]]
 }
 
 test "rounding to a nanometer doesn't hide a mirror" {
@@ -60,9 +59,5 @@ test "a random mirrored section's pairs are found, however it's cut into strips"
   mirrored = random_mirrored_design(seed, most_strips: 30, most_mixes: 1e9)
     .nudged(each(0, 1), seed)
     .cut_into(each(0, 10, 40), seed)
-  axis: Axis = if mirrored.is_vertical { :vertical } else { :horizontal }
-  found =
-    groups(mirrored.pair_of.size, mirrors(mirrored.design).filter(mirror => mirror.axis == axis))
-  expect found.sum(group => group.size) == mirrored.pair_of.size
-  for pair, group in found { expect group.all(wall => mirrored.pair_of[wall] == pair) }
+  expect groups(mirrored.pair_of.size, [mirrored.mirror()]) == mirrored.groups()
 }
