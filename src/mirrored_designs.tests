@@ -1,7 +1,7 @@
 // Random designs whose sections and minimums are mirrored about a vertical or horizontal line.
 import random
 import ./beam { Beam }
-import ./design { Design, Duty, Thickness, Wall }
+import ./design { Design, Duty, Thickness, Wall, min_thickness }
 import ./geometry { Point, Vector, nanometers_per_mm }
 import ./loads { Limits, LoadCase, Material, Shear }
 import ./section { Joint, Section, Strip }
@@ -207,7 +207,10 @@ fn random_counts(edit rng: random.Rng, pairs: Int, most_mixes: F64) -> List<Int>
 // below its minimum.
 fn random_wall(edit rng: random.Rng, step: Int, count: Int) -> Wall {
   lowest = (1_000_000.ceil_div(step) + rng.below(2)) * step
-  shortfalls = List.filled_by(2, _ => if rng.below(3) == 0 { rng.below(step) } else { 0 })
+  shortfalls = List.filled_by(2, _ => {
+    if rng.below(3) == 0 { min(rng.below(step), lowest - min_thickness) } else { 0 }
+  })
+
   (drawn, minimum) = (lowest + (count - 1) * step - shortfalls[0], lowest - shortfalls[1])
   if count == 1 and rng.below(2) == 0 {
     return Wall { drawn: drawn + rng.below(3_000_000), minimum: drawn + 3_000_000 }
