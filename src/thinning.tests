@@ -218,3 +218,28 @@ test "a hat is as light with one web drawn as two strips, or one lip a nanometer
   )
   expect thinned_area(hat.utf8_lossy().replace(plain, changed)) <= 293.001
 }
+
+test "so is a hat that's drawn at a slant, or is only nearly mirrored" {
+  text = hat.utf8_lossy()
+  slanted = """
+    joint j0 -51.2 -23.4
+    joint j1 -44 -33
+    joint j2 -24 -18
+    joint j3 -60 30
+    joint j4 -12 66
+    joint j5 24 18
+    joint j6 44 33
+    joint j7 36.8 42.6
+    case a shear 1800 -2400 at 0 0 moment-x -560 moment-y -420
+
+    """
+  unplaced =
+    text.lines().filter(line => not line.starts_with("joint") and not line.starts_with("case"))
+  for changed in [
+    slanted + unplaced.join("\n"),
+    text.replace("joint j7 55 12", "joint j7 55 12.001"),
+    text.replace("strip s0 j0 j1 4", "strip s0 j0 j1 4.1"),
+  ] {
+    expect thinned_area(changed) <= 293.002
+  }
+}
