@@ -243,3 +243,46 @@ test "so is a hat that's drawn at a slant, or is only nearly mirrored" {
     expect thinned_area(changed) <= 293.002
   }
 }
+
+// A chain of strips that all rise, so that none cross.
+fn random_chain(edit rng: random.Rng, strip_count: Int) -> Section {
+  var points: List<(Int, Int)> = [(0, 0)]
+  for index in 0..strip_count {
+    (x, y) = points[index]
+    points.push((x + rng.below(81) - 40, y + 1 + rng.below(30)))
+  }
+
+  shape(points, List.filled_by(strip_count, index => (index, index + 1)))
+}
+
+// The result's area over that of a hidden mix. The load is put at that mix's shear center, and the
+// limits are tight. The walls are drawn three times as thick, which hardly moves the shear center.
+fn area_over_hidden_mix(seed: u64) -> F64 {
+  var rng = random.new(seed)
+  beam = Beam(random_chain(edit rng, 4 + rng.below(4)))
+  mix: List<Thickness> = beam.lines.map(_ => 1_000_000 + 100_000 * rng.below(8))
+  center = beam.properties(mix.map(thickness => F64(thickness) / 1e6)).shear_center.scale(1e6)
+  at = Point { x: center.x.to_int_clamped(), y: center.y.to_int_clamped() }
+  force = Vector { x: rng.float() - 0.5, y: rng.float() - 0.5 }.scale(8000.0)
+  cases: List<LoadCase> = [LoadCase { name: "", shear: Shear { force, at }, moment_x: 300.0 }]
+
+  walls = mix.map(thickness => Wall { drawn: 3 * thickness, minimum: 1_000_000 })
+  unloaded = Design { beam, walls, material: Material {}, step: 100_000, duty: none }
+  limits = Limits {
+    stress: responses(unloaded, cases, mix)[0].peak_stress(),
+    twist: max(responses(unloaded, cases, unloaded.drawn())[0].twist.abs(), 0.05),
+  }
+
+  drawing = Design { ..unloaded, duty: Duty { limits, cases } }
+  thinned = thin_as_usual(drawing) else panic("it meets its limits as drawn")
+  expect is_adequate(drawing, mix) and is_adequate(drawing, thinned)
+  area(drawing, thinned) / area(drawing, mix)
+}
+
+// The seeds are fixed, since a search can't be sure of every section. It misses on one of these.
+test "a lopsided section that's loaded at its shear center is as light as a hidden mix" {
+  set_time_limit(120s)
+  misses =
+    List.filled_by(60, seed => area_over_hidden_mix(u64(seed))).filter(ratio => ratio > 1.000_001)
+  expect misses.size <= 1 and misses.all(ratio => ratio < 1.12)
+}
