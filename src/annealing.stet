@@ -5,13 +5,21 @@
 // section on the way to a lighter one. The seed is fixed, so a file always gets the same answer.
 import random
 import ./candidate { Candidate }
-import ./design { Design, Thickness }
+import ./design { Analysis, Design, Thickness }
 import ./geometry
 import ./symmetry { Group }
 
-// The temperature starts at this share of an average wall's area, and falls a hundredfold.
+// The temperature starts at this share of an average wall's area.
 const first_heat = 0.15
-const cooling = 0.01
+
+// Under a tight twist limit, few mixes keep the shear center near enough to the load, and they lie
+// far apart. So a lenient search may pass through the mixes between them, at a price that rises as
+// the temperature falls. It starts at this share of an average wall's area, times the logarithm of
+// the twist over its limit. By the end, the temperature is `cooling` times what it was.
+pub table Manner | cooling: F64 | twist_price: F64 {
+  strict         | 0.01         | F64.infinity()
+  lenient        | 0.1          | 0.03
+}
 
 const most_walls_moved = 4
 
@@ -25,26 +33,65 @@ pub fn usual_trials(design: Design) -> Int {
   min(10_000 * design.walls.size, 60_000_000 / design.walls.size / (cases + 2))
 }
 
-// Returns the lightest section that it comes across, which may be `start`.
-pub fn anneal(design: Design, groups: [Group], take start: Candidate, trials: Int) -> Candidate {
+// Returns the lightest adequate section that it comes across, which may be `start`.
+pub fn anneal(
+  design: Design,
+  groups: [Group],
+  take start: Candidate,
+  trials: Int,
+  manner: Manner,
+) -> Candidate {
   proved require design.permits(start.thicknesses) and design.is_adequate(start.thicknesses)
   claim design.permits(result.thicknesses) and design.is_adequate(result.thicknesses)
 
-  var rng = random.new(1), best = start, current = start
+  var rng = random.new(1), best = start
+  var current = Visit { thicknesses: best.thicknesses, area: best.area, penalty: 0.0 }
   for trial in 0..trials {
-    heat = first_heat * cooling.pow(F64(trial) / F64(trials))
-    allowance = -(1.0 - rng.float()).ln() * heat * best.area / F64(design.walls.size)
+    warmth = manner.cooling.pow(F64(trial) / F64(trials))
+    wall_area = best.area / F64(design.walls.size)
+    allowance = -(1.0 - rng.float()).ln() * first_heat * warmth * wall_area
+    most_cost = current.cost(wall_area / warmth) + allowance
 
     // The area is quick to work out, so it's judged before the section is analyzed.
     thicknesses = shake(design, groups, current.thicknesses, edit rng)
     if thicknesses == current.thicknesses { continue }
-    if area_of(design, thicknesses) > current.area + allowance { continue }
+    area = area_of(design, thicknesses)
+    if area > most_cost { continue }
 
-    current = candidate.evaluate(design, thicknesses) else continue
-    if current.area < best.area { best = current }
+    analysis = design.analyze(thicknesses)
+    next = Visit {
+      area,
+      penalty: penalty(design, analysis, manner),
+      thicknesses: analysis.thicknesses,
+    }
+
+    if next.cost(wall_area / warmth) > most_cost { continue }
+
+    current = next
+    if current.area < best.area and current.penalty == 0.0 {
+      best = candidate.evaluate(design, copy current.thicknesses) else panic("it breaks no limit")
+    }
   }
 
   best
+}
+
+// A mix that the search passes through. Unlike a Candidate, it may break a limit.
+data Visit { thicknesses: List<Thickness>, area: F64, penalty: F64 }
+
+fn Visit.cost(self, area_per_penalty: F64) -> F64 { @area + @penalty * area_per_penalty }
+
+// It's zero just if the limits are met. No search passes through an overstressed mix.
+fn penalty(design: Design, analysis: Analysis, manner: Manner) -> F64 {
+  duty = design.duty else panic("a Candidate is only made for a design with load cases")
+  var twist = 0.0
+  for response in analysis.responses {
+    if not duty.limits.allow_stress(response.peak_stress()) { return F64.infinity() }
+    twist = max(twist, response.twist.abs())
+  }
+
+  if duty.limits.allow_twist(twist) { return 0.0 }
+  manner.twist_price * (twist / duty.limits.twist).ln()
 }
 
 fn shake(

@@ -8,6 +8,8 @@
 //
 // A mirrored section is also searched with its mirrored walls kept equal, and the lightest result
 // wins. If it's small, an exhaustive search then makes sure that no such mix is lighter.
+//
+// The best so far is then annealed once more, and this time may twist too far along the way.
 import parallel
 import ./annealing
 import ./candidate { Candidate }
@@ -46,14 +48,15 @@ pub fn thin(design: Design, trials: Int) -> List<Thickness>? {
   found = parallel.map(choices, kept => search(design, kept, drawn, trials))
   var best =
     found.min_by(choice => choice.area) else panic("there's always a search with no mirror")
+  singles = symmetry.groups(design.walls.size, [])
   if exhaustive.can_search(design) {
     for mirror in mirrors {
       lighter = exhaustive.lightest(design, mirror, best.area) else continue
-      best = polish(design, symmetry.groups(design.walls.size, []), lighter, trials)
+      best = polish(design, singles, lighter, trials)
     }
   }
 
-  best.thicknesses
+  trim(design, singles, annealing.anneal(design, singles, best, trials, :lenient)).thicknesses
 }
 
 // Keeps each wall equal to its images in these mirrors, and then lets them differ.
@@ -76,7 +79,7 @@ fn polish(design: Design, groups: [Group], take start: Candidate, trials: Int) -
   claim design.permits(result.thicknesses) and design.is_adequate(result.thicknesses)
   claim if are_single(groups, design.walls.size) { is_trimmed(design, result.thicknesses) }
 
-  trim(design, groups, annealing.anneal(design, groups, start, trials))
+  trim(design, groups, annealing.anneal(design, groups, start, trials, :strict))
 }
 
 // Moves one group at a time, for as long as that lowers the cost.
