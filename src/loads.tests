@@ -34,6 +34,14 @@ test "a flat bar has the handbook's stress under each kind of load" {
   }
 }
 
+// Bending gives 78 MPa on the faces, where there's no shear. Shear gives 77.9 MPa on the
+// centerline, where there's no bending.
+test "a bar's bending and shear don't add up, since they peak at different depths" {
+  bar = Beam(shape([(0, 0), (100, 0)], [(0, 1)]))
+  load = LoadCase { name: "", shear: shear_at(0.0, 30_000.0, 50.0, 0.0), moment_x: 130.0 }
+  expect is_close(respond(bar, [10.0], load).stresses[0], 78.0)
+}
+
 test "moments follow the right-hand rule" {
   (beam, walls) = (Beam(box(100, 50)), [1.0, 1.0, 1.0, 1.0])
 
