@@ -141,8 +141,8 @@ test "a wall's stress is the largest at any spot in it" (seed: u64) {
     across = shear_across(line, thickness, inertia.stress_gradient(load.shear_force())) / thickness
     var largest = 0.0
     for step in 0..=100 {
-      for depth in [-0.5, -0.25, 0.0, 0.25, 0.5] {
-        s = F64(step) / 100.0
+      for layer in -32..=32 {
+        (s, depth) = (F64(step) / 100.0, F64(layer) / 64.0)
         spot = line.start.mix(line.end, s) + line.normal.scale(depth * thickness) - inertia.centroid
         normal = load.axial / inertia.area
           + per_mm * (load.moment_x * iyy + load.moment_y * ixy) * spot.y
@@ -155,8 +155,35 @@ test "a wall's stress is the largest at any spot in it" (seed: u64) {
     }
 
     reported = response.stresses[strip].powi(2)
-    expect largest * 0.999_999_999 <= reported <= largest * 1.001 + 3.0 * (1.5 * across).powi(2)
+    expect largest * 0.999_999_999 <= reported <= largest * 1.001
   }
+}
+
+type Small = Int where -20 <= it <= 20
+
+// In most sections the shear across a wall is tiny. Here any term may be the largest.
+test "the peak is the largest of many spots, whatever stresses a wall has" (terms: [Small; 8]) {
+  wall = WallStress {
+    normal: F64(terms[0]),
+    normal_rise: F64(terms[1]),
+    shear: Quadratic { constant: F64(terms[2]), linear: F64(terms[3]), square: F64(terms[4]) },
+    left_normal: F64(terms[5]) * each(1.0, 0.1),
+    left_shear: F64(terms[6]) * each(1.0, 0.1),
+    across: F64(terms[7]),
+  }
+
+  var largest = 0.0
+  for step in 0..=100 {
+    for layer in -50..=50 {
+      (s, depth) = (F64(step) / 100.0, F64(layer) / 50.0)
+      normal = wall.normal + s * wall.normal_rise + depth * wall.left_normal
+      along = wall.shear.at(s) + depth * wall.left_shear
+      across = wall.across * (1.0 - depth * depth)
+      largest = max(largest, (normal * normal + 3.0 * (along * along + across * across)).sqrt())
+    }
+  }
+
+  expect largest * (1.0 - 1e-12) <= wall.peak() <= largest * 1.000_3
 }
 
 test "the limits hold for every wall, and for a twist either way" {
