@@ -6,7 +6,7 @@ import ./beam { Beam }
 import ./bending { Inertia, Line, x_axis, y_axis }
 import ./cells { Border }
 import ./geometry { Vector }
-import ./loads { LoadCase, Material, mm_per_meter }
+import ./loads { LoadCase, Material, WallStress, mm_per_meter }
 import ./quadratic { Quadratic }
 import ./symmetry { Mirror }
 
@@ -272,12 +272,12 @@ fn Envelope.twist_gradient(self, load: LoadCase) -> Affine {
 pub fn Envelope.response(self, load: LoadCase, material: Material) -> (Affine, List<List<Affine>>) {
   twist_gradient = @twist_gradient(load)
   stresses = List.filled_by(@thicknesses.size, strip => {
-    var bounds: List<Affine> = [@stress(load, twist_gradient, strip, faces)]
+    var bounds: List<Affine> = [@stress(load, twist_gradient, strip, 1.0)]
 
     // While the torque is in doubt, the centerline can give the closer bound, as it feels that
     // least.
     if twist_gradient.radius() > twist_gradient.center.abs() {
-      bounds.push(@stress(load, twist_gradient, strip, centerline))
+      bounds.push(@stress(load, twist_gradient, strip, 0.0))
     }
 
     bounds
@@ -286,20 +286,18 @@ pub fn Envelope.response(self, load: LoadCase, material: Material) -> (Affine, L
   (twist_gradient.scale((mm_per_meter / material.shear_modulus).to_degrees()), stresses)
 }
 
-// A wall's layers run from 1 at its left face to -1 at its right.
-const faces = [1.0, -1.0]
-const centerline = [0.0]
-
+// A wall's layers run from 1 at its left face to -1 at its right. This bounds the stress in those
+// that are within `reach` of its centerline.
 fn Envelope.stress(
   self,
   load: LoadCase,
   twist_gradient: Affine,
   strip: Size,
-  layers: [F64],
+  reach: F64,
 ) -> Affine {
   (line, thickness) = (@beam.lines[strip], @thicknesses[strip].value)
   (first_moment, force) = (load.first_moment(), load.shear_force())
-  (s, layer) = @worst_place(load, twist_gradient.center, strip, layers)
+  (s, layer) = @worst_place(load, twist_gradient.center, strip, reach)
   var normal = @per_area.scale(load.axial), across = zero
   var flow = twist_gradient.times(@twisting_flows[strip])
   for way in @bendings {
@@ -309,7 +307,8 @@ fn Envelope.stress(
       .minus(way.centroid)
     normal = way.add(normal, distance.over(way.second_moment), first_moment)
     flow = way.add(flow, way.flows[strip].at(s).over(way.second_moment), force)
-    across = way.add(across, way.second_moment.inverse, force.scale(facing / 8.0))
+    across =
+      way.add(across, way.second_moment.inverse, force.scale(facing * (1.0 - layer * layer) / 8.0))
   }
 
   shear = flow.over(@thicknesses[strip]).plus(twist_gradient.times(thickness), -layer)
@@ -325,10 +324,10 @@ fn Envelope.worst_place(
   load: LoadCase,
   twist_gradient: F64,
   strip: Size,
-  layers: [F64],
+  reach: F64,
 ) -> (F64, F64) {
   (line, thickness) = (@beam.lines[strip], @thicknesses[strip].value.center)
-  var gradient = Vector.zero(), at_origin = load.axial * @per_area.center
+  var gradient = Vector.zero(), at_origin = load.axial * @per_area.center, across = 0.0
   var flow = Quadratic { constant: twist_gradient * @twisting_flows[strip].center }
   for way in @bendings {
     per_moment = way.second_moment.inverse.center
@@ -337,24 +336,46 @@ fn Envelope.worst_place(
     at_origin -= slope * way.centroid.center
     force = load.shear_force().dot(way.direction)
     flow = flow.plus(way.flows[strip].center().scale(force * per_moment))
+    across += force * per_moment * line.normal.dot(way.direction) * thickness * thickness / 8.0
   }
 
-  var place = (0.0, 1.0), peak = 0.0
-  for layer in layers {
+  wall = WallStress {
+    normal: at_origin + gradient.dot(line.start),
+    normal_rise: gradient.dot(line.end - line.start),
+    shear: flow.scale(1.0 / thickness),
+    left_normal: gradient.dot(line.normal) * thickness / 2.0,
+    left_shear: -twist_gradient * thickness,
+    across,
+  }
+
+  scan(wall, reach)
+}
+
+// It looks along the faces and the centerline, and then through the wall at the worst place there.
+fn scan(wall: WallStress, reach: F64) -> (F64, F64) {
+  var s = 0.0, layer = reach, peak = 0.0
+  for other in [reach, -reach, 0.0] {
     for index in 0..=parts_of_a_wall {
-      s = F64(index) / F64(parts_of_a_wall)
-      point = line.start.mix(line.end, s) + line.normal.scale(layer * thickness / 2.0)
-      normal = at_origin + gradient.dot(point)
-      shear = flow.at(s) / thickness - layer * twist_gradient * thickness
-      squared = normal * normal + 3.0 * shear * shear
-      if squared > peak {
-        peak = squared
-        place = (s, layer)
-      }
+      along = F64(index) / F64(parts_of_a_wall)
+      squared = squared_stress(wall, along, other)
+      if squared > peak { (s, layer, peak) = (along, other, squared) }
     }
   }
 
-  place
+  for index in 1..2 * parts_of_a_wall {
+    other = reach * (F64(index) / F64(parts_of_a_wall) - 1.0)
+    squared = squared_stress(wall, s, other)
+    if squared > peak { (layer, peak) = (other, squared) }
+  }
+
+  (s, layer)
+}
+
+fn squared_stress(wall: WallStress, s: F64, layer: F64) -> F64 {
+  normal = wall.normal + s * wall.normal_rise + layer * wall.left_normal
+  (shear, across) =
+    (wall.shear.at(s) + layer * wall.left_shear, wall.across * (1.0 - layer * layer))
+  normal * normal + 3.0 * (shear * shear + across * across)
 }
 
 // The von Mises stress is the length of a vector, so it's at least that vector's part along any one

@@ -96,7 +96,7 @@ pub fn LoadCase.response(self, beam: Beam, properties: Properties, material: Mat
 }
 
 // The stresses in one wall, in MPa.
-data WallStress {
+pub data WallStress {
   // These are on the centerline. The normal stress is given at the start, and by how much it rises.
   normal: F64,
   normal_rise: F64,
@@ -104,24 +104,50 @@ data WallStress {
   // These are added on the left face, and taken away on the right.
   left_normal: F64,
   left_shear: F64,
-  // The shear across the wall, at its largest.
+  // The shear across the wall, on the centerline. It falls to zero at the faces, as a parabola.
   across: F64,
 }
 
-// The largest von Mises stress. The shear across the wall really fades out toward the faces, so
-// counting it there errs a little on the safe side.
-fn WallStress.peak(self) -> F64 {
-  (max(@face_peak_squared(1.0), @face_peak_squared(-1.0)) + 3.0 * @across * @across).sqrt()
-}
+// A wall's layers run from -1 at its right face to 1 at its left. `squared` is the square of the
+// largest von Mises stress in this one.
+data Layer { depth: F64, squared: F64 }
 
-// `side` is 1 for the left face, and -1 for the right.
-fn WallStress.face_peak_squared(self, side: F64) -> F64 {
-  shear = @shear.plus(Quadratic { constant: side * @left_shear })
-  quadratic.largest_sum_of_squares(
-    @normal + side * @left_normal,
+fn WallStress.layer(self, depth: F64) -> Layer {
+  shear = @shear.plus(Quadratic { constant: depth * @left_shear })
+  across = @across * (1.0 - depth * depth)
+  in_plane = quadratic.largest_sum_of_squares(
+    @normal + depth * @left_normal,
     @normal_rise,
     shear.scale(root_three),
   )
+
+  Layer { depth, squared: in_plane + 3.0 * across * across }
+}
+
+// The largest von Mises stress.
+fn WallStress.peak(self) -> F64 {
+  (right, left) = (@layer(-1.0), @layer(1.0))
+  @largest_between(right, left, max(right.squared, left.squared)).sqrt()
+}
+
+// A peak may be missed by this fraction, which is far less than the allowance for rounding.
+const peak_precision = 1e-13
+
+// The larger of `largest` and the squared stress in any layer between these two. It halves the
+// space between them for as long as a larger stress could be there, which is seldom even once.
+fn WallStress.largest_between(self, low: Layer, high: Layer, largest: F64) -> F64 {
+  // At any place along the wall, half the second derivative by depth is at least minus `bend`. So
+  // no layer is above the chord by more than bulge × u × (1 - u), at u of the way from low to high.
+  bend = 6.0 * @across * @across - @left_normal * @left_normal - 3.0 * @left_shear * @left_shear
+  bulge = bend * (high.depth - low.depth) * (high.depth - low.depth)
+  rise = (high.squared - low.squared).abs()
+  if bulge <= rise { return largest }
+
+  bound = max(low.squared, high.squared) + (bulge - rise) * (bulge - rise) / (4.0 * bulge)
+  if not (bound > largest * (1.0 + peak_precision)) { return largest }
+
+  middle = @layer((low.depth + high.depth) / 2.0)
+  @largest_between(middle, high, @largest_between(low, middle, max(largest, middle.squared)))
 }
 
 // A result that's exactly at its limit may be computed a little over it, so this fraction is let
