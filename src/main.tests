@@ -83,6 +83,13 @@ test "a section that's over its limits is told which, and exits with 1" with sce
   })
 }
 
+test "a stress that's over by a hair is printed with enough digits to show it" with scenarios {
+  with_tool(() => {
+    result = run_command("-", input: tube + "limits stress 100 twist 1\ncase pull axial 60000.6")
+    expect result.stdout.contains("stresses wall roof to 100.001 MPa, which is over the limit.")
+  })
+}
+
 // The stress is the force over the area. The roof is held at 2 mm, and the rest reach their
 // minimum.
 test "each wall's stress is printed before and after it's thinned" with scenarios {
