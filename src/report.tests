@@ -82,3 +82,24 @@ test "the printed walls meet the limits, and each has its worst stress in any ca
     }
   }
 }
+
+test "a stress or a twist that's said to be over its limit is printed as over it" (seed: u64) {
+  var rng = random.new(seed)
+  (amount, excess) = (rng.float() + 0.1, 10.0.powi(-each(1..=9)))
+  load = "case a torque {each(1.0, -1.0) * amount * 10.0.powi(rng.below(15) - 4)}"
+  joints = "joint A 0 0\njoint B 60 0\n"
+  strips = [StripLine { name: "bar", ends: "A B", drawn: "2", minimum: "1" }]
+  (twist, stresses) = respond(joints, strips, load)
+  limits = [stresses["bar"], twist].map(value => value / (1.0 + excess))
+
+  drawing =
+    input.parse(file_of(joints, strips, [load], "limits stress {limits[0]} twist {limits[1]}"))
+  drawn = drawing.design.analyze(drawing.design.drawn())
+  text = render(drawing.design, drawing.listing, drawn, none, false)
+  lines = text.lines().filter(line => line.ends_with("over the limit."))
+  expect lines.size == 2
+  for index, line in lines {
+    printed = number(line.words().list()[6]).abs()
+    expect limits[index] < printed <= limits[index] * (1.0 + excess) * 1.000_05
+  }
+}
