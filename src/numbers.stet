@@ -12,16 +12,30 @@ pub fn fixed(value: F64, places: u8) -> Text {
 
 const sign_and_zeros = ascii_set("-0.")
 
-// At least five significant digits, with an exponent only for a very large or small number.
-pub fn significant(value: F64) -> Text {
+const usual_digits = 5
+
+// At least this many significant digits, with an exponent only for a very large or small number.
+pub fn significant(value: F64, digits: Int = usual_digits) -> Text {
+  require 1 <= digits <= 17
+
   if value == 0.0 { return "0" }
   power =
     value.abs().log10().floor().to_int() else panic("the ranges of the inputs keep results finite")
   if -4 <= power <= 9 {
-    value.to_fixed(max(4 - power, 0))
+    value.to_fixed(max(digits - 1 - power, 0))
   } else {
-    printf.format_double(value, 'e', 4)
+    printf.format_double(value, 'e', digits - 1)
   }
+}
+
+// A value whose size is over the limit, with as many digits as it takes to show that.
+pub fn over_limit(value: F64, limit: F64) -> Text {
+  for digits in usual_digits..=17 {
+    text = significant(value, digits)
+    if text.to_float() is some(shown) and shown.abs() > limit { return text }
+  }
+
+  panic("17 digits give any float exactly")
 }
 
 // A thickness in mm, with every digit that it has, and at least two places.

@@ -6,7 +6,7 @@ import ./gaps
 import ./geometry { Point }
 import ./listing { Listing }
 import ./loads { LoadCase, Response }
-import ./numbers { fixed, significant }
+import ./numbers { fixed, over_limit, significant }
 import ./section { Section }
 
 // The section at one point in the work, with the title of its columns.
@@ -206,15 +206,13 @@ fn breaches(design: Design, listing: Listing, duty: Duty, analysis: Analysis) ->
       stress = response.stresses[strip]
       if duty.limits.allow_stress(stress) { continue }
       wall = design.beam.section.strips[strip].name
-      text.add(
-        "Case {name} stresses wall {wall} to {significant(stress)} MPa, which is over the limit.\n"
-      )
+      shown = over_limit(stress, duty.limits.stress)
+      text.add("Case {name} stresses wall {wall} to {shown} MPa, which is over the limit.\n")
     }
 
     if not duty.limits.allow_twist(response.twist) {
-      text.add(
-        "Case {name} twists the beam by {significant(response.twist)} °/m, which is over the limit.\n"
-      )
+      shown = over_limit(response.twist, duty.limits.twist)
+      text.add("Case {name} twists the beam by {shown} °/m, which is over the limit.\n")
     }
   }
 
