@@ -34,6 +34,9 @@ pub data Properties {
 }
 
 pub fn Beam.new(take section: Section) -> Beam {
+  // So the cells that are counted are those of the section that was accepted.
+  claim identical(result.section, old section)
+
   layout = cells.find(section)
   lines = bending.centerlines(section)
   plan = Plan(layout.cells.size, layout.borders)

@@ -161,10 +161,11 @@ pub fn Limits.allow_stress(self, stress: F64) -> Bool { stress <= @most_stress()
 pub fn Limits.allow_twist(self, twist: F64) -> Bool { twist.abs() <= @most_twist() }
 
 pub fn Limits.allow(self, response: Response) -> Bool {
-  // A twist counts whichever way it turns, and a result that isn't a number never passes.
+  // A twist counts whichever way it turns, and a result that isn't a number never passes. The
+  // allowance is written out again, so that the limits can't become tighter or looser unnoticed.
   claim result
-    == (-@most_twist() <= response.twist <= @most_twist()
-      and every stress in response.stresses { stress <= @most_stress() })
+    == (response.twist.abs() <= @twist * (1.0 + 1e-10)
+      and every stress in response.stresses { stress <= @stress * (1.0 + 1e-10) })
 
   @allow_twist(response.twist) and response.stresses.all(stress => @allow_stress(stress))
 }

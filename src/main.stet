@@ -42,6 +42,9 @@ fn thin_and_analyze(extrusion: Design) -> Analysis? {
       }
   }
 
+  // Those stresses and twists are the ones for the walls that are reported.
+  claim if result is some(thinned) { identical(thinned, extrusion.analyze(thinned.thicknesses)) }
+
   // No wall gains metal, or loses more than was allowed.
   claim if result is some(thinned) {
     every index, wall in extrusion.walls {
