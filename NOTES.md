@@ -3,6 +3,8 @@
 ## Open questions about the spec
 - **What are "the usual step and thicknesses" in rule 9?** They're taken as at most 120 steps from each wall's minimum to how it's drawn, which is 13 mm at the defaults. Within that the search never stops early, even on the rare section for which it takes many minutes.
 - **How near is "exactly at its limit"?** Rounding makes an exact comparison fail sections that are at their limit, so a computed stress or twist may be over by one part in ten billion. Rules 1, 9 and 10 go by that too.
+- **Should a stubby section get a warning, or be refused?** Today it's analyzed as if its walls were thin. A solid 10 mm square gets J = 3333 mm⁴ where the truth is 1406, so its twist is understated. A warning needs a ratio of width to thickness at which to start.
+- **Should a joint that's inside another wall's metal get a warning?** Today only one within 0.1 mm of the centerline does. A web that's drawn to the face of a wall counts as a free fin, so the section has one cell fewer than the real part. Warning within half a thickness would catch that, but would also flag fillets that are drawn as short strips.
 
 ## Rules that must always hold
 1. A wall is thinned only if every load case still meets the stress and twist limits.

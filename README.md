@@ -10,7 +10,8 @@ Then it thins the walls as far as your limits allow, and prints the stress in ea
     tmp/main --as-drawn - < examples/rail.txt    # thins nothing, and reads standard input
 
 It exits with 0 if all is well, 1 if the section fails its limits as drawn, 2 if the input is
-refused or can't be read, and 3 if the output was lost.
+refused or can't be read, and 3 if the report couldn't be written, or 141 if that's because a pipe
+was closed.
 
 ## Describing a section
 
@@ -46,7 +47,10 @@ any order, and `#` starts a comment.
 ## What it takes for granted
 
 - Walls are thin beside the section, and elastic. Each is a rectangle around its centerline, so
-  fillets, overlaps at joints and stress concentrations are left out.
+  fillets, overlaps at joints and stress concentrations are left out. That isn't checked, and a
+  stubby section gets too much twisting stiffness: 2.4 times too much for a solid square.
+- Walls are only joined at the joints that they share, even where their metal overlaps. So run a web
+  to the centerline of the wall that it meets, and not just to its face.
 - The beam is free to warp. Near a clamped end, an open section has further stresses.
 - A stress or a twist that's exactly at its limit passes. To allow for rounding, so does one that's
   over by up to one part in ten billion.
@@ -60,13 +64,16 @@ You can count on these:
 - The order of the lines in your file never changes the thickness that a wall gets.
 - **A mirrored section of up to eight strips is no heavier than any adequate mix in which mirrored
   walls are equal,** to one part in a million. Its shape, drawn thicknesses and minimums have to be
-  mirrored about a vertical or horizontal line, and its loads may be anything. No wall may be drawn
-  more than 120 steps above its minimum, which allows 13 mm at the default step and minimum.
+  mirrored about a vertical or horizontal line, and its loads may be anything. A straight wall may
+  be drawn as several strips where its image is one. No wall may be drawn more than 120 steps above
+  its minimum, which allows 13 mm at the default step and minimum.
 
 The rest comes from a search, so a lighter mix may exist. A mirrored section of any size is searched
 both with its mirrored walls equal and without, and you get an uneven mix if it finds a lighter one.
-The search can fall well short on an open section that's only nearly mirrored, if the twist limit is
-tight, so draw such a section exactly mirrored where you can.
+The search has most trouble with an open section that's loaded at its shear center, under a tight
+twist limit. Mirrored ones that were drawn at a slant came within 1% of their upright weight with up
+to 7 strips, and within 6% with about 15. One lopsided section in 60 was 12% over a known mix. So
+draw a mirrored section upright and exactly mirrored where you can.
 
 Thinning a small section usually takes under a second. Ruling out every mirrored mix took over ten
 seconds for 8 of 1,200 random sections, and about two minutes for the worst, a flat bar in eight
@@ -100,17 +107,20 @@ stop if that weren't so.
 
 **Only tested**
 - The cells are the real holes, and have the right areas.
+- A wall's stress is the largest of thousands of spots along it and through its depth.
 - Stiffness, shear center and stresses match handbook formulas. On random sections, the flows
   balance, add up to the load and twist every cell alike, a force through the shear center causes no
   twist, and the twisting stiffness and shear center match a second method, which solves for warping.
 - A stress or a twist that's exactly at its limit passes, and one that's a billionth over fails.
   That's tried on thousands of bars, and on a zigzag of 1,000 strips.
 - On 30 small problems, the search matches the lightest of all mixes.
+- On 60 lopsided open sections that are loaded at the shear center of a hidden mix, the search does
+  at least as well as that mix on all but one.
 - No mirrored mix beats the result on a small mirrored section. The random sections have lopsided
   loads too, and walls of up to 120 steps that may be drawn between two steps or below their minimum,
   or have a minimum between two. With up to 20,000 mixes, each one is tried. Beyond that, one is
   picked that only just meets the limits, and the search mustn't rule it out, even if the section is
-  only mirrored to within rounding.
+  only mirrored to within rounding, or has its walls cut into strips at random places.
 - Shuffling a file's lines leaves each wall's thickness the same.
 - Reading the file, and printing the report. On random sections, the printed walls are read back and
   meet the limits, and each printed stress is the wall's worst in any case.
