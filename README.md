@@ -71,18 +71,18 @@ You can count on these:
 The rest comes from a search, so a lighter mix may exist. A mirrored section of any size is searched
 both with its mirrored walls equal and without, and you get an uneven mix if it finds a lighter one.
 The search has most trouble with an open section that's loaded at its shear center, under a tight
-twist limit. Mirrored ones that were drawn at a slant came within 1% of their upright weight with up
-to 7 strips, and within 6% with about 15. One lopsided section in 60 was 12% over a known mix. So
-draw a mirrored section upright and exactly mirrored where you can.
+twist limit. In trials, mirrored ones that were drawn at a slant came within 1% of their upright
+weight with up to 7 strips, and within 6% with about 15. One lopsided section in 60 was 12% over a
+known mix. So draw a mirrored section upright and exactly mirrored where you can.
 
 Thinning a small section usually takes under a second. Ruling out every mirrored mix took over ten
 seconds for 8 of 1,200 random sections, and about two minutes for the worst, a flat bar in eight
 pieces. Those have many strips along the mirror's line, or cells with thick walls, and a coarser
 step or fewer strips makes them quicker. They can take several times as long if they're only
-mirrored to within rounding. Thinning takes a second or two for 140 strips, and from 6 seconds for a
-grid of 1,000 to three minutes for a ribbed floor of 1,000. A mirrored section uses up to four
-cores. Analysis alone takes a few seconds for 20,000 strips (10,000 cells), and about a minute for
-50,000.
+mirrored to within rounding, or their two sides are cut into strips differently. Thinning takes a
+second or two for 140 strips, and from 6 seconds for a grid of 1,000 to three minutes for a ribbed
+floor of 1,000. A mirrored section uses up to four cores. Analysis alone takes a few seconds for
+20,000 strips (10,000 cells), and about a minute for 50,000.
 
 ## How it's checked
 
