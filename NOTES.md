@@ -1,10 +1,7 @@
 # Notes
 
 ## Open questions about the spec
-- **What are "the usual step and thicknesses" in rule 9?** They're taken as at most 120 steps from each wall's minimum to how it's drawn, which is 13 mm at the defaults. Within that the search never stops early, even on the rare section for which it takes many minutes.
-- **How near is "exactly at its limit"?** Rounding makes an exact comparison fail sections that are at their limit, so a computed stress or twist may be over by one part in ten billion. Rules 1, 9 and 10 go by that too.
-- **Should a stubby section get a warning, or be refused?** Today it's analyzed as if its walls were thin. A solid 10 mm square gets J = 3333 mm⁴ where the truth is 1406, so its twist is understated. A warning needs a ratio of width to thickness at which to start.
-- **Should a joint that's inside another wall's metal get a warning?** Today only one within 0.1 mm of the centerline does. A web that's drawn to the face of a wall counts as a free fin, so the section has one cell fewer than the real part. Warning within half a thickness would catch that, but would also flag fillets that are drawn as short strips.
+None.
 
 ## Rules that must always hold
 1. A wall is thinned only if every load case still meets the stress and twist limits.
@@ -17,19 +14,25 @@
 8. The order of the lines in my file never changes the thickness that a wall gets.
 9. Where the section and its minimums are mirrored about a vertical or horizontal line, and it has at most eight strips at the usual step and thicknesses, the result is no heavier than any adequate mix in which mirrored walls are equal, whatever the loads.
 10. No single wall of the result can lose another step and still meet the limits.
+11. A joint that touches a wall's metal always gets a warning, unless it's an end of that strip or one strip away from an end. A joint that's 0.1 mm or more from every other strip's metal never does.
+12. A warning changes nothing else in the report.
 
 ## Other rules
+- In rule 9, "the usual step and thicknesses" are at most 120 steps from each wall's minimum to how it's drawn. Within that the search never stops early, however long it takes.
 - If the section fails its limits as drawn, nothing is thinned, and the report says what fails.
 - A joint still counts as mirrored if rounding has put it up to 2 nm from its place, in x and in y. The mirror's line is halfway between the outermost joints.
 - A joint in the middle of a straight wall needs no image, if the wall has the same thickness and minimum on both sides of it. In rule 9, the strips on its two sides then count as one wall, but as two strips.
 - A strip that touches another anywhere but at a joint that they share counts as crossing it. Two joints in one place, a strip from a joint to itself, and a joint that no strip reaches are refused too.
-- A joint that's less than 0.1 mm from a strip, and isn't one of its ends, gets a warning. It isn't joined to that strip.
+- A strip's metal is the rectangle around its centerline, as long as the strip and as wide as it's drawn. A joint touches it if it's inside, on its edge or less than 0.1 mm from it, however many strips meet at the joint.
+- A joint that's less than 0.1 mm from a strip's centerline, and isn't one of its ends, gets a warning that gives the distance, even if it's one strip away from an end. It then gets none for touching metal.
+- A joint gets one warning at most, which names the first such strip in the file. Warnings come in the file's order of joints.
+- A stubby section gets neither a warning nor a refusal.
 - Lengths are rounded to a nanometer. Coordinates run from −1,000,000 to 1,000,000 mm, and thicknesses and the step from 0.001 to 1,000,000 mm. Loads run from −1e12 to 1e12, and limits and material values from 1e-6 to 1e12.
 - Lines end with LF or CR LF. Any other line break inside a line is refused, even in a comment.
 - No two joints, strips or cases may share a name with one of their own kind, and no setting may be given twice.
 - With no load cases, the report has only the cells and the properties.
 - A wall that's drawn at or below its minimum is left as it is. A minimum that isn't a multiple of the step acts as the next multiple up.
-- A stress or a twist that's exactly at its limit passes. Limits are compared before numbers are rounded for printing, and a line that says what's over a limit has enough digits to show it.
+- A stress or a twist that's exactly at its limit passes, and so does one that's over by up to one part in ten billion. Rules 1, 9 and 10 go by that too. Limits are compared before numbers are rounded for printing, and a line that says what's over a limit has enough digits to show it.
 - A shear force stays at its point as walls are thinned, so its torque changes as the shear center moves. An axial force follows the centroid.
 - Of mixes that weigh the same, a mirrored section may get an uneven one.
 - The search takes joints and strips in order of their names, so renaming them may change what it finds. The report lists them in the file's order.
