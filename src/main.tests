@@ -90,6 +90,20 @@ test "a stress that's over by a hair is printed with enough digits to show it" w
   })
 }
 
+test "a small limit isn't printed as zero" with scenarios {
+  bar = "joint a 0 0\njoint b 100 0\nstrip s a b 4\n"
+  with_tool(() => {
+    result = run_command("-", input: bar + "limits stress 100 twist 0.00002\ncase pull axial 10000")
+    expect result.exit_code == 0
+    expect result.stdout.contains("""
+                 Stress (MPa)  Stress (MPa)  Twist (°/m)  Twist (°/m)
+      Load case      as drawn       thinned     as drawn      thinned
+      pull              25.00        100.00       0.0000       0.0000
+      (limit)          100.00        100.00   2.0000e-05   2.0000e-05
+      """)
+  })
+}
+
 // The stress is the force over the area. The roof is held at 2 mm, and the rest reach their
 // minimum.
 test "each wall's stress is printed before and after it's thinned" with scenarios {
