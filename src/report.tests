@@ -1,7 +1,7 @@
 // Reads the table of walls back as an engineer would. The proofs stop before it's printed.
 import random
 import ./input
-import ./shapes { random_section }
+import ./shapes { is_close, random_section }
 import ./thinning
 
 // Thicknesses are in mm, as they're written.
@@ -101,5 +101,30 @@ test "a stress or a twist that's said to be over its limit is printed as over it
   for index, line in lines {
     printed = number(line.words().list()[6]).abs()
     expect limits[index] < printed <= limits[index] * (1.0 + excess) * 1.000_05
+  }
+}
+
+test "every limit reads back from its row, with the usual places unless those show zero" (
+  seed: u64,
+) {
+  var rng = random.new(seed)
+
+  // A limit that begins with 5 can be just where rounding turns from zero to the last place.
+  limit = number("{each(1.0, 4.999_99, 5.0, 1.0 + 9.0 * rng.float())}e{each(-6..=11)}")
+  strips = [StripLine { name: "bar", ends: "A B", drawn: "2", minimum: "1" }]
+  limits = "limits stress {limit} twist {limit}"
+  drawing = input.parse(file_of("joint A 0 0\njoint B 60 0\n", strips, ["case a axial 0"], limits))
+  drawn = drawing.design.analyze(drawing.design.drawn())
+  text = render(drawing.design, drawing.listing, drawn, none, false)
+  row = text.lines().first_where(line => line.starts_with("(limit)")) else panic("there's a case")
+
+  for (column, usual) in [(1, limit.to_fixed(2)), (2, limit.to_fixed(4))] {
+    printed = row.words().list()[column]
+    expect number(printed) > 0.0
+    expect if number(usual) > 0.0 {
+      printed == usual
+    } else {
+      is_close(number(printed), limit, 5e-5)
+    }
   }
 }
