@@ -33,6 +33,7 @@ None.
 - With no load cases, the report has only the cells and the properties.
 - A wall that's drawn at or below its minimum is left as it is. A minimum that isn't a multiple of the step acts as the next multiple up.
 - A stress or a twist that's exactly at its limit passes, and so does one that's over by up to one part in ten billion. Rules 1, 9 and 10 go by that too. Limits are compared before numbers are rounded for printing, and a line that says what's over a limit has enough digits to show it.
+- A limit that would show as zero in the `(limit)` row gets five significant digits, as a property does.
 - A shear force stays at its point as walls are thinned, so its torque changes as the shear center moves. An axial force follows the centroid.
 - Of mixes that weigh the same, a mirrored section may get an uneven one.
 - The search takes joints and strips in order of their names, so renaming them may change what it finds. The report lists them in the file's order.

@@ -7,10 +7,12 @@ pub fn fixed(value: F64, places: u8) -> Text {
   require places <= 20
 
   text = value.to_fixed(places)
-  if text.trim_chars(sign_and_zeros).is_empty() { text.trim_prefix("-") } else { text }
+  if shows_zero(text) { text.trim_prefix("-") } else { text }
 }
 
 const sign_and_zeros = ascii_set("-0.")
+
+fn shows_zero(text: Str) -> Bool { text.trim_chars(sign_and_zeros).is_empty() }
 
 const usual_digits = 5
 
@@ -26,6 +28,12 @@ pub fn significant(value: F64, digits: Int = usual_digits) -> Text {
   } else {
     printf.format_double(value, 'e', digits - 1)
   }
+}
+
+// Like `fixed`, but a value that's too small for those places gets its significant digits.
+pub fn fixed_unless_tiny(value: F64, places: u8) -> Text {
+  text = fixed(value, places)
+  if shows_zero(text) { significant(value) } else { text }
 }
 
 // A value whose size is over the limit, with as many digits as it takes to show that.
@@ -52,4 +60,5 @@ pub fn thickness(nanometers: Size) -> Text {
 expect fixed(-0.004, 2) == "0.00" and fixed(-0.006, 2) == "-0.01" and fixed(100.0, 0) == "100"
 expect significant(1_234_567.8) == "1234568" and significant(-0.012_345_67) == "-0.012346"
 expect significant(2e-7) == "2.0000e-07" and significant(3e12) == "3.0000e+12"
+expect fixed_unless_tiny(0.004, 2) == "0.0040000" and fixed_unless_tiny(0.006, 2) == "0.01"
 expect thickness(3_000_000) == "3.00" and thickness(1_587_500) == "1.5875"

@@ -6,7 +6,7 @@ import ./gaps
 import ./geometry { Point }
 import ./listing { Listing }
 import ./loads { LoadCase, Response }
-import ./numbers { fixed, over_limit, significant }
+import ./numbers { fixed, fixed_unless_tiny, over_limit, significant }
 import ./section { Section }
 
 // The section at one point in the work, with the title of its columns.
@@ -153,13 +153,13 @@ fn case_table(listing: Listing, duty: Duty, stages: [Stage]) -> Text {
   stresses = stages.map(stage => Column {
     heading: ["Stress (MPa)", stage.title],
     cells: listing.cases.map(load => fixed(stage.analysis.responses[load].peak_stress(), 2))
-      + [fixed(duty.limits.stress, 2)],
+      + [fixed_unless_tiny(duty.limits.stress, 2)],
   })
 
   twists = stages.map(stage => Column {
     heading: ["Twist (°/m)", stage.title],
     cells: listing.cases.map(load => fixed(stage.analysis.responses[load].twist, 4))
-      + [fixed(duty.limits.twist, 4)],
+      + [fixed_unless_tiny(duty.limits.twist, 4)],
   })
 
   lay_out([names] + stresses + twists)
