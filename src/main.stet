@@ -75,6 +75,10 @@ fn report_error(exit_code: u8, message: Str) -> u8 {
 }
 
 fn main() -> u8 {
+  // A plain print can't fail, so if it were lost, the exit code wouldn't be ours to choose.
+  claim Console.print never called
+  claim Console.line never called
+
   options = cli.read<Options>("twist") catch e { return cli.report(e) }
   drawing = read_design(options.file) catch e {
     return match e {

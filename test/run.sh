@@ -38,6 +38,13 @@ expect_exit 0 "$PROGRAM" --help
 expect_text out usage
 
 to_full_disk() { "$@" > /dev/full; }
+to_nowhere() { "$@" >&-; }
 
-expect_exit 3 to_full_disk "$PROGRAM" --help
-expect_text err 'twist: the output is incomplete'
+# Whatever is printed, losing it gives one message and exit code 3.
+for fault in to_full_disk to_nowhere; do
+  for arguments in --help -h '--flows triangle --help' triangle overloaded '--flows overloaded'; do
+    expect_exit 3 $fault "$PROGRAM" $arguments
+    expect_text err 'twist: the output is incomplete'
+    [ "$(wc -l < err)" -eq 1 ]
+  done
+done
