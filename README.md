@@ -10,8 +10,8 @@ Then it thins the walls as far as your limits allow, and prints the stress in ea
     tmp/main --as-drawn - < examples/rail.txt    # thins nothing, and reads standard input
 
 It exits with 0 if all is well, 1 if the section fails its limits as drawn, 2 if the input is
-refused or can't be read, and 3 if the report couldn't be written, or 141 if that's because a pipe
-was closed.
+refused or can't be read, and 3 if the report or the help couldn't be written, or 141 if that's
+because a pipe was closed.
 
 ## Describing a section
 

@@ -74,12 +74,25 @@ fn report_error(exit_code: u8, message: Str) -> u8 {
   io.report(exit_code, "twist: {system.unquoted_line(message)}")
 }
 
+// Returns `exit_code`, unless the text couldn't be written.
+fn print_and_return(text: Str, exit_code: u8) -> u8 {
+  io.with_stdout(add => add(text)) catch e {
+    return report_error(3, "the output is incomplete: {e.text()}")
+  }
+
+  exit_code
+}
+
 fn main() -> u8 {
   // A plain print can't fail, so if it were lost, the exit code wouldn't be ours to choose.
   claim Console.print never called
   claim Console.line never called
 
-  options = cli.read<Options>("twist") catch e { return cli.report(e) }
+  options = cli.read<Options>("twist", prints_help: false) catch e {
+    if e.reason is not :help { return cli.report(e) }
+    return print_and_return(e.help.map(line => "{line}\n").join(""), 0)
+  }
+
   drawing = read_design(options.file) catch e {
     return match e {
       io.Error(error) => report_error(2, "{error}")
@@ -93,9 +106,5 @@ fn main() -> u8 {
   drawn = extrusion.analyze(extrusion.drawn())
   thinned = if options.as_drawn { none } else { thin_and_analyze(extrusion) }
   text = report.render(extrusion, drawing.listing, drawn, thinned, options.flows)
-  io.with_stdout(add => add(text)) catch e {
-    return report_error(3, "the output is incomplete: {e.text()}")
-  }
-
-  if extrusion.is_met_by(drawn) { 0 } else { 1 }
+  print_and_return(text, if extrusion.is_met_by(drawn) { 0 } else { 1 })
 }

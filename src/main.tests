@@ -236,9 +236,25 @@ test "input that's refused gets a message, and no report" with scenarios {
   })
 }
 
-test "a reader that goes away ends the tool with 141" with scenarios {
+test "the help lists every option" with scenarios {
+  help = """
+    usage: twist [options] FILE
+    Finds the stiffness, shear center and stresses of a thin-walled section, and thins its walls.
+      FILE        the section and its loads, or - for standard input
+      --flows     also print the shear flow along each wall, in each load case
+      --as-drawn  analyze the section without thinning it
+      -h, --help
+
+    """
   with_tool(() => {
-    process = start_command("tube")
+    for option in ["--help", "-h"] { expect run_command(option) == CommandResult { stdout: help } }
+  })
+}
+
+test "a reader that goes away ends the tool with 141" with scenarios {
+  arguments = each("tube", "--help")
+  with_tool(() => {
+    process = start_command(arguments)
     process.close_output()
     expect process.wait_for_exit(1m) == 141
   })
