@@ -222,6 +222,14 @@ test "a web that stops a hair short of a wall gets a warning, and a real gap doe
   })
 }
 
+test "a slit of exactly 0.1 mm gets no warning" with scenarios {
+  slit = "joint E 10.1 50\njoint F 10 50\nstrip lip C E 2\n"
+  with_tool(() => {
+    result = run_command("-", input: tube.replace("roof C D", "roof D F") + slit)
+    expect result.exit_code == 0 and not result.stdout.contains("Warning")
+  })
+}
+
 test "input that's refused gets a message, and no report" with scenarios {
   with_tool(() => {
     expect run_command("-", input: tube + "strip up A C 1\nstrip down B D 1")
