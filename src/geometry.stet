@@ -37,6 +37,19 @@ pub fn turn(a: Point, b: Point, c: Point) -> i128 {
   i128(b.x - a.x) * (c.y - a.y) - i128(b.y - a.y) * (c.x - a.x)
 }
 
+pub fn Segment.length_squared(self) -> i128 { @along(@to) }
+
+// How far along the segment's line the point is from its start, times its length.
+fn Segment.along(self, point: Point) -> i128 {
+  i128(@to.x - @from.x) * (point.x - @from.x) + i128(@to.y - @from.y) * (point.y - @from.y)
+}
+
+// How far the point is beyond either end, along the segment's line, times its length.
+pub fn Segment.beyond(self, point: Point) -> i128 {
+  along = @along(point)
+  if along < 0 { -along } else { max(along - @length_squared(), 0) }
+}
+
 // Whether the point is on the segment, and isn't one of its ends.
 fn Segment.passes_through(self, point: Point) -> Bool {
   point != @from
