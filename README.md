@@ -50,7 +50,10 @@ any order, and `#` starts a comment.
   fillets, overlaps at joints and stress concentrations are left out. That isn't checked, and a
   stubby section gets too much twisting stiffness: 2.4 times too much for a solid square.
 - Walls are only joined at the joints that they share, even where their metal overlaps. So run a web
-  to the centerline of the wall that it meets, and not just to its face.
+  to the centerline of the wall that it meets, and not just to its face. A joint gets a warning if
+  it's in a wall's metal as drawn, or less than 0.1 mm from it, unless it's an end of that strip or
+  one strip away from an end. If it's that near the centerline, only the ends are let off. A warning
+  changes nothing else, so the numbers are still those of the section with that joint left free.
 - The beam is free to warp. Near a clamped end, an open section has further stresses.
 - A stress or a twist that's exactly at its limit passes. To allow for rounding, so does one that's
   over by up to one part in ten billion.

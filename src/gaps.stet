@@ -1,42 +1,80 @@
-// Finds joints that all but touch a strip.
+// Finds joints that touch a strip, or all but touch it, without being joined to it.
 //
-// A web that's meant to end on a sloping wall, but whose coordinates were rounded, may stop a hair
-// short of it. That's a valid section, with one cell fewer than was meant, so it gets a warning.
-import ./geometry { Point, Segment, turn }
+// A web that's meant to end on a wall may stop a hair short of its centerline, if its coordinates
+// were rounded, or at its face, if they came from a drawing. That's a valid section, with one cell
+// fewer than was meant, so it gets a warning.
+import big { Integer }
+import ./design { Thickness }
+import ./geometry { Point, Segment, max_length, turn }
 import ./listing { Listing }
-import ./section { Section }
+import ./section { Branch, Section, branches_by_joint }
 
 // In nanometers. No die leaves a slit narrower than this.
 const least_real_gap = 100_000
 
-pub data Gap { joint: Size, strip: Size, width: F64 }
+// What a joint is near to. A centerline comes with its distance in mm.
+pub type Nearness = centerline(F64) | metal
 
-// Returns at most one gap for each joint.
-pub fn find(section: Section, listing: Listing) -> List<Gap> {
-  segments = listing.strips.map(strip => section.strips[strip].segment(section.joints))
-  var found = List<Gap>()
-  for index in listing.joints {
-    joint = section.joints[index]
-    near = segments.find_where(segment => {
-      joint.at != segment.from and joint.at != segment.to and is_near(segment, joint.at)
-    }) else continue
+pub data Gap { joint: Size, strip: Size, near: Nearness }
 
-    width = segments[near].mm_to(joint.at)
-    found.push(Gap { joint: index, strip: listing.strips[near], width })
-  }
+// Returns at most one gap for each joint. There's a drawn thickness for each strip.
+pub fn find(section: Section, drawn: [Thickness], listing: Listing) -> List<Gap> {
+  lines = section.strips.map(strip => strip.segment(section.joints))
+  fans = branches_by_joint(section.joints.size, section.strips)
+  listing.joints.filter_map(joint => {
+    at = section.joints[joint].at
+    near_centerline = listing.strips.first_where(strip => {
+      at != lines[strip].from and at != lines[strip].to and is_near(lines[strip], 0, at)
+    })
 
-  found
+    if near_centerline is some(strip) {
+      return Gap { joint, strip, near: :centerline(lines[strip].mm_to(at)) }
+    }
+
+    // A bead or a rounded corner is rightly inside the metal of the strips that are next to it.
+    is_adjacent = flag_adjacent(section.joints.size, joint, fans[joint])
+    strip = try listing.strips.first_where(strip => {
+      not is_adjacent[section.strips[strip].from]
+        and not is_adjacent[section.strips[strip].to]
+        and is_near(lines[strip], drawn[strip], at)
+    })
+
+    Gap { joint, strip, near: :metal }
+  })
 }
 
-// Whether the point is less than `least_real_gap` from the line. Drawings often have gaps of just
-// that size, so nothing is rounded. Distances are multiplied by the line's length, to stay whole.
-fn is_near(line: Segment, point: Point) -> Bool {
-  // This is at least the length. It rules out nearly every point, and keeps the squares in range.
-  span = (line.to.x - line.from.x).abs() + (line.to.y - line.from.y).abs()
-  across = turn(line.from, line.to, point).abs()
-  if across >= i128(least_real_gap) * span { return false }
-  beyond = line.beyond(point)
-  if beyond >= i128(least_real_gap) * span { return false }
+// Flags the joint, and those that are one strip away from it.
+fn flag_adjacent(joint_count: Size, joint: Size, fan: [Branch]) -> List<Bool> {
+  var is_adjacent = List.filled(joint_count, false)
+  is_adjacent[joint] = true
+  for branch in fan { is_adjacent[branch.child] = true }
+  is_adjacent
+}
 
-  across * across + beyond * beyond < line.length_squared() * least_real_gap * least_real_gap
+type Width = Int where 0 <= it <= max_length
+
+// Whether the point is less than `least_real_gap` from the rectangle of this width around the line.
+// Drawings often have gaps of just that size, so nothing is rounded. To stay whole, distances are
+// doubled and multiplied by the line's length.
+fn is_near(line: Segment, width: Width, point: Point) -> Bool {
+  // This is at least the length. It rules out nearly every point, and keeps `room` in range.
+  span = (line.to.x - line.from.x).abs() + (line.to.y - line.from.y).abs()
+  gap = 2 * least_real_gap
+  across = 2 * turn(line.from, line.to, point).abs()
+  if across >= i128(width + gap) * span { return false }
+  beyond = 2 * line.beyond(point)
+  if beyond >= i128(gap) * span { return false }
+
+  // This is the square of how far the point may be from a face, when it's that far beyond an end.
+  room = line.length_squared() * gap * gap - beyond * beyond
+  to_face = product(i128(width) * width, line.length_squared())
+  room > 0 and is_root_below(product(across, across), to_face, Integer.from_i128(room))
+}
+
+fn product(a: i128, b: i128) -> Integer { Integer.from_i128(a).mul(Integer.from_i128(b)) }
+
+// Whether √a < √b + √c.
+fn is_root_below(a: Integer, b: Integer, c: Integer) -> Bool {
+  excess = a.sub(b).sub(c)
+  excess.sign() < 0 or excess.mul(excess).compare(b.mul(c).mul_int(4)) < 0
 }

@@ -5,6 +5,7 @@ const rail: [u8] = embed "../examples/rail.txt"
 
 // Each NAME.txt has its report in NAME.report.
 const mirrored_samples = embed "../test/mirrored/"
+const touching_samples = embed "../test/touching/"
 
 const tube = """
   joint A 0 0
@@ -133,8 +134,10 @@ test "each wall's stress is printed before and after it's thinned" with scenario
   })
 }
 
-fn mirrored_sample(name: Str) -> Text {
-  file = mirrored_samples.first_where(sample => sample.0 == name) else panic("no such sample")
+fn sample(name: Str) -> Text {
+  file = mirrored_samples.first_where(file => file.0 == name)
+    else touching_samples.first_where(file => file.0 == name)
+    else panic("no such sample")
   file.1.utf8_lossy()
 }
 
@@ -149,10 +152,10 @@ test "hats and a lipped channel get their lightest mixes" {
     "hat-two-cases",
     "lipped-channel",
   )
-  Drawing { design: extrusion, listing } = input.parse(mirrored_sample("{name}.txt"))
+  Drawing { design: extrusion, listing } = input.parse(sample("{name}.txt"))
   drawn = extrusion.analyze(extrusion.drawn())
   expect report.render(extrusion, listing, drawn, thin_and_analyze(extrusion), show_flows: false)
-    == mirrored_sample("{name}.report")
+    == sample("{name}.report")
 }
 
 test "a section that's exactly at its limit passes, and is left as it is" with scenarios {
@@ -215,10 +218,29 @@ test "a web that stops a hair short of a wall gets a warning, and a real gap doe
         Warning: joint E is only 0.030 mm from strip roof, but isn't joined to it.
         """)
 
-    for joint in ["joint E 30 49.8", "joint E -30 0.01"] {
+    expect run_command("-", input: tube + "joint E 30 49.8\nstrip web A E 1").stdout
+      .contains("Warning: joint E touches the metal of strip roof, but isn't joined to it.")
+
+    for joint in ["joint E 30 48.9", "joint E -30 0.01"] {
       result = run_command("-", input: tube + "{joint}\nstrip web A E 1")
       expect result.exit_code == 0 and not result.stdout.contains("Warning")
     }
+  })
+}
+
+test "a joint that touches a wall's metal gets a warning, and a bead or a corner doesn't"
+    with scenarios {
+  (name, arguments) = each(
+    ("web-to-face", "--as-drawn -"),
+    ("tube-to-face", "-"),
+    ("near-and-clear", "-"),
+    ("bead-corner-slit", "-"),
+    ("apex-and-tip", "-"),
+    ("web-to-slope", "-"),
+  )
+  with_tool(() => {
+    expect run_command(arguments, input: sample("{name}.txt"))
+      == CommandResult { stdout: sample("{name}.report") }
   })
 }
 

@@ -7,7 +7,6 @@ import ./geometry { Point }
 import ./listing { Listing }
 import ./loads { LoadCase, Response }
 import ./numbers { fixed, fixed_unless_tiny, over_limit, significant }
-import ./section { Section }
 
 // The section at one point in the work, with the title of its columns.
 data Stage { title: Str, analysis: read Analysis }
@@ -22,7 +21,7 @@ pub fn render(
   var stages: List<Stage> = [Stage { title: "as drawn", analysis: drawn }]
   if thinned is some(analysis) { stages.push(Stage { title: "thinned", analysis }) }
 
-  var parts: List<Text> = [summary(design) + gap_warnings(design.beam.section, listing)]
+  var parts: List<Text> = [summary(design) + gap_warnings(design, listing)]
   if not design.beam.layout.cells.is_empty() { parts.push(cell_table(design, listing)) }
   parts.push(property_table(design, stages))
   if design.duty is some(duty) {
@@ -46,10 +45,16 @@ fn summary(design: Design) -> Text {
   "{strips}, {joints}, {cells}\n"
 }
 
-fn gap_warnings(section: Section, listing: Listing) -> Text {
-  warnings = gaps.find(section, listing).map(gap => {
+fn gap_warnings(design: Design, listing: Listing) -> Text {
+  section = design.beam.section
+  warnings = gaps.find(section, design.drawn(), listing).map(gap => {
     (joint, strip) = (section.joints[gap.joint].name, section.strips[gap.strip].name)
-    "Warning: joint {joint} is only {fixed(gap.width, 3)} mm from strip {strip}, but isn't joined to it.\n"
+    nearness = match gap.near {
+      :centerline(mm) => "is only {fixed(mm, 3)} mm from"
+      :metal => "touches the metal of"
+    }
+
+    "Warning: joint {joint} {nearness} strip {strip}, but isn't joined to it.\n"
   })
 
   warnings.join("")
