@@ -20,10 +20,12 @@ pub data Gap { joint: Size, strip: Size, near: Nearness }
 // Returns at most one gap for each joint. There's a drawn thickness for each strip.
 pub fn find(section: Section, drawn: [Thickness], listing: Listing) -> List<Gap> {
   lines = section.strips.map(strip => strip.segment(section.joints))
+  boxes = listing.strips.map(strip => Bounds(strip, lines[strip], drawn[strip]))
   fans = branches_by_joint(section.joints.size, section.strips)
   listing.joints.filter_map(joint => {
     at = section.joints[joint].at
-    near_centerline = listing.strips.first_where(strip => {
+    nearby = boxes.filter(bounds => bounds.has(at)).map(bounds => bounds.strip)
+    near_centerline = nearby.first_where(strip => {
       at != lines[strip].from and at != lines[strip].to and is_near(lines[strip], 0, at)
     })
 
@@ -33,7 +35,7 @@ pub fn find(section: Section, drawn: [Thickness], listing: Listing) -> List<Gap>
 
     // A bead or a rounded corner is rightly inside the metal of the strips that are next to it.
     is_adjacent = flag_adjacent(section.joints.size, joint, fans[joint])
-    strip = try listing.strips.first_where(strip => {
+    strip = try nearby.first_where(strip => {
       not is_adjacent[section.strips[strip].from]
         and not is_adjacent[section.strips[strip].to]
         and is_near(lines[strip], drawn[strip], at)
@@ -41,6 +43,25 @@ pub fn find(section: Section, drawn: [Thickness], listing: Listing) -> List<Gap>
 
     Gap { joint, strip, near: :metal }
   })
+}
+
+// An upright box around all that's near a strip. Every joint is tried against every strip, so this
+// quick test comes first.
+data Bounds { strip: Size, left: Int, right: Int, bottom: Int, top: Int }
+
+fn Bounds.new(strip: Size, line: Segment, thickness: Thickness) -> Bounds {
+  margin = thickness / 2 + least_real_gap
+  Bounds {
+    strip,
+    left: min(line.from.x, line.to.x) - margin,
+    right: max(line.from.x, line.to.x) + margin,
+    bottom: min(line.from.y, line.to.y) - margin,
+    top: max(line.from.y, line.to.y) + margin,
+  }
+}
+
+fn Bounds.has(self, point: Point) -> Bool {
+  @left <= point.x <= @right and @bottom <= point.y <= @top
 }
 
 // Flags the joint, and those that are one strip away from it.
