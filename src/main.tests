@@ -244,6 +244,20 @@ test "a joint that touches a wall's metal gets a warning, and a bead or a corner
   })
 }
 
+// The area is what this box was thinned to before there was a warning for it.
+test "a warning goes by the walls as drawn, and changes no thickness or exit code" with scenarios {
+  box = sample("web-to-face.txt")
+  warning = "Warning: joint F touches the metal of strip roof"
+  with_tool(() => {
+    thinned = run_command("-", input: box)
+    expect thinned.exit_code == 0 and thinned.stdout.contains(warning)
+    expect thinned.stdout.words().list().join(" ").contains("Area (mm²) 1315.5 742.35")
+
+    overloaded = run_command("-", input: box.replace("stress 110", "stress 70"))
+    expect overloaded.exit_code == 1 and overloaded.stdout.contains(warning)
+  })
+}
+
 test "a slit of exactly 0.1 mm gets no warning" with scenarios {
   slit = "joint E 10.1 50\njoint F 10 50\nstrip lip C E 2\n"
   with_tool(() => {

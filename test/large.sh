@@ -31,3 +31,17 @@ expect_line '^Thinned 480 of 480 walls'
 # The columns are the wall, two thicknesses, and each stress with its case.
 awk '/^[hv][0-9]/ { walls++; if ($3 < 1 || $3 > $2 || $6 > 110) wrong++ }
   END { exit walls != 480 || wrong > 0 }' out
+
+# A comb whose 10,000 teeth each stop at the face of one long roof.
+awk 'BEGIN {
+  for (i = 0; i <= 10000; i++) {
+    print "joint foot" i, i * 10, 0
+    print "joint tip" i, i * 10, (i == 0 ? 30 : 28.5)
+    print "strip tooth" i, "foot" i, "tip" i, 3
+    if (i > 0) print "strip floor" i, "foot" (i - 1), "foot" i, 3
+  }
+  print "joint eave 100010 30"
+  print "strip roof tip0 eave 3"
+}' | "$PROGRAM" - > out
+[ "$(grep -c '^Warning' out)" -eq 10000 ]
+[ "$(grep -c 'joint tip[0-9]* touches the metal of strip roof,' out)" -eq 10000 ]
