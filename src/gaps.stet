@@ -9,6 +9,8 @@ import ./geometry { Point, Segment, max_length, turn }
 import ./listing { Listing }
 import ./section { Branch, Section, branches_by_joint }
 
+part touching_proof
+
 // In nanometers. No die leaves a slit narrower than this.
 const least_real_gap = 100_000
 
@@ -50,6 +52,13 @@ pub fn find(section: Section, drawn: [Thickness], listing: Listing) -> List<Gap>
 data Bounds { strip: Size, left: Int, right: Int, bottom: Int, top: Int }
 
 fn Bounds.new(strip: Size, line: Segment, thickness: Thickness) -> Bounds {
+  claim result.strip == strip
+  claim every point: Point {
+    if touches(line, thickness, point) { result.has(point) }
+  } by {
+    touching_is_in_box(line, thickness, point)
+  }
+
   margin = thickness / 2 + least_real_gap
   Bounds {
     strip,
@@ -78,6 +87,12 @@ type Width = Int where 0 <= it <= max_length
 // Drawings often have gaps of just that size, so nothing is rounded. To stay whole, distances are
 // doubled and multiplied by the line's length.
 fn is_near(line: Segment, width: Width, point: Point) -> Bool {
+  proved require line.from != line.to
+  claim result == touches(line, width, point)
+
+  proof formula_is_touching(line, width, point)
+  proof span_rules_out(line, width, point)
+
   // This is at least the length. It rules out nearly every point, and keeps `room` in range.
   span = (line.to.x - line.from.x).abs() + (line.to.y - line.from.y).abs()
   gap = 2 * least_real_gap
@@ -96,6 +111,10 @@ fn product(a: i128, b: i128) -> Integer { Integer.from_i128(a).mul(Integer.from_
 
 // Whether √a < √b + √c.
 fn is_root_below(a: Integer, b: Integer, c: Integer) -> Bool {
-  excess = a.sub(b).sub(c)
-  excess.sign() < 0 or excess.mul(excess).compare(b.mul(c).mul_int(4)) < 0
+  claim result == root_is_below(a.value(), b.value(), c.value())
+
+  sum = b.add(c)
+  if a.compare(sum) < 0 { return true }
+  excess = a.sub(sum)
+  excess.mul(excess).compare(b.mul(c).mul_int(4)) < 0
 }
