@@ -104,6 +104,10 @@ one about acceptance, they don't rule out a crash or a search that never ends.
   they share.
 - The cells number strips − joints + 1. They're found by walking around each region, and leaving
   one out as the outside. That they're the section's real holes is only tested.
+- A joint that's in a strip's metal, or less than 0.1 mm from it, is picked for a warning, unless
+  it's an end of that strip or one strip away from an end. One that's 0.1 mm or more from every other
+  strip's metal never is. That's exact, for the thicknesses and the lists of joints and strips that
+  the check is given. That it's given all of them, as drawn, is only tested.
 
 **Checked on every run:** each cell has a positive area, and the outside doesn't. The program would
 stop if that weren't so.
@@ -125,5 +129,8 @@ stop if that weren't so.
   picked that only just meets the limits, and the search mustn't rule it out, even if the section is
   only mirrored to within rounding, or has its walls cut into strips at random places.
 - Shuffling a file's lines leaves each wall's thickness the same.
+- Which warning a joint gets, which strip it names, the order of the warnings, and that they change
+  nothing else. On random, crowded sections, the printed warnings match a second method.
+- A limit is never printed as zero, and a report or help that's lost gives exit code 3.
 - Reading the file, and printing the report. On random sections, the printed walls are read back and
   meet the limits, and each printed stress is the wall's worst in any case.

@@ -21,30 +21,89 @@ pub data Gap { joint: Size, strip: Size, near: Nearness }
 
 // Returns at most one gap for each joint. There's a drawn thickness for each strip.
 pub fn find(section: Section, drawn: [Thickness], listing: Listing) -> List<Gap> {
-  lines = section.strips.map(strip => strip.segment(section.joints))
-  boxes = listing.strips.map(strip => Bounds(strip, lines[strip], drawn[strip]))
-  fans = branches_by_joint(section.joints.size, section.strips)
-  listing.joints.filter_map(joint => {
-    at = section.joints[joint].at
-    nearby = boxes.filter(bounds => bounds.has(at)).map(bounds => bounds.strip)
-    near_centerline = nearby.first_where(strip => {
-      at != lines[strip].from and at != lines[strip].to and is_near(lines[strip], 0, at)
-    })
+  require drawn.size == section.strips.size
+  require listing.joints.all(joint => joint < section.joints.size)
+  require listing.strips.all(strip => strip < section.strips.size)
 
-    if near_centerline is some(strip) {
-      return Gap { joint, strip, near: :centerline(lines[strip].mm_to(at)) }
+  // A joint that touches a wall's metal is found, unless it's an end or one strip away from an end.
+  claim every joint in listing.joints {
+    every strip in listing.strips {
+      if needs_warning(section, drawn, joint, strip) {
+        any gap in result { gap.joint == joint }
+      }
+    }
+  }
+
+  // What's said of a joint is true, so one that's clear of every other strip's metal isn't found.
+  claim every gap in result { gap.is_true(section, drawn) }
+
+  boxes = listing.strips.map(strip => {
+    Bounds(strip, section.strips[strip].segment(section.joints), drawn[strip])
+  })
+
+  fans = branches_by_joint(section.joints.size, section.strips)
+  var found = List<Gap>()
+  for done, joint in listing.joints {
+    invariant every gap in found { gap.is_true(section, drawn) }
+    invariant every earlier in listing.joints[..done] {
+      every strip in listing.strips {
+        if needs_warning(section, drawn, earlier, strip) {
+          any gap in found { gap.joint == earlier }
+        }
+      }
     }
 
-    // A bead or a rounded corner is rightly inside the metal of the strips that are next to it.
-    is_adjacent = flag_adjacent(section.joints.size, joint, fans[joint])
-    strip = try nearby.first_where(strip => {
-      not is_adjacent[section.strips[strip].from]
-        and not is_adjacent[section.strips[strip].to]
-        and is_near(lines[strip], drawn[strip], at)
-    })
+    nearby = strips_around(boxes, section.joints[joint].at)
+    prove every index, strip in listing.strips {
+      if needs_warning(section, drawn, joint, strip) {
+        boxes[index].has(section.joints[joint].at) and nearby.has(strip)
+      }
+    }
 
-    Gap { joint, strip, near: :metal }
-  })
+    if first_gap(section, drawn, joint, fans[joint], nearby) is some(gap) { found.push(gap) }
+  }
+
+  found
+}
+
+// `fan` has the branches that leave the joint.
+fn first_gap(
+  section: Section,
+  drawn: [Thickness],
+  joint: Size,
+  fan: [Branch],
+  strips: [Size],
+) -> Gap? {
+  proved require drawn.size == section.strips.size and joint < section.joints.size
+  proved require every strip in strips { strip < section.strips.size }
+  proved require is_fan(section, joint, fan)
+  claim if result is some(gap) {
+    gap.joint == joint and gap.is_true(section, drawn)
+  } else {
+    every strip in strips { not needs_warning(section, drawn, joint, strip) }
+  }
+
+  at = section.joints[joint].at
+  for strip in strips {
+    ends = section.strips[strip]
+    line = ends.segment(section.joints)
+    if joint != ends.from and joint != ends.to and is_near(line, 0, at) {
+      proof wider_touches(line, drawn[strip], at)
+      return Gap { joint, strip, near: :centerline(line.mm_to(at)) }
+    }
+  }
+
+  // A bead or a rounded corner is rightly inside the metal of the strips that are next to it.
+  is_adjacent = flag_adjacent(section, joint, fan)
+  for strip in strips {
+    ends = section.strips[strip]
+    if is_adjacent[ends.from] or is_adjacent[ends.to] { continue }
+    if is_near(ends.segment(section.joints), drawn[strip], at) {
+      return Gap { joint, strip, near: :metal }
+    }
+  }
+
+  none
 }
 
 // An upright box around all that's near a strip. Every joint is tried against every strip, so this
@@ -73,9 +132,30 @@ fn Bounds.has(self, point: Point) -> Bool {
   @left <= point.x <= @right and @bottom <= point.y <= @top
 }
 
+fn strips_around(boxes: [Bounds], point: Point) -> List<Size> {
+  claim every bounds in boxes {
+    if bounds.has(point) { result.has(bounds.strip) }
+  }
+
+  claim every strip in result {
+    any bounds in boxes { bounds.strip == strip }
+  }
+
+  var strips = List<Size>()
+  for bounds in boxes {
+    if bounds.has(point) { strips.push(bounds.strip) }
+  }
+
+  strips
+}
+
 // Flags the joint, and those that are one strip away from it.
-fn flag_adjacent(joint_count: Size, joint: Size, fan: [Branch]) -> List<Bool> {
-  var is_adjacent = List.filled(joint_count, false)
+fn flag_adjacent(section: Section, joint: Size, fan: [Branch]) -> List<Bool> {
+  proved require is_fan(section, joint, fan)
+  claim result.size == section.joints.size
+  claim every other, flag in result { flag == is_within_a_strip(section, joint, other) }
+
+  var is_adjacent = List.filled(section.joints.size, false)
   is_adjacent[joint] = true
   for branch in fan { is_adjacent[branch.child] = true }
   is_adjacent

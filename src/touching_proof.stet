@@ -1,6 +1,51 @@
-// Shows that `is_near` and `Bounds` miss nothing and make nothing up, by what it means for a point
-// to be near some point of a rectangle.
+// Says what it means for a joint to touch a strip's metal, and shows that `is_near` and `Bounds`
+// miss nothing and make nothing up.
 part of gaps
+
+spec fn needs_warning(section: Section, drawn: [Thickness], joint: Size, strip: Size) -> Bool {
+  drawn.get(strip) is some(thickness)
+    and touches_strip(section, joint, strip, thickness)
+    and not is_next_to(section, joint, strip)
+}
+
+spec fn Gap.is_true(self, section: Section, drawn: [Thickness]) -> Bool {
+  section.strips.get(@strip) is some(strip)
+    and drawn.get(@strip) is some(thickness)
+    and @joint != strip.from
+    and @joint != strip.to
+    and touches_strip(section, @joint, @strip, thickness)
+    and match @near {
+      :centerline(_) => touches_strip(section, @joint, @strip, 0)
+      :metal => not is_next_to(section, @joint, @strip)
+    }
+}
+
+spec fn touches_strip(section: Section, joint: Size, strip: Size, width: Int) -> Bool {
+  joint < section.joints.size
+    and strip < section.strips.size
+    and touches(section.strips[strip].segment(section.joints), width, section.joints[joint].at)
+}
+
+// Whether the joint is an end of the strip, or one strip away from an end.
+spec fn is_next_to(section: Section, joint: Size, strip: Size) -> Bool {
+  section.strips.get(strip) is some(ends)
+    and (is_within_a_strip(section, joint, ends.from) or is_within_a_strip(section, joint, ends.to))
+}
+
+spec fn is_within_a_strip(section: Section, a: Int, b: Int) -> Bool {
+  a == b or any link in section.strips {
+    (link.from == a and link.to == b) or (link.from == b and link.to == a)
+  }
+}
+
+// Whether these are just the branches that leave the joint.
+spec fn is_fan(section: Section, joint: Size, fan: [Branch]) -> Bool {
+  every branch in fan { branch.parent == joint and branch.follows(section.strips) }
+    and every strip in section.strips {
+      (strip.from != joint or any branch in fan { branch.child == strip.to })
+        and (strip.to != joint or any branch in fan { branch.child == strip.from })
+    }
+}
 
 // The point that's `along / scale` of the way along a line, and `across / scale` of its length to
 // the left of it. There are such points as near as you like to any point of a rectangle.
@@ -257,6 +302,14 @@ proof fn roots_are_bounded(x: Int, b: Int, c: Int, p: Int, q: Int) {
   product_grows(b, c, square(p), square(q))
   square_order(square(x) - b - c, 2 * p * q)
   square_order(x, p + q)
+}
+
+proof fn wider_touches(line: Segment, width: Int, point: Point) {
+  claim if touches(line, 0, point) { touches(line, width, point) }
+
+  prove every place: Place {
+    if place.is_in(line, 0) { place.is_in(line, width) }
+  }
 }
 
 proof fn touching_is_in_box(line: Segment, width: Int, point: Point) {
