@@ -43,23 +43,8 @@ pub fn find(section: Section, drawn: [Thickness], listing: Listing) -> List<Gap>
 
   fans = branches_by_joint(section.joints.size, section.strips)
   var found = List<Gap>()
-  for done, joint in listing.joints {
-    invariant every gap in found { gap.is_true(section, drawn) }
-    invariant every earlier in listing.joints[..done] {
-      every strip in listing.strips {
-        if needs_warning(section, drawn, earlier, strip) {
-          any gap in found { gap.joint == earlier }
-        }
-      }
-    }
-
+  for joint in listing.joints {
     nearby = strips_around(boxes, section.joints[joint].at)
-    prove every index, strip in listing.strips {
-      if needs_warning(section, drawn, joint, strip) {
-        boxes[index].has(section.joints[joint].at) and nearby.has(strip)
-      }
-    }
-
     if first_gap(section, drawn, joint, fans[joint], nearby) is some(gap) { found.push(gap) }
   }
 

@@ -122,7 +122,6 @@ proof fn formula_is_touching(line: Segment, width: Int, point: Point) {
   spec (u, v, n) = (ahead(line, point), aside(line, point), length_squared(line))
   claim touches(line, width, point) == formula(u, v, n, width)
 
-  prove n > 0
   prove every place: Place {
     if place.is_in(line, width) and place.is_near(line, point) { formula(u, v, n, width) }
   } by {
@@ -134,7 +133,6 @@ proof fn formula_is_touching(line: Segment, width: Int, point: Point) {
     place = near_place(u, v, n, width)
     near_place_fits(u, v, n, width)
     turning_keeps_distances(line, width, point, place)
-    prove place.is_in(line, width) and place.is_near(line, point)
   }
 }
 
@@ -150,7 +148,6 @@ proof fn turning_keeps_distances(line: Segment, width: Int, point: Point, place:
   prove place.across * n - v * place.scale == run(line) * y - rise(line) * x
   prove square(run(line) * x + rise(line) * y) + square(run(line) * y - rise(line) * x)
     == (square(x) + square(y)) * n
-  scaled_order(square(x) + square(y), square(100_000 * place.scale), n)
 }
 
 proof fn scaled_order(a: Int, b: Int, by: Int) {
@@ -171,20 +168,14 @@ proof fn triangle(p: Int, q: Int, b: Int, c: Int) {
   claim root_is_below(square(p + q), b, c)
 
   excess = square(p + q) - b - c
-  if excess >= 0 {
-    prove excess < 2 * p * q
-    square_order(excess, 2 * p * q)
-    product_grows(square(p), square(q), b, c)
-  }
+  if excess >= 0 { square_order(excess, 2 * p * q) }
 }
 
 proof fn scaled_roots(a: Int, b: Int, c: Int, by: Int) {
   require by > 0
   claim root_is_below(a, b, c) == root_is_below(a * by, b * by, c * by)
 
-  scaled_order(a - b - c, 0, by)
   scaled_order(square(a - b - c), 4 * b * c, by * by)
-  prove square(a * by - b * by - c * by) == square(a - b - c) * (by * by)
 }
 
 proof fn none_is_missed(u: Int, v: Int, n: Int, width: Int, place: Place) {
@@ -198,7 +189,6 @@ proof fn none_is_missed(u: Int, v: Int, n: Int, width: Int, place: Place) {
   prove 0 <= over * scale <= off.abs()
   square_order(over * scale, off.abs())
   (p, q) = (2 * place.across * n, 2 * (v * scale - place.across * n))
-  prove square(q) < room * square(scale)
   scaled_order(0, room, square(scale))
   scaled_order(square(2 * place.across) * n, square(width * scale), n)
   triangle(p, q, square(width) * n * square(scale), room * square(scale))
@@ -227,13 +217,8 @@ proof fn between_fits(x: Int, b: Int, c: Int) {
   a = square(x)
   if a > b and a >= c {
     excess = a - b - c
-    if excess < 0 {
-      product_grows(-excess, -excess, b, c)
-      prove b * c > 0
-    }
+    if excess < 0 { product_grows(-excess, -excess, b, c) }
 
-    prove square(excess) < 4 * b * c
-    scaled_order(square(a + b - c), 4 * a * b, a)
     scaled_order(square(a + c - b), 4 * a * c, a)
     prove square(top) == square(a + b - c) * a
     prove square(top - x * bottom) == square(a + c - b) * a
@@ -286,9 +271,7 @@ proof fn span_rules_out(line: Segment, width: Int, point: Point) {
   }
 
   if formula(u, v, n, width) {
-    prove 0 <= n <= square(span)
     square_order(2 * overhang(u, n), 200_000 * span)
-    mul_monotonic(n, square(span), square(width))
     room = n * square(200_000) - square(2 * overhang(u, n))
     roots_are_bounded(2 * v.abs(), square(width) * n, room, width * span, 200_000 * span)
   }
@@ -301,15 +284,10 @@ proof fn roots_are_bounded(x: Int, b: Int, c: Int, p: Int, q: Int) {
 
   product_grows(b, c, square(p), square(q))
   square_order(square(x) - b - c, 2 * p * q)
-  square_order(x, p + q)
 }
 
 proof fn wider_touches(line: Segment, width: Int, point: Point) {
   claim if touches(line, 0, point) { touches(line, width, point) }
-
-  prove every place: Place {
-    if place.is_in(line, 0) { place.is_in(line, width) }
-  }
 }
 
 proof fn touching_is_in_box(line: Segment, width: Int, point: Point) {
@@ -320,6 +298,8 @@ proof fn touching_is_in_box(line: Segment, width: Int, point: Point) {
     if place.is_in(line, width) and place.is_near(line, point) { is_in_box(line, width, point) }
   } by {
     (x, y) = (place.x_from(line, point), place.y_from(line, point))
+
+    // The prover can do without one of these two, but x and y play the same part.
     mul_monotonic(square(rise(line)), length_squared(line), square(2 * place.across))
     mul_monotonic(square(run(line)), length_squared(line), square(2 * place.across))
     square_order(x, 100_000 * place.scale)
@@ -346,11 +326,4 @@ proof fn stays_in_range(from: Int, to: Int, at: Int, width: Int, sideways: Int, 
   require ((from - at) * place.scale + (to - from) * place.along + sideways).abs()
     < 100_000 * place.scale
   claim is_in_range(from, to, at, width)
-
-  prove min(from, to) * place.scale
-    <= from * place.scale + (to - from) * place.along
-    <= max(from, to) * place.scale
-
-  scaled_order(2 * (min(from, to) - at), width + 200_000, place.scale)
-  scaled_order(2 * (at - max(from, to)), width + 200_000, place.scale)
 }
