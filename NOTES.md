@@ -16,6 +16,8 @@ None.
 10. No single wall of the result can lose another step and still meet the limits.
 11. A joint that touches a wall's metal always gets a warning, unless it's an end of that strip or one strip away from an end. A joint that's 0.1 mm or more from every other strip's metal never does.
 12. A warning changes nothing else in the report.
+13. With `buckling` given, a wall is thinned only if no panel is then over its limit, in any load case. Rules 8, 9 and 10 then hold with buckling among the limits.
+14. Cutting a straight wall into more strips of the same thickness, or reversing a strip, never changes its usage as drawn, beyond rounding.
 
 ## Other rules
 - In rule 9, "the usual step and thicknesses" are at most 120 steps from each wall's minimum to how it's drawn. Within that the search never stops early, however long it takes.
@@ -27,12 +29,16 @@ None.
 - A joint that's less than 0.1 mm from a strip's centerline, and isn't one of its ends, gets a warning that gives the distance, even if it's one strip away from an end. It then gets none for touching metal.
 - A joint gets one warning at most, which names the first such strip in the file. Warnings come in the file's order of joints.
 - A stubby section gets neither a warning nor a refusal.
-- Lengths are rounded to a nanometer. Coordinates run from −1,000,000 to 1,000,000 mm, and thicknesses and the step from 0.001 to 1,000,000 mm. Loads run from −1e12 to 1e12, and limits and material values from 1e-6 to 1e12.
+- Lengths are rounded to a nanometer. Coordinates run from −1,000,000 to 1,000,000 mm, and thicknesses and the step from 0.001 to 1,000,000 mm. Loads run from −1e12 to 1e12, stress and twist limits and material values from 1e-6 to 1e12, and the safety factor for buckling from 1 to 100.
 - Lines end with LF or CR LF. Any other line break inside a line is refused, even in a comment.
 - No two joints, strips or cases may share a name with one of their own kind, and no setting may be given twice.
-- With no load cases, the report has only the cells and the properties.
+- With no load cases, the report has only the cells and the properties. A section with no held edge is then accepted even with `buckling`, though a bad safety factor is still refused.
 - A wall that's drawn at or below its minimum is left as it is. A minimum that isn't a multiple of the step acts as the next multiple up.
-- A stress or a twist that's exactly at its limit passes, and so does one that's over by up to one part in ten billion. Rules 1, 9 and 10 go by that too. Limits are compared before numbers are rounded for printing, and a line that says what's over a limit has enough digits to show it.
+- A stress, a twist or a panel's usage that's exactly at its limit passes, and so does one that's over by up to one part in ten billion. Rules 1, 9, 10 and 13 go by that too. Limits are compared before numbers are rounded for printing, and a line that says what's over a limit has enough digits to show it.
+- The 8° is measured after the joints are rounded to a nanometer. So a turn that's meant to be exactly 8° may fall on either side.
+- A panel that comes back to the held edge where it began, as a ring with one fin does, has both edges held.
+- Panels are numbered in the order of their first strip in the file, and list their walls in the file's order.
+- A panel's worst case is the first in the file on a tie. Usages that differ only by rounding count as tied.
 - A limit that would show as zero in the `(limit)` row gets five significant digits, as a property does.
 - A shear force stays at its point as walls are thinned, so its torque changes as the shear center moves. An axial force follows the centroid.
 - Of mixes that weigh the same, a mirrored section may get an uneven one.
