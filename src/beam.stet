@@ -7,6 +7,7 @@ import ./bending { Inertia, Line, x_axis, y_axis }
 import ./cells { Layout }
 import ./circulation { Factors, Plan }
 import ./geometry { Vector }
+import ./panels { Panel }
 import ./quadratic { Quadratic }
 import ./section { Section }
 
@@ -15,6 +16,7 @@ pub type Beam {
   pub readonly section: Section,
   pub readonly layout: Layout,
   pub readonly lines: List<Line>,
+  pub readonly panels: List<Panel>,
   plan: Plan,
 }
   claim @layout.cells.size == @section.strips.size - @section.joints.size + 1
@@ -40,7 +42,7 @@ pub fn Beam.new(take section: Section) -> Beam {
   layout = cells.find(section)
   lines = bending.centerlines(section)
   plan = Plan(layout.cells.size, layout.borders)
-  Beam { section, layout, lines, plan }
+  Beam { panels: panels.find(section, lines), section, layout, lines, plan }
 }
 
 pub fn Beam.properties(self, take thicknesses: List<F64>) -> Properties {

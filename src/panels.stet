@@ -1,0 +1,61 @@
+// Finds the panels of a section, which are the stretches of wall that can buckle between its edges.
+import graph
+import ./bending { Line }
+import ./geometry { Point }
+import ./section { Branch, Section, branches_by_joint }
+
+pub table Edges | title: Str {
+  both_held     | "both held"
+  one_free      | "one free"
+}
+
+// The run of strips from one edge to the next, in rising order. Its width is in mm.
+pub data Panel { strips: List<Size>, width: F64, edges: Edges }
+
+// A wall that turns by less than this many degrees counts as flat.
+const least_corner = 8.0
+
+// The wall just runs on through a flat joint, from one of its strips to the other.
+type Role = free_edge | held_edge | flat(Size, Size)
+
+// Takes a line for each strip. A section with no held edge has no panels.
+pub fn find(section: Section, lines: [Line]) -> List<Panel> {
+  roles = branches_by_joint(section.joints.size, section.strips).map(fan => role(section, fan))
+  if not roles.any(joint => joint is :held_edge) { return [] }
+
+  var linked = graph.UnionFind.new()
+  for joint in roles {
+    if joint is :flat(one, other) { _ = linked.union(one, other) }
+  }
+
+  var runs = Map<Size, List<Size>>()
+  for strip in 0..section.strips.size { runs.get_or_insert(linked.find(strip), []).push(strip) }
+
+  runs.values().map(strips => {
+    has_tip = strips.any(index => {
+      strip = section.strips[index]
+      roles[strip.from] is :free_edge or roles[strip.to] is :free_edge
+    })
+
+    Panel {
+      strips,
+      width: strips.sum(strip => lines[strip].length),
+      edges: if has_tip { :one_free } else { :both_held },
+    }
+  })
+}
+
+// `fan` has the strips that leave a joint.
+fn role(section: Section, fan: [Branch]) -> Role {
+  if fan.size == 1 { return :free_edge }
+  [one, other] = fan else return :held_edge
+  joints = section.joints
+  turn = degrees_turned(joints[one.child].at, joints[one.parent].at, joints[other.child].at)
+  if turn < least_corner { :flat(one.strip, other.strip) } else { :held_edge }
+}
+
+// It's from 0 to 180, and the same in either direction.
+fn degrees_turned(before: Point, at: Point, after: Point) -> F64 {
+  (into, out) = (at.mm_from(before), after.mm_from(at))
+  into.cross(out).abs().atan2(into.dot(out)).to_degrees()
+}
