@@ -1,5 +1,6 @@
 // The stress and the twist that a load causes, and whether they're within the limits.
 import ./beam { Beam, Properties, shear_across }
+import ./buckling { PanelStress }
 import ./geometry { Point, Vector }
 import ./quadratic { Quadratic }
 
@@ -64,6 +65,39 @@ fn flow_in(strip: Size, properties: Properties, force: Vector, torque: F64) -> Q
 pub fn LoadCase.flows(self, beam: Beam, properties: Properties) -> List<Quadratic> {
   torque = @total_torque(beam, properties)
   List.filled_by(beam.lines.size, strip => flow_in(strip, properties, @shear_force(), torque))
+}
+
+// How near each of the beam's panels is to buckling, where 1 is its limit.
+pub fn LoadCase.usages(
+  self,
+  beam: Beam,
+  properties: Properties,
+  material: Material,
+  safety_factor: F64,
+) -> List<F64> {
+  claim result.size == beam.panels.size
+
+  inertia = properties.inertia
+  (force, torque) = (@shear_force(), @total_torque(beam, properties))
+  gradient = inertia.stress_gradient(@first_moment())
+  axial_stress = @axial / inertia.area
+
+  beam.panels.map(panel => {
+    var most = -F64.infinity(), least = F64.infinity(), thickness = F64.infinity(), flow = 0.0
+    for strip in panel.strips {
+      for end in [beam.lines[strip].start, beam.lines[strip].end] {
+        compression = -axial_stress - gradient.dot(end - inertia.centroid)
+        (most, least) = (max(most, compression), min(least, compression))
+      }
+
+      curve = flow_in(strip, properties, force, torque)
+      flow = max(flow, curve.at(curve.peak_place()).abs())
+      thickness = min(thickness, properties.thicknesses[strip])
+    }
+
+    stress = PanelStress { most, least, shear: flow / thickness }
+    safety_factor * stress.usage(panel, thickness, material.elastic_modulus)
+  })
 }
 
 pub fn LoadCase.response(self, beam: Beam, properties: Properties, material: Material) -> Response {

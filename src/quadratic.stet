@@ -17,6 +17,14 @@ pub fn Quadratic.plus(self, other: Quadratic) -> Quadratic {
   }
 }
 
+// The s from 0 to 1 at which it's furthest from zero.
+pub fn Quadratic.peak_place(self) -> F64 {
+  end = if @at(1.0).abs() > @constant.abs() { 1.0 } else { 0.0 }
+  if @square == 0.0 { return end }
+  vertex = -@linear / (2.0 * @square)
+  if 0.0 < vertex < 1.0 and @at(vertex).abs() > @at(end).abs() { vertex } else { end }
+}
+
 // The largest value of (start + rise s)² + curve(s)², for s from 0 to 1.
 //
 // That's a quartic which opens upward. So apart from the ends it has one peak at most, which lies
