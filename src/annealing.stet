@@ -7,6 +7,7 @@ import random
 import ./candidate { Candidate }
 import ./design { Analysis, Design, Thickness }
 import ./geometry
+import ./loads { allow_usage }
 import ./symmetry { Group }
 
 // The temperature starts at this share of an average wall's area.
@@ -81,12 +82,13 @@ data Visit { thicknesses: List<Thickness>, area: F64, penalty: F64 }
 
 fn Visit.cost(self, area_per_penalty: F64) -> F64 { @area + @penalty * area_per_penalty }
 
-// It's zero just if the limits are met. No search passes through an overstressed mix.
+// It's zero just if the limits are met. No search passes through an overstressed or buckled mix.
 fn penalty(design: Design, analysis: Analysis, manner: Manner) -> F64 {
   duty = design.duty else panic("a Candidate is only made for a design with load cases")
   var twist = 0.0
   for response in analysis.responses {
     if not duty.limits.allow_stress(response.peak_stress()) { return F64.infinity() }
+    if not response.usages.all(allow_usage) { return F64.infinity() }
     twist = max(twist, response.twist.abs())
   }
 

@@ -75,3 +75,18 @@ test "a wall is thinned until it's exactly at its limit, and no further" {
     }
   }
 }
+
+// Each leg is 50 mm wide, so at 1 mm it buckles at 0.425 × 0.9 × 69,000 / 2,500 = 10.557 MPa. The
+// force that both can take grows as the cube of their thickness, and the safety factor halves it.
+test "an angle is thinned until it's exactly at its buckling limit, and fails if it's over" {
+  corner = "joint A 50 0\njoint B 0 0\njoint C 0 50\nlimits stress 1e12 twist 1 buckling 2\n"
+  for tenths in 10..40 {
+    force = 52_785 * tenths.pow(3)
+    (exact, over) = ("case a axial -{force}e-5", "case a axial -{force * 1_000_000_001}e-14")
+    legs = "strip a A B {tenths}e-1\nstrip b B C {tenths}e-1\n"
+    expect passes(corner + legs + exact) and not passes(corner + legs + over)
+
+    thick = input.parse(corner + "strip a A B 4\nstrip b B C 4\n" + exact).design
+    expect thinning.thin(thick, trials: 0) == [tenths * 100_000, tenths * 100_000]
+  }
+}

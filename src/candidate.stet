@@ -6,7 +6,7 @@ import ./loads { Limits }
 pub type Candidate {
   pub readonly thicknesses: List<Thickness>,
   pub readonly area: F64,
-  // This grows steeply as the twist, or any wall's stress, comes near its limit.
+  // This grows steeply as the twist, any wall's stress or any panel's usage comes near its limit.
   pub readonly crowding: F64,
 }
 
@@ -47,16 +47,19 @@ pub fn Candidate.moved(self, design: Design, group: [Size], steps: Int) -> Candi
   evaluate(design, thicknesses)
 }
 
-// The twist counts for as much as all the walls' stresses together.
+// The twist counts for as much as all the walls' stresses together, or all the panels' usages.
 fn crowding(limits: Limits, analysis: Analysis) -> F64 {
   var twist = 0.0, stresses = List.filled(analysis.thicknesses.size, 0.0)
+  var usages = List.filled(analysis.responses[0].usages.size, 0.0)
   for response in analysis.responses {
     twist = max(twist, response.twist.abs())
     for strip, stress in response.stresses { stresses[strip] = max(stresses[strip], stress) }
+    for panel, usage in response.usages { usages[panel] = max(usages[panel], usage) }
   }
 
   barrier(twist / limits.twist)
     + stresses.sum(stress => barrier(stress / limits.stress)) / F64(stresses.size)
+    + usages.sum(usage => barrier(usage) / F64(usages.size))
 }
 
 // The pole is just past 1, so that a section that's exactly at a limit still gets a number.

@@ -68,6 +68,10 @@ pub data Analysis {
   responses: List<Response>,
 }
 
+pub fn Design.checks_buckling(self) -> Bool {
+  @duty is some(duty) and duty.limits.buckling is not none
+}
+
 pub fn Design.drawn(self) -> List<Thickness> { @walls.map(wall => wall.drawn) }
 
 pub spec fn Design.permits(self, thicknesses: [Thickness]) -> Bool {
@@ -118,7 +122,10 @@ pub fn Design.analyze(self, take thicknesses: List<Thickness>) -> Analysis {
   claim result.thicknesses == old thicknesses
   claim if @duty is some(duty) {
     result.responses.size == duty.cases.size and every index, load in duty.cases {
-      identical(result.responses[index], load.response(@beam, result.properties, @material))
+      identical(
+        result.responses[index],
+        load.response(@beam, result.properties, @material, duty.limits.buckling),
+      )
     }
   }
 
@@ -126,7 +133,8 @@ pub fn Design.analyze(self, take thicknesses: List<Thickness>) -> Analysis {
 
   properties = @beam.properties(in_mm(thicknesses))
   responses = match @duty {
-    some(duty) => duty.cases.map(load => load.response(@beam, properties, @material))
+    some(duty) =>
+      duty.cases.map(load => load.response(@beam, properties, @material, duty.limits.buckling))
     none => List<Response>()
   }
 

@@ -73,6 +73,7 @@ fn Fields.number(edit self, what: Str, low: F64, high: F64) -> F64 {
 
 pub fn Fields.amount(edit self, what: Str) -> F64 { @number(what, -max_amount, max_amount) }
 pub fn Fields.positive(edit self, what: Str) -> F64 { @number(what, min_positive, max_amount) }
+pub fn Fields.safety_factor(edit self) -> F64 { @number("a safety factor", 1.0, 100.0) }
 
 // Reads a length in mm, whose bounds are in nanometers, and rounds it to the nearest nanometer.
 fn Fields.length(edit self, what: Str, low: Int, high: Int) -> Int {

@@ -112,18 +112,20 @@ fn read_case(name: Str, edit words: Fields) -> LoadCase {
 }
 
 fn read_limits(edit words: Fields) -> Limits {
-  var stress: F64? = none, twist: F64? = none
+  var stress: F64? = none, twist: F64? = none, buckling: F64? = none
   while words.option() is some(option) {
     match option {
       "stress" => stress = words.positive("a stress in MPa")
       "twist" => twist = words.positive("a twist in degrees per meter")
-      else => fail words.unexpected(option, "stress or twist")
+      "buckling" => buckling = words.safety_factor()
+      else => fail words.unexpected(option, "stress, twist or buckling")
     }
   }
 
   Limits {
     stress: stress else fail words.mistake("the limits need a stress"),
     twist: twist else fail words.mistake("the limits need a twist"),
+    buckling,
   }
 }
 
@@ -193,13 +195,16 @@ fn Draft.design(self) -> Design {
   })
 
   duty = @duty()
-  Design {
-    beam: Beam(Section(@joints, strips)),
-    walls,
-    material: @material,
-    step: @thinning.step,
-    duty,
+  beam = Beam(Section(@joints, strips))
+  extrusion = Design { beam, walls, material: @material, step: @thinning.step, duty }
+  if extrusion.checks_buckling() and extrusion.beam.panels.is_empty() {
+    fail Mistake {
+      line_number: @given_on.get("limits") else panic("the limits' line was recorded"),
+      message: "buckling can't be checked, since the section has no held edge: no fork, and no corner of 8° or more",
+    }
   }
+
+  extrusion
 }
 
 fn StripLine.look_up(self, joint: Str, joint_numbers: Map<Text, Size>) -> Size {

@@ -81,6 +81,30 @@ test "numbers have to be in range" {
   expect complaint("joint C -1e6 1e6\nstrip s A C 0.001 min 1e6") == "accepted"
 }
 
+test "the safety factor for buckling runs from 1 to 100" {
+  limits = "limits stress 1 twist 1 buckling "
+  expect complaint(limits + each("1", "100")) == "accepted"
+  for factor in ["0.999", "100.1", "-2"] {
+    expect complaint(limits + factor)
+      == "4: expected a safety factor, from 1 to 100, but found '{factor}'"
+  }
+
+  expect complaint(limits + "nan") == "4: expected a safety factor, but found 'nan'"
+  expect complaint(limits) == "4: expected a safety factor, but the line ends"
+  expect complaint(limits + "2 buckling 2") == "4: 'buckling' is given twice"
+  expect complaint("limits buckle 2") == "4: expected stress, twist or buckling, but found 'buckle'"
+}
+
+test "buckling needs a held edge, unless there's no load case" {
+  limits = "limits buckling 1.5 stress 1 twist 1\n"
+  expect complaint(limits) == "accepted"
+  expect complaint(limits + "case a axial 1")
+    .starts_with("4: buckling can't be checked, since the section has no held edge")
+
+  angle = parse(bar + limits + "case a axial 1\njoint C 0 9\nstrip leg A C 2").design
+  expect angle.duty?.limits == Limits { stress: 1.0, twist: 1.0, buckling: 1.5 }
+}
+
 test "a comment that ends in a lone carriage return doesn't hide the next load case" {
   expect complaint("limits stress 100 twist 1\ncase a axial 100  # light\rcase b axial 1900")
     == "5: there's a line break other than LF or CR LF"

@@ -1,6 +1,7 @@
 // The order of a file's lines never changes the thickness that a wall gets.
 import random
 import ./annealing
+import ./beam { Beam }
 import ./design { Thickness }
 import ./geometry { to_mm }
 import ./input
@@ -58,6 +59,22 @@ test "any section gets the same walls when its lines are shuffled" (seed: u64) {
 
   room = each((1.0 + 2.0 * F64.epsilon()) / (1.0 + 1e-10), 1.0, 2.0)
   lines.push("limits stress {stress * room} twist {max(twist * room, 1e-6)}")
+  walls = thinned_walls(lines.join("\n"), trials: 100)
+  rng.shuffle(edit lines)
+  expect walls is not none and thinned_walls(lines.join("\n"), trials: 100) == walls
+}
+
+// The modulus is what puts the section at its limit.
+test "so does one that's limited by buckling" (seed: u64) {
+  var rng = random.new(seed), lines = random_lines(seed)
+  if Beam(random_section(seed)).panels.is_empty() { return }
+  lines.push("limits stress 1e12 twist 1e12 buckling 100")
+  soft = input.parse(lines.join("\n") + "\nmaterial E 1").design
+  usage = soft.analyze(soft.drawn()).responses.flat_map(response => response.usages).max()
+    else panic("it has panels")
+
+  room = each((1.0 + 8.0 * F64.epsilon()) / (1.0 + 1e-10), 1.0, 4.0)
+  lines.push("material E {usage * room}")
   walls = thinned_walls(lines.join("\n"), trials: 100)
   rng.shuffle(edit lines)
   expect walls is not none and thinned_walls(lines.join("\n"), trials: 100) == walls

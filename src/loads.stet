@@ -1,4 +1,4 @@
-// The stress and the twist that a load causes, and whether they're within the limits.
+// The stress, twist and buckling that a load causes, and whether they're within the limits.
 import ./beam { Beam, Properties, shear_across }
 import ./buckling { PanelStress }
 import ./geometry { Point, Vector }
@@ -11,8 +11,9 @@ pub data Material {
   density: F64 = 2700.0,
 }
 
-// The stress is in MPa, and the twist is in degrees for each meter of the beam.
-pub data Limits { stress: F64, twist: F64 }
+// The stress is in MPa, and the twist is in degrees for each meter of the beam. `buckling` is a
+// safety factor, and without one buckling isn't checked.
+pub data Limits { stress: F64, twist: F64, buckling: F64? = none }
 
 // A force in the plane of the section, in N. It stays at its point while the walls are thinned,
 // though the shear center moves.
@@ -30,8 +31,8 @@ pub data LoadCase {
 }
 
 // What a load case does. It has the largest von Mises stress in each strip, and the units of
-// Limits.
-pub data Response { twist: F64, stresses: List<F64> }
+// Limits. If buckling is checked, it has each panel's usage too.
+pub data Response { twist: F64, stresses: List<F64>, usages: List<F64> = [] }
 
 pub fn Response.peak_stress(self) -> F64 { @stresses.max() else panic("a section has a strip") }
 
@@ -100,8 +101,20 @@ pub fn LoadCase.usages(
   })
 }
 
-pub fn LoadCase.response(self, beam: Beam, properties: Properties, material: Material) -> Response {
+// `safety_factor` is the limits' `buckling`.
+pub fn LoadCase.response(
+  self,
+  beam: Beam,
+  properties: Properties,
+  material: Material,
+  safety_factor: F64? = none,
+) -> Response {
   claim result.stresses.size == beam.lines.size
+  claim if safety_factor is some(factor) {
+    identical(result.usages, @usages(beam, properties, material, factor))
+  } else {
+    result.usages.is_empty()
+  }
 
   inertia = properties.inertia
   force = @shear_force()
@@ -126,6 +139,11 @@ pub fn LoadCase.response(self, beam: Beam, properties: Properties, material: Mat
   Response {
     twist: (twist_gradient / material.shear_modulus * mm_per_meter).to_degrees(),
     stresses,
+    usages: if safety_factor is some(factor) {
+      @usages(beam, properties, material, factor)
+    } else {
+      []
+    },
   }
 }
 
@@ -190,16 +208,21 @@ const rounding_allowance = 1e-10
 
 pub fn Limits.most_stress(self) -> F64 { @stress * (1.0 + rounding_allowance) }
 pub fn Limits.most_twist(self) -> F64 { @twist * (1.0 + rounding_allowance) }
+pub const most_usage = 1.0 + rounding_allowance
 
 pub fn Limits.allow_stress(self, stress: F64) -> Bool { stress <= @most_stress() }
 pub fn Limits.allow_twist(self, twist: F64) -> Bool { twist.abs() <= @most_twist() }
+pub fn allow_usage(usage: F64) -> Bool { usage <= most_usage }
 
 pub fn Limits.allow(self, response: Response) -> Bool {
   // A twist counts whichever way it turns, and a result that isn't a number never passes. The
   // allowance is written out again, so that the limits can't become tighter or looser unnoticed.
   claim result
     == (response.twist.abs() <= @twist * (1.0 + 1e-10)
-      and every stress in response.stresses { stress <= @stress * (1.0 + 1e-10) })
+      and every stress in response.stresses { stress <= @stress * (1.0 + 1e-10) }
+      and every usage in response.usages { usage <= 1.0 + 1e-10 })
 
-  @allow_twist(response.twist) and response.stresses.all(stress => @allow_stress(stress))
+  @allow_twist(response.twist)
+    and response.stresses.all(stress => @allow_stress(stress))
+    and response.usages.all(allow_usage)
 }

@@ -192,4 +192,8 @@ test "the limits hold for every wall, and for a twist either way" {
   expect not limits.allow(Response { twist: -2.1, stresses: [0.0] })
   expect not limits.allow(Response { twist: 0.0, stresses: [0.0, 100.1] })
   expect not limits.allow(Response { twist: 0.0, stresses: [F64.nan()] })
+  for (usage, is_allowed) in [(1.0, true), (1.000_000_001, false), (F64.nan(), false)] {
+    expect limits.allow(Response { twist: 0.0, stresses: [0.0], usages: [0.5, usage] })
+      == is_allowed
+  }
 }

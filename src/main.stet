@@ -42,7 +42,15 @@ fn thin_and_analyze(extrusion: Design) -> Analysis? {
       }
   }
 
-  // Those stresses and twists are the ones for the walls that are reported.
+  // If buckling is checked, no panel is left out, and none is over its limit in any load case.
+  claim if result is some(thinned) and extrusion.checks_buckling() {
+    every response in thinned.responses {
+      response.usages.size == extrusion.beam.panels.size
+        and every usage in response.usages { usage <= 1.0 + 1e-10 }
+    }
+  }
+
+  // Those stresses, twists and usages are the ones for the walls that are reported.
   claim if result is some(thinned) { identical(thinned, extrusion.analyze(thinned.thicknesses)) }
 
   // No wall gains metal, or loses more than was allowed.

@@ -245,6 +245,31 @@ fn limits_for(design: Design, cases: [LoadCase], mixes: [List<Thickness>]) -> Li
   Limits { stress, twist }
 }
 
+// The largest usage of any panel, with any of these mixes and no safety factor.
+fn most_usage(design: Design, mixes: [List<Thickness>]) -> F64 {
+  duty = design.duty else panic("it has load cases")
+  var most = 0.0
+  for mix in mixes {
+    properties = design.analyze(mix).properties
+    for load in duty.cases {
+      for usage in load.usages(design.beam, properties, design.material, 1.0) {
+        most = max(most, usage)
+      }
+    }
+  }
+
+  most
+}
+
+// Adds the safety factor that gives the design this usage as drawn. It's left as it is if there's
+// no usage, or nothing that could buckle.
+pub fn with_buckling(take design: Design, usage: F64?) -> Design {
+  wanted = usage else return design
+  most = most_usage(design, [design.drawn()])
+  if most > 1e-9 and edit design.duty is some(duty) { duty.limits.buckling = wanted / most }
+  design
+}
+
 // Picks a mix, and gives the design the least limits that it meets, both with that mix and as
 // drawn.
 pub fn MirroredDesign.with_tight_mix(self, seed: u64) -> (Design, List<Thickness>) {

@@ -4,7 +4,7 @@ import ./design { Duty, Wall }
 import ./geometry { Point, Vector }
 import ./input
 import ./loads { Limits, LoadCase, Material, Response, Shear }
-import ./mirrored_designs { random_mirrored_design }
+import ./mirrored_designs { random_mirrored_design, with_buckling }
 import ./section { Section }
 import ./shapes { is_close, random_section, shape }
 
@@ -12,7 +12,8 @@ const hat: [u8] = embed "../test/mirrored/hat.txt"
 
 fn responses(design: Design, cases: [LoadCase], thicknesses: [Thickness]) -> List<Response> {
   properties = design.beam.properties(thicknesses.map(thickness => F64(thickness) / 1e6))
-  cases.map(load => load.response(design.beam, properties, design.material))
+  safety_factor = if design.duty is some(duty) { duty.limits.buckling } else { none }
+  cases.map(load => load.response(design.beam, properties, design.material, safety_factor))
 }
 
 fn is_adequate(design: Design, thicknesses: [Thickness]) -> Bool {
@@ -20,6 +21,7 @@ fn is_adequate(design: Design, thicknesses: [Thickness]) -> Bool {
   responses(design, duty.cases, thicknesses).all(response => {
     response.twist.abs() <= duty.limits.twist * (1.0 + 1e-10)
       and response.stresses.all(stress => stress <= duty.limits.stress * (1.0 + 1e-10))
+      and response.usages.all(usage => usage <= 1.0 + 1e-10)
   })
 }
 
@@ -75,7 +77,7 @@ test "thinned walls meet the limits, stay in their bounds, and can't lose anothe
   })
 
   step = 250_000
-  drawing = random_design(section, walls, step, seed)
+  drawing = with_buckling(random_design(section, walls, step, seed), each(none, rng.float()))
   thinned = thin(drawing, trials: 200) else panic("it meets its limits as drawn")
 
   expect is_adequate(drawing, thinned)
@@ -156,7 +158,7 @@ test "for small sections, it finds the lightest of all the mixes" {
   }
 
   walls = section.strips.map(_ => Wall { drawn: 3_000_000, minimum: 600_000 })
-  drawing = random_design(section, walls, 300_000, u64(each(0..10)))
+  drawing = with_buckling(random_design(section, walls, 300_000, u64(each(0..10))), each(none, 0.3))
   thinned = thin_as_usual(drawing) else panic("it meets its limits as drawn")
   expect is_close(area(drawing, thinned), least_area(drawing))
 }
