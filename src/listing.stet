@@ -1,6 +1,7 @@
 // The order in which a file gave its joints, strips and load cases. The report follows it. It's
 // kept out of the Design, so that no calculation can depend on it.
 import ./cells { Cell, Layout }
+import ./panels { Panel }
 import ./section { Section }
 
 // Each list has indexes into the design's own, in the order of the file's lines.
@@ -21,6 +22,19 @@ pub fn Listing.cells(self, section: Section, layout: Layout) -> List<Cell> {
   }
 
   listed
+}
+
+// A panel's index in the beam, and its strips in the file's order.
+pub data ListedPanel { index: Size, strips: List<Size> }
+
+// The panels in the order that the file's strips come to them.
+pub fn Listing.panels(self, panels: [Panel]) -> List<ListedPanel> {
+  var panel_of = Map<Size, Size>()
+  for index, panel in panels {
+    for strip in panel.strips { panel_of[strip] = index }
+  }
+
+  @strips.group_by(strip => panel_of[strip]).map((index, strips) => ListedPanel { index, strips })
 }
 
 fn starting_along(cell: Cell, from: Size, to: Size) -> Cell {

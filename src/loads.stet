@@ -35,6 +35,7 @@ pub data LoadCase {
 pub data Response { twist: F64, stresses: List<F64>, usages: List<F64> = [] }
 
 pub fn Response.peak_stress(self) -> F64 { @stresses.max() else panic("a section has a strip") }
+pub fn Response.peak_usage(self) -> F64 { @usages.max() else panic("buckling needs a panel") }
 
 pub const mm_per_meter = 1000.0
 

@@ -6,6 +6,7 @@ const rail: [u8] = embed "../examples/rail.txt"
 // Each NAME.txt has its report in NAME.report.
 const mirrored_samples = embed "../test/mirrored/"
 const touching_samples = embed "../test/touching/"
+const buckling_samples = embed "../test/buckling/"
 
 const tube = """
   joint A 0 0
@@ -137,6 +138,7 @@ test "each wall's stress is printed before and after it's thinned" with scenario
 fn sample(name: Str) -> Text {
   file = mirrored_samples.first_where(file => file.0 == name)
     else touching_samples.first_where(file => file.0 == name)
+    else buckling_samples.first_where(file => file.0 == name)
     else panic("no such sample")
   file.1.utf8_lossy()
 }
@@ -266,6 +268,56 @@ test "a slit of exactly 0.1 mm gets no warning" with scenarios {
   })
 }
 
+test "with buckling, the report has each case's usage and each panel" with scenarios {
+  set_time_limit(120s)
+  (name, arguments, exit_code) = each(
+    ("box", "-", u8(0)),
+    ("i-beam", "-", u8(0)),
+    ("triangle", "-", u8(0)),
+    ("curved-roof", "--as-drawn -", u8(0)),
+    ("failing-channel", "-", u8(1)),
+    ("thin-box", "-", u8(1)),
+  )
+  with_tool(() => {
+    expect run_command(arguments, input: sample("{name}.txt"))
+      == CommandResult { exit_code, stdout: sample("{name}.report") }
+  })
+}
+
+test "buckling is refused with no held edge or a bad factor, and is ignored with no load case"
+    with scenarios {
+  bar = "joint A 0 0\njoint B 40 0\njoint C 100 0\nstrip one A B 4\nstrip two B C 4\n"
+  limits = "limits stress 110 twist 1 buckling 1.5\n"
+  with_tool(() => {
+    expect run_command("-", input: bar + limits + "case push axial -2000\n") == refused(
+      "line 6: buckling can't be checked, since the section has no held edge: no fork, and no corner of 8° or more"
+    )
+
+    expect run_command("-", input: sample("box.txt").replace("buckling 2", "buckling 0.9"))
+      == refused("line 9: expected a safety factor, from 1 to 100, but found '0.9'")
+
+    for section in [bar, tube] {
+      expect run_command("-", input: section + limits) == run_command("-", input: section)
+    }
+  })
+}
+
+// The wide walls buckle at 4 × 0.9 × 69,000 × (2 / 100)² = 99.36 MPa, which is 59,616 N.
+test "a usage that's over by a hair is printed with enough digits to show it" with scenarios {
+  loads = "limits stress 100 twist 1 buckling 1\ncase push axial -59616.059616"
+  with_tool(() => {
+    result = run_command("--as-drawn --flows -", input: tube + loads)
+    expect result.exit_code == 1 and result.stdout.contains("Shear flow (N/mm) in case push")
+    expect result.stdout.ends_with("""
+
+      Case push takes panel 1 to 1.000001 times its buckling limit.
+      Case push takes panel 3 to 1.000001 times its buckling limit.
+      The section fails as drawn, so no wall was thinned.
+
+      """)
+  })
+}
+
 test "input that's refused gets a message, and no report" with scenarios {
   with_tool(() => {
     expect run_command("-", input: tube + "strip up A C 1\nstrip down B D 1")
@@ -319,13 +371,14 @@ test "results are finite at the ends of every range" {
   (first, second) = (each("0.001", "1e6"), each("0.001", "1e6"))
   (load, limit, modulus) = (each("1e-300", "-1e12"), each("1e-6", "1e12"), each("1e-6", "1e12"))
   more = each("", "joint C {near} {far}\nstrip b B C {second}\nstrip c C A {first}")
+  buckling = if more.is_empty() { "" } else { each("", "buckling 100") }
   Drawing { design: extrusion, listing } = input.parse("""
     joint A {near} {near}
     joint B {far} {far}
     strip a A B {first}
     {more}
     material E {modulus} G {modulus} density {modulus}
-    limits stress {limit} twist {limit}
+    limits stress {limit} twist {limit} {buckling}
     thinning min 0.001 step 0.001
     case all shear {load} {load} at -1e6 1e6 torque {load} moment-x {load} axial {load}
     """)

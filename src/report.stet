@@ -5,7 +5,7 @@ import ./columns { Column, lay_out }
 import ./gaps
 import ./geometry { Point }
 import ./listing { Listing }
-import ./loads { LoadCase, Response }
+import ./loads { LoadCase, Response, allow_usage }
 import ./numbers { fixed, fixed_unless_tiny, over_limit, significant }
 
 // The section at one point in the work, with the title of its columns.
@@ -31,10 +31,11 @@ pub fn render(
 
     parts.push(case_table(listing, duty, stages))
     parts.push(wall_table(design, listing, duty, stages))
+    if design.checks_buckling() { parts.push(panel_table(design, listing, duty, stages)) }
     if not design.is_met_by(drawn) { parts.push(breaches(design, listing, duty, drawn)) }
   }
 
-  if thinned is some(analysis) { parts.push(savings(drawn, analysis)) }
+  if thinned is some(analysis) { parts.push(savings(design, drawn, analysis)) }
   parts.join("\n")
 }
 
@@ -167,7 +168,15 @@ fn case_table(listing: Listing, duty: Duty, stages: [Stage]) -> Text {
       + [fixed_unless_tiny(duty.limits.twist, 4)],
   })
 
-  lay_out([names] + stresses + twists)
+  if duty.limits.buckling is none { return lay_out([names] + stresses + twists) }
+
+  usages = stages.map(stage => Column {
+    heading: ["Buckling", stage.title],
+    cells: listing.cases.map(load => fixed(stage.analysis.responses[load].peak_usage(), 3))
+      + [fixed(1.0, 3)],
+  })
+
+  lay_out([names] + stresses + twists + usages)
 }
 
 fn wall_table(design: Design, listing: Listing, duty: Duty, stages: [Stage]) -> Text {
@@ -201,8 +210,57 @@ fn worst_case(listing: Listing, responses: [Response], strip: Size) -> Size {
   listing.cases.max_by(load => responses[load].stresses[strip]) else panic("a duty has a load case")
 }
 
+fn panel_table(design: Design, listing: Listing, duty: Duty, stages: [Stage]) -> Text {
+  (panels, strips) = (design.beam.panels, design.beam.section.strips)
+  listed = listing.panels(panels)
+  var shown: List<Column> = [
+    Column {
+      heading: ["", "Panel"],
+      cells: List.filled_by(listed.size, index => "{index + 1}"),
+      align: :left,
+    },
+    Column {
+      heading: ["", "Width (mm)"],
+      cells: listed.map(panel => fixed(panels[panel.index].width, 2)),
+    },
+    Column {
+      heading: ["", "Edges"],
+      cells: listed.map(panel => "{panels[panel.index].edges.title}"),
+      align: :left,
+    },
+  ]
+
+  for stage in stages {
+    worst = listed.map(panel => worst_usage(listing, stage.analysis.responses, panel.index))
+    shown.push(Column {
+      heading: ["Buckling", stage.title],
+      cells: worst.map(((usage, _)) => fixed(usage, 3)),
+    })
+
+    shown.push(Column {
+      heading: ["", "in case"],
+      cells: worst.map(((_, load)) => duty.cases[load].name),
+      align: :left,
+    })
+  }
+
+  walls = listed.map(panel => panel.strips.map(strip => strips[strip].name).join(" "))
+  lay_out(shown + [Column { heading: ["", "Walls"], cells: walls, align: :left }])
+}
+
+// A panel's largest usage, and the first case that gives it. Rounding mustn't break a tie, as
+// between a load and its mirror image, or between two that leave the panel unstressed.
+fn worst_usage(listing: Listing, responses: [Response], panel: Size) -> (F64, Size) {
+  usage = responses.map(response => response.usages[panel]).max() else panic("a duty has a case")
+  tied = usage * (1.0 - 1e-11) - 1e-13
+  load = listing.cases.first_where(load => responses[load].usages[panel] >= tied)
+    else panic("some case has the largest usage")
+  (usage, load)
+}
+
 // A line for each limit that a load case breaks.
 fn breaches(design: Design, listing: Listing, duty: Duty, analysis: Analysis) -> Text {
+  panels = if design.checks_buckling() { listing.panels(design.beam.panels) } else { [] }
   var text = ""
   for load in listing.cases {
     name = duty.cases[load].name
@@ -219,12 +277,19 @@ fn breaches(design: Design, listing: Listing, duty: Duty, analysis: Analysis) ->
       shown = over_limit(response.twist, duty.limits.twist)
       text.add("Case {name} twists the beam by {shown} °/m, which is over the limit.\n")
     }
+
+    for position, panel in panels {
+      usage = response.usages[panel.index]
+      if allow_usage(usage) { continue }
+      shown = over_limit(usage, 1.0)
+      text.add("Case {name} takes panel {position + 1} to {shown} times its buckling limit.\n")
+    }
   }
 
   text + "The section fails as drawn, so no wall was thinned.\n"
 }
 
-fn savings(drawn: Analysis, thinned: Analysis) -> Text {
+fn savings(design: Design, drawn: Analysis, thinned: Analysis) -> Text {
   walls = drawn.thicknesses.size
   count = List
     .filled_by(walls, wall => thinned.thicknesses[wall] < drawn.thicknesses[wall])
@@ -234,6 +299,12 @@ fn savings(drawn: Analysis, thinned: Analysis) -> Text {
   }
 
   percent = 100.0 * (1.0 - thinned.properties.inertia.area / drawn.properties.inertia.area)
+  assurance = if design.checks_buckling() {
+    "Every load case still meets the stress, twist and buckling limits. Only local buckling is checked.\n"
+  } else {
+    "Every load case still meets the stress and twist limits. Buckling isn't checked.\n"
+  }
+
   "Thinned {count} of {walls.with_noun("wall", "walls")}, which saves {fixed(percent, 1)}% of the mass.\n"
-    + "Every load case still meets the stress and twist limits. Buckling isn't checked.\n"
+    + assurance
 }

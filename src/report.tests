@@ -1,5 +1,6 @@
 // Reads the table of walls back as an engineer would. The proofs stop before it's printed.
 import random
+import ./beam { Beam }
 import ./input
 import ./shapes { is_close, random_section }
 import ./thinning
@@ -127,4 +128,79 @@ test "every limit reads back from its row, with the usual places unless those sh
       is_close(number(printed), limit, 5e-5)
     }
   }
+}
+
+// The words of each row in the table of panels.
+fn panel_rows(text: Str) -> List<List<Text>> {
+  drawing = input.parse(text)
+  drawn = drawing.design.analyze(drawing.design.drawn())
+  render(drawing.design, drawing.listing, drawn, none, false)
+    .lines()
+    .filter(line => line.contains("both held") or line.contains("one free"))
+    .map(line => line.words().map(word => "{word}"))
+}
+
+// The two loads are mirror images, and so are the same to the crown and to the sill.
+test "a panel's worst case is the first in the file on a tie, however its sums were rounded" (
+  seed: u64,
+) {
+  var rng = random.new(seed)
+  (top, base, height) = (10 + rng.below(50), 60 + rng.below(50), 20 + rng.below(80))
+  (first, second) = each(("east", "west"), ("west", "east"))
+  rows = panel_rows("""
+    joint A -{base}.3 0
+    joint B {base}.3 0
+    joint C {top}.7 {height}
+    joint D -{top}.7 {height}
+    strip sill A B 2.1
+    strip crown C D 1.7
+    strip right B C 1.3
+    strip left D A 1.3
+    limits stress 1e6 twist 1e6 buckling 2
+    case {first} shear 700 -900 at 13 7 moment-y 310 moment-x -170
+    case {second} shear -700 -900 at -13 7 moment-y -310 moment-x -170
+    """)
+
+  expect rows[0][5..] == [first, "sill"] and rows[1][5..] == [first, "crown"]
+}
+
+test "each printed usage is the panel's worst in any case, and each wall is in one panel" (
+  seed: u64,
+) {
+  var rng = random.new(seed), joints = ""
+  section = random_section(seed)
+  if Beam(section).panels.is_empty() { return }
+  for joint in section.joints {
+    joints.add("joint {joint.name} {joint.at.x}e-6 {joint.at.y}e-6\n")
+  }
+
+  var strips = section.strips.map(strip => StripLine {
+    name: strip.name,
+    ends: "j{strip.from} j{strip.to}",
+    drawn: "{500 + rng.below(1000)}e-3",
+    minimum: "1",
+  })
+
+  rng.shuffle(edit strips)
+  names = ["wind", "crane", "snow"]
+  cases = names.map(name => {
+    amounts = List.filled_by(3, _ => rng.below(1000) - 500)
+    "case {name} shear {amounts[0]} 9 at 0 30 moment-x {amounts[1]} moment-y {amounts[2]}"
+  })
+
+  limits = "limits stress 1 twist 1 buckling 3"
+  rows = panel_rows(file_of(joints, strips, cases, limits))
+  alone = cases.map(load => panel_rows(file_of(joints, strips, [load], limits)))
+
+  // The columns are the panel, its width, two words for its edges, its usage, a case and its walls.
+  for index, row in rows {
+    by_case = alone.map(others => number(others[index][4]))
+    expect row[0] == "{index + 1}" and by_case.max() == number(row[4])
+    expect names.find(row[5]) is some(named) and by_case[named] == number(row[4])
+  }
+
+  places =
+    rows.map(row => row[6..].filter_map(wall => strips.find_where(line => line.name == wall)))
+  expect places.is_sorted() and places.all(walls => walls.is_sorted())
+  expect places.flat_map(walls => walls).sorted() == List.filled_by(strips.size, place => place)
 }
