@@ -68,6 +68,20 @@ pub fn Affine.times(self, other: Affine) -> Affine {
   product.within(min(min(a, b), min(c, d)), max(max(a, b), max(c, d)))
 }
 
+// The larger of the two.
+pub fn Affine.max(self, other: Affine) -> Affine {
+  gap = other.minus(self).within(other.low - @high, other.high - @low)
+  if gap.high <= 0.0 { return self }
+  if gap.low >= 0.0 { return other }
+
+  // The gap's positive part lies between its chord and the parallel line through zero.
+  share = gap.high / (gap.high - gap.low)
+  rise = -share * gap.low / 2.0
+  var larger = @scale(1.0 - share).plus(other, share).shift(rise)
+  larger.error += rise
+  larger.within(max(@low, other.low), max(@high, other.high))
+}
+
 // It's none unless the quantity is surely positive.
 pub fn Affine.reciprocal(self) -> Affine? {
   if not (@low > 0.0) { return none }

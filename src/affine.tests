@@ -19,11 +19,12 @@ test "any calculation's true value is within its bounds" (seed: u64) {
   for _ in 0..20 {
     ((a, x), (b, y)) = (results[rng.below(results.size)], results[rng.below(results.size)])
     factor = 4.0 * rng.float() - 2.0
-    (bounds, value) = match rng.below(5) {
+    (bounds, value) = match rng.below(6) {
       0 => (a.plus(b, factor), x + y * factor)
       1 => (a.shift(factor), x + factor)
       2 => (a.times(b), x * y)
       3 => (a.over(b.divisor() else continue), x / y)
+      4 => (a.max(b), max(x, y))
       else => (a.reciprocal() else continue, 1.0 / x)
     }
 

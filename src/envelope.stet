@@ -1,12 +1,15 @@
-// The mechanics of beam.stet and loads.stet, for a whole range of thicknesses at once. Mirrored
-// walls have to be equal, so x and y are the principal axes, and the shear center is on the
-// mirror's line. If the mirror isn't exact that's only nearly so, and the rest is worked out too.
+// The mechanics of beam.stet, loads.stet and buckling.stet, for a whole range of thicknesses at
+// once. Mirrored walls have to be equal, so x and y are the principal axes, and the shear center is
+// on the mirror's line. If the mirror isn't exact that's only nearly so, and the rest is worked out
+// too.
 import ./affine { Affine, Divisor, zero }
 import ./beam { Beam }
 import ./bending { Inertia, Line, x_axis, y_axis }
+import ./buckling
 import ./cells { Border }
 import ./geometry { Vector }
 import ./loads { LoadCase, Material, WallStress, mm_per_meter }
+import ./panels { Panel }
 import ./quadratic { Quadratic }
 import ./symmetry { Mirror }
 
@@ -299,20 +302,40 @@ fn Envelope.stress(
   (first_moment, force) = (load.first_moment(), load.shear_force())
   (s, layer) = @worst_place(load, twist_gradient.center, strip, reach)
   var normal = @per_area.scale(load.axial), across = zero
-  var flow = twist_gradient.times(@twisting_flows[strip])
   for way in @bendings {
     facing = line.normal.dot(way.direction)
     distance = thickness.scale(layer * facing / 2.0)
       .shift(line.start.mix(line.end, s).dot(way.direction))
       .minus(way.centroid)
     normal = way.add(normal, distance.over(way.second_moment), first_moment)
-    flow = way.add(flow, way.flows[strip].at(s).over(way.second_moment), force)
     across =
       way.add(across, way.second_moment.inverse, force.scale(facing * (1.0 - layer * layer) / 8.0))
   }
 
+  flow = @flow(load, twist_gradient, strip, s)
   shear = flow.over(@thicknesses[strip]).plus(twist_gradient.times(thickness), -layer)
   von_mises(normal, shear, across.times(thickness.times(thickness)))
+}
+
+// The shear flow at s of the way along the strip.
+fn Envelope.flow(self, load: LoadCase, twist_gradient: Affine, strip: Size, s: F64) -> Affine {
+  var flow = twist_gradient.times(@twisting_flows[strip])
+  for way in @bendings {
+    flow = way.add(flow, way.flows[strip].at(s).over(way.second_moment), load.shear_force())
+  }
+
+  flow
+}
+
+// About what the strip's flow is, in the middle of the ranges.
+fn Envelope.central_flow(self, load: LoadCase, twist_gradient: F64, strip: Size) -> Quadratic {
+  var flow = Quadratic { constant: twist_gradient * @twisting_flows[strip].center }
+  for way in @bendings {
+    force = load.shear_force().dot(way.direction)
+    flow = flow.plus(way.flows[strip].center().scale(force * way.second_moment.inverse.center))
+  }
+
+  flow
 }
 
 const parts_of_a_wall = 32
@@ -328,21 +351,19 @@ fn Envelope.worst_place(
 ) -> (F64, F64) {
   (line, thickness) = (@beam.lines[strip], @thicknesses[strip].value.center)
   var gradient = Vector.zero(), at_origin = load.axial * @per_area.center, across = 0.0
-  var flow = Quadratic { constant: twist_gradient * @twisting_flows[strip].center }
   for way in @bendings {
     per_moment = way.second_moment.inverse.center
     slope = load.first_moment().dot(way.direction) * per_moment
     gradient += way.direction.scale(slope)
     at_origin -= slope * way.centroid.center
     force = load.shear_force().dot(way.direction)
-    flow = flow.plus(way.flows[strip].center().scale(force * per_moment))
     across += force * per_moment * line.normal.dot(way.direction) * thickness * thickness / 8.0
   }
 
   wall = WallStress {
     normal: at_origin + gradient.dot(line.start),
     normal_rise: gradient.dot(line.end - line.start),
-    shear: flow.scale(1.0 / thickness),
+    shear: @central_flow(load, twist_gradient, strip).scale(1.0 / thickness),
     left_normal: gradient.dot(line.normal) * thickness / 2.0,
     left_shear: -twist_gradient * thickness,
     across,
@@ -385,6 +406,71 @@ fn von_mises(normal: Affine, shear: Affine, across: Affine) -> Affine {
   size = (a * a + 3.0 * b * b + 3.0 * c * c).sqrt()
   if size == 0.0 { return zero }
   normal.scale(a / size).plus(shear, 3.0 * b / size).plus(across, 3.0 * c / size)
+}
+
+// For each panel, quantities that its usage is no less than, with no safety factor. A thinner wall
+// has more usage under the same stress and flow, so each of the panel's strips gives one.
+pub fn Envelope.usages(self, load: LoadCase, material: Material) -> List<List<Affine>> {
+  twist_gradient = @twist_gradient(load)
+  @beam.panels.map(panel => {
+    weight = buckling.weights(panel.edges)
+    (most, spread) = @compression(load, panel)
+    half = most.scale((weight.most + weight.least) / 2.0).plus(spread, -weight.least / 2.0)
+    flow = panel.strips
+        .map(strip => @peak_flow(load, twist_gradient, strip))
+        .max_by(peak => peak.center.abs())
+      else panic("a panel has a strip")
+
+    strength = buckling.unit_strength(panel, material.elastic_modulus)
+    panel.strips.map(strip => {
+      thickness = @thicknesses[strip]
+      shear = flow.over(thickness).scale(weight.shear)
+      interaction(half, spread.scale(weight.bending), shear)
+        .over(thickness)
+        .over(thickness)
+        .scale(1.0 / strength)
+    })
+  })
+}
+
+// The most compression along a panel, and how much more that is than the least.
+fn Envelope.compression(self, load: LoadCase, panel: Panel) -> (Affine, Affine) {
+  base = @beam.lines[panel.strips[0]].start
+  var stress = @per_area.scale(load.axial)
+  for way in @bendings {
+    distance = way.centroid.scale(-1.0).shift(base.dot(way.direction))
+    stress = way.add(stress, distance.over(way.second_moment), load.first_moment())
+  }
+
+  // How far the compression gets above what it is at the base, and how far below.
+  var above = zero, below = zero
+  for strip in panel.strips {
+    for end in [@beam.lines[strip].start, @beam.lines[strip].end] {
+      var rise = zero
+      for way in @bendings {
+        per_unit = way.second_moment.inverse.scale((base - end).dot(way.direction))
+        rise = way.add(rise, per_unit, load.first_moment())
+      }
+
+      (above, below) = (above.max(rise), below.max(rise.scale(-1.0)))
+    }
+  }
+
+  (above.minus(stress), above.plus(below))
+}
+
+// The flow at the place in the strip where it peaks in the middle of the ranges.
+fn Envelope.peak_flow(self, load: LoadCase, twist_gradient: Affine, strip: Size) -> Affine {
+  s = @central_flow(load, twist_gradient.center, strip).peak_place()
+  @flow(load, twist_gradient, strip, s)
+}
+
+// Bounds half + √(half² + bending² + shear²), as `von_mises` does its root.
+fn interaction(half: Affine, bending: Affine, shear: Affine) -> Affine {
+  (a, b, c) = (sure_part(half), sure_part(bending), sure_part(shear))
+  size = (a * a + b * b + c * c).sqrt()
+  if size == 0.0 { return zero }
+  half.scale(1.0 + a / size).plus(bending, b / size).plus(shear, c / size)
 }
 
 fn sure_part(stress: Affine) -> F64 {

@@ -43,3 +43,28 @@ test "the bounds never overstate a twist or a stress, and are close for a single
     }
   }
 }
+
+test "nor do they overstate a panel's usage" (seed: u64) {
+  var rng = random.new(seed)
+  mirrored = random_mirrored_design(seed, most_strips: 8, most_mixes: 1e12).nudged(each(0, 1), seed)
+  (drawing, width) = (mirrored.design, each(0.0, 0.01, 0.3, 3.0))
+  duty = drawing.duty else panic("it has load cases")
+  lows = List.filled_by(8, _ => 1.0 + 3.0 * rng.float())
+  ranges = mirrored.pair_of.map(pair => Affine.between(lows[pair], lows[pair] + width, pair))
+  var area = zero
+  for strip, line in drawing.beam.lines { area = area.plus(ranges[strip], line.length) }
+  bounds = enclose(drawing.beam, mirrored.mirror(), ranges, area) else return
+
+  for _ in 0..10 {
+    unknowns = lows.map(_ => [-1.0, 1.0, 2.0 * rng.float() - 1.0][rng.below(3)])
+    mix = mirrored.pair_of.map(pair => lows[pair] + width * (unknowns[pair] + 1.0) / 2.0)
+    for load in duty.cases {
+      actual = load.usages(drawing.beam, drawing.beam.properties(mix), drawing.material, 1.0)
+      for panel, floors in bounds.usages(load, drawing.material) {
+        least = floors.map(usage => floor(usage, unknowns)).max() else panic("it has a strip")
+        gap = (actual[panel] - least) / (1.0 + actual[panel])
+        expect gap >= -1e-11 and (width > 0.0 or gap <= 1e-6)
+      }
+    }
+  }
+}

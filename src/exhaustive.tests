@@ -1,23 +1,24 @@
 import ./input
-import ./mirrored_designs { random_mirrored_design }
+import ./mirrored_designs { random_mirrored_design, with_buckling }
 import ./shapes { is_close }
 
 test "it finds the same least area as trying every mirrored mix does" (seed: u64) {
   set_time_limit(120s)
   mirrored = random_mirrored_design(seed, most_strips: 8, most_mixes: 7000.0)
+  drawing = with_buckling(mirrored.design, each(none, 0.4))
   var least = F64.infinity()
   for number in 0..mirrored.mix_count() {
-    choice = candidate.evaluate(mirrored.design, mirrored.mix(number)) else continue
+    choice = candidate.evaluate(drawing, mirrored.mix(number)) else continue
     least = min(least, choice.area)
   }
 
   mirror = mirrored.mirror()
   for factor in [1.001, 100.0] {
-    expect lightest(mirrored.design, mirror, least * factor) is some(found)
+    expect lightest(drawing, mirror, least * factor) is some(found)
       and is_close(found.area, least, 1e-6)
   }
 
-  expect lightest(mirrored.design, mirror, least) is none
+  expect lightest(drawing, mirror, least) is none
 }
 
 // The bar needs 450.03 mm², and every mix's area is a multiple of 0.1 mm².

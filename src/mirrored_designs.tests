@@ -280,6 +280,23 @@ pub fn MirroredDesign.with_tight_mix(self, seed: u64) -> (Design, List<Thickness
   (Design { ..@design, duty: Duty { ..duty, limits } }, mix)
 }
 
+// The same, but it's buckling that the mix only just meets. The other limits are this many times
+// what they need to be.
+pub fn MirroredDesign.with_buckling_mix(self, seed: u64, room: F64) -> (Design, List<Thickness>) {
+  (tight, mix) = @with_tight_mix(seed)
+  duty = tight.duty else panic("it has load cases")
+  most = most_usage(tight, [mix, tight.drawn()])
+  if most <= 1e-9 { return (tight, mix) }
+
+  limits = Limits {
+    stress: duty.limits.stress * room,
+    twist: duty.limits.twist * room,
+    buckling: 1.0 / most,
+  }
+
+  (Design { ..tight, duty: Duty { ..duty, limits } }, mix)
+}
+
 // It meets its limits as drawn, and has up to `most_mixes` mixes. No wall is drawn more than 120
 // steps above its minimum.
 pub fn random_mirrored_design(seed: u64, most_strips: Int, most_mixes: F64) -> MirroredDesign {

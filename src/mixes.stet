@@ -4,6 +4,7 @@ import ./affine { Affine, most_unknowns }
 import ./design { Design, Wall }
 import ./envelope
 import ./geometry { to_mm }
+import ./loads { most_usage }
 import ./symmetry { Group, Mirror }
 import ./totals { Choice }
 
@@ -21,7 +22,7 @@ pub type Block {
   spans: List<Span>,
   // None of them is adequate with less area than this.
   least_area: F64 = 0.0,
-  // The fraction by which each span moves the area, plus that for the tightest stress or twist.
+  // The fraction by which each span moves the area, plus that for the tightest limit.
   influences: [F64; most_unknowns] = [1.0; most_unknowns],
 }
 
@@ -87,8 +88,8 @@ pub fn Mixes.narrow(self, take block: Block, most_area: F64) -> Block? {
   block
 }
 
-// Lower bounds on the stresses and twists, as fractions of their limits. It leaves out those that
-// rule nothing out.
+// Lower bounds on the stresses, twists and panels' usages, as fractions of their limits. It leaves
+// out those that rule nothing out.
 fn Mixes.usages(self, ranges: [Affine], area: Affine) -> List<Affine> {
   duty = @design.duty else return []
   var thicknesses = List.filled(@design.walls.size, affine.zero), usages = List<Affine>()
@@ -104,6 +105,11 @@ fn Mixes.usages(self, ranges: [Affine], area: Affine) -> List<Affine> {
     }
 
     for sign in [1.0, -1.0] { usages.push(twist.scale(sign / duty.limits.most_twist())) }
+
+    safety_factor = duty.limits.buckling else continue
+    for floors in bounds.usages(load, @design.material) {
+      for usage in floors { usages.push(usage.scale(safety_factor / most_usage)) }
+    }
   }
 
   usages.retain(usage => usage.high > 1.0)

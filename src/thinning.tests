@@ -200,6 +200,19 @@ test "that holds however its walls are cut into strips" (seed: u64) {
   expect area(drawing, thinned) <= area(drawing, mix) * 1.000_001
 }
 
+test "and it holds when buckling is the limit" (seed: u64) {
+  set_time_limit(120s)
+  mirrored = match each(0, 1) {
+    0 => random_mirrored_design(seed, most_strips: 8, most_mixes: 3e8)
+    else => random_mirrored_design(seed, most_strips: 7, most_mixes: 1e6).cut_into(8, seed)
+  }
+
+  (drawing, mix) = mirrored.with_buckling_mix(seed, room: [1.0, 1.3, 100.0][Int(seed % 3)])
+  thinned = thin(drawing, trials: 0) else panic("it meets its limits as drawn")
+  expect is_adequate(drawing, thinned)
+  expect area(drawing, thinned) <= area(drawing, mix) * 1.000_001
+}
+
 // The bar needs 104 mm², and equal halves would have 110.
 test "mirrored walls may differ where that's lighter" {
   bar = "joint A -50 0\njoint B 0 0\njoint C 50 0\nstrip a A B 4\nstrip b B C 4\n"
