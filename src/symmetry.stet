@@ -1,4 +1,4 @@
-// Finds the lines that a section is mirrored about.
+// Finds the lines that a section is mirrored about, and the walls that are worth keeping equal.
 //
 // Thinning one wall of a mirrored section moves the shear center off the line, and in an open
 // section that alone can break the twist limit. So a wall and its image have to move together.
@@ -113,11 +113,28 @@ pub fn groups(wall_count: Size, kept: [Mirror]) -> List<Group> {
 
   if kept.is_empty() { return List.filled_by(wall_count, wall => [wall]) }
 
-  var linked = graph.UnionFind.new()
+  var links = List<Group>()
   for mirror in kept {
-    for wall, image in mirror.images {
-      for other in image { _ = linked.union(wall, other) }
-    }
+    for wall, image in mirror.images { links.push([wall] + image) }
+  }
+
+  merge(wall_count, links)
+}
+
+// Also puts together the walls of each panel that are drawn alike, and have the same minimum.
+pub fn groups_by_panel(design: Design, kept: [Mirror]) -> List<Group> {
+  alike = design.beam.panels.flat_map(panel => {
+    panel.strips.group_by(strip => design.walls[strip]).values()
+  })
+
+  merge(design.walls.size, groups(design.walls.size, kept) + alike)
+}
+
+// Joins up the groups that share a wall.
+fn merge(wall_count: Size, links: [Group]) -> List<Group> {
+  var linked = graph.UnionFind.new()
+  for link in links {
+    for wall in link { _ = linked.union(link[0], wall) }
   }
 
   var found = Map<Size, Group>()

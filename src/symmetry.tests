@@ -61,3 +61,11 @@ test "a random mirrored section's pairs are found, however it's cut into strips"
     .cut_into(each(0, 10, 40), seed)
   expect groups(mirrored.pair_of.size, [mirrored.mirror()]) == mirrored.groups()
 }
+
+test "a panel's strips are grouped if they're drawn alike" {
+  cut = tube.replace("strip b B C 2", "joint E 100 20\nstrip b B E 2\nstrip e C E 2")
+  even = input.parse(cut).design
+  expect groups_by_panel(even, []) == [[0], [1, 4], [2], [3]]
+  expect groups_by_panel(even, mirrors(even)) == [[0, 2], [1, 3, 4]]
+  expect groups_by_panel(input.parse(cut.replace("C E 2", "C E 3")).design, []).size == 5
+}

@@ -9,6 +9,9 @@
 // A mirrored section is also searched with its mirrored walls kept equal, and the lightest result
 // wins. If it's small, an exhaustive search then makes sure that no such mix is lighter.
 //
+// A panel buckles by its thinnest strip, so thickening just one does little for it. If buckling is
+// checked, each of those searches is also made with a panel's strips kept equal.
+//
 // The best so far is then annealed once more, and this time may twist too far along the way.
 import parallel
 import ./annealing
@@ -42,10 +45,7 @@ pub fn thin(design: Design, trials: Int) -> List<Thickness>? {
 
   drawn = try candidate.evaluate(design, design.drawn())
   mirrors = symmetry.mirrors(design)
-  var choices: List<List<Mirror>> = [[]]
-  for mirror in mirrors { choices.append(choices.map(kept => kept + [mirror])) }
-
-  found = parallel.map(choices, kept => search(design, kept, drawn, trials))
+  found = parallel.map(groupings(design, mirrors), tied => search(design, tied, drawn, trials))
   var best =
     found.min_by(choice => choice.area) else panic("there's always a search with no mirror")
   singles = symmetry.groups(design.walls.size, [])
@@ -59,19 +59,33 @@ pub fn thin(design: Design, trials: Int) -> List<Thickness>? {
   trim(design, singles, annealing.anneal(design, singles, best, trials, :lenient)).thicknesses
 }
 
-// Keeps each wall equal to its images in these mirrors, and then lets them differ.
-fn search(design: Design, kept: [Mirror], take start: Candidate, trials: Int) -> Candidate {
+// The ways to tie walls together, each of which gets a search. The first ties none.
+fn groupings(design: Design, mirrors: [Mirror]) -> List<List<Group>?> {
+  var choices: List<List<Mirror>> = [[]], found: List<List<Group>?> = [none]
+  for mirror in mirrors { choices.append(choices.map(kept => kept + [mirror])) }
+  for kept in choices[1..] { found.push(symmetry.groups(design.walls.size, kept)) }
+
+  if design.checks_buckling() and design.beam.panels.size < design.walls.size {
+    for kept in choices { found.push_unique(symmetry.groups_by_panel(design, kept)) }
+  }
+
+  found
+}
+
+// Keeps the walls of each tied group equal, and then lets them differ.
+fn search(design: Design, tied: List<Group>?, take start: Candidate, trials: Int) -> Candidate {
   proved require design.permits(start.thicknesses) and design.is_adequate(start.thicknesses)
   claim design.permits(result.thicknesses) and design.is_adequate(result.thicknesses)
   claim is_trimmed(design, result.thicknesses)
 
-  groups = symmetry.groups(design.walls.size, kept)
+  singles = symmetry.groups(design.walls.size, [])
+  groups = tied else singles
   var best = start
   for round in 1..=rounds { best = settle(design, groups, best, 0.5.powi(round)) }
-  if kept.is_empty() { return polish(design, groups, best, trials) }
+  if tied is none { return polish(design, groups, best, trials) }
 
   best = polish(design, groups, best, trials / 2)
-  polish(design, symmetry.groups(design.walls.size, []), best, trials / 2)
+  polish(design, singles, best, trials / 2)
 }
 
 fn polish(design: Design, groups: [Group], take start: Candidate, trials: Int) -> Candidate {

@@ -259,6 +259,32 @@ test "so is a hat that's drawn at a slant, or is only nearly mirrored" {
   }
 }
 
+// A lopsided I-beam, with each of its five walls in this many pieces.
+fn cut_beam(pieces: Int) -> Text {
+  corners = [(-30, 0), (0, 0), (45, 0), (-48, 210), (0, 210), (60, 210)]
+  var text = "limits stress 300 twist 1000 buckling 2\ncase push axial -40000\n"
+  for index, (x, y) in corners { text.add("joint j{index} {x} {y}\n") }
+  for wall, (from, to) in [(0, 1), (1, 2), (1, 4), (3, 4), (4, 5)] {
+    var start = "j{from}"
+    for piece in 1..=pieces {
+      end = if piece == pieces { "j{to}" } else { "cut{wall}-{piece}" }
+      x = F64(corners[from].0 * (pieces - piece) + corners[to].0 * piece) / F64(pieces)
+      y = F64(corners[from].1 * (pieces - piece) + corners[to].1 * piece) / F64(pieces)
+      if piece < pieces { text.add("joint {end} {x} {y}\n") }
+      text.add("strip s{wall}-{piece} {start} {end} 6\n")
+      start = end
+    }
+  }
+
+  text
+}
+
+// Moving strips only one by one leaves this 3% heavier.
+test "a beam that's limited by buckling is no heavier for being drawn as 140 strips" {
+  set_time_limit(120s)
+  expect thinned_area(cut_beam(28)) <= thinned_area(cut_beam(1)) * 1.000_001
+}
+
 // A chain of strips that all rise, so that none cross.
 fn random_chain(edit rng: random.Rng, strip_count: Int) -> Section {
   var points: List<(Int, Int)> = [(0, 0)]
