@@ -7,7 +7,7 @@ import ./bending { Inertia, Line, x_axis, y_axis }
 import ./cells { Layout }
 import ./circulation { Factors, Plan }
 import ./geometry { Vector }
-import ./panels { Panel }
+import ./panels { Panel, is_in_a_panel }
 import ./quadratic { Quadratic }
 import ./section { Section }
 
@@ -20,6 +20,10 @@ pub type Beam {
   plan: Plan,
 }
   claim @layout.cells.size == @section.strips.size - @section.joints.size + 1
+
+  // No wall escapes the check for buckling.
+  claim @panels.is_empty()
+    or every strip in 0..@section.strips.size { is_in_a_panel(strip, @panels) }
 
 // What a beam is like with one choice of thicknesses. Each list has an item for each strip.
 pub data Properties {

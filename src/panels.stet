@@ -18,8 +18,16 @@ const least_corner = 8.0
 // The wall just runs on through a flat joint, from one of its strips to the other.
 type Role = free_edge | held_edge | flat(Size, Size)
 
+pub spec fn is_in_a_panel(strip: Size, panels: [Panel]) -> Bool {
+  any panel in panels {
+    any member in panel.strips { member == strip }
+  }
+}
+
 // Takes a line for each strip. A section with no held edge has no panels.
 pub fn find(section: Section, lines: [Line]) -> List<Panel> {
+  claim result.is_empty() or every strip in 0..section.strips.size { is_in_a_panel(strip, result) }
+
   roles = branches_by_joint(section.joints.size, section.strips).map(fan => role(section, fan))
   if not roles.any(joint => joint is :held_edge) { return [] }
 
@@ -28,21 +36,22 @@ pub fn find(section: Section, lines: [Line]) -> List<Panel> {
     if joint is :flat(one, other) { _ = linked.union(one, other) }
   }
 
-  var runs = Map<Size, List<Size>>()
-  for strip in 0..section.strips.size { runs.get_or_insert(linked.find(strip), []).push(strip) }
+  var found = List<Panel>(), position_of = Map<Size, Size>()
+  for index, strip in section.strips {
+    invariant every earlier in 0..index { is_in_a_panel(earlier, found) }
 
-  runs.values().map(strips => {
-    has_tip = strips.any(index => {
-      strip = section.strips[index]
-      roles[strip.from] is :free_edge or roles[strip.to] is :free_edge
-    })
-
-    Panel {
-      strips,
-      width: strips.sum(strip => lines[strip].length),
-      edges: if has_tip { :one_free } else { :both_held },
+    position = position_of.get_or_insert(linked.find(index), found.size)
+    if position == found.size {
+      found.push(Panel { strips: [], width: 0.0, edges: :both_held })
     }
-  })
+
+    edit panel = found[position]
+    panel.strips.push(index)
+    panel.width += lines[index].length
+    if roles[strip.from] is :free_edge or roles[strip.to] is :free_edge { panel.edges = :one_free }
+  }
+
+  found
 }
 
 // `fan` has the strips that leave a joint.
