@@ -25,6 +25,9 @@ expect_line '^Shear center x \(mm\) +1500\.000$'
 expect_line '^Shear center y \(mm\) +1000\.000$'
 expect_line '^lift +[0-9.]+ +0\.0000$'
 
+grid 100 | sed 's/^limits/& buckling 2/' | "$PROGRAM" --as-drawn - > out
+[ "$(grep -c 'both held' out)" -eq 20200 ]
+
 grid 15 | "$PROGRAM" - > out
 expect_line '^Thinned 480 of 480 walls'
 
