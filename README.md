@@ -35,7 +35,7 @@ Where a web meets the middle of a wall, put a joint there and give that wall as 
 | `joint NAME X Y` | A point, in mm. x is to the right, y is up, and z is toward you. |
 | `strip NAME FROM TO THICKNESS [min T]` | A wall, in mm. `min` gives it a minimum of its own. |
 | `case NAME LOAD...` | What the section carries at one place along the beam. Give as many cases as you like. |
-| `limits stress MPA twist DEGREES_PER_M` | Needed if there's a case. Include your safety factor. |
+| `limits stress MPA twist DEGREES_PER_M [buckling F]` | Needed if there's a case. Include your safety factor in the stress and twist. F is the one for buckling, from 1 to 100. |
 | `thinning [min T] [step T]` | A thinned wall is a multiple of `step` (0.1 mm), and at least `min` (1 mm). |
 | `material [E MPA] [G MPA] [density KG_PER_M3]` | The defaults are 69000, 26000 and 2700. |
 
@@ -55,15 +55,46 @@ any order, and `#` starts a comment.
   one strip away from an end. If it's that near the centerline, only the ends are let off. A warning
   changes nothing else, so the numbers are still those of the section with that joint left free.
 - The beam is free to warp. Near a clamped end, an open section has further stresses.
-- A stress or a twist that's exactly at its limit passes. To allow for rounding, so does one that's
-  over by up to one part in ten billion.
-- The stress is the largest von Mises stress anywhere in a wall. **Buckling, fatigue and bending
-  deflection aren't checked,** so choose minimum thicknesses with those in mind.
+- A stress, a twist or a panel's usage that's exactly at its limit passes. To allow for rounding, so
+  does one that's over by up to one part in ten billion.
+- The stress is the largest von Mises stress anywhere in a wall. **Fatigue and bending deflection
+  aren't checked, and nor is buckling unless you give `buckling`,** so choose minimum thicknesses
+  with those in mind.
+
+## Buckling
+
+With `buckling F` and a load case, each panel is checked for local buckling. Its usage is a third
+limit: no wall is thinned so that a usage goes over 1, and a section that's over 1 as drawn fails.
+The report gives each case's largest usage, and each panel's.
+
+A joint where only one strip ends is a free edge. A joint where just two meet, and the wall turns by
+less than 8°, isn't an edge. Every other joint is a held edge. A panel is the run of strips from one
+edge to the next. Its width b is the sum of their lengths, and t is the thickness of the thinnest. A
+section with no held edge, such as a flat bar or a finely drawn ring, is refused.
+
+In each load case, P is the greatest normal stress along the panel's centerline and p is the least,
+counting compression as positive. τ is the panel's largest shear flow, in either direction, divided
+by t. S is 0.9 E (t/b)².
+
+| Edges | c | m | s |
+|-|-|-|-|
+| both held | (P + p) / (8 S) | (P − p) / (47.8 S) | τ / (5.34 S) |
+| one free | P / (0.425 S) | 0 | τ / (0.66 S) |
+
+The usage is F × (c/2 + √(c²/4 + m² + s²)). Tension makes c negative, which helps.
+
+The method has its limits:
+- The beam is taken to be long, so its ends and any bulkheads give a panel no support.
+- A gentle curve counts as flat, and gets no strength from being curved. But one that's drawn with
+  turns of 8° or more counts as a row of narrow panels, each of them held.
+- **Any corner or fork holds, however small its lip or rib.** Whether that's stiff enough to hold
+  the edge is for you to check.
+- **The whole beam's buckling isn't checked,** as a column or by tipping sideways.
 
 ## How light the result is
 
 You can count on these:
-- Every load case still meets both limits, and no single wall can lose another step.
+- Every load case still meets the limits, including buckling if you give it, and no single wall can lose another step.
 - The order of the lines in your file never changes the thickness that a wall gets.
 - **A mirrored section of up to eight strips is no heavier than any adequate mix in which mirrored
   walls are equal,** to one part in a million. Its shape, drawn thicknesses and minimums have to be
@@ -87,6 +118,10 @@ second or two for 140 strips, and from 6 seconds for a grid of 1,000 to three mi
 floor of 1,000. A mirrored section uses up to four cores. Analysis alone takes a few seconds for
 20,000 strips (10,000 cells), and about a minute for 50,000.
 
+With buckling, thinning takes about twice as long, and up to eight cores. Of 600 random mirrored
+sections of up to eight strips, nine in ten took under half a second, and the worst took 11 seconds.
+Sections of 140 strips took up to about three.
+
 ## How it's checked
 
 The proofs begin once the file has been read, and stop before the report is printed. Apart from the
@@ -95,8 +130,11 @@ one about acceptance, they don't rule out a crash or a search that never ends.
 **Proved**
 - With the thinned walls, the stress computed for every wall and the computed twist are within the
   limits, to one part in ten billion, in every load case.
+- With `buckling` and the thinned walls, the usage computed for every panel is within its limit too,
+  in every load case. If the section has any panels, every wall is in one. That they're the right
+  panels, and that a section with none is refused, is only tested.
 - No single wall of the result could lose another step and still meet the limits. This and the last
-  go by the computed stress and twist. That those are physically right is only tested.
+  two go by the computed stress, twist and usage. That those are physically right is only tested.
 - No wall is made thicker than it was drawn, or thinned below its minimum. Nothing is thinned if the
   section fails as drawn or has no load cases.
 - A section is accepted just when it's properly joined: it has a strip, it's in one piece, no two
@@ -120,17 +158,22 @@ stop if that weren't so.
   twist, and the twisting stiffness and shear center match a second method, which solves for warping.
 - A stress or a twist that's exactly at its limit passes, and one that's a billionth over fails.
   That's tried on thousands of bars, and on a zigzag of 1,000 strips.
-- On 30 small problems, the search matches the lightest of all mixes.
+- The panels and their usages match a plain model of the method above, and a plate buckles at the
+  handbook's stress. Cutting or reversing strips leaves each usage the same. An angle that's exactly
+  at its buckling limit passes, and one that's a billionth over fails.
+- On 30 small problems, with buckling and without, the search matches the lightest of all mixes.
 - On 60 lopsided open sections that are loaded at the shear center of a hidden mix, the search does
   at least as well as that mix on all but one.
 - No mirrored mix beats the result on a small mirrored section. The random sections have lopsided
   loads too, and walls of up to 120 steps that may be drawn between two steps or below their minimum,
   or have a minimum between two. With up to 20,000 mixes, each one is tried. Beyond that, one is
   picked that only just meets the limits, and the search mustn't rule it out, even if the section is
-  only mirrored to within rounding, or has its walls cut into strips at random places.
-- Shuffling a file's lines leaves each wall's thickness the same.
+  only mirrored to within rounding, or has its walls cut into strips at random places. Both
+  ways are tried with buckling too.
+- Shuffling a file's lines leaves each wall's thickness the same, with buckling or without.
 - Which warning a joint gets, which strip it names, the order of the warnings, and that they change
   nothing else. On random, crowded sections, the printed warnings match a second method.
 - A limit is never printed as zero, and a report or help that's lost gives exit code 3.
 - Reading the file, and printing the report. On random sections, the printed walls are read back and
-  meet the limits, and each printed stress is the wall's worst in any case.
+  meet the limits, and each printed stress is the wall's worst in any case. So is each panel's
+  usage as drawn.
