@@ -94,7 +94,8 @@ The method has its limits:
 ## How light the result is
 
 You can count on these:
-- Every load case still meets the limits, including buckling if you give it, and no single wall can lose another step.
+- Every load case still meets the limits, including buckling if you give it, and no single wall can
+  lose another step.
 - The order of the lines in your file never changes the thickness that a wall gets.
 - **A mirrored section of up to eight strips is no heavier than any adequate mix in which mirrored
   walls are equal,** to one part in a million. Its shape, drawn thicknesses and minimums have to be
