@@ -1,7 +1,8 @@
 # Notes
 
 ## Open questions about the spec
-None.
+- What should happen to a group that can't have one thickness? One wall's minimum may be above how another is drawn, or the section may break a limit unless one wall stays thicker than another is drawn. Rules 1, 2 and 4 come first, so for now that group is left as drawn, the rest is thinned, and the exit code is 0. A warning names the group, on standard error, since the report keeps its layout.
+- May a group get a thickness that isn't a multiple of the step? For now it may get that of its thinnest wall as drawn. So walls of 3.175 and 4 mm both become 3.175 if 3.1 is too thin, and aren't left unequal.
 
 ## Rules that must always hold
 1. A wall is thinned only if every load case still meets the stress and twist limits.
@@ -12,12 +13,14 @@ None.
 6. A load through the shear center causes no twist.
 7. The stress that's printed for a wall is the worst anywhere in it, in any load case.
 8. The order of the lines in my file never changes the thickness that a wall gets.
-9. Where the section and its minimums are mirrored about a vertical or horizontal line, and it has at most eight strips at the usual step and thicknesses, the result is no heavier than any adequate mix in which mirrored walls are equal, whatever the loads.
-10. No single wall of the result can lose another step and still meet the limits.
+9. Where the section and its minimums are mirrored about a vertical or horizontal line, and it has at most eight strips at the usual step and thicknesses, the result is no heavier than any adequate mix in which mirrored walls are equal, whatever the loads. With groups, only mixes that keep each group equal count, and the groups have to be mirrored too: the images of a group's walls make up that group or another.
+10. No group, and no wall outside a group, can lose another step and still meet the limits. A group loses a step as a whole.
 11. A joint that touches a wall's metal always gets a warning, unless it's an end of that strip or one strip away from an end. A joint that's 0.1 mm or more from every other strip's metal never does.
 12. A warning changes nothing else in the report.
 13. With `buckling` given, a wall is thinned only if no panel is then over its limit, in any load case. Rules 8, 9 and 10 then hold with buckling among the limits.
 14. Cutting a straight wall into more strips of the same thickness, or reversing a strip, never changes its usage as drawn, beyond rounding.
+15. The walls of a group are thinned to one thickness. Where rule 1 or 2 forbids that, none of them is thinned.
+16. Groups change nothing in the as-drawn numbers, or with `--as-drawn`. A strip that's alone in its group is thinned as if it had none, and a file with no groups gets the report that it got before there were any.
 
 ## Other rules
 - In rule 9, "the usual step and thicknesses" are at most 120 steps from each wall's minimum to how it's drawn. Within that the search never stops early, however long it takes.
@@ -34,6 +37,9 @@ None.
 - No two joints, strips or cases may share a name with one of their own kind, and no setting may be given twice.
 - With no load cases, the report has only the cells and the properties. A section with no held edge is then accepted even with `buckling`, though a bad safety factor is still refused.
 - A wall that's drawn at or below its minimum is left as it is. A minimum that isn't a multiple of the step acts as the next multiple up.
+- A group that's drawn unequal takes its first step by coming down to its thinnest wall.
+- A mix with fewer groups left unequal always beats one with more, even if it's heavier. Where rule 9 applies, an adequate mirrored mix that keeps every group equal is never missed. Elsewhere, finding one is a search.
+- The word after `group` is its name, even if that's `min` or `group`.
 - A stress, a twist or a panel's usage that's exactly at its limit passes, and so does one that's over by up to one part in ten billion. Rules 1, 9, 10 and 13 go by that too. Limits are compared before numbers are rounded for printing, and a line that says what's over a limit has enough digits to show it.
 - The 8° is measured after the joints are rounded to a nanometer. So a turn that's meant to be exactly 8° may fall on either side.
 - A panel that comes back to the held edge where it began, as a ring with one fin does, has both edges held.
