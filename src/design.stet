@@ -8,8 +8,9 @@ pub const min_thickness = 1000
 
 pub type Thickness = Int where min_thickness <= it <= max_length
 
-// A wall that's drawn at or below its minimum is left as it is.
-pub data Wall { drawn: Thickness, minimum: Thickness }
+// A wall that's drawn at or below its minimum is left as it is. Walls that name the same group are
+// thinned to one thickness.
+pub data Wall { drawn: Thickness, minimum: Thickness, group: Text? = none }
 
 // A wall is either as drawn, or a whole number of steps between its minimum and that.
 pub spec fn Wall.permits(self, step: Thickness, thickness: Int) -> Bool {

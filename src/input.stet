@@ -19,6 +19,7 @@ data StripLine {
   to: Text,
   thickness: Thickness,
   minimum: Thickness?,
+  group: Text?,
 }
 
 // The defaults are 1 mm and 0.1 mm.
@@ -74,13 +75,16 @@ fn read_strip(name: Str, edit words: Fields) -> StripLine {
   from = words.word("the joint where the strip starts")
   to = words.word("the joint where the strip ends")
   thickness = words.thickness("a thickness")
-  var minimum: Thickness? = none
+  var minimum: Thickness? = none, group: Text? = none
   while words.option() is some(option) {
-    if option != "min" { fail words.unexpected(option, "min") }
-    minimum = words.thickness("a minimum thickness")
+    match option {
+      "min" => minimum = words.thickness("a minimum thickness")
+      "group" => group = words.word("the group's name")
+      else => fail words.unexpected(option, "min or group")
+    }
   }
 
-  StripLine { line_number: words.line_number, name, from, to, thickness, minimum }
+  StripLine { line_number: words.line_number, name, from, to, thickness, minimum, group }
 }
 
 fn read_case(name: Str, edit words: Fields) -> LoadCase {
@@ -192,6 +196,7 @@ fn Draft.design(self) -> Design {
   walls = @strips.map(strip => Wall {
     drawn: strip.thickness,
     minimum: strip.minimum else @thinning.minimum,
+    group: strip.group,
   })
 
   duty = @duty()

@@ -61,6 +61,23 @@ test "nothing can be given twice" {
   expect complaint("case c torque 1 torque 2") == "4: 'torque' is given twice"
 }
 
+test "a strip's group comes before or after its minimum, and may share a name with anything" {
+  name = each("faces", "A", "web", "pull", "min", "group")
+  options = each("group {name} min 1.5", "min 1.5 group {name}")
+  loads = "limits stress 1 twist 1\ncase pull axial 1\n"
+  expect parse(loads + bar.replace("A B 2", "A B 2 {options}")).design.walls
+    == [Wall { drawn: 2_000_000, minimum: 1_500_000, group: name }]
+}
+
+test "a strip has one group at most, which needs a name" {
+  strip = "strip s A B 2 "
+  expect complaint(strip + each("group", "min 1 group", "group # faces"))
+    == "4: expected the group's name, but the line ends"
+  expect complaint(strip + "group min 1") == "4: expected min or group, but found '1'"
+  expect complaint(strip + each("group a group b", "group a min 1 group a"))
+    == "4: 'group' is given twice"
+}
+
 test "a load or a limit that's incomplete isn't guessed at" {
   expect complaint("case c") == "4: case c has no load"
   expect complaint(each("case c shear 1 2", "case c axial 1 at 1 2"))
