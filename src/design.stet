@@ -44,6 +44,13 @@ pub fn Wall.thicker(self, step: Thickness, now: Thickness, steps: Int) -> Thickn
   if next > now { next } else { none }
 }
 
+// It's thicker if `steps` is positive, and thinner if that's negative.
+fn Wall.moved(self, step: Thickness, now: Thickness, steps: Int) -> Thickness? {
+  require steps != 0
+
+  if steps < 0 { @thinner(step, now, -steps) } else { @thicker(step, now, steps) }
+}
+
 // How many times the wall can get one step thinner, from how it's drawn.
 pub fn Wall.steps_to_lose(self, step: Thickness) -> Int {
   max(@drawn.ceil_div(step) - @minimum.ceil_div(step), 0)
@@ -75,43 +82,130 @@ pub fn Design.checks_buckling(self) -> Bool {
 
 pub fn Design.drawn(self) -> List<Thickness> { @walls.map(wall => wall.drawn) }
 
-pub spec fn Design.permits(self, thicknesses: [Thickness]) -> Bool {
-  thicknesses.size == @walls.size
-    and every index, wall in @walls { wall.permits(@step, thicknesses[index]) }
+// Whether these are the same wall, or two of one group.
+pub spec fn Design.are_mates(self, one: Int, other: Int) -> Bool {
+  0 <= one < @walls.size
+    and 0 <= other < @walls.size
+    and (one == other
+      or (@walls[one].group is not none and @walls[one].group == @walls[other].group))
 }
 
-// Whether `after` is `before` with just this wall one step thinner.
+// The walls of this wall's group, or just itself if it has none.
+fn Design.mates(self, index: Size) -> List<Size> {
+  name = @walls[index].group else return [index]
+  var found = List<Size>()
+  for other, wall in @walls {
+    if wall.group == name { found.push(other) }
+  }
+
+  found
+}
+
+// The one wall that this wall's group is thinned as. It's none if no thickness suits them all,
+// since one can't be made as thin as another is drawn.
+pub fn Design.shared_wall(self, index: Size) -> Wall? {
+  var drawn = @walls[index].drawn, minimum = @walls[index].minimum, least: Thickness = min_thickness
+  for mate in @mates(index) {
+    wall = @walls[mate]
+    (drawn, minimum) = (min(drawn, wall.drawn), max(minimum, wall.minimum))
+    least = max(least, min(wall.minimum, wall.drawn))
+  }
+
+  if least <= drawn { Wall { drawn, minimum } } else { none }
+}
+
+pub fn Design.shared_walls(self) -> List<Wall?> {
+  List.filled_by(@walls.size, index => @shared_wall(index))
+}
+
+// The names of the groups whose walls differ in thickness.
+pub fn Design.unequal_groups(self, thicknesses: [Thickness]) -> Set<Text> {
+  var first = Map<Text, Thickness>(), unequal = Set<Text>()
+  for index, wall in @walls {
+    name = wall.group else continue
+    if first.get_or_insert(name, thicknesses[index]) != thicknesses[index] { unequal.add(name) }
+  }
+
+  unequal
+}
+
+// A group is either as drawn, or has one thickness. That's within each wall's bounds, and is a
+// whole number of steps or how one of them is drawn. A wall with no group counts as a group of one.
+pub spec fn Design.permits(self, thicknesses: [Thickness]) -> Bool {
+  thicknesses.size == @walls.size and every index, wall in @walls {
+    min(wall.minimum, wall.drawn) <= thicknesses[index] <= wall.drawn
+      and (thicknesses[index] % @step == 0 or any mate in 0..@walls.size {
+        @are_mates(index, mate) and thicknesses[index] == @walls[mate].drawn
+      })
+      and every mate in 0..@walls.size {
+        if @are_mates(index, mate) and thicknesses[mate] != thicknesses[index] {
+          thicknesses[index] == wall.drawn
+        }
+      }
+  }
+}
+
+// Whether `after` is `before` with just this wall and the rest of its group one step thinner.
 pub spec fn Design.loses_a_step(self, index: Int, before: [Thickness], after: [Thickness]) -> Bool {
   0 <= index < @walls.size
     and @walls.size == before.size == after.size
-    and @walls[index].steps_down_to(@step, before[index], after[index])
-    and every other in 0..before.size { other == index or after[other] == before[other] }
+    and every other, wall in @walls {
+      if @are_mates(index, other) {
+        before[other] == before[index] and wall.steps_down_to(@step, before[other], after[other])
+      } else {
+        after[other] == before[other]
+      }
+    }
 }
 
 // Makes each of these walls thicker by this many steps, or thinner if that's negative, as far as it
-// can go.
-pub fn Design.move_walls(self, edit thicknesses: List<Thickness>, group: [Size], steps: Int) {
+// can go. A wall takes the rest of its group along.
+pub fn Design.move_walls(self, edit thicknesses: List<Thickness>, walls: [Size], steps: Int) {
   proved require @permits(thicknesses)
   claim @permits(thicknesses)
   claim every thinner: List<Thickness> {
-    if group.size == 1 and steps == -1 and @loses_a_step(group[0], old thicknesses, thinner) {
+    if walls.size == 1 and steps == -1 and @loses_a_step(walls[0], old thicknesses, thinner) {
       thicknesses == thinner
     }
   }
 
   if steps == 0 { return }
-  for moved, index in group {
+  var moved_groups = Set<Text>()
+  for moved, index in walls {
     invariant moved > 0 or thicknesses == old thicknesses
 
-    (wall, now) = (@walls[index], thicknesses[index])
-    move = if steps < 0 {
-      wall.thinner(@step, now, -steps)
-    } else {
-      wall.thicker(@step, now, steps)
+    wall = @walls[index]
+    if wall.group is some(name) {
+      if moved_groups.add(name) { @move_group(edit thicknesses, index, steps) }
+    } else if wall.moved(@step, thicknesses[index], steps) is some(next) {
+      thicknesses[index] = next
     }
-
-    if move is some(next) { thicknesses[index] = next }
   }
+}
+
+// A group that's drawn unequal can only come down to its thinnest wall, and never goes back.
+fn Design.move_group(self, edit thicknesses: List<Thickness>, index: Size, steps: Int) {
+  require steps != 0
+
+  shared_wall = @shared_wall(index) else return
+  (mates, now) = (@mates(index), thicknesses[index])
+  is_equal = mates.all(mate => thicknesses[mate] == now)
+  if not is_equal and steps > 0 { return }
+
+  next =
+    (if is_equal { shared_wall.moved(@step, now, steps) } else { shared_wall.drawn }) else return
+  for mate in mates { thicknesses[mate] = next }
+}
+
+// Brings the unequal groups that these walls are in down to their thinnest walls, where they can
+// be.
+pub fn Design.equalize(self, edit thicknesses: List<Thickness>, walls: [Size]) {
+  proved require @permits(thicknesses)
+  claim @permits(thicknesses)
+
+  unequal = @unequal_groups(thicknesses)
+  chosen = walls.filter(index => @walls[index].group is some(name) and unequal.has(name))
+  @move_walls(edit thicknesses, chosen, -1)
 }
 
 fn in_mm(thicknesses: [Thickness]) -> List<F64> {

@@ -1,5 +1,6 @@
-// Finds the very lightest mix in which a small section's mirrored walls are equal, by branch and
-// bound. There can be trillions, but each is either tried or ruled out, and it never stops early.
+// Finds the very lightest mix in which a small section's mirrored walls and groups are equal, by
+// branch and bound. There can be trillions, but each is either tried or ruled out, and it never
+// stops early.
 import ./affine
 import ./candidate { Candidate }
 import ./design { Design }
@@ -14,7 +15,8 @@ const tie = 1e-6
 
 pub fn can_search(design: Design) -> Bool {
   design.walls.size <= affine.most_unknowns
-    and design.walls.all(wall => wall.steps_to_lose(design.step) <= most_steps)
+    and design.shared_walls()
+      .all(found => found is some(wall) and wall.steps_to_lose(design.step) <= most_steps)
 }
 
 // Returns none if no such mix is adequate and lighter than `area_to_beat`.
@@ -53,6 +55,7 @@ fn evaluate(design: Design, groups: [Group], steps_lost: [Size]) -> Candidate? {
 
   var thicknesses = design.drawn()
   for index, group in groups {
+    design.equalize(edit thicknesses, group)
     design.move_walls(edit thicknesses, group, -steps_lost[index])
   }
 

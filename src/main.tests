@@ -7,6 +7,7 @@ const rail: [u8] = embed "../examples/rail.txt"
 const mirrored_samples = embed "../test/mirrored/"
 const touching_samples = embed "../test/touching/"
 const buckling_samples = embed "../test/buckling/"
+const group_samples = embed "../test/groups/"
 
 const tube = """
   joint A 0 0
@@ -139,6 +140,7 @@ fn sample(name: Str) -> Text {
   file = mirrored_samples.first_where(file => file.0 == name)
     else touching_samples.first_where(file => file.0 == name)
     else buckling_samples.first_where(file => file.0 == name)
+    else group_samples.first_where(file => file.0 == name)
     else panic("no such sample")
   file.1.utf8_lossy()
 }
@@ -315,6 +317,35 @@ test "a usage that's over by a hair is printed with enough digits to show it" wi
       The section fails as drawn, so no wall was thinned.
 
       """)
+  })
+}
+
+test "the walls of a group are thinned to one thickness" with scenarios {
+  set_time_limit(120s)
+  name = each("plank", "box-sides", "uneven-box", "hat-flats", "tight-box")
+  with_tool(() => {
+    expect run_command("-", input: sample("{name}.txt"))
+      == CommandResult { stdout: sample("{name}.report") }
+  })
+}
+
+test "groups change nothing with --as-drawn" with scenarios {
+  box = sample("uneven-box.txt")
+  with_tool(() => {
+    for text in [box, box.replace(" group all", "")] {
+      expect run_command("--as-drawn -", input: text)
+        == CommandResult { stdout: sample("uneven-box-as-drawn.report") }
+    }
+  })
+}
+
+test "a group with no name, or a second group, is refused with its line" with scenarios {
+  box = sample("box-sides.txt")
+  with_tool(() => {
+    expect run_command("-", input: box.replace("B C 3 group sides", "B C 3 group"))
+      == refused("line 6: expected the group's name, but the line ends")
+    expect run_command("-", input: box.replace("D A 3 group sides", "D A 3 group sides group webs"))
+      == refused("line 8: 'group' is given twice")
   })
 }
 

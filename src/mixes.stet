@@ -1,5 +1,5 @@
-// The mixes of thicknesses in which a section's mirrored walls are equal, and how to rule them out
-// a block at a time.
+// The mixes of thicknesses in which a section's mirrored walls and groups are equal, and how to
+// rule them out a block at a time.
 import ./affine { Affine, most_unknowns }
 import ./design { Design, Wall }
 import ./envelope
@@ -26,21 +26,27 @@ pub type Block {
   influences: [F64; most_unknowns] = [1.0; most_unknowns],
 }
 
-pub type Mixes { design: read Design, mirror: read Mirror, pub readonly groups: List<Group> }
+pub type Mixes {
+  design: read Design,
+  mirror: read Mirror,
+  pub readonly groups: List<Group>,
+  // The wall that each group is thinned as.
+  walls: List<Wall>,
+}
 
 pub fn Mixes.new(design: Design, mirror: Mirror) -> Mixes {
-  Mixes { design, mirror, groups: symmetry.groups(design.walls.size, [mirror]) }
+  groups = symmetry.groups(design, [mirror])
+  walls = groups.map(group => design.shared_wall(group[0]) else panic("each group can be equal"))
+  Mixes { design, mirror, groups, walls }
 }
 
 pub fn Mixes.whole(self) -> Block {
   spans = List.filled_by(@groups.size, group => {
-    Span { fewest: 0, most: @wall(group).steps_to_lose(@design.step) }
+    Span { fewest: 0, most: @walls[group].steps_to_lose(@design.step) }
   })
 
   Block { spans }
 }
-
-fn Mixes.wall(self, group: Size) -> Wall { @design.walls[@groups[group][0]] }
 
 fn Mixes.length(self, group: Size) -> F64 {
   @groups[group].sum(wall => @design.beam.lines[wall].length)
@@ -48,7 +54,7 @@ fn Mixes.length(self, group: Size) -> F64 {
 
 // In mm.
 fn Mixes.thickness(self, group: Size, steps_lost: Int) -> F64 {
-  wall = @wall(group)
+  wall = @walls[group]
   if steps_lost == 0 { return to_mm(wall.drawn) }
   to_mm(wall.thinner(@design.step, wall.drawn, steps_lost) else panic("it has steps to lose"))
 }

@@ -3,7 +3,7 @@
 // Thinning one wall of a mirrored section moves the shear center off the line, and in an open
 // section that alone can break the twist limit. So a wall and its image have to move together.
 import graph
-import ./design { Design }
+import ./design { Design, Wall }
 import ./geometry { Point, Segment, to_mm }
 import ./section { Branch, Section, branches_by_joint }
 
@@ -14,7 +14,7 @@ pub type Axis = vertical | horizontal
 // has left none of them a little off its place.
 pub data Mirror { axis: Axis, images: List<List<Size>>, is_exact: Bool }
 
-// Walls that are drawn alike, have the same minimum, and are kept equal.
+// Walls that a search keeps equal. Each of the file's own groups is wholly inside one.
 pub type Group = List<Size>
 
 // Whether each wall is in a group by itself.
@@ -22,25 +22,26 @@ pub spec fn are_single(groups: [Group], wall_count: Int) -> Bool {
   groups.size == wall_count and every wall, group in groups { group.size == 1 and group[0] == wall }
 }
 
-// The mirrors of the shape, its thicknesses and its minimums. The loads don't come into it, since
-// keeping walls equal is worth a try under any.
+// The mirrors of the shape, its thicknesses and its minimums. A wall in a group goes by the ones
+// that the group shares. The loads don't come into it, since keeping walls equal is worth a try
+// under any.
 pub fn mirrors(design: Design) -> List<Mirror> {
-  Axis.all.filter_map(axis => find_mirror(design, axis))
+  walls = design.shared_walls()
+  Axis.all.filter_map(axis => find_mirror(design.beam.section, walls, axis))
 }
 
 // How far rounding the coordinates can put a joint from its place, in nanometers.
 const most_error = 2
 const rounding_errors = [0, -1, 1, -most_error, most_error]
 
-fn find_mirror(design: Design, axis: Axis) -> Mirror? {
-  section = design.beam.section
+fn find_mirror(section: Section, walls: [Wall?], axis: Axis) -> Mirror? {
   (joints, is_exact) = point_images(section.joints.map(joint => axis.across_and_along(joint.at)))
   runs = try straight_runs(section, joints)
   var images = List.filled(section.strips.size, List<Size>())
   for (from, to), run in runs {
     image = try runs.get((try joints[from], try joints[to]))
     for strip in run {
-      if image.any(other => design.walls[other] != design.walls[strip]) { return none }
+      if image.any(other => walls[other] != walls[strip]) { return none }
       images[strip] = image
     }
   }
@@ -106,28 +107,40 @@ fn point_images(points: [(Int, Int)]) -> (List<Size?>, Bool) {
   (images, points.all(((across, along)) => index_of.has((twice_middle - across, along))))
 }
 
-// Puts each wall with its images in all these mirrors, and with theirs. With no mirrors, each is by
-// itself.
-pub fn groups(wall_count: Size, kept: [Mirror]) -> List<Group> {
-  claim if kept.is_empty() { are_single(result, wall_count) }
+// The file's own groups, and each other wall by itself.
+pub fn given_groups(design: Design) -> List<Group> {
+  var found = List<Group>(), position_of = Map<Text, Size>()
+  for index, wall in design.walls {
+    position = if wall.group is some(name) {
+      position_of.get_or_insert(name, found.size)
+    } else {
+      found.size
+    }
 
-  if kept.is_empty() { return List.filled_by(wall_count, wall => [wall]) }
+    if position == found.size { found.push([]) }
+    found[position].push(index)
+  }
 
-  var links = List<Group>()
+  found
+}
+
+// Also puts each wall with its images in all these mirrors, and with theirs.
+pub fn groups(design: Design, kept: [Mirror]) -> List<Group> {
+  var links = given_groups(design)
   for mirror in kept {
     for wall, image in mirror.images { links.push([wall] + image) }
   }
 
-  merge(wall_count, links)
+  merge(design.walls.size, links)
 }
 
 // Also puts together the walls of each panel that are drawn alike, and have the same minimum.
 pub fn groups_by_panel(design: Design, kept: [Mirror]) -> List<Group> {
-  alike = design.beam.panels.flat_map(panel => {
-    panel.strips.group_by(strip => design.walls[strip]).values()
-  })
+  walls = design.shared_walls()
+  alike =
+    design.beam.panels.flat_map(panel => { panel.strips.group_by(strip => walls[strip]).values() })
 
-  merge(design.walls.size, groups(design.walls.size, kept) + alike)
+  merge(design.walls.size, groups(design, kept) + alike)
 }
 
 // Joins up the groups that share a wall.

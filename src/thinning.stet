@@ -12,6 +12,9 @@
 // A panel buckles by its thinnest strip, so thickening just one does little for it. If buckling is
 // checked, each of those searches is also made with a panel's strips kept equal.
 //
+// Every search keeps the file's own groups equal. One that's drawn unequal may have to stay that
+// way, and a result with fewer of those beats a lighter one.
+//
 // The best so far is then annealed once more, and this time may twist too far along the way.
 import parallel
 import ./annealing
@@ -46,24 +49,27 @@ pub fn thin(design: Design, trials: Int) -> List<Thickness>? {
   drawn = try candidate.evaluate(design, design.drawn())
   mirrors = symmetry.mirrors(design)
   found = parallel.map(groupings(design, mirrors), tied => search(design, tied, drawn, trials))
-  var best =
-    found.min_by(choice => choice.area) else panic("there's always a search with no mirror")
-  singles = symmetry.groups(design.walls.size, [])
+  var best = found.min_by(choice => (design.unequal_groups(choice.thicknesses).size, choice.area))
+    else panic("there's always a search with no mirror")
+  given = symmetry.given_groups(design)
   if exhaustive.can_search(design) {
     for mirror in mirrors {
-      lighter = exhaustive.lightest(design, mirror, best.area) else continue
-      best = polish(design, singles, lighter, trials)
+      is_equal = design.unequal_groups(best.thicknesses).is_empty()
+      area_to_beat = if is_equal { best.area } else { 2.0 * drawn.area }
+      lighter = exhaustive.lightest(design, mirror, area_to_beat) else continue
+      best = polish(design, given, lighter, trials)
     }
   }
 
-  trim(design, singles, annealing.anneal(design, singles, best, trials, :lenient)).thicknesses
+  trim(design, given, annealing.anneal(design, given, best, trials, :lenient)).thicknesses
 }
 
-// The ways to tie walls together, each of which gets a search. The first ties none.
+// The ways to tie walls together, each of which gets a search. The first ties only the file's
+// groups.
 fn groupings(design: Design, mirrors: [Mirror]) -> List<List<Group>?> {
   var choices: List<List<Mirror>> = [[]], found: List<List<Group>?> = [none]
   for mirror in mirrors { choices.append(choices.map(kept => kept + [mirror])) }
-  for kept in choices[1..] { found.push(symmetry.groups(design.walls.size, kept)) }
+  for kept in choices[1..] { found.push(symmetry.groups(design, kept)) }
 
   if design.checks_buckling() and design.beam.panels.size < design.walls.size {
     for kept in choices { found.push_unique(symmetry.groups_by_panel(design, kept)) }
@@ -72,20 +78,20 @@ fn groupings(design: Design, mirrors: [Mirror]) -> List<List<Group>?> {
   found
 }
 
-// Keeps the walls of each tied group equal, and then lets them differ.
+// Keeps the walls of each tied group equal, and then lets them differ as far as the file allows.
 fn search(design: Design, tied: List<Group>?, take start: Candidate, trials: Int) -> Candidate {
   proved require design.permits(start.thicknesses) and design.is_adequate(start.thicknesses)
   claim design.permits(result.thicknesses) and design.is_adequate(result.thicknesses)
   claim is_trimmed(design, result.thicknesses)
 
-  singles = symmetry.groups(design.walls.size, [])
-  groups = tied else singles
+  given = symmetry.given_groups(design)
+  groups = tied else given
   var best = start
   for round in 1..=rounds { best = settle(design, groups, best, 0.5.powi(round)) }
   if tied is none { return polish(design, groups, best, trials) }
 
   best = polish(design, groups, best, trials / 2)
-  polish(design, singles, best, trials / 2)
+  polish(design, given, best, trials / 2)
 }
 
 fn polish(design: Design, groups: [Group], take start: Candidate, trials: Int) -> Candidate {

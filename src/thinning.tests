@@ -327,3 +327,32 @@ test "a lopsided section that's loaded at its shear center is as light as a hidd
     List.filled_by(60, seed => area_over_hidden_mix(u64(seed))).filter(ratio => ratio > 1.000_001)
   expect misses.size <= 1 and misses.all(ratio => ratio < 1.12)
 }
+
+// A bar in two halves of 50 mm, which are in one group. Each N of pull needs 0.01 mm².
+fn thinned_halves(left: Str, right: Str, pull: Int) -> List<Thickness>? {
+  thin_as_usual(
+    input.parse("""
+      joint A -50 0
+      joint B 0 0
+      joint C 50 0
+      strip a A B {left} group bar
+      strip b B C {right} group bar
+      limits stress 100 twist 1
+      case pull axial {pull}
+      """).design
+  )
+}
+
+test "a group goes no lower than its largest minimum, and no higher than its thinnest wall" {
+  expect thinned_halves("4", "3", 10_400) == [1_100_000, 1_100_000]
+  expect thinned_halves("4 min 1.55", "3", 10_400) == [1_600_000, 1_600_000]
+  expect thinned_halves("4", "2 min 3", 10_400) == [2_000_000, 2_000_000]
+  expect thinned_halves("4", "3.175", 31_500) == [3_175_000, 3_175_000]
+  expect thinned_halves("4 min 3.15", "3.175", 10_400) == [3_175_000, 3_175_000]
+}
+
+test "a group that can't have one thickness is left as drawn" {
+  expect thinned_halves("4 min 3.5", "3", 10_400) == [4_000_000, 3_000_000]
+  expect thinned_halves("4", "0.5", 1000) == [4_000_000, 500_000]
+  expect thinned_halves("4", "3", 31_000) == [4_000_000, 3_000_000]
+}
