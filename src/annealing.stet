@@ -45,11 +45,13 @@ pub fn anneal(
   proved require design.permits(start.thicknesses) and design.is_adequate(start.thicknesses)
   claim design.permits(result.thicknesses) and design.is_adequate(result.thicknesses)
 
+  // Each of the file's groups counts as one wall.
+  wall_count = symmetry.given_groups(design).size
   var rng = random.new(1), best = start
   var current = Visit { thicknesses: best.thicknesses, area: best.area, penalty: 0.0 }
   for trial in 0..trials {
     warmth = manner.cooling.pow(F64(trial) / F64(trials))
-    wall_area = best.area / F64(design.walls.size)
+    wall_area = best.area / F64(wall_count)
     allowance = -(1.0 - rng.float()).ln() * first_heat * warmth * wall_area
     most_cost = current.cost(wall_area / warmth) + allowance
 
@@ -94,6 +96,46 @@ fn penalty(design: Design, analysis: Analysis, manner: Manner) -> F64 {
 
   if duty.limits.allow_twist(twist) { return 0.0 }
   manner.twist_price * (twist / duty.limits.twist).ln()
+}
+
+// A repair's temperature starts at this, in the units of `overload`, and falls by `repair_cooling`.
+const repair_heat = 0.1
+const repair_cooling = 0.001
+
+// Returns the first adequate section that it comes across, beginning with `start` itself.
+pub fn repair(design: Design, groups: [Group], start: [Thickness], trials: Int) -> Candidate? {
+  proved require design.permits(start)
+  claim if result is some(choice) {
+    design.permits(choice.thicknesses) and design.is_adequate(choice.thicknesses)
+  }
+
+  var rng = random.new(1), current = design.analyze(start)
+  for trial in 0..trials {
+    if design.is_met_by(current) { break }
+
+    warmth = repair_cooling.pow(F64(trial) / F64(trials))
+    allowance = -(1.0 - rng.float()).ln() * repair_heat * warmth
+    thicknesses = shake(design, groups, current.thicknesses, edit rng)
+    if thicknesses == current.thicknesses { continue }
+
+    next = design.analyze(thicknesses)
+    if overload(design, next) <= overload(design, current) + allowance { current = next }
+  }
+
+  candidate.evaluate(design, current.thicknesses)
+}
+
+// How far the worst stress, twist and usage are over their limits, as a sum of logarithms.
+fn overload(design: Design, analysis: Analysis) -> F64 {
+  duty = design.duty else panic("only a design with load cases is repaired")
+  var stress = 1.0, twist = 1.0, usage = 1.0
+  for response in analysis.responses {
+    stress = max(stress, response.peak_stress() / duty.limits.stress)
+    twist = max(twist, response.twist.abs() / duty.limits.twist)
+    for panel in response.usages { usage = max(usage, panel) }
+  }
+
+  stress.ln() + twist.ln() + usage.ln()
 }
 
 fn shake(

@@ -44,6 +44,8 @@ pub fn Wall.thicker(self, step: Thickness, now: Thickness, steps: Int) -> Thickn
   if next > now { next } else { none }
 }
 
+pub fn Wall.is_in(self, groups: Set<Text>) -> Bool { @group is some(name) and groups.has(name) }
+
 // It's thicker if `steps` is positive, and thinner if that's negative.
 fn Wall.moved(self, step: Thickness, now: Thickness, steps: Int) -> Thickness? {
   require steps != 0
@@ -197,15 +199,13 @@ fn Design.move_group(self, edit thicknesses: List<Thickness>, index: Size, steps
   for mate in mates { thicknesses[mate] = next }
 }
 
-// Brings the unequal groups that these walls are in down to their thinnest walls, where they can
-// be.
+// Brings each unequal group among these walls down to its thinnest wall, if the minimums allow it.
 pub fn Design.equalize(self, edit thicknesses: List<Thickness>, walls: [Size]) {
   proved require @permits(thicknesses)
   claim @permits(thicknesses)
 
   unequal = @unequal_groups(thicknesses)
-  chosen = walls.filter(index => @walls[index].group is some(name) and unequal.has(name))
-  @move_walls(edit thicknesses, chosen, -1)
+  @move_walls(edit thicknesses, walls.filter(index => @walls[index].is_in(unequal)), -1)
 }
 
 fn in_mm(thicknesses: [Thickness]) -> List<F64> {

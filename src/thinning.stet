@@ -86,12 +86,58 @@ fn search(design: Design, tied: List<Group>?, take start: Candidate, trials: Int
 
   given = symmetry.given_groups(design)
   groups = tied else given
-  var best = start
+  var best = equalize(design, groups, start, trials / 4)
   for round in 1..=rounds { best = settle(design, groups, best, 0.5.powi(round)) }
   if tied is none { return polish(design, groups, best, trials) }
 
   best = polish(design, groups, best, trials / 2)
   polish(design, given, best, trials / 2)
+}
+
+// Gives one thickness to the file's groups that are drawn unequal: to all at once if it can, and
+// otherwise to as many as it can in turn.
+fn equalize(design: Design, groups: [Group], take start: Candidate, trials: Int) -> Candidate {
+  proved require design.permits(start.thicknesses) and design.is_adequate(start.thicknesses)
+  claim design.permits(result.thicknesses) and design.is_adequate(result.thicknesses)
+
+  names = design.unequal_groups(start.thicknesses)
+  unequal = groups.filter(group => group.any(wall => design.walls[wall].is_in(names)))
+  if with_equal(design, groups, start, unequal.flat_map(group => group), trials) is some(all) {
+    return all
+  }
+
+  var best = start
+  if unequal.size > 1 {
+    for group in unequal {
+      best = with_equal(design, groups, best, group, trials / unequal.size) else continue
+    }
+  }
+
+  best
+}
+
+// Bringing these walls' groups down to their thinnest may break a limit, and thinning further may
+// mend that, by moving the centroid or the shear center back.
+fn with_equal(
+  design: Design,
+  groups: [Group],
+  from: Candidate,
+  walls: [Size],
+  trials: Int,
+) -> Candidate? {
+  proved require design.permits(from.thicknesses)
+  claim if result is some(choice) {
+    design.permits(choice.thicknesses) and design.is_adequate(choice.thicknesses)
+  }
+
+  var thicknesses = copy from.thicknesses
+  design.equalize(edit thicknesses, walls)
+  if thicknesses == from.thicknesses { return none }
+
+  // A group that's still unequal isn't moved, since there would be no way back.
+  names = design.unequal_groups(thicknesses)
+  movable = groups.filter(group => not group.any(wall => design.walls[wall].is_in(names)))
+  annealing.repair(design, movable, thicknesses, if movable.is_empty() { 0 } else { trials })
 }
 
 fn polish(design: Design, groups: [Group], take start: Candidate, trials: Int) -> Candidate {

@@ -356,3 +356,119 @@ test "a group that can't have one thickness is left as drawn" {
   expect thinned_halves("4", "0.5", 1000) == [4_000_000, 500_000]
   expect thinned_halves("4", "3", 31_000) == [4_000_000, 3_000_000]
 }
+
+// The bar needs 600 mm². It has 650, and making a group equal takes 100 from a, or 25 from b.
+test "a group that has to stay as drawn doesn't stop another from being made equal" {
+  bar = input.parse("""
+    joint A 0 0
+    joint B 50 0
+    joint C 100 0
+    joint D 150 0
+    joint E 200 0
+    strip a1 A B 5 group a
+    strip a2 B C 3 group a min 3
+    strip b1 C D 2.75 group b
+    strip b2 D E 2.25 group b
+    limits stress 100 twist 1
+    case pull axial 60000
+    """).design
+  expect thin_as_usual(bar) == [5_000_000, 3_000_000, 2_000_000, 2_000_000]
+}
+
+// Gives two walls in three one of a few groups. Returns the walls of each, and each other by
+// itself.
+fn add_groups(edit walls: List<Wall>, edit rng: random.Rng) -> List<List<Size>> {
+  count = 1 + rng.below(walls.size / 2 + 1)
+  var members = Map<Int, List<Size>>()
+  for index, edit wall in walls {
+    number = if rng.below(3) == 0 { -1 - index } else { rng.below(count) }
+    if number >= 0 { wall.group = "g{number}" }
+    members.get_or_insert(number, []).push(index)
+  }
+
+  members.values()
+}
+
+fn thinnest(thicknesses: [Thickness], group: [Size]) -> Thickness {
+  group.map(wall => thicknesses[wall]).min() else panic("a group has a wall")
+}
+
+fn is_equal(thicknesses: [Thickness], group: [Size]) -> Bool {
+  group.all(wall => thicknesses[wall] == thicknesses[group[0]])
+}
+
+test "each group has one thickness or is as drawn, and none can lose another step" (seed: u64) {
+  var rng = random.new(seed)
+  section = random_section(seed)
+  grain = each(1, 500_000)
+  var walls = section.strips.map(_ => Wall {
+    drawn: 1_000_000 + rng.below(3_000_000) / grain * grain,
+    minimum: 300_000 + rng.below(1_500_000),
+  })
+
+  (groups, step) = (add_groups(edit walls, edit rng), 250_000)
+  drawing = with_buckling(random_design(section, walls, step, seed), each(none, rng.float()))
+  thinned = thin(drawing, trials: 200) else panic("it meets its limits as drawn")
+  expect is_adequate(drawing, thinned)
+
+  for group in groups {
+    now = thinnest(thinned, group)
+    if is_equal(thinned, group) {
+      expect now % step == 0 or now == thinnest(drawing.drawn(), group)
+      expect group.all(
+        wall => now == walls[wall].drawn or walls[wall].minimum <= now < walls[wall].drawn
+      )
+    } else {
+      expect group.all(wall => thinned[wall] == walls[wall].drawn)
+    }
+
+    next = if is_equal(thinned, group) { (now - 1) / step * step } else { now }
+    if group.any(wall => next < thinned[wall] and next < walls[wall].minimum) { continue }
+    var thinner = copy thinned
+    for wall in group { thinner[wall] = next }
+    expect not is_adequate(drawing, thinner)
+  }
+}
+
+// The force's line goes through the shear centers of the section as drawn, and of a hidden mix
+// whose groups are equal. The limits are tight, so few other mixes meet them. Returns whether one
+// that does has each group at its thinnest wall.
+fn expect_equal_groups_found(seed: u64) -> Bool {
+  var rng = random.new(seed)
+  beam = Beam(random_chain(edit rng, 4 + rng.below(5)))
+  var walls =
+    beam.lines.map(_ => Wall { drawn: 2_000_000 + 500_000 * rng.below(7), minimum: 1_000_000 })
+  groups = add_groups(edit walls, edit rng)
+  unloaded = Design { beam, walls, material: Material {}, step: 100_000, duty: none }
+  var mix = unloaded.drawn(), plain = unloaded.drawn()
+  for group in groups {
+    most = thinnest(unloaded.drawn(), group)
+    pick = most - 100_000 * rng.below(11)
+    for wall in group { (mix[wall], plain[wall]) = (pick, most) }
+  }
+
+  both = [mix, unloaded.drawn()]
+  centers =
+    both.map(thicknesses => unloaded.analyze(thicknesses).properties.shear_center.scale(1e6))
+  at = Point { x: centers[0].x.to_int_clamped(), y: centers[0].y.to_int_clamped() }
+  along = centers[1] - centers[0]
+  force = along.scale(2000.0 / (1.0 + along.dot(along).sqrt()))
+  cases: List<LoadCase> = [LoadCase { name: "", shear: Shear { force, at }, moment_x: 100.0 }]
+  stresses = both.map(thicknesses => responses(unloaded, cases, thicknesses)[0].peak_stress())
+  limits = Limits { stress: max(stresses[0], stresses[1]), twist: 0.05 }
+
+  drawing = Design { ..unloaded, duty: Duty { limits, cases } }
+  thinned = thin_as_usual(drawing) else panic("it meets its limits as drawn")
+  expect is_adequate(drawing, mix) and is_adequate(drawing, thinned)
+  expect groups.all(group => is_equal(thinned, group))
+  is_adequate(drawing, plain)
+}
+
+// The seeds are fixed, since a search can't be sure of every section.
+test "groups are made equal even where coming down to their thinnest walls breaks a limit" {
+  set_time_limit(120s)
+  expect List
+      .filled_by(30, seed => expect_equal_groups_found(u64(seed)))
+      .count(is_easy => not is_easy)
+    >= 15
+}
