@@ -79,3 +79,36 @@ test "so does one that's limited by buckling" (seed: u64) {
   rng.shuffle(edit lines)
   expect walls is not none and thinned_walls(lines.join("\n"), trials: 100) == walls
 }
+
+// Puts each strip in the group that `group_of` gives for its line's position, and adds limits that
+// leave room to thin.
+fn with_groups(lines: [Text], group_of: fn(Int) -> Text) -> List<Text> {
+  unlimited = input.parse(lines.join("\n") + "\nlimits stress 1e12 twist 1e12").design
+  stress = unlimited.analyze(unlimited.drawn()).responses.sum(response => response.peak_stress())
+  grouped = List.filled_by(lines.size, index => {
+    if lines[index].starts_with("strip") {
+      "{lines[index]} {group_of(index)}"
+    } else {
+      lines[index]
+    }
+  })
+
+  grouped + ["limits stress {stress} twist 1e12"]
+}
+
+test "so does one with groups, whatever they're named" (seed: u64) {
+  var rng = random.new(seed)
+  lines = random_lines(seed)
+  count = 1 + rng.below(5)
+  walls = thinned_walls(with_groups(lines, line => "group {line % count}").join("\n"), trials: 100)
+  var renamed = with_groups(lines, line => "group {9 - line % count}")
+  rng.shuffle(edit renamed)
+  expect walls is not none and thinned_walls(renamed.join("\n"), trials: 100) == walls
+}
+
+test "a strip that's alone in its group is thinned as if it had none" (seed: u64) {
+  lines = random_lines(seed)
+  walls = thinned_walls(with_groups(lines, _ => "").join("\n"), trials: 100)
+  alone = with_groups(lines, line => "group {line}")
+  expect walls is not none and thinned_walls(alone.join("\n"), trials: 100) == walls
+}

@@ -98,6 +98,44 @@ pub fn MirroredDesign.cut_into(self, strip_count: Int, seed: u64) -> MirroredDes
   MirroredDesign { ..self, design: Design { ..@design, beam, walls }, pair_of }
 }
 
+// Puts pairs together at random, if some thickness suits all their walls. They make one group, or
+// two that are each other's images, and then count as one pair. The limits stay as they were.
+pub fn MirroredDesign.with_groups(self, seed: u64) -> MirroredDesign {
+  var rng = random.new(seed), grouped = copy self
+  for _ in 1..@choices.size {
+    (kept, other) =
+      (grouped.pair_of[rng.below(@pair_of.size)], grouped.pair_of[rng.below(@pair_of.size)])
+    walls = grouped.strips_in([kept, other]).map(strip => @design.walls[strip])
+    common = common_thicknesses(walls, @design.step)
+    if kept == other or common.is_empty() { continue }
+
+    for edit pair in grouped.pair_of {
+      if pair == other { pair = kept }
+    }
+
+    grouped.choices[kept] = common
+    grouped.choices[other].truncate(1)
+  }
+
+  for pair in 0..@choices.size {
+    strips = grouped.strips_in([pair])
+    sides = strips.map(strip => @strips_in([@pair_of[strip]]))
+    if sides.all(both => both == strips) { continue }
+
+    is_split = sides.all(both => both.size == 2) and rng.below(2) == 0
+    for index, strip in strips {
+      is_image = is_split and sides[index][1] == strip
+      grouped.design.walls[strip].group = if is_image { "image of {pair}" } else { "{pair}" }
+    }
+  }
+
+  grouped
+}
+
+fn MirroredDesign.strips_in(self, pairs: [Int]) -> List<Size> {
+  List.filled_by(@pair_of.size, strip => Size(strip)).filter(strip => pairs.has(@pair_of[strip]))
+}
+
 // A shape that's mirrored about x = 0, in mm.
 data Sketch {
   points: List<(Int, Int)>,
@@ -230,6 +268,14 @@ fn thicknesses_of(wall: Wall, step: Int) -> List<Thickness> {
   found + [wall.drawn]
 }
 
+// The thicknesses that these walls may have as a group.
+fn common_thicknesses(walls: [Wall], step: Int) -> List<Thickness> {
+  thinnest = walls.min_by(wall => wall.drawn) else panic("a group has a wall")
+  thicknesses_of(thinnest, step).filter(thickness => {
+    walls.all(wall => thickness == wall.drawn or thickness >= wall.minimum)
+  })
+}
+
 // The least limits that each of these mixes meets.
 fn limits_for(design: Design, cases: [LoadCase], mixes: [List<Thickness>]) -> Limits {
   var stress = 1.0, twist = 0.01
@@ -345,5 +391,16 @@ test "the designs have every kind of wall and load that README.md allows" {
   expect walls.any(((wall, step)) => wall.drawn < wall.minimum - step)
   expect designs.any(drawing => {
     drawing.duty is some(duty) and duty.cases.size == 1 and duty.cases[0].torque != 0.0
+  })
+}
+
+test "their groups may be drawn unequal, and may be each other's images" {
+  designs = List.filled_by(100, seed => {
+    random_mirrored_design(u64(seed), 8, 7000.0).with_groups(u64(seed)).design
+  })
+
+  expect designs.count(drawing => not drawing.unequal_groups(drawing.drawn()).is_empty()) >= 20
+  expect designs.any(drawing => {
+    drawing.walls.any(wall => wall.group is some(name) and name.starts_with("image"))
   })
 }

@@ -472,3 +472,32 @@ test "groups are made equal even where coming down to their thinnest walls break
       .count(is_easy => not is_easy)
     >= 15
 }
+
+// Here too there's no annealing, and so no repair of a start that breaks a limit.
+test "with mirrored groups, it's no heavier than any adequate mirrored mix that keeps them equal" (
+  seed: u64,
+) {
+  set_time_limit(120s)
+  mirrored = random_mirrored_design(seed, most_strips: 8, most_mixes: 1e5)
+    .with_groups(seed)
+    .cut_into(each(0, 8), seed)
+  (drawing, _) = if seed % 2 == 0 {
+    mirrored.with_tight_mix(seed)
+  } else {
+    mirrored.with_buckling_mix(seed, room: 1.3)
+  }
+
+  thinned = thin(drawing, trials: 0) else panic("it meets its limits as drawn")
+  expect is_adequate(drawing, thinned)
+  for _, group in List
+      .filled_by(thinned.size, wall => wall)
+      .group_by(wall => drawing.walls[wall].group else "wall {wall}") {
+    expect group.all(wall => thinned[wall] == thinned[group[0]])
+  }
+
+  least = area(drawing, thinned) / 1.000_001
+  for number in 0..mirrored.mix_count() {
+    mix = mirrored.mix(number)
+    expect area(drawing, mix) >= least or not is_adequate(drawing, mix)
+  }
+}
