@@ -78,8 +78,11 @@ fn thin_and_analyze(extrusion: Design) -> Analysis? {
   extrusion.analyze(try thinning.thin(extrusion, annealing.usual_trials(extrusion)))
 }
 
+fn log(message: Str) { Log.line("twist: {system.unquoted_line(message)}") }
+
 fn report_error(exit_code: u8, message: Str) -> u8 {
-  io.report(exit_code, "twist: {system.unquoted_line(message)}")
+  log(message)
+  exit_code
 }
 
 // Returns `exit_code`, unless the text couldn't be written.
@@ -113,6 +116,10 @@ fn main() -> u8 {
   extrusion = drawing.design
   drawn = extrusion.analyze(extrusion.drawn())
   thinned = if options.as_drawn { none } else { thin_and_analyze(extrusion) }
+  if thinned is some(analysis) {
+    for warning in report.group_warnings(extrusion, drawing.listing, analysis) { log(warning) }
+  }
+
   text = report.render(extrusion, drawing.listing, drawn, thinned, options.flows)
   print_and_return(text, if extrusion.is_met_by(drawn) { 0 } else { 1 })
 }

@@ -339,6 +339,38 @@ test "groups change nothing with --as-drawn" with scenarios {
   })
 }
 
+// The webs' minimums allow them no one thickness, and the faces would be overstressed at 0.5 mm.
+test "a group that's left as drawn gets a warning, and the other walls are still thinned"
+    with scenarios {
+  box = """
+    joint A 0 0
+    joint B 100 0
+    joint C 100 50
+    joint D 0 50
+    joint E 110 0
+    strip right B C 3 min 2.5 group webs
+    strip left D A 2 group webs
+    strip floor A B 4 min 0.5 group faces
+    strip roof C D 0.5 group faces
+    strip lip B E 2
+    limits stress 100 twist 1
+    case pull axial 60000
+    """
+  warnings = ["webs", "faces"].map(name => {
+    "twist: warning: group {name} is left as drawn, since no one thickness was found for its walls that's within their minimums, how they're drawn and the limits\n"
+  })
+
+  with_tool(() => {
+    result = run_command("-", input: box)
+    expect result.exit_code == 0 and result.stderr == warnings.join("")
+    expect result.stdout.contains("Thinned 1 of 5 walls")
+    expect run_command("--as-drawn -", input: box).stderr.is_empty()
+
+    overloaded = run_command("-", input: box.replace("stress 100", "stress 50"))
+    expect overloaded.exit_code == 1 and overloaded.stderr.is_empty()
+  })
+}
+
 test "a group with no name, or a second group, is refused with its line" with scenarios {
   box = sample("box-sides.txt")
   with_tool(() => {

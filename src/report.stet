@@ -61,6 +61,15 @@ fn gap_warnings(design: Design, listing: Listing) -> Text {
   warnings.join("")
 }
 
+// These aren't part of the report. They come in the order of each group's first strip in the file.
+pub fn group_warnings(design: Design, listing: Listing, thinned: Analysis) -> List<Text> {
+  unequal = design.unequal_groups(thinned.thicknesses)
+  names = Set.of(listing.strips.filter_map(strip => design.walls[strip].group)).keys()
+  names.filter(name => unequal.has(name)).map(name => {
+    "warning: group {name} is left as drawn, since no one thickness was found for its walls that's within their minimums, how they're drawn and the limits"
+  })
+}
+
 fn cell_table(design: Design, listing: Listing) -> Text {
   cells = listing.cells(design.beam.section, design.beam.layout)
   joints = design.beam.section.joints
