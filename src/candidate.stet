@@ -34,9 +34,10 @@ pub fn Candidate.moved(self, design: Design, group: [Size], steps: Int) -> Candi
     design.permits(choice.thicknesses) and design.is_adequate(choice.thicknesses)
   }
 
-  // One wall is only refused a step if the section would then break a limit.
+  // A wall or one of the file's groups is only refused a step if the section would then break a
+  // limit.
   claim every thinner: List<Thickness> {
-    if group.size == 1 and steps == -1 and design.loses_a_step(group[0], @thicknesses, thinner) {
+    if steps == -1 and design.group_loses_a_step(group, @thicknesses, thinner) {
       result is not none or design.duty is none or not design.is_adequate(thinner)
     }
   }

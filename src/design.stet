@@ -94,9 +94,20 @@ pub spec fn Design.are_mates(self, one: Int, other: Int) -> Bool {
 
 // The walls of this wall's group, or just itself if it has none.
 fn Design.mates(self, index: Size) -> List<Size> {
+  require index < @walls.size
+  claim every mate in result { @are_mates(index, mate) }
+  claim every mate in 0..@walls.size {
+    if @are_mates(index, mate) { result.has(mate) }
+  }
+
   name = @walls[index].group else return [index]
   var found = List<Size>()
   for other, wall in @walls {
+    invariant every mate in found { @are_mates(index, mate) }
+    invariant every mate in 0..other {
+      if @are_mates(index, mate) { found.has(mate) }
+    }
+
     if wall.group == name { found.push(other) }
   }
 
@@ -106,14 +117,36 @@ fn Design.mates(self, index: Size) -> List<Size> {
 // The one wall that this wall's group is thinned as. It's none if no thickness suits them all,
 // since one can't be made as thin as another is drawn.
 pub fn Design.shared_wall(self, index: Size) -> Wall? {
-  var drawn = @walls[index].drawn, minimum = @walls[index].minimum, least: Thickness = min_thickness
-  for mate in @mates(index) {
-    wall = @walls[mate]
-    (drawn, minimum) = (min(drawn, wall.drawn), max(minimum, wall.minimum))
-    least = max(least, min(wall.minimum, wall.drawn))
+  require index < @walls.size
+  claim if result is some(shared_wall) {
+    any mate in 0..@walls.size {
+      @are_mates(index, mate) and @walls[mate].drawn == shared_wall.drawn
+    }
+      and any mate in 0..@walls.size {
+        @are_mates(index, mate) and @walls[mate].minimum == shared_wall.minimum
+      }
+      and every mate, wall in @walls {
+        if @are_mates(index, mate) {
+          min(wall.minimum, wall.drawn) <= shared_wall.drawn <= wall.drawn
+            and wall.minimum <= shared_wall.minimum
+        }
+      }
+  } else {
+    any one in 0..@walls.size {
+      any other in 0..@walls.size {
+        @are_mates(index, one)
+          and @are_mates(index, other)
+          and @walls[other].drawn < min(@walls[one].minimum, @walls[one].drawn)
+      }
+    }
   }
 
-  if least <= drawn { Wall { drawn, minimum } } else { none }
+  mates = @mates(index)
+  thinnest = mates.min_by(mate => @walls[mate].drawn) else panic("a wall is its own mate")
+  strictest = mates.max_by(mate => @walls[mate].minimum) else panic("a wall is its own mate")
+  drawn = @walls[thinnest].drawn
+  if mates.any(mate => min(@walls[mate].minimum, @walls[mate].drawn) > drawn) { return none }
+  Wall { drawn, minimum: @walls[strictest].minimum }
 }
 
 pub fn Design.shared_walls(self) -> List<Wall?> {
@@ -151,13 +184,41 @@ pub spec fn Design.permits(self, thicknesses: [Thickness]) -> Bool {
 pub spec fn Design.loses_a_step(self, index: Int, before: [Thickness], after: [Thickness]) -> Bool {
   0 <= index < @walls.size
     and @walls.size == before.size == after.size
-    and every other, wall in @walls {
-      if @are_mates(index, other) {
-        before[other] == before[index] and wall.steps_down_to(@step, before[other], after[other])
-      } else {
-        after[other] == before[other]
+    and every other in 0..before.size { @are_mates(index, other) or after[other] == before[other] }
+    and (every mate, wall in @walls {
+      if @are_mates(index, mate) {
+        before[mate] == before[index] and wall.steps_down_to(@step, before[mate], after[mate])
+      }
+    } or @is_made_equal(index, before, after))
+}
+
+// A group whose walls differ takes its first step by coming down to the thinnest of them.
+spec fn Design.is_made_equal(self, index: Int, before: [Thickness], after: [Thickness]) -> Bool {
+  0 <= index < @walls.size
+    and @walls.size == before.size == after.size
+    and any mate in 0..before.size { @are_mates(index, mate) and before[mate] != before[index] }
+    and any mate in 0..before.size { @are_mates(index, mate) and before[mate] == after[index] }
+    and every mate, wall in @walls {
+      if @are_mates(index, mate) {
+        after[mate] == after[index] and min(wall.minimum, wall.drawn) <= after[mate] <= before[mate]
       }
     }
+}
+
+// Whether these are just this wall, or some walls of its group.
+pub spec fn Design.is_group_of(self, index: Int, walls: [Size]) -> Bool {
+  walls.size > 0
+    and every wall in walls { @are_mates(index, wall) }
+    and (walls.size == 1 or @walls[index].group is not none)
+}
+
+pub spec fn Design.group_loses_a_step(
+  self,
+  walls: [Size],
+  before: [Thickness],
+  after: [Thickness],
+) -> Bool {
+  walls.size > 0 and @is_group_of(walls[0], walls) and @loses_a_step(walls[0], before, after)
 }
 
 // Makes each of these walls thicker by this many steps, or thinner if that's negative, as far as it
@@ -166,7 +227,7 @@ pub fn Design.move_walls(self, edit thicknesses: List<Thickness>, walls: [Size],
   proved require @permits(thicknesses)
   claim @permits(thicknesses)
   claim every thinner: List<Thickness> {
-    if walls.size == 1 and steps == -1 and @loses_a_step(walls[0], old thicknesses, thinner) {
+    if steps == -1 and @group_loses_a_step(walls, old thicknesses, thinner) {
       thicknesses == thinner
     }
   }
@@ -174,7 +235,14 @@ pub fn Design.move_walls(self, edit thicknesses: List<Thickness>, walls: [Size],
   if steps == 0 { return }
   var moved_groups = Set<Text>()
   for moved, index in walls {
-    invariant moved > 0 or thicknesses == old thicknesses
+    invariant @permits(thicknesses)
+    invariant moved > 0 or (thicknesses == old thicknesses and moved_groups.is_empty())
+    invariant if moved > 0 and @walls[walls[0]].group is some(name) { moved_groups.has(name) }
+    invariant every thinner: List<Thickness> {
+      if moved > 0 and steps == -1 and @group_loses_a_step(walls, old thicknesses, thinner) {
+        thicknesses == thinner
+      }
+    }
 
     wall = @walls[index]
     if wall.group is some(name) {
@@ -187,7 +255,12 @@ pub fn Design.move_walls(self, edit thicknesses: List<Thickness>, walls: [Size],
 
 // A group that's drawn unequal can only come down to its thinnest wall, and never goes back.
 fn Design.move_group(self, edit thicknesses: List<Thickness>, index: Size, steps: Int) {
-  require steps != 0
+  require steps != 0 and index < @walls.size
+  proved require @permits(thicknesses)
+  claim @permits(thicknesses)
+  claim every thinner: List<Thickness> {
+    if steps == -1 and @loses_a_step(index, old thicknesses, thinner) { thicknesses == thinner }
+  }
 
   shared_wall = @shared_wall(index) else return
   (mates, now) = (@mates(index), thicknesses[index])
@@ -196,7 +269,27 @@ fn Design.move_group(self, edit thicknesses: List<Thickness>, index: Size, steps
 
   next =
     (if is_equal { shared_wall.moved(@step, now, steps) } else { shared_wall.drawn }) else return
-  for mate in mates { thicknesses[mate] = next }
+  @set_group(edit thicknesses, index, next)
+}
+
+fn Design.set_group(self, edit thicknesses: List<Thickness>, index: Size, thickness: Thickness) {
+  require index < @walls.size and thicknesses.size == @walls.size
+  claim thicknesses.size == @walls.size
+  claim every other in 0..@walls.size {
+    thicknesses[other]
+      == if @are_mates(index, other) { thickness } else { (old thicknesses)[other] }
+  }
+
+  mates = @mates(index)
+  for done, mate in mates {
+    invariant thicknesses.size == @walls.size
+    invariant every earlier in 0..done { thicknesses[mates[earlier]] == thickness }
+    invariant every other in 0..@walls.size {
+      @are_mates(index, other) or thicknesses[other] == (old thicknesses)[other]
+    }
+
+    thicknesses[mate] = thickness
+  }
 }
 
 // Brings each unequal group among these walls down to its thinnest wall, if the minimums allow it.

@@ -60,7 +60,19 @@ fn thin_and_analyze(extrusion: Design) -> Analysis? {
     }
   }
 
-  // No single wall could be a step thinner.
+  // Two walls of a group only differ if both are left as they're drawn.
+  claim if result is some(thinned) {
+    every one, wall in extrusion.walls {
+      every other, mate in extrusion.walls {
+        if wall.group is not none and wall.group == mate.group {
+          thinned.thicknesses[one] == thinned.thicknesses[other]
+            or (thinned.thicknesses[one] == wall.drawn and thinned.thicknesses[other] == mate.drawn)
+        }
+      }
+    }
+  }
+
+  // No group, and no wall outside one, could be a step thinner.
   claim if result is some(thinned) {
     every wall in 0..extrusion.walls.size {
       every thinner: List<Thickness> {

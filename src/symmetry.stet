@@ -17,9 +17,13 @@ pub data Mirror { axis: Axis, images: List<List<Size>>, is_exact: Bool }
 // Walls that a search keeps equal. Each of the file's own groups is wholly inside one.
 pub type Group = List<Size>
 
-// Whether each wall is in a group by itself.
-pub spec fn are_single(groups: [Group], wall_count: Int) -> Bool {
-  groups.size == wall_count and every wall, group in groups { group.size == 1 and group[0] == wall }
+// Whether each of the file's groups, and each other wall, can be moved by itself.
+pub spec fn are_given(design: Design, groups: [Group]) -> Bool {
+  every wall in 0..design.walls.size { has_own_group(design, groups, wall) }
+}
+
+pub spec fn has_own_group(design: Design, groups: [Group], wall: Int) -> Bool {
+  any group in groups { design.is_group_of(wall, group) }
 }
 
 // The mirrors of the shape, its thicknesses and its minimums. A wall in a group goes by the ones
@@ -109,8 +113,17 @@ fn point_images(points: [(Int, Int)]) -> (List<Size?>, Bool) {
 
 // The file's own groups, and each other wall by itself.
 pub fn given_groups(design: Design) -> List<Group> {
+  claim are_given(design, result)
+
   var found = List<Group>(), position_of = Map<Text, Size>()
   for index, wall in design.walls {
+    invariant every earlier in 0..index { has_own_group(design, found, earlier) }
+    invariant every name, position in position_of {
+      position < found.size and found[position].size > 0 and every member in found[position] {
+        member < design.walls.size and design.walls[member].group == name
+      }
+    }
+
     position = if wall.group is some(name) {
       position_of.get_or_insert(name, found.size)
     } else {

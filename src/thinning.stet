@@ -21,11 +21,11 @@ import ./annealing
 import ./candidate { Candidate }
 import ./design { Design, Thickness }
 import ./exhaustive
-import ./symmetry { Group, Mirror, are_single }
+import ./symmetry { Group, Mirror, are_given }
 
 const rounds = 9
 
-// Whether taking one more step from any one wall would break a limit.
+// Whether taking one more step from any group, or any other wall, would break a limit.
 spec fn is_trimmed(design: Design, thicknesses: [Thickness]) -> Bool {
   every wall in 0..design.walls.size { is_wall_trimmed(design, thicknesses, wall) }
 }
@@ -33,6 +33,14 @@ spec fn is_trimmed(design: Design, thicknesses: [Thickness]) -> Bool {
 spec fn is_wall_trimmed(design: Design, thicknesses: [Thickness], wall: Int) -> Bool {
   every thinner: List<Thickness> {
     if design.duty is not none and design.loses_a_step(wall, thicknesses, thinner) {
+      not design.is_adequate(thinner)
+    }
+  }
+}
+
+spec fn is_group_trimmed(design: Design, thicknesses: [Thickness], group: [Size]) -> Bool {
+  every thinner: List<Thickness> {
+    if design.duty is not none and design.group_loses_a_step(group, thicknesses, thinner) {
       not design.is_adequate(thinner)
     }
   }
@@ -143,7 +151,7 @@ fn with_equal(
 fn polish(design: Design, groups: [Group], take start: Candidate, trials: Int) -> Candidate {
   proved require design.permits(start.thicknesses) and design.is_adequate(start.thicknesses)
   claim design.permits(result.thicknesses) and design.is_adequate(result.thicknesses)
-  claim if are_single(groups, design.walls.size) { is_trimmed(design, result.thicknesses) }
+  claim if are_given(design, groups) { is_trimmed(design, result.thicknesses) }
 
   trim(design, groups, annealing.anneal(design, groups, start, trials, :strict))
 }
@@ -187,25 +195,38 @@ fn cost(choice: Candidate, caution: F64) -> F64 { choice.area.ln() + caution * c
 fn trim(design: Design, groups: [Group], take start: Candidate) -> Candidate {
   proved require design.permits(start.thicknesses) and design.is_adequate(start.thicknesses)
   claim design.permits(result.thicknesses) and design.is_adequate(result.thicknesses)
-  claim if are_single(groups, design.walls.size) { is_trimmed(design, result.thicknesses) }
+  claim if are_given(design, groups) { is_trimmed(design, result.thicknesses) }
 
   var best = start
   loop {
     var has_moved = false
     for index, group in groups {
-      invariant if are_single(groups, design.walls.size) and not has_moved {
-        every wall in 0..index { is_wall_trimmed(design, best.thicknesses, wall) }
+      invariant if not has_moved {
+        every done in 0..index { is_group_trimmed(design, best.thicknesses, groups[done]) }
       }
 
       // The stride doubles, so that a wall with very many steps to spare doesn't take long.
       var steps = 1
       while best.moved(design, group, -steps) is some(thinner) {
+        invariant has_moved or steps == 1
+        invariant if not has_moved {
+          every done in 0..index { is_group_trimmed(design, best.thicknesses, groups[done]) }
+        }
+
         best = thinner
         has_moved = true
         steps *= 2
       }
     }
 
-    if not has_moved { return best }
+    if not has_moved {
+      proof groups_cover_walls(design, best.thicknesses, groups)
+      return best
+    }
   }
+}
+
+proof fn groups_cover_walls(design: Design, thicknesses: [Thickness], groups: [Group]) {
+  require every group in groups { is_group_trimmed(design, thicknesses, group) }
+  claim if are_given(design, groups) { is_trimmed(design, thicknesses) }
 }
