@@ -103,11 +103,6 @@ fn Design.mates(self, index: Size) -> List<Size> {
   name = @walls[index].group else return [index]
   var found = List<Size>()
   for other, wall in @walls {
-    invariant every mate in found { @are_mates(index, mate) }
-    invariant every mate in 0..other {
-      if @are_mates(index, mate) { found.has(mate) }
-    }
-
     if wall.group == name { found.push(other) }
   }
 
@@ -281,9 +276,7 @@ fn Design.set_group(self, edit thicknesses: List<Thickness>, index: Size, thickn
   }
 
   mates = @mates(index)
-  for done, mate in mates {
-    invariant thicknesses.size == @walls.size
-    invariant every earlier in 0..done { thicknesses[mates[earlier]] == thickness }
+  for mate in mates {
     invariant every other in 0..@walls.size {
       @are_mates(index, other) or thicknesses[other] == (old thicknesses)[other]
     }

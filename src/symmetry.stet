@@ -151,7 +151,7 @@ pub fn groups(design: Design, kept: [Mirror]) -> List<Group> {
 pub fn groups_by_panel(design: Design, kept: [Mirror]) -> List<Group> {
   walls = design.shared_walls()
   alike =
-    design.beam.panels.flat_map(panel => { panel.strips.group_by(strip => walls[strip]).values() })
+    design.beam.panels.flat_map(panel => panel.strips.group_by(strip => walls[strip]).values())
 
   merge(design.walls.size, groups(design, kept) + alike)
 }

@@ -201,6 +201,7 @@ fn trim(design: Design, groups: [Group], take start: Candidate) -> Candidate {
   loop {
     var has_moved = false
     for index, group in groups {
+      // In the last pass nothing moves, so each group is refused a step from the same mix.
       invariant if not has_moved {
         every done in 0..index { is_group_trimmed(design, best.thicknesses, groups[done]) }
       }
