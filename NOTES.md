@@ -36,7 +36,7 @@
 - Lines end with LF or CR LF. Any other line break inside a line is refused, even in a comment.
 - No two joints, strips or cases may share a name with one of their own kind, and no setting may be given twice.
 - With no load cases, the report has only the cells and the properties. A section with no held edge is then accepted even with `buckling`, though a bad safety factor is still refused.
-- A wall that's drawn at or below its minimum is left as it is. A minimum that isn't a multiple of the step acts as the next multiple up.
+- A wall that's drawn at or below its minimum is left as it is. A minimum that isn't a multiple of the step acts as the next multiple up, except that a wall may come down to its group's thinnest as drawn if that's at or above its minimum.
 - A group that's drawn unequal takes its first step by coming down to its thinnest wall.
 - A mix with fewer groups left unequal always beats one with more, even if it's heavier. Where rule 9 applies, an adequate mirrored mix that keeps every group equal is never missed. Elsewhere, finding one is a search.
 - The word after `group` is its name, even if that's `min` or `group`.

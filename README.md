@@ -33,7 +33,7 @@ Where a web meets the middle of a wall, put a joint there and give that wall as 
 | Line | Meaning |
 |-|-|
 | `joint NAME X Y` | A point, in mm. x is to the right, y is up, and z is toward you. |
-| `strip NAME FROM TO THICKNESS [min T]` | A wall, in mm. `min` gives it a minimum of its own. |
+| `strip NAME FROM TO THICKNESS [min T] [group NAME]` | A wall, in mm. `min` gives it a minimum of its own, and `group` one thickness with other walls. They may come in either order. |
 | `case NAME LOAD...` | What the section carries at one place along the beam. Give as many cases as you like. |
 | `limits stress MPA twist DEGREES_PER_M [buckling F]` | Needed if there's a case. Include your safety factor in the stress and twist. F is the one for buckling, from 1 to 100. |
 | `thinning [min T] [step T]` | A thinned wall is a multiple of `step` (0.1 mm), and at least `min` (1 mm). |
@@ -43,6 +43,27 @@ A case has any of `shear FX FY at X Y` (N and mm), `torque T`, `moment-x M`, `mo
 `axial N` (N, pulling on the centroid). Moments follow the right-hand rule: a positive torque is
 counterclockwise, `moment-x` stretches the top, and `moment-y` stretches the left. Lines may come in
 any order, and `#` starts a comment.
+
+## Groups
+
+Each wall is thinned by itself, unless you put it in a group. The walls of a group are thinned to
+one thickness, which usually costs a little weight, and is easier to draw and to extrude.
+
+    strip right B C 3 group sides
+    strip left  D A 3 group sides
+
+They needn't touch, or be drawn equally thick. A strip can be in only one group, and a group may
+have the same name as a joint, a strip or a case. Groups change nothing in the as-drawn numbers, and
+the report still has a row for each wall.
+
+No wall gains metal, or is thinned below its minimum. So a group ends up no thicker than its
+thinnest wall is drawn, and is never thinned below any of its minimums. Its thickness is a multiple
+of the step, or else that of its thinnest wall as drawn.
+
+**A group that's drawn unequal may not be able to have one thickness,** if one wall's minimum is
+above how another is drawn, or if the limits need one wall to stay thicker than that. The group is
+then left as drawn, and a warning on standard error names it. The other walls are still thinned, and
+the exit code is 0. Drawing its thinnest walls thicker gives it more room.
 
 ## What it takes for granted
 
@@ -94,14 +115,16 @@ The method has its limits:
 ## How light the result is
 
 You can count on these:
-- Every load case still meets the limits, including buckling if you give it, and no single wall can
-  lose another step.
+- Every load case still meets the limits, including buckling if you give it. No group, and no wall
+  outside a group, can lose another step. A group loses a step as a whole.
 - The order of the lines in your file never changes the thickness that a wall gets.
 - **A mirrored section of up to eight strips is no heavier than any adequate mix in which mirrored
   walls are equal,** to one part in a million. Its shape, drawn thicknesses and minimums have to be
   mirrored about a vertical or horizontal line, and its loads may be anything. A straight wall may
   be drawn as several strips where its image is one. No wall may be drawn more than 120 steps above
-  its minimum, which allows 13 mm at the default step and minimum.
+  its minimum, which allows 13 mm at the default step and minimum. With groups, only mixes that keep
+  each group equal count, and the groups have to be mirrored too: the images of a group's walls make
+  up that group or another.
 
 The rest comes from a search, so a lighter mix may exist. A mirrored section of any size is searched
 both with its mirrored walls equal and without, and you get an uneven mix if it finds a lighter one.
@@ -109,6 +132,10 @@ The search has most trouble with an open section that's loaded at its shear cent
 twist limit. In trials, mirrored ones that were drawn at a slant came within 1% of their upright
 weight with up to 7 strips, and within 6% with about 15. One lopsided section in 60 was 12% over a
 known mix. So draw a mirrored section upright and exactly mirrored where you can.
+
+Keeping groups equal comes before weight, and outside that promise it's a search too. In 750 trials
+of lopsided open sections, with groups drawn unequal and tight limits, it always found an equal mix.
+Of the 600 with up to eight strips, 16 were heavier than a known mix, and the worst by 45%.
 
 Thinning a small section usually takes under a second. Ruling out every mirrored mix took over ten
 seconds for 8 of 1,200 random sections, and about two minutes for the worst, a flat bar in eight
@@ -123,6 +150,9 @@ With buckling, thinning takes about twice as long, and up to eight cores. Of 600
 sections of up to eight strips, nine in ten took under half a second, and the worst took 11 seconds.
 Sections of 140 strips took up to about three.
 
+Groups seldom add to the time. A grid of 1,000 strips took 14 seconds in place of 6 when hundreds
+of its groups had to be left as drawn.
+
 ## How it's checked
 
 The proofs begin once the file has been read, and stop before the report is printed. Apart from the
@@ -134,8 +164,11 @@ one about acceptance, they don't rule out a crash or a search that never ends.
 - With `buckling` and the thinned walls, the usage computed for every panel is within its limit too,
   in every load case. If the section has any panels, every wall is in one. That they're the right
   panels, and that a section with none is refused, is only tested.
-- No single wall of the result could lose another step and still meet the limits. This and the last
-  two go by the computed stress, twist and usage. That those are physically right is only tested.
+- No group, and no wall outside a group, could lose another step and still meet the limits. For a
+  group that's left unequal, that step is coming down to its thinnest wall. This and the last two go
+  by the computed stress, twist and usage. That those are physically right is only tested.
+- The walls of a group have one thickness, or else are all left as drawn. That an equal mix is found
+  where other walls have to change with it, or the group has to go thinner still, is only tested.
 - No wall is made thicker than it was drawn, or thinned below its minimum. Nothing is thinned if the
   section fails as drawn or has no load cases.
 - A section is accepted just when it's properly joined: it has a strip, it's in one piece, no two
@@ -170,8 +203,11 @@ stop if that weren't so.
   or have a minimum between two. With up to 20,000 mixes, each one is tried. Beyond that, one is
   picked that only just meets the limits, and the search mustn't rule it out, even if the section is
   only mirrored to within rounding, or has its walls cut into strips at random places. Both
-  ways are tried with buckling too.
-- Shuffling a file's lines leaves each wall's thickness the same, with buckling or without.
+  ways are tried with buckling too. With mirrored groups, each of up to 100,000 mixes is tried.
+- Shuffling a file's lines leaves each wall's thickness the same, with buckling or without. Without
+  buckling, that's tried with groups too, and so are renaming them and giving a strip its own.
+- On 30 lopsided open sections that have a hidden mix with equal groups, every group comes out
+  equal. A group that's left as drawn gets its warning.
 - Which warning a joint gets, which strip it names, the order of the warnings, and that they change
   nothing else. On random, crowded sections, the printed warnings match a second method.
 - A limit is never printed as zero, and a report or help that's lost gives exit code 3.
