@@ -56,9 +56,9 @@ They needn't touch, or be drawn equally thick. A strip can be in only one group,
 have the same name as a joint, a strip or a case. Groups change nothing in the as-drawn numbers, and
 the report still has a row for each wall.
 
-No wall gains metal, or is thinned below its minimum. So a group ends up no thicker than its
-thinnest wall is drawn, and is never thinned below any of its minimums. Its thickness is a multiple
-of the step, or else that of its thinnest wall as drawn.
+No wall gains metal, or is thinned below its own minimum. So a group's thickness is at most that of
+its thinnest wall as drawn. It's either just that, or a multiple of the step that's at or above
+every minimum in the group.
 
 **A group that's drawn unequal may not be able to have one thickness,** if one wall's minimum is
 above how another is drawn, or if the limits need one wall to stay thicker than that. The group is
