@@ -155,31 +155,30 @@ of its groups had to be left as drawn.
 
 ## How it's checked
 
-The proofs begin once the file has been read, and stop before the report is printed. Apart from the
-one about acceptance, they don't rule out a crash or a search that never ends.
+The proofs begin once the file has been read, and stop before the report is printed. They go by the
+stresses, twists and buckling usages that the program computes. **That those are physically right is
+only tested.** So are the promises above about the order of lines and about mirrored sections. Except
+for the check on the section's shape, the proofs don't rule out a crash or a search that never ends.
 
 **Proved**
-- With the thinned walls, the stress computed for every wall and the computed twist are within the
-  limits, to one part in ten billion, in every load case.
-- With `buckling` and the thinned walls, the usage computed for every panel is within its limit too,
-  in every load case. If the section has any panels, every wall is in one. That they're the right
-  panels, and that a section with none is refused, is only tested.
-- No group, and no wall outside a group, could lose another step and still meet the limits. For a
-  group that's left unequal, that step is coming down to its thinnest wall. This and the last two go
-  by the computed stress, twist and usage. That those are physically right is only tested.
-- The walls of a group have one thickness, or else are all left as drawn. That an equal mix is found
-  where other walls have to change with it, or the group has to go thinner still, is only tested.
+- With the thinned walls, the twist and every wall's stress are within the limits in every load
+  case, to one part in ten billion.
+- With `buckling`, so is every panel's usage. If the section has any panels, every wall is in one.
+  That they're the right panels, and that a section with none is refused, is only tested.
+- No group, and no wall outside a group, could lose another step and still meet the limits, with the
+  other walls kept as they are. For a group that's left unequal, that step is coming down to its
+  thinnest wall.
+- The walls of a group have one thickness, or else are all left as drawn. It isn't proved that a
+  group is only left unequal when it has to be, or that as few as possible are.
 - No wall is made thicker than it was drawn, or thinned below its minimum. Nothing is thinned if the
   section fails as drawn or has no load cases.
-- A section is accepted just when it's properly joined: it has a strip, it's in one piece, no two
-  joints are in one place, and each strip joins two joints and meets others only at joints that
-  they share.
-- The cells number strips − joints + 1. They're found by walking around each region, and leaving
-  one out as the outside. That they're the section's real holes is only tested.
+- A section's shape passes its check if it's properly joined, and is refused if it isn't. That means
+  that it has a strip, it's in one piece, no two joints are in one place, and each strip joins two
+  joints and meets others only at joints that they share.
+- The number of cells is strips − joints + 1. That they're the section's real holes is only tested.
 - A joint that's in a strip's metal, or less than 0.1 mm from it, is picked for a warning, unless
   it's an end of that strip or one strip away from an end. One that's 0.1 mm or more from every other
-  strip's metal never is. That's exact, for the thicknesses and the lists of joints and strips that
-  the check is given. That it's given all of them, as drawn, is only tested.
+  strip's metal never is. That this check is given every joint and strip, as drawn, is only tested.
 
 **Checked on every run:** each cell has a positive area, and the outside doesn't. The program would
 stop if that weren't so.
