@@ -103,3 +103,86 @@ These follow README.md and NOTES.md, but could hurt a user.
   twice over, the report as input, and a full or closed standard error.
 - Tubes, ribbed floors and grids with groups. A grid of 20,200 strips in two groups took 50 s, and
   a tube of 1,000 with none took 53 s.
+
+## 2027-01-08, at bd74317
+
+The code is the same as in the review above, so what that found still stands. This one left groups
+alone, and found one bug. It costs time, and the answer is sound.
+
+### Bugs
+
+**1. A plain octagonal tube under a plain pull takes six minutes.**
+
+    joint j0 100 41.42
+    joint j1 41.42 100
+    joint j2 -41.42 100
+    joint j3 -100 41.42
+    joint j4 -100 -41.42
+    joint j5 -41.42 -100
+    joint j6 41.42 -100
+    joint j7 100 -41.42
+    strip s0 j0 j1 12
+    strip s1 j1 j2 12
+    strip s2 j2 j3 12
+    strip s3 j3 j4 12
+    strip s4 j4 j5 12
+    strip s5 j5 j6 12
+    strip s6 j6 j7 12
+    strip s7 j7 j0 12
+    limits stress 130 twist 1
+    case pull axial 600000
+
+- Right answer: a report in seconds. The stress is just force over area, so any mix of 4615.4 mm² or
+  more is adequate. README.md says that a small section usually takes under a second, and that its
+  slowest trial took about two minutes.
+- What it did: it printed nothing for 6 min 18 s, on an idle machine, and then gave 4622.5 mm². With
+  `j0` moved to `100.00001 41.42`, so that it isn't mirrored, it gives the same area in 0.2 s. With
+  `thinning step 0.05` it gives 4618.4 mm² in 0.2 s, and with `axial 700000` it takes 0.3 s.
+- It's like bug 1 above, but this is an everyday shape, with no strip along a mirror's line, and
+  it isn't rare for that shape. Of 60 regular octagons under a pull, with walls of 5 to 12 mm, five
+  took from 54 s to 4 minutes. All five were drawn with a flat on top. Of 12 more like the one here,
+  five took about six minutes. So try a cure on both inputs.
+
+### For the owner to decide
+
+These follow README.md and NOTES.md, but could hurt a user. None gets a warning.
+
+- **A round tube passes its buckling check at three times the stress that buckles it.** A ring of 48
+  strips is refused, for having no corner of 8°, so the natural thing is to draw it with 36. One of
+  100 mm radius and 3 mm walls, with `limits stress 110 twist 2 buckling 1.5` and `torque 3500`, is
+  thinned to 1 mm. Its usage is 0.077, and the report says that the buckling limits are met. It then
+  carries 56 MPa of shear, and by Timoshenko's formula a long tube of that size buckles at 18 MPa.
+- **Thinning can move the centroid for no gain, and the axial force is taken to follow it.** A
+  100 × 50 box of 3 mm walls, with a stress limit of 110 and `axial 60000`, gets a 1.4 mm floor and
+  a 2.1 mm roof. That moves its centroid by 3.3 mm. The report says 109 MPa, but if the pull stays
+  at the middle of the box it's 134. Faces of 1.8 mm and sides of 1.9 weigh just the same, and leave
+  the centroid where it was.
+- **A material that's given in part keeps the rest of aluminum's values.** With `material E 3000`,
+  for a plastic, G stays at 26000, which no such material has. That box, under `torque 100`, is
+  reported at 0.22 °/m, passes a limit of 0.5, and is thinned by 56%. With `G 1100` it's 5.2 °/m.
+  The report doesn't show the material.
+- **Walls that overlap count their shared metal twice.** A hem of two 100 mm walls, 3 mm thick and
+  with centerlines 2 mm apart, has no joint in the other wall's metal. It's reported at 606 mm²,
+  and 96 MPa under `axial 58000`, and so passes a limit of 100. It has 503 mm² of metal, which
+  gives 115 MPa.
+
+### What else was tried, and held
+
+- 1,347 random sections of up to 93 strips, against a separate model that solves for warping. Some
+  were turned to any angle, or 900 m from the origin, and 258 had a fin or an island inside a cell.
+  The cells, section properties, strong axis, `--flows`, wall stresses and panels' usages agreed,
+  as drawn and for the 337 that were thinned. Those kept their walls when their lines were shuffled,
+  with names in several scripts.
+- 3,891 mirrored sections with no groups, each against all of its up to 20 million mirrored mixes.
+  They had one mirror or two, walls cut at random places, joints that were only mirrored to within
+  rounding, three materials and up to six cases, and many had buckling. All met their limits, and no
+  mix was lighter. About a quarter were also run through the program as it was before groups, and
+  got the same report.
+- About 3,600 stock shapes, such as boxes, channels, hats, Zs, I-beams and planks, for their time.
+  With up to 10 cases, only octagons took over 25 s. With 360 cases, a box of two cells took 40 s.
+  On about 400, a finer step gave up to 8% more weight, which README.md allows.
+- A wheel, a star, a double tube and nested boxes, of 10,000 to 20,000 strips, were each analyzed in
+  under 5 s. A plank of 139 strips was thinned in under 10 s, with 47 cases or a step of 0.001.
+- Numbers such as `1,000`, `1 000`, `0x10`, `5kN` and `nan`, and files in UTF-16 or Latin-1, are
+  refused. A link and a pipe are read as a file is. The example, cut short at each byte, gave no
+  crash, though a cut that leaves a valid file can't be noticed.
