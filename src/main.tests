@@ -320,6 +320,17 @@ test "a usage that's over by a hair is printed with enough digits to show it" wi
   })
 }
 
+// A long tube of this size buckles as a whole at a third of the stress that it's thinned to.
+test "a round tube's shallow bends get one warning, which changes nothing else" with scenarios {
+  set_time_limit(120s)
+  with_tool(() => {
+    expect run_command("-", input: sample("round-tube.txt")) == CommandResult {
+      stdout: sample("round-tube.report"),
+      stderr: "twist: warning: the usages may be far too low, since a shallow bend counts as a held edge but may not hold: there's one at 36 joints, of which the first is j0\n",
+    }
+  })
+}
+
 test "the walls of a group are thinned to one thickness" with scenarios {
   set_time_limit(120s)
   name = each("plank", "box-sides", "uneven-box", "hat-flats", "tight-box")
