@@ -1,4 +1,5 @@
 // These tests run the real main on a simulated machine.
+import random
 import server/scenarios { CommandResult, run_command, start_command }
 
 const rail: [u8] = embed "../examples/rail.txt"
@@ -327,6 +328,66 @@ test "a round tube's shallow bends get one warning, which changes nothing else" 
     expect run_command("-", input: sample("round-tube.txt")) == CommandResult {
       stdout: sample("round-tube.report"),
       stderr: "twist: warning: the usages may be far too low, since a shallow bend counts as a held edge but may not hold: there's one at 36 joints, of which the first is j0\n",
+    }
+  })
+}
+
+// A wall that runs to the right, and turns by a known angle at each joint. Some joints have a fin,
+// and one always does. Returns its lines in a random order, and the joints that are shallow bends.
+fn random_bent_wall(seed: u64) -> (List<Text>, Set<Text>) {
+  var rng = random.new(seed), lines: List<Text> = ["joint j0 0 0"], shallow = Set<Text>()
+  var x = 0.0, y = 0.0, heading = 0.0
+  count = 2 + rng.below(8)
+  fork = 1 + rng.below(count - 1)
+  for index in 1..=count {
+    length = 20.0 + 30.0 * rng.float()
+    (x, y) = (x + length * heading.to_radians().cos(), y + length * heading.to_radians().sin())
+    ends = if rng.below(2) == 0 { "j{index - 1} j{index}" } else { "j{index} j{index - 1}" }
+    lines.extend(["joint j{index} {x} {y}", "strip s{index} {ends} 2"])
+    if index == count { break }
+
+    turn = [0.0, 7.999, 8.001, 20.0, 34.999, 35.001, 60.0][rng.below(7)]
+    heading += if heading > 0.0 { -turn } else { turn }
+    if index == fork or rng.below(5) == 0 {
+      lines.extend(["joint tip{index} {x} {y + 30.0}", "strip fin{index} j{index} tip{index} 2"])
+    } else if 8.0 <= turn < 35.0 {
+      shallow.add("j{index}")
+    }
+  }
+
+  rng.shuffle(edit lines)
+  (lines, shallow)
+}
+
+test "a usage that rests on a shallow bend always comes with a warning, and no other does" (
+  seed: u64,
+) with scenarios {
+  (lines, shallow) = random_bent_wall(seed)
+  in_order = lines.filter_map(line => {
+    name = try line.strip_prefix("joint ")?.cut(' ').0
+    if shallow.has(name) { "{name}" } else { none }
+  })
+
+  (wall, limits) = (lines.join("\n"), "\nlimits stress 100 twist 1")
+  with_tool(() => {
+    for (load, exit_code) in [("-100", u8(0)), ("-1e9", u8(1))] {
+      result =
+        run_command("--as-drawn -", input: "{wall}{limits} buckling 2\ncase push axial {load}")
+      expect result.exit_code == exit_code and not result.stdout.contains("shallow")
+      match in_order {
+        [] => expect result.stderr.is_empty()
+        [only] => expect result.stderr.ends_with(" at 1 joint, which is {only}\n")
+        [first, ..] => expect result.stderr.ends_with(
+          " at {shallow.size} joints, of which the first is {first}\n"
+        )
+      }
+
+      expect result.stderr.count("shallow") == min(shallow.size, 1)
+    }
+
+    for unchecked in ["{limits} buckling 2", "{limits}\ncase push axial -100"] {
+      result = run_command("--as-drawn -", input: wall + unchecked)
+      expect result.exit_code == 0 and result.stderr.is_empty()
     }
   })
 }
