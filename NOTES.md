@@ -41,7 +41,8 @@
 - A mix with fewer groups left unequal always beats one with more, even if it's heavier. Where rule 9 applies, an adequate mirrored mix that keeps every group equal is never missed. Elsewhere, finding one is a search.
 - The word after `group` is its name, even if that's `min` or `group`.
 - A stress, a twist or a panel's usage that's exactly at its limit passes, and so does one that's over by up to one part in ten billion. Rules 1, 9, 10 and 13 go by that too. Limits are compared before numbers are rounded for printing, and a line that says what's over a limit has enough digits to show it.
-- The 8° is measured after the joints are rounded to a nanometer. So a turn that's meant to be exactly 8° may fall on either side.
+- The 8° and the 35° are measured after the joints are rounded to a nanometer. So a turn that's meant to be exactly one of those may fall on either side.
+- The warning about shallow bends goes by the order of the `joint` lines, and is given even if the section fails as drawn.
 - A panel that comes back to the held edge where it began, as a ring with one fin does, has both edges held.
 - Panels are numbered in the order of their first strip in the file, and list their walls in the file's order.
 - A panel's worst case is the first in the file on a tie. Usages that differ only by rounding count as tied.

@@ -108,6 +108,10 @@ The method has its limits:
 - The beam is taken to be long, so its ends and any bulkheads give a panel no support.
 - A gentle curve counts as flat, and gets no strength from being curved. But one that's drawn with
   turns of 8° or more counts as a row of narrow panels, each of them held.
+- **A tube or a curve may buckle as a whole, and that isn't checked.** The method can't tell whether
+  a shallow bend holds, so the usages may be far too low. If any held edge is a joint where just two
+  strips meet and the wall turns by less than 35°, one warning on standard error counts those joints
+  and names the first in the file. It changes neither the report nor the exit code.
 - **Any corner or fork holds, however small its lip or rib.** Whether that's stiff enough to hold
   the edge is for you to check.
 - **The whole beam's buckling isn't checked,** as a column or by tipping sideways.
@@ -209,6 +213,7 @@ stop if that weren't so.
   equal. A group that's left as drawn gets its warning.
 - Which warning a joint gets, which strip it names, the order of the warnings, and that they change
   nothing else. On random, crowded sections, the printed warnings match a second method.
+- Shallow bends get their warning, with the right count and first joint, and nothing else does.
 - A limit is never printed as zero, and a report or help that's lost gives exit code 3.
 - Reading the file, and printing the report. On random sections, the printed walls are read back and
   meet the limits, and each printed stress is the wall's worst in any case. So is each panel's

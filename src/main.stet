@@ -126,6 +126,8 @@ fn main() -> u8 {
   }
 
   extrusion = drawing.design
+  if report.shallow_bend_warning(extrusion, drawing.listing) is some(warning) { log(warning) }
+
   drawn = extrusion.analyze(extrusion.drawn())
   thinned = if options.as_drawn { none } else { thin_and_analyze(extrusion) }
   if thinned is some(analysis) {

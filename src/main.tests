@@ -277,13 +277,26 @@ test "with buckling, the report has each case's usage and each panel" with scena
     ("box", "-", u8(0)),
     ("i-beam", "-", u8(0)),
     ("triangle", "-", u8(0)),
-    ("curved-roof", "--as-drawn -", u8(0)),
     ("failing-channel", "-", u8(1)),
     ("thin-box", "-", u8(1)),
   )
   with_tool(() => {
     expect run_command(arguments, input: sample("{name}.txt"))
       == CommandResult { exit_code, stdout: sample("{name}.report") }
+  })
+}
+
+fn shallow_warning(place: Str) -> Text {
+  "twist: warning: the usages may be far too low, since a shallow bend counts as a held edge but may not hold: there's one at {place}\n"
+}
+
+// It turns by 7.6° at E, and by 8.6° at F.
+test "a curved roof's panel runs through one bend, and ends at a shallow one" with scenarios {
+  with_tool(() => {
+    expect run_command("--as-drawn -", input: sample("curved-roof.txt")) == CommandResult {
+      stdout: sample("curved-roof.report"),
+      stderr: shallow_warning("1 joint, which is F"),
+    }
   })
 }
 
@@ -327,7 +340,7 @@ test "a round tube's shallow bends get one warning, which changes nothing else" 
   with_tool(() => {
     expect run_command("-", input: sample("round-tube.txt")) == CommandResult {
       stdout: sample("round-tube.report"),
-      stderr: "twist: warning: the usages may be far too low, since a shallow bend counts as a held edge but may not hold: there's one at 36 joints, of which the first is j0\n",
+      stderr: shallow_warning("36 joints, of which the first is j0"),
     }
   })
 }

@@ -1,7 +1,6 @@
 // Finds the panels of a section, which are the stretches of wall that can buckle between its edges.
 import graph
 import ./bending { Line }
-import ./geometry { Point }
 import ./section { Branch, Section, branches_by_joint }
 
 pub table Edges | title: Str {
@@ -14,6 +13,9 @@ pub data Panel { strips: List<Size>, width: F64, edges: Edges }
 
 // A wall that turns by less than this many degrees counts as flat.
 const least_corner = 8.0
+
+// A corner of less than this many degrees counts as a held edge, but may not really hold.
+const least_sure_corner = 35.0
 
 // The wall just runs on through a flat joint, from one of its strips to the other.
 type Role = free_edge | held_edge | flat(Size, Size)
@@ -58,13 +60,21 @@ pub fn find(section: Section, lines: [Line]) -> List<Panel> {
 fn role(section: Section, fan: [Branch]) -> Role {
   if fan.size == 1 { return :free_edge }
   [one, other] = fan else return :held_edge
-  joints = section.joints
-  turn = degrees_turned(joints[one.child].at, joints[one.parent].at, joints[other.child].at)
-  if turn < least_corner { :flat(one.strip, other.strip) } else { :held_edge }
+  is_flat = degrees_turned(section, one, other) < least_corner
+  if is_flat { :flat(one.strip, other.strip) } else { :held_edge }
 }
 
-// It's from 0 to 180, and the same in either direction.
-fn degrees_turned(before: Point, at: Point, after: Point) -> F64 {
-  (into, out) = (at.mm_from(before), after.mm_from(at))
+// Says for each joint whether it's a held edge that's only a shallow bend in a wall.
+pub fn shallow_bends(section: Section) -> List<Bool> {
+  branches_by_joint(section.joints.size, section.strips).map(fan => {
+    [one, other] = fan else return false
+    least_corner <= degrees_turned(section, one, other) < least_sure_corner
+  })
+}
+
+// Takes two strips that leave one joint. It's from 0 to 180, and the same in either direction.
+fn degrees_turned(section: Section, one: Branch, other: Branch) -> F64 {
+  (joints, at) = (section.joints, section.joints[one.parent].at)
+  (into, out) = (at.mm_from(joints[one.child].at), joints[other.child].at.mm_from(at))
   into.cross(out).abs().atan2(into.dot(out)).to_degrees()
 }

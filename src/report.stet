@@ -7,6 +7,7 @@ import ./geometry { Point }
 import ./listing { Listing }
 import ./loads { LoadCase, Response, allow_usage }
 import ./numbers { fixed, fixed_unless_tiny, over_limit, significant }
+import ./panels { shallow_bends }
 
 // The section at one point in the work, with the title of its columns.
 data Stage { title: Str, analysis: read Analysis }
@@ -61,7 +62,17 @@ fn gap_warnings(design: Design, listing: Listing) -> Text {
   warnings.join("")
 }
 
-// These aren't part of the report. They come in the order of each group's first strip in the file.
+// This isn't part of the report.
+pub fn shallow_bend_warning(design: Design, listing: Listing) -> Text? {
+  if not design.checks_buckling() { return none }
+  is_shallow = shallow_bends(design.beam.section)
+  bends = listing.joints.filter(joint => is_shallow[joint])
+  first = design.beam.section.joints[try bends.first()].name
+  which = if bends.size == 1 { "which is" } else { "of which the first is" }
+  "warning: the usages may be far too low, since a shallow bend counts as a held edge but may not hold: there's one at {bends.size.with_noun("joint")}, {which} {first}"
+}
+
+// Nor are these. They come in the order of each group's first strip in the file.
 pub fn group_warnings(design: Design, listing: Listing, thinned: Analysis) -> List<Text> {
   unequal = design.unequal_groups(thinned.thicknesses)
   names = Set.of(listing.strips.filter_map(strip => design.walls[strip].group)).keys()
