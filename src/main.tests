@@ -466,6 +466,17 @@ test "a group with no name, or a second group, is refused with its line" with sc
   })
 }
 
+test "a minimum or a load isn't lost in a name" with scenarios {
+  limits = "limits stress 110 twist 1.5\n"
+  with_tool(() => {
+    marked = tube.replace("B C 2", "B C 3 group web#1 min 2.9")
+    expect run_command("-", input: marked + limits + "case light torque 100")
+      == refused("line 6: a group's name can't have a #, so put a space before a comment")
+    expect run_command("-", input: tube + limits + "case wind\u{a0}torque\u{a0}900 axial 100")
+      == refused("line 10: there's a no-break or other special space (U+00A0), so use a plain one")
+  })
+}
+
 test "input that's refused gets a message, and no report" with scenarios {
   with_tool(() => {
     expect run_command("-", input: tube + "strip up A C 1\nstrip down B D 1")
