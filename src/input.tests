@@ -159,3 +159,55 @@ test "however its lines end, a file is either refused or read whole" {
     and found.duty == whole.duty
     and found.material == whole.material
 }
+
+// A whole file, with this as its second line.
+fn around(line: Str) -> Text {
+  "limits stress 1 twist 1\n{line}\n{bar}joint C 0 9\nstrip leg A C 2\n"
+}
+
+// The walls and loads that are read with this line, or the number of the line that's refused.
+type Reading = used(List<Wall>, Duty?) | refused(Int)
+
+fn reading(line: Str) -> Reading {
+  parsed = parse(around(line)).design catch Mistake(mistake) {
+    return :refused(mistake.line_number)
+  }
+
+  :used(parsed.walls, parsed.duty)
+}
+
+const lines_with_options: List<Text> = [
+  "strip s B C 3 group web min 2.9",
+  "strip s B C 3 min 2.9 group web",
+  "case group torque 900 axial 100",
+  "case wind shear 1 2 at 3 4",
+  "thinning min 1.5 step 0.2",
+]
+
+// These are all the spaces in Unicode that aren't in ASCII, including those with no width.
+const special_spaces = "\u{a0}\u{1680}\u{180e}\u{2000}\u{2001}\u{2002}\u{2003}\u{2004}\u{2005}\u{2006}\u{2007}\u{2008}\u{2009}\u{200a}\u{200b}\u{202f}\u{205f}\u{3000}\u{feff}"
+
+test "whatever spaces are between its words, a line is either refused or read whole" {
+  (line, special) = (each(lines_with_options), each(special_spaces.char_list()))
+  (words, whole) = (line.words().list(), reading(line))
+  expect whole is :used(_, _)
+  for choice in 1..1 << words.size {
+    var text = ""
+    for index, word in words {
+      text.add(if ((choice >> index) & 1) == 1 { "{word}{special}" } else { "{word} " })
+    }
+
+    expect reading(text) == :refused(2)
+    expect reading(text.replace("{special}", "\t")) == whole
+    expect reading("{line} #{text}") == whole
+  }
+}
+
+test "a # starts a comment wherever it is, unless it's at the end of a group's name" {
+  words = each(lines_with_options).words().list()
+  (last, space, comment) = (each(0..words.size), each("", " ", "\t"), each("#", "#1", "# a#b"))
+  (before, after) = (words[..last + 1].join(" "), words[last + 1..].join(" "))
+  is_in_name = words[last] == "web" and space.is_empty()
+  expect reading("{before}{space}{comment} {after}")
+    == if is_in_name { :refused(2) } else { reading(before) }
+}
