@@ -21,6 +21,7 @@
 14. Cutting a straight wall into more strips of the same thickness, or reversing a strip, never changes its usage as drawn, beyond rounding.
 15. The walls of a group are thinned to one thickness. Where rule 1 or 2 forbids that, none of them is thinned.
 16. Groups change nothing in the as-drawn numbers, or with `--as-drawn`. A strip that's alone in its group is thinned as if it had none, and a file with no groups gets the report that it got before there were any.
+17. A minimum or a load that I write is used or refused, unless it's in a comment. Any `#` starts one, except that it's refused straight after a group's name.
 
 ## Other rules
 - In rule 9, "the usual step and thicknesses" are at most 120 steps from each wall's minimum to how it's drawn. Within that the search never stops early, however long it takes.
@@ -34,6 +35,7 @@
 - A stubby section gets neither a warning nor a refusal.
 - Lengths are rounded to a nanometer. Coordinates run from −1,000,000 to 1,000,000 mm, and thicknesses and the step from 0.001 to 1,000,000 mm. Loads run from −1e12 to 1e12, stress and twist limits and material values from 1e-6 to 1e12, and the safety factor for buckling from 1 to 100.
 - Lines end with LF or CR LF. Any other line break inside a line is refused, even in a comment.
+- The Unicode spaces that are refused include those with no width: U+180E, U+200B and U+FEFF. A byte order mark at the start of the file is allowed.
 - No two joints, strips or cases may share a name with one of their own kind, and no setting may be given twice.
 - With no load cases, the report has only the cells and the properties. A section with no held edge is then accepted even with `buckling`, though a bad safety factor is still refused.
 - A wall that's drawn at or below its minimum is left as it is. A minimum that isn't a multiple of the step acts as the next multiple up, except that a wall may come down to its group's thinnest as drawn if that's at or above its minimum.

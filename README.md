@@ -42,7 +42,9 @@ Where a web meets the middle of a wall, put a joint there and give that wall as 
 A case has any of `shear FX FY at X Y` (N and mm), `torque T`, `moment-x M`, `moment-y M` (N·m) and
 `axial N` (N, pulling on the centroid). Moments follow the right-hand rule: a positive torque is
 counterclockwise, `moment-x` stretches the top, and `moment-y` stretches the left. Lines may come in
-any order, and `#` starts a comment.
+any order, and `#` starts a comment. So that no part of a line is lost, a `#` straight after a
+group's name is refused, and so is a no-break space or any other Unicode space outside a comment.
+Plain spaces and tabs separate words.
 
 ## Groups
 
@@ -213,6 +215,7 @@ stop if that weren't so.
   equal. A group that's left as drawn gets its warning.
 - Which warning a joint gets, which strip it names, the order of the warnings, and that they change
   nothing else. On random, crowded sections, the printed warnings match a second method.
+- No Unicode space or `#` can hide a minimum or a load, outside a comment.
 - Shallow bends get their warning, with the right count and first joint, and nothing else does.
 - A limit is never printed as zero, and a report or help that's lost gives exit code 3.
 - Reading the file, and printing the report. On random sections, the printed walls are read back and

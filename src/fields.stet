@@ -5,7 +5,13 @@ import ./geometry { Coordinate, Point, nanometers_per_mm }
 pub data Mistake { line_number: Int, message: Text }
 
 // The words of a line that are still to be read.
-pub type Fields { pub readonly line_number: Int, words: Deque<Text>, seen_options: Set<Text> }
+pub type Fields {
+  pub readonly line_number: Int,
+  words: Deque<Text>,
+  seen_options: Set<Text>,
+  // Whether a # comes straight after the last word.
+  runs_into_comment: Bool,
+}
 
 // These bounds are far beyond any real load or material, and keep every result finite.
 const max_amount = 1e12
@@ -15,15 +21,33 @@ const min_positive = 1e-6
 // comment.
 const other_line_breaks: [Char; 6] = ['\r', '\u{b}', '\u{c}', '\u{85}', '\u{2028}', '\u{2029}']
 
+// Unicode calls these spaces, but not white space, since they have no width.
+const zero_width_spaces: [Char; 3] = ['\u{180e}', '\u{200b}', '\u{feff}']
+
 // A comment runs from # to the end of the line.
 pub fn Fields.new(line_number: Int, line: Str) -> Fields {
   if line.trim().chars.any(char => other_line_breaks.has(char)) {
     fail Mistake { line_number, message: "there's a line break other than LF or CR LF" }
   }
 
+  (content, comment) = line.cut('#')
   var words = Deque<Text>()
-  for word in line.cut('#').0.words() { words.push_back(word) }
-  Fields { line_number, words, seen_options: Set() }
+  for word in content.words() {
+    // Several words that are joined by such spaces would pass for one name.
+    if word.chars.first_where(char => char.is_space() or zero_width_spaces.has(char))
+        is some(space) {
+      code = Int(space).hex(4).upper_ascii()
+      fail Mistake {
+        line_number,
+        message: "there's a no-break or other special space (U+{code}), so use a plain one",
+      }
+    }
+
+    words.push_back(word)
+  }
+
+  runs_into_comment = comment is not none and content.trim_end() == content
+  Fields { line_number, words, seen_options: Set(), runs_into_comment }
 }
 
 pub fn Fields.mistake(self, take message: Text) -> Mistake {
@@ -40,6 +64,17 @@ pub fn Fields.word(edit self, what: Str) -> Text {
   }
 
   word
+}
+
+// A line may end at a group's name. So if a # were meant as part of it, nothing else would notice
+// that the rest of the line is gone.
+pub fn Fields.group_name(edit self) -> Text {
+  name = @word("the group's name")
+  if @is_empty() and @runs_into_comment {
+    fail @mistake("a group's name can't have a #, so put a space before a comment")
+  }
+
+  name
 }
 
 // The next option's name, or none at the end of the line. An option can only be given once.

@@ -79,7 +79,7 @@ fn read_strip(name: Str, edit words: Fields) -> StripLine {
   while words.option() is some(option) {
     match option {
       "min" => minimum = words.thickness("a minimum thickness")
-      "group" => group = words.word("the group's name")
+      "group" => group = words.group_name()
       else => fail words.unexpected(option, "min or group")
     }
   }

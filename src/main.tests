@@ -58,6 +58,7 @@ test "a section with no loads gets its cells and its properties" with scenarios 
   with_tool(() => {
     expect run_command("tube") == CommandResult { stdout: expected }
     expect run_command("-", input: tube) == CommandResult { stdout: expected }
+    expect run_command("-", input: "\u{feff}" + tube) == CommandResult { stdout: expected }
   })
 }
 
