@@ -478,6 +478,20 @@ test "a minimum or a load isn't lost in a name" with scenarios {
   })
 }
 
+test "a plastic doesn't get aluminum's other modulus" with scenarios {
+  loads = "\nlimits stress 110 twist 0.5\ncase drive torque 100"
+  with_tool(() => {
+    for material in ["material E 3000", "material density 1400 G 1100"] {
+      expect run_command("-", input: tube + material + loads) == refused(
+        "line 9: give both E and G, since with aluminum's for the other, E isn't 2 to 3 times G"
+      )
+    }
+
+    both = run_command("-", input: tube + "material E 3000 G 1100" + loads)
+    expect both.exit_code == 1 and both.stdout.contains("twists the beam by 7.8037 °/m")
+  })
+}
+
 test "input that's refused gets a message, and no report" with scenarios {
   with_tool(() => {
     expect run_command("-", input: tube + "strip up A C 1\nstrip down B D 1")
