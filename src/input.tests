@@ -211,3 +211,25 @@ test "a # starts a comment wherever it is, unless it's at the end of a group's n
   expect reading("{before}{space}{comment} {after}")
     == if is_in_name { :refused(2) } else { reading(before) }
 }
+
+// G is E / (2 + 2ν), and Poisson's ratio ν is from 0 to 0.5 for any ordinary material.
+test "a modulus is only filled in where that makes a real material, and a given one is kept" {
+  elastic: F64? =
+    each(none, 1e-6, 3000.0, 51_999.999, 52_000.0, 70_000.0, 78_000.0, 78_000.001, 200_000.0, 1e12)
+  shear: F64? =
+    each(none, 1e-6, 1100.0, 22_999.999, 23_000.0, 27_000.0, 34_500.0, 34_500.001, 79_000.0, 1e12)
+  var options = List<Text>()
+  if elastic is some(value) { options.push("E {value}") }
+  if each(false, true) { options.push("density 2700") }
+  if shear is some(value) { options.push("G {value}") }
+  if each(false, true) { options.reverse() }
+
+  line = "material {options.join(" ")}"
+  whole = Material { elastic_modulus: elastic else 69_000.0, shear_modulus: shear else 26_000.0 }
+  poisson_ratio = whole.elastic_modulus / (2.0 * whole.shear_modulus) - 1.0
+  if (elastic is not none and shear is not none) or 0.0 <= poisson_ratio <= 0.5 {
+    expect parse(bar + line).design.material == whole
+  } else {
+    expect complaint(line).starts_with("4: give both E and G")
+  }
+}
