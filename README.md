@@ -37,7 +37,7 @@ Where a web meets the middle of a wall, put a joint there and give that wall as 
 | `case NAME LOAD...` | What the section carries at one place along the beam. Give as many cases as you like. |
 | `limits stress MPA twist DEGREES_PER_M [buckling F]` | Needed if there's a case. Include your safety factor in the stress and twist. F is the one for buckling, from 1 to 100. |
 | `thinning [min T] [step T]` | A thinned wall is a multiple of `step` (0.1 mm), and at least `min` (1 mm). |
-| `material [E MPA] [G MPA] [density KG_PER_M3]` | The defaults are 69000, 26000 and 2700. |
+| `material [E MPA] [G MPA] [density KG_PER_M3]` | The defaults are aluminum's: 69000, 26000 and 2700. Giving just one of E and G is refused, unless E is then from 2 to 3 times G. |
 
 A case has any of `shear FX FY at X Y` (N and mm), `torque T`, `moment-x M`, `moment-y M` (N·m) and
 `axial N` (N, pulling on the centroid). Moments follow the right-hand rule: a positive torque is
@@ -216,6 +216,7 @@ stop if that weren't so.
 - Which warning a joint gets, which strip it names, the order of the warnings, and that they change
   nothing else. On random, crowded sections, the printed warnings match a second method.
 - No Unicode space or `#` can hide a minimum or a load, outside a comment.
+- E or G only keeps its default where that suits the other.
 - Shallow bends get their warning, with the right count and first joint, and nothing else does.
 - A limit is never printed as zero, and a report or help that's lost gives exit code 3.
 - Reading the file, and printing the report. On random sections, the printed walls are read back and

@@ -134,7 +134,7 @@ fn read_limits(edit words: Fields) -> Limits {
 }
 
 fn read_material(edit words: Fields) -> Material {
-  var material = Material {}
+  var material = Material {}, moduli_given = 0
   while words.option() is some(option) {
     match option {
       "E" => material.elastic_modulus = words.positive("a modulus in MPa")
@@ -142,6 +142,16 @@ fn read_material(edit words: Fields) -> Material {
       "density" => material.density = words.positive("a density in kg/m³")
       else => fail words.unexpected(option, "E, G or density")
     }
+
+    if option is "E" | "G" { moduli_given += 1 }
+  }
+
+  // Any ordinary material is in this range, so outside it the default belongs to a different one.
+  (elastic, shear) = (material.elastic_modulus, material.shear_modulus)
+  if moduli_given == 1 and not (2.0 * shear <= elastic <= 3.0 * shear) {
+    fail words.mistake(
+      "give both E and G, since with aluminum's for the other, E isn't 2 to 3 times G"
+    )
   }
 
   material

@@ -140,7 +140,8 @@ table Ending          | text: Str {
 }
 
 test "however its lines end, a file is either refused or read whole" {
-  lines = (bar + "limits stress 1 twist 1\ncase a axial 1\ncase b torque 1\nmaterial G 9").lines()
+  lines =
+    (bar + "limits stress 1 twist 1\ncase a axial 1\ncase b torque 1\nmaterial E 27 G 9").lines()
   (usual, odd) = (each(Ending.all), each(Ending.all))
   (odd_line, comment) = (each(0..lines.size), each("", " ", "#", " # in N·m"))
   var text = ""

@@ -69,12 +69,12 @@ test "so does one that's limited by buckling" (seed: u64) {
   var rng = random.new(seed), lines = random_lines(seed)
   if Beam(random_section(seed)).panels.is_empty() { return }
   lines.push("limits stress 1e12 twist 1e12 buckling 100")
-  soft = input.parse(lines.join("\n") + "\nmaterial E 1").design
+  soft = input.parse(lines.join("\n") + "\nmaterial E 1 G 26000").design
   usage = soft.analyze(soft.drawn()).responses.flat_map(response => response.usages).max()
     else panic("it has panels")
 
   room = each((1.0 + 8.0 * F64.epsilon()) / (1.0 + 1e-10), 1.0, 4.0)
-  lines.push("material E {usage * room}")
+  lines.push("material E {usage * room} G 26000")
   walls = thinned_walls(lines.join("\n"), trials: 100)
   rng.shuffle(edit lines)
   expect walls is not none and thinned_walls(lines.join("\n"), trials: 100) == walls
