@@ -425,6 +425,18 @@ test "groups change nothing with --as-drawn" with scenarios {
   })
 }
 
+fn group_warning(name: Str) -> Text {
+  "twist: warning: group {name} is left as drawn, since no one thickness was found for its walls that's within their minimums, how they're drawn and the limits\n"
+}
+
+// There's metal to spare for making the faces equal, or else both the sides and the lips.
+test "one group is left as drawn where that lets two others be equal" with scenarios {
+  with_tool(() => {
+    expect run_command("-", input: sample("lipped-box.txt"))
+      == CommandResult { stdout: sample("lipped-box.report"), stderr: group_warning("faces") }
+  })
+}
+
 // The webs' minimums allow them no one thickness, and the faces would be overstressed at 0.5 mm.
 test "a group that's left as drawn gets a warning, and the other walls are still thinned"
     with scenarios {
@@ -442,13 +454,9 @@ test "a group that's left as drawn gets a warning, and the other walls are still
     limits stress 100 twist 1
     case pull axial 60000
     """
-  warnings = ["webs", "faces"].map(name => {
-    "twist: warning: group {name} is left as drawn, since no one thickness was found for its walls that's within their minimums, how they're drawn and the limits\n"
-  })
-
   with_tool(() => {
     result = run_command("-", input: box)
-    expect result.exit_code == 0 and result.stderr == warnings.join("")
+    expect result.exit_code == 0 and result.stderr == group_warning("webs") + group_warning("faces")
     expect result.stdout.contains("Thinned 1 of 5 walls")
     expect run_command("--as-drawn -", input: box).stderr.is_empty()
 
