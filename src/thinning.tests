@@ -430,6 +430,60 @@ test "each group has one thickness or is as drawn, and none can lose another ste
   }
 }
 
+// Tries every choice of groups to bring down to their thinnest wall, with the others as drawn.
+fn fewest_unequal(design: Design, groups: [List<Size>]) -> Int {
+  var fewest = groups.size
+  for choice in 0..1 << groups.size {
+    var mix = design.drawn()
+    for index, group in groups {
+      if ((choice >> index) & 1) == 0 { continue }
+      least = thinnest(mix, group)
+      if group.any(wall => least < mix[wall] and least < design.walls[wall].minimum) { continue }
+      for wall in group { mix[wall] = least }
+    }
+
+    if is_adequate(design, mix) {
+      fewest = min(fewest, groups.count(group => not is_equal(mix, group)))
+    }
+  }
+
+  fewest
+}
+
+// The stress limit is somewhere between what's needed as drawn and with every group brought down.
+test "with up to eight groups drawn unequal, no more stay so than with any plain choice of them" (
+  seed: u64,
+) {
+  set_time_limit(120s)
+  var rng = random.new(seed)
+  count = each(2 + rng.below(6), 8)
+  beam = Beam(random_chain(edit rng, 2 * count + rng.below(3)))
+  var walls = beam.lines.map(_ => Wall {
+    drawn: 1_000_000 + rng.below(4_000_000),
+    minimum: 300_000 + rng.below(1_200_000),
+  })
+
+  var strips = List.filled_by(walls.size, wall => Size(wall))
+  rng.shuffle(edit strips)
+  groups = List.filled_by(count, index => copy strips[2 * index..2 * index + 2])
+  var lightest: List<Thickness> = walls.map(wall => wall.drawn)
+  for index, group in groups {
+    least = thinnest(lightest, group)
+    for wall in group { (walls[wall].group, lightest[wall]) = ("g{index}", least) }
+  }
+
+  unloaded = Design { beam, walls, material: Material {}, step: 250_000, duty: none }
+  cases: List<LoadCase> = [each(LoadCase { name: "", axial: 1e4 }, random_case(edit rng))]
+  stresses =
+    [unloaded.drawn(), lightest].map(mix => responses(unloaded, cases, mix)[0].peak_stress())
+  stress = stresses[0] + max(stresses[1] - stresses[0], 0.0) * rng.float()
+  drawing = Design { ..unloaded, duty: Duty { limits: Limits { stress, twist: 1e12 }, cases } }
+
+  thinned = thin(drawing, trials: 50) else panic("it meets its limits as drawn")
+  expect is_adequate(drawing, thinned)
+  expect groups.count(group => not is_equal(thinned, group)) <= fewest_unequal(drawing, groups)
+}
+
 // The force's line goes through the shear centers of the section as drawn, and of a hidden mix
 // whose groups are equal. The limits are tight, so few other mixes meet them. Returns whether one
 // that does has each group at its thinnest wall.
