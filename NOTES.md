@@ -22,6 +22,7 @@
 15. The walls of a group are thinned to one thickness. Where rule 1 or 2 forbids that, none of them is thinned.
 16. Groups change nothing in the as-drawn numbers, or with `--as-drawn`. A strip that's alone in its group is thinned as if it had none, and a file with no groups gets the report that it got before there were any.
 17. A minimum or a load that I write is used or refused, unless it's in a comment. Any `#` starts one, except that it's refused straight after a group's name.
+18. With up to eight groups drawn unequal, no more are left unequal than with the best adequate choice of groups to bring down to their thinnest wall, with all other walls as drawn.
 
 ## Other rules
 - In rule 9, "the usual step and thicknesses" are at most 120 steps from each wall's minimum to how it's drawn. Within that the search never stops early, however long it takes.

@@ -67,6 +67,10 @@ above how another is drawn, or if the limits need one wall to stay thicker than 
 then left as drawn, and a warning on standard error names it. The other walls are still thinned, and
 the exit code is 0. Drawing its thinnest walls thicker gives it more room.
 
+With up to eight groups drawn unequal, every choice of them is tried at their thinnest walls, with
+all other walls as drawn. No more are left unequal than with the best such choice that's adequate.
+With nine or more, a better choice may be missed.
+
 ## What it takes for granted
 
 - Walls are thin beside the section, and elastic. Each is a rectangle around its centerline, so
@@ -213,6 +217,8 @@ stop if that weren't so.
   buckling, that's tried with groups too, and so are renaming them and giving a strip its own.
 - On 30 lopsided open sections that have a hidden mix with equal groups, every group comes out
   equal. A group that's left as drawn gets its warning.
+- On random sections with up to eight groups drawn unequal, no choice of groups to bring down to
+  their thinnest walls is adequate and leaves fewer unequal.
 - Which warning a joint gets, which strip it names, the order of the warnings, and that they change
   nothing else. On random, crowded sections, the printed warnings match a second method.
 - No Unicode space or `#` can hide a minimum or a load, outside a comment.

@@ -13,7 +13,8 @@
 // checked, each of those searches is also made with a panel's strips kept equal.
 //
 // Every search keeps the file's own groups equal. One that's drawn unequal may have to stay that
-// way, and a result with fewer of those beats a lighter one.
+// way, and a result with fewer of those beats a lighter one. If there are only a few, each choice
+// of them is tried, and the searches start again from the best if it beats them.
 //
 // The best so far is then annealed once more, and this time may twist too far along the way.
 import parallel
@@ -24,6 +25,9 @@ import ./exhaustive
 import ./symmetry { Group, Mirror, are_given }
 
 const rounds = 9
+
+// With up to this many groups drawn unequal, every choice of them is tried.
+const most_groups_to_choose_from = 8
 
 // Whether taking one more step from any group, or any other wall, would break a limit.
 spec fn is_trimmed(design: Design, thicknesses: [Thickness]) -> Bool {
@@ -56,13 +60,15 @@ pub fn thin(design: Design, trials: Int) -> List<Thickness>? {
 
   drawn = try candidate.evaluate(design, design.drawn())
   mirrors = symmetry.mirrors(design)
-  found = parallel.map(groupings(design, mirrors), tied => search(design, tied, drawn, trials))
-  var best = found.min_by(choice => (design.unequal_groups(choice.thicknesses).size, choice.area))
-    else panic("there's always a search with no mirror")
+  var best = best_search(design, mirrors, drawn, trials)
+  if best_choice_of_groups(design, unequal_count(design, best.thicknesses)) is some(start) {
+    best = best_search(design, mirrors, start, trials)
+  }
+
   given = symmetry.given_groups(design)
   if exhaustive.can_search(design) {
     for mirror in mirrors {
-      is_equal = design.unequal_groups(best.thicknesses).is_empty()
+      is_equal = unequal_count(design, best.thicknesses) == 0
       area_to_beat = if is_equal { best.area } else { 2.0 * drawn.area }
       lighter = exhaustive.lightest(design, mirror, area_to_beat) else continue
       best = polish(design, given, lighter, trials)
@@ -70,6 +76,53 @@ pub fn thin(design: Design, trials: Int) -> List<Thickness>? {
   }
 
   trim(design, given, annealing.anneal(design, given, best, trials, :lenient)).thicknesses
+}
+
+fn unequal_count(design: Design, thicknesses: [Thickness]) -> Int {
+  design.unequal_groups(thicknesses).size
+}
+
+// The lightest of those that leave the fewest groups unequal.
+fn best_of(design: Design, choices: [Candidate]) -> Candidate? {
+  claim if result is some(best) {
+    any choice in choices { choice.thicknesses == best.thicknesses }
+  }
+
+  choices.min_by(choice => (unequal_count(design, choice.thicknesses), choice.area))
+}
+
+// A group that's equal at the start stays so.
+fn best_search(design: Design, mirrors: [Mirror], start: Candidate, trials: Int) -> Candidate {
+  proved require design.permits(start.thicknesses) and design.is_adequate(start.thicknesses)
+  claim design.permits(result.thicknesses) and design.is_adequate(result.thicknesses)
+
+  found = parallel.map(groupings(design, mirrors), tied => search(design, tied, start, trials))
+  best_of(design, found) else panic("there's always a search with no mirror")
+}
+
+// Brings each choice of groups down to their thinnest walls, with all other walls as drawn. Returns
+// none if no adequate choice leaves fewer unequal than `count_to_beat`.
+fn best_choice_of_groups(design: Design, count_to_beat: Int) -> Candidate? {
+  claim if result is some(choice) {
+    design.permits(choice.thicknesses) and design.is_adequate(choice.thicknesses)
+  }
+
+  names = design.unequal_groups(design.drawn())
+  if count_to_beat == 0 or names.size > most_groups_to_choose_from { return none }
+
+  groups = symmetry.given_groups(design).filter(group => design.walls[group[0]].is_in(names))
+  var adequate = List<Candidate>()
+  for bits in 0..1 << groups.size {
+    var thicknesses = design.drawn()
+    for index, group in groups {
+      if ((bits >> index) & 1) == 1 { design.equalize(edit thicknesses, group) }
+    }
+
+    if unequal_count(design, thicknesses) >= count_to_beat { continue }
+    adequate.push(candidate.evaluate(design, thicknesses) else continue)
+  }
+
+  best_of(design, adequate)
 }
 
 // The ways to tie walls together, each of which gets a search. The first ties only the file's
