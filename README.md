@@ -134,7 +134,13 @@ You can count on these:
   be drawn as several strips where its image is one. No wall may be drawn more than 120 steps above
   its minimum, which allows 13 mm at the default step and minimum. With groups, only mixes that keep
   each group equal count, and the groups have to be mirrored too: the images of a group's walls make
-  up that group or another.
+  up that group or another. The one exception is a run that warns that a lighter mix may exist.
+
+Ruling out every mirrored mix can take too long, so that search stops after a fixed amount of work,
+which is some 30 to 45 seconds' worth. You then get the lightest mix that was found, with that warning
+on standard error, and the exit code is 0. It still meets the limits. The work is counted and not
+timed, so a file gets the same answer however slow or busy the machine is. A coarser step or fewer
+strips may let the search finish, and may even give a lighter mix.
 
 The rest comes from a search, so a lighter mix may exist. A mirrored section of any size is searched
 both with its mirrored walls equal and without, and you get an uneven mix if it finds a lighter one.

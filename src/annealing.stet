@@ -30,8 +30,7 @@ const most_halvings = 5
 // A small section gets enough trials to find its very lightest walls nearly every time. A large one
 // gets as many as take a few seconds.
 pub fn usual_trials(design: Design) -> Int {
-  cases = if design.duty is some(duty) { duty.cases.size } else { 0 }
-  min(10_000 * design.walls.size, 60_000_000 / design.walls.size / (cases + 2))
+  min(10_000 * design.walls.size, 60_000_000 / design.walls.size / (design.case_count() + 2))
 }
 
 // Returns the lightest adequate section that it comes across, which may be `start`.

@@ -82,6 +82,10 @@ pub fn Design.checks_buckling(self) -> Bool {
   @duty is some(duty) and duty.limits.buckling is not none
 }
 
+pub fn Design.case_count(self) -> Int {
+  if @duty is some(duty) { duty.cases.size } else { 0 }
+}
+
 pub fn Design.drawn(self) -> List<Thickness> { @walls.map(wall => wall.drawn) }
 
 // Whether these are the same wall, or two of one group.

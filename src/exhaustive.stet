@@ -1,9 +1,10 @@
 // Finds the very lightest mix in which a small section's mirrored walls and groups are equal, by
-// branch and bound. There can be trillions, but each is either tried or ruled out, and it never
-// stops early.
+// branch and bound. There can be trillions, but each is either tried or ruled out, unless the
+// effort is used up first.
 import ./affine
 import ./candidate { Candidate }
 import ./design { Design }
+import ./effort { Effort }
 import ./mixes { Mixes }
 import ./symmetry { Group, Mirror }
 
@@ -19,8 +20,14 @@ pub fn can_search(design: Design) -> Bool {
       .all(found => found is some(wall) and wall.steps_to_lose(design.step) <= most_steps)
 }
 
-// Returns none if no such mix is adequate and lighter than `area_to_beat`.
-pub fn lightest(design: Design, mirror: Mirror, area_to_beat: F64) -> Candidate? {
+// Returns none if no such mix is adequate and lighter than `area_to_beat`. If it uses up the
+// effort, it returns the lightest so far, and there may be a lighter one.
+pub fn lightest(
+  design: Design,
+  mirror: Mirror,
+  area_to_beat: F64,
+  edit effort: Effort,
+) -> Candidate? {
   require can_search(design)
   claim if result is some(choice) {
     design.permits(choice.thicknesses) and design.is_adequate(choice.thicknesses)
@@ -28,17 +35,18 @@ pub fn lightest(design: Design, mirror: Mirror, area_to_beat: F64) -> Candidate?
 
   mirrored = Mixes(design, mirror)
   var best: Candidate? = none, pending: List<mixes.Block> = [mirrored.whole()]
-  while pending.pop() is some(next) {
+  while not effort.is_used_up() and pending.pop() is some(next) {
     best_area = best?.area else area_to_beat
     most_area = best_area * (1.0 - tie)
-    block = mirrored.narrow(next, most_area) else continue
-    possible = mirrored.lightest_possible(block, best_area) catch _ {
+    block = mirrored.narrow(next, most_area, edit effort) else continue
+    possible = mirrored.lightest_possible(block, best_area, edit effort) catch _ {
       pending.append(mirrored.halves(block))
       continue
     }
 
     mix = possible else continue
     if mix.total > most_area { continue }
+    effort.spend(:analysis, design.walls.size * design.case_count())
     match evaluate(design, mirrored.groups, mix.picks) {
       some(lighter) => best = lighter
       none => pending.append(mirrored.halves(block))

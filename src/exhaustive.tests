@@ -2,6 +2,13 @@ import ./input
 import ./mirrored_designs { random_mirrored_design, with_buckling }
 import ./shapes { is_close }
 
+fn lightest_in_full(design: Design, mirror: Mirror, area_to_beat: F64) -> Candidate? {
+  var work = Effort(effort.usual_limit)
+  found = lightest(design, mirror, area_to_beat, edit work)
+  expect not work.is_used_up()
+  found
+}
+
 test "it finds the same least area as trying every mirrored mix does" (seed: u64) {
   set_time_limit(120s)
   mirrored = random_mirrored_design(seed, most_strips: 8, most_mixes: 7000.0)
@@ -14,11 +21,11 @@ test "it finds the same least area as trying every mirrored mix does" (seed: u64
 
   mirror = mirrored.mirror()
   for factor in [1.001, 100.0] {
-    expect lightest(drawing, mirror, least * factor) is some(found)
+    expect lightest_in_full(drawing, mirror, least * factor) is some(found)
       and is_close(found.area, least, 1e-6)
   }
 
-  expect lightest(drawing, mirror, least) is none
+  expect lightest_in_full(drawing, mirror, least) is none
 }
 
 // The bar needs 450.03 mm², and every mix's area is a multiple of 0.1 mm².
@@ -29,7 +36,7 @@ test "it gets through 31⁸ mixes that only their areas tell apart" {
   }
 
   bar = input.parse(text).design
-  expect lightest(bar, symmetry.mirrors(bar)[0], 800.0) is some(found)
+  expect lightest_in_full(bar, symmetry.mirrors(bar)[0], 800.0) is some(found)
     and is_close(found.area, 450.1)
 }
 

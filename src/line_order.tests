@@ -16,7 +16,10 @@ fn thinned_walls(text: Str, trials: Int? = none) -> Map<Text, Thickness>? {
   extrusion = input.parse(text).design
   thinned = try thinning.thin(extrusion, trials else annealing.usual_trials(extrusion))
   var walls = Map<Text, Thickness>()
-  for index, strip in extrusion.beam.section.strips { walls[strip.name] = thinned[index] }
+  for index, strip in extrusion.beam.section.strips {
+    walls[strip.name] = thinned.thicknesses[index]
+  }
+
   walls
 }
 

@@ -29,10 +29,11 @@ fn read_design(file: cli.FileOrDash) -> Drawing {
   input.parse(text)
 }
 
-fn thin_and_analyze(extrusion: Design) -> Analysis? {
+// Also returns whether the search was cut short.
+fn thin_and_analyze(extrusion: Design) -> (Analysis, Bool)? {
   // In what's reported, no wall is overstressed and the beam isn't overtwisted, in any load case.
   // The allowance for rounding is written out again here, so that it can't grow unnoticed.
-  claim if result is some(thinned) {
+  claim if result is some((thinned, _)) {
     extrusion.duty is some(duty)
       and thinned.responses.size == duty.cases.size
       and every response in thinned.responses {
@@ -43,7 +44,7 @@ fn thin_and_analyze(extrusion: Design) -> Analysis? {
   }
 
   // If buckling is checked, no panel is left out, and none is over its limit in any load case.
-  claim if result is some(thinned) and extrusion.checks_buckling() {
+  claim if result is some((thinned, _)) and extrusion.checks_buckling() {
     every response in thinned.responses {
       response.usages.size == extrusion.beam.panels.size
         and every usage in response.usages { usage <= 1.0 + 1e-10 }
@@ -51,17 +52,19 @@ fn thin_and_analyze(extrusion: Design) -> Analysis? {
   }
 
   // Those stresses, twists and usages are the ones for the walls that are reported.
-  claim if result is some(thinned) { identical(thinned, extrusion.analyze(thinned.thicknesses)) }
+  claim if result is some((thinned, _)) {
+    identical(thinned, extrusion.analyze(thinned.thicknesses))
+  }
 
   // No wall gains metal, or loses more than was allowed.
-  claim if result is some(thinned) {
+  claim if result is some((thinned, _)) {
     every index, wall in extrusion.walls {
       min(wall.minimum, wall.drawn) <= thinned.thicknesses[index] <= wall.drawn
     }
   }
 
   // Two walls of a group only differ if both are left as they're drawn.
-  claim if result is some(thinned) {
+  claim if result is some((thinned, _)) {
     every one, wall in extrusion.walls {
       every other, mate in extrusion.walls {
         if wall.group is not none and wall.group == mate.group {
@@ -73,7 +76,7 @@ fn thin_and_analyze(extrusion: Design) -> Analysis? {
   }
 
   // No group, and no wall outside one, could be a step thinner.
-  claim if result is some(thinned) {
+  claim if result is some((thinned, _)) {
     every wall in 0..extrusion.walls.size {
       every thinner: List<Thickness> {
         if extrusion.loses_a_step(wall, thinned.thicknesses, thinner) {
@@ -87,7 +90,8 @@ fn thin_and_analyze(extrusion: Design) -> Analysis? {
   claim (result is not none)
     == (extrusion.duty is not none and extrusion.is_adequate(extrusion.drawn()))
 
-  extrusion.analyze(try thinning.thin(extrusion, annealing.usual_trials(extrusion)))
+  found = try thinning.thin(extrusion, annealing.usual_trials(extrusion))
+  (extrusion.analyze(found.thicknesses), found.is_cut_short)
 }
 
 fn log(message: Str) { Log.line("twist: {system.unquoted_line(message)}") }
@@ -129,9 +133,11 @@ fn main() -> u8 {
   if report.shallow_bend_warning(extrusion, drawing.listing) is some(warning) { log(warning) }
 
   drawn = extrusion.analyze(extrusion.drawn())
-  thinned = if options.as_drawn { none } else { thin_and_analyze(extrusion) }
-  if thinned is some(analysis) {
+  var thinned: Analysis? = none
+  if not options.as_drawn and thin_and_analyze(extrusion) is some((analysis, is_cut_short)) {
     for warning in report.group_warnings(extrusion, drawing.listing, analysis) { log(warning) }
+    if is_cut_short { log(report.cut_short_warning) }
+    thinned = analysis
   }
 
   text = report.render(extrusion, drawing.listing, drawn, thinned, options.flows)

@@ -160,7 +160,9 @@ test "hats and a lipped channel get their lightest mixes" {
   )
   Drawing { design: extrusion, listing } = input.parse(sample("{name}.txt"))
   drawn = extrusion.analyze(extrusion.drawn())
-  expect report.render(extrusion, listing, drawn, thin_and_analyze(extrusion), show_flows: false)
+  (thinned, is_cut_short) = thin_and_analyze(extrusion) else panic("it meets its limits as drawn")
+  expect not is_cut_short
+  expect report.render(extrusion, listing, drawn, thinned, show_flows: false)
     == sample("{name}.report")
 }
 
@@ -566,7 +568,7 @@ test "results are finite at the ends of every range" {
     """)
 
   drawn = extrusion.analyze(extrusion.drawn())
-  thinned = thinning.thin(extrusion, trials: 50).map(walls => extrusion.analyze(walls))
+  thinned = thinning.thin(extrusion, trials: 50).map(found => extrusion.analyze(found.thicknesses))
   text = report.render(extrusion, listing, drawn, thinned, show_flows: true).lower_ascii()
   expect not text.contains("nan") and not text.contains("inf")
 }

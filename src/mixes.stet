@@ -2,6 +2,7 @@
 // rule them out a block at a time.
 import ./affine { Affine, most_unknowns }
 import ./design { Design, Wall }
+import ./effort { Effort }
 import ./envelope
 import ./geometry { to_mm }
 import ./loads { most_usage }
@@ -69,7 +70,7 @@ fn Mixes.ranges(self, block: Block) -> List<Affine> {
 
 // Returns a part of the block that has all its adequate mixes of up to `most_area`, or none if it
 // surely has no such mix.
-pub fn Mixes.narrow(self, take block: Block, most_area: F64) -> Block? {
+pub fn Mixes.narrow(self, take block: Block, most_area: F64, edit effort: Effort) -> Block? {
   ranges = @ranges(block)
   var area = affine.zero
   for group, range in ranges { area = area.plus(range, @length(group)) }
@@ -78,7 +79,7 @@ pub fn Mixes.narrow(self, take block: Block, most_area: F64) -> Block? {
   if block.least_area > min(most_area, area.high * (1.0 + margin)) { return none }
   block = try @keep_within(block, ranges, area, most_area)
 
-  usages = @usages(ranges, area.within(block.least_area, most_area))
+  usages = @usages(ranges, area.within(block.least_area, most_area), edit effort)
   for usage in usages {
     block = try @keep_within(block, ranges, usage, 1.0 + margin)
     block.least_area = max(block.least_area, least_area(area, usage, 1.0 + margin))
@@ -96,17 +97,21 @@ pub fn Mixes.narrow(self, take block: Block, most_area: F64) -> Block? {
 
 // Lower bounds on the stresses, twists and panels' usages, as fractions of their limits. It leaves
 // out those that rule nothing out.
-fn Mixes.usages(self, ranges: [Affine], area: Affine) -> List<Affine> {
+fn Mixes.usages(self, ranges: [Affine], area: Affine, edit effort: Effort) -> List<Affine> {
   duty = @design.duty else return []
   var thicknesses = List.filled(@design.walls.size, affine.zero), usages = List<Affine>()
   for index, group in @groups {
     for wall in group { thicknesses[wall] = ranges[index] }
   }
 
+  // The bounds have more terms if the mirror isn't exact.
+  weight = if @mirror.is_exact { 1.0 } else { 1.3 }
+  effort.spend(:enclosure, @design.walls.size + @design.beam.layout.cells.size, weight)
   bounds = envelope.enclose(@design.beam, @mirror, thicknesses, area) else return []
   for load in duty.cases {
     (twist, stresses) = bounds.response(load, @design.material)
     for floors in stresses {
+      effort.spend(:stress_bound, floors.size, weight)
       for stress in floors { usages.push(stress.scale(1.0 / duty.limits.most_stress())) }
     }
 
@@ -114,6 +119,7 @@ fn Mixes.usages(self, ranges: [Affine], area: Affine) -> List<Affine> {
 
     safety_factor = duty.limits.buckling else continue
     for floors in bounds.usages(load, @design.material) {
+      effort.spend(:usage_bound, floors.size, weight)
       for usage in floors { usages.push(usage.scale(safety_factor / most_usage)) }
     }
   }
@@ -179,7 +185,7 @@ fn least_area(area: Affine, quantity: Affine, limit: F64) -> F64 {
 // The block's lightest mix that has area enough to be adequate. Its picks are the steps that each
 // group loses. It fails with TooMany if the block's areas lie so close together that many are sure
 // to be under `best_area`, since it's then quicker to split the block.
-pub fn Mixes.lightest_possible(self, block: Block, best_area: F64) -> Choice? {
+pub fn Mixes.lightest_possible(self, block: Block, best_area: F64, edit effort: Effort) -> Choice? {
   areas = List.filled_by(@groups.size, group => {
     (span, length) = (block.spans[group], @length(group))
     List.filled_by(
@@ -190,7 +196,8 @@ pub fn Mixes.lightest_possible(self, block: Block, best_area: F64) -> Choice? {
 
   spread = areas.sum(falling => falling[0] - falling[falling.size - 1])
   most = (spread / (best_area - block.least_area)).to_int_clamped(1, most_areas_listed)
-  var choice = try totals.least_reaching(areas, block.least_area * (1.0 - margin), most)
+  var choice =
+    try totals.least_reaching(areas, block.least_area * (1.0 - margin), most, edit effort)
   for group, span in block.spans { choice.picks[group] += span.fewest }
   choice
 }

@@ -14,15 +14,15 @@ fn expect_never_ruled_out(design: Design, mirror: Mirror, mix: [Thickness], room
   expect design.is_adequate(mix)
   area = design.analyze(mix).properties.inertia.area * (1.0 + 1e-12)
   mirrored = Mixes(design, mirror)
-  var blocks: List<Block> = [mirrored.whole()]
+  var blocks: List<Block> = [mirrored.whole()], work = Effort(F64.infinity())
   while not blocks.is_empty() {
     blocks.retain(block => mirrored.has(block, mix))
     expect blocks.size == 1
-    block = mirrored.narrow(blocks[0], area * room) else panic("its block was ruled out")
+    block = mirrored.narrow(blocks[0], area * room, edit work) else panic("its block was ruled out")
     expect mirrored.has(block, mix)
 
     blocks = mirrored.halves(block)
-    possible = mirrored.lightest_possible(block, area * room) catch _ { continue }
+    possible = mirrored.lightest_possible(block, area * room, edit work) catch _ { continue }
     expect possible is some(lightest) and lightest.total <= area
   }
 }

@@ -62,7 +62,10 @@ fn gap_warnings(design: Design, listing: Listing) -> Text {
   warnings.join("")
 }
 
-// This isn't part of the report.
+// This warning and the next two aren't part of the report.
+pub const cut_short_warning =
+  "warning: a lighter mix may exist, since it would take too long to rule out every mirrored one"
+
 pub fn shallow_bend_warning(design: Design, listing: Listing) -> Text? {
   if not design.checks_buckling() { return none }
   is_shallow = shallow_bends(design.beam.section)
@@ -72,7 +75,7 @@ pub fn shallow_bend_warning(design: Design, listing: Listing) -> Text? {
   "warning: the usages may be far too low, since a shallow bend counts as a held edge but may not hold: there's one at {bends.size.with_noun("joint")}, {which} {first}"
 }
 
-// Nor are these. They come in the order of each group's first strip in the file.
+// They come in the order of each group's first strip in the file.
 pub fn group_warnings(design: Design, listing: Listing, thinned: Analysis) -> List<Text> {
   unequal = design.unequal_groups(thinned.thicknesses)
   names = Set.of(listing.strips.filter_map(strip => design.walls[strip].group)).keys()

@@ -7,7 +7,8 @@
 // at once, and last it trims whatever it still can.
 //
 // A mirrored section is also searched with its mirrored walls kept equal, and the lightest result
-// wins. If it's small, an exhaustive search then makes sure that no such mix is lighter.
+// wins. If it's small, an exhaustive search then makes sure that no such mix is lighter, or
+// else says that it was cut short.
 //
 // A panel buckles by its thinnest strip, so thickening just one does little for it. If buckling is
 // checked, each of those searches is also made with a panel's strips kept equal.
@@ -21,6 +22,7 @@ import parallel
 import ./annealing
 import ./candidate { Candidate }
 import ./design { Design, Thickness }
+import ./effort { Effort }
 import ./exhaustive
 import ./symmetry { Group, Mirror, are_given }
 
@@ -50,13 +52,17 @@ spec fn is_group_trimmed(design: Design, thicknesses: [Thickness], group: [Size]
   }
 }
 
+// If it's cut short, there wasn't time to rule out every lighter mirrored mix.
+pub data Thinned { thicknesses: List<Thickness>, is_cut_short: Bool }
+
 // Returns none if there are no load cases, or if the section doesn't meet its limits as drawn.
-// `trials` is how long to anneal.
-pub fn thin(design: Design, trials: Int) -> List<Thickness>? {
+// `trials` is how long to anneal, and `most_effort` is how long to spend on ruling out mirrored
+// mixes.
+pub fn thin(design: Design, trials: Int, most_effort: F64 = effort.usual_limit) -> Thinned? {
   claim (result is not none) == (design.duty is not none and design.is_adequate(design.drawn()))
-  claim if result is some(thinned) { design.is_adequate(thinned) }
-  claim if result is some(thinned) { design.permits(thinned) }
-  claim if result is some(thinned) { is_trimmed(design, thinned) }
+  claim if result is some(thinned) { design.is_adequate(thinned.thicknesses) }
+  claim if result is some(thinned) { design.permits(thinned.thicknesses) }
+  claim if result is some(thinned) { is_trimmed(design, thinned.thicknesses) }
 
   drawn = try candidate.evaluate(design, design.drawn())
   mirrors = symmetry.mirrors(design)
@@ -66,16 +72,18 @@ pub fn thin(design: Design, trials: Int) -> List<Thickness>? {
   }
 
   given = symmetry.given_groups(design)
+  var work = Effort(most_effort)
   if exhaustive.can_search(design) {
     for mirror in mirrors {
       is_equal = unequal_count(design, best.thicknesses) == 0
       area_to_beat = if is_equal { best.area } else { 2.0 * drawn.area }
-      lighter = exhaustive.lightest(design, mirror, area_to_beat) else continue
+      lighter = exhaustive.lightest(design, mirror, area_to_beat, edit work) else continue
       best = polish(design, given, lighter, trials)
     }
   }
 
-  trim(design, given, annealing.anneal(design, given, best, trials, :lenient)).thicknesses
+  best = trim(design, given, annealing.anneal(design, given, best, trials, :lenient))
+  Thinned { thicknesses: best.thicknesses, is_cut_short: work.is_used_up() }
 }
 
 fn unequal_count(design: Design, thicknesses: [Thickness]) -> Int {

@@ -25,8 +25,14 @@ fn is_adequate(design: Design, thicknesses: [Thickness]) -> Bool {
   })
 }
 
+fn thin_fully(design: Design, trials: Int) -> List<Thickness>? {
+  thinned = try thin(design, trials)
+  expect not thinned.is_cut_short
+  thinned.thicknesses
+}
+
 fn thin_as_usual(design: Design) -> List<Thickness>? {
-  thin(design, annealing.usual_trials(design))
+  thin_fully(design, annealing.usual_trials(design))
 }
 
 fn random_case(edit rng: random.Rng) -> LoadCase {
@@ -78,7 +84,7 @@ test "thinned walls meet the limits, stay in their bounds, and can't lose anothe
 
   step = 250_000
   drawing = with_buckling(random_design(section, walls, step, seed), each(none, rng.float()))
-  thinned = thin(drawing, trials: 200) else panic("it meets its limits as drawn")
+  thinned = thin_fully(drawing, trials: 200) else panic("it meets its limits as drawn")
 
   expect is_adequate(drawing, thinned)
   for index, wall in drawing.walls {
@@ -170,7 +176,7 @@ test "a small mirrored section is no heavier than any adequate mix with equal mi
   set_time_limit(120s)
   mirrored = random_mirrored_design(seed, most_strips: 8, most_mixes: 20_000.0)
   drawing = mirrored.design
-  thinned = thin(drawing, trials: 0) else panic("it meets its limits as drawn")
+  thinned = thin_fully(drawing, trials: 0) else panic("it meets its limits as drawn")
   expect is_adequate(drawing, thinned)
 
   least = area(drawing, thinned)
@@ -181,12 +187,31 @@ test "a small mirrored section is no heavier than any adequate mix with equal mi
   }
 }
 
+test "however little effort it may take, a search that misses a lighter mirrored mix says so" (
+  seed: u64,
+) {
+  set_time_limit(120s)
+  mirrored = random_mirrored_design(seed, most_strips: 8, most_mixes: 1e12)
+  (drawing, mix) = mirrored.with_tight_mix(seed)
+  for most_effort in [1e-9, 1e-4, 1e-3, 0.02] {
+    thinned = thin(drawing, trials: 0, most_effort) else panic("it meets its limits as drawn")
+    expect is_adequate(drawing, thinned.thicknesses)
+    expect thinned.is_cut_short
+      or area(drawing, thinned.thicknesses) <= area(drawing, mix) * 1.000_001
+  }
+}
+
+test "a section that isn't mirrored is never said to be cut short" {
+  drawing = input.parse(tube + "limits stress 999 twist 0.88\ncase turn torque 100").design
+  expect thin(drawing, trials: 0, most_effort: 1e-9)?.is_cut_short == false
+}
+
 // These have too many mixes to try. mixes.tests goes on to the very largest.
 test "nor is it heavier than a mirrored mix that's exactly at its limits" (seed: u64) {
   set_time_limit(120s)
   mirrored = random_mirrored_design(seed, most_strips: 8, most_mixes: 3e8)
   (drawing, mix) = mirrored.with_tight_mix(seed)
-  thinned = thin(drawing, trials: 0) else panic("it meets its limits as drawn")
+  thinned = thin_fully(drawing, trials: 0) else panic("it meets its limits as drawn")
   expect is_adequate(drawing, thinned)
   expect area(drawing, thinned) <= area(drawing, mix) * 1.000_001
 }
@@ -195,7 +220,7 @@ test "that holds however its walls are cut into strips" (seed: u64) {
   set_time_limit(120s)
   mirrored = random_mirrored_design(seed, most_strips: 7, most_mixes: 1e6).cut_into(8, seed)
   (drawing, mix) = mirrored.with_tight_mix(seed)
-  thinned = thin(drawing, trials: 0) else panic("it meets its limits as drawn")
+  thinned = thin_fully(drawing, trials: 0) else panic("it meets its limits as drawn")
   expect is_adequate(drawing, thinned)
   expect area(drawing, thinned) <= area(drawing, mix) * 1.000_001
 }
@@ -208,7 +233,7 @@ test "and it holds when buckling is the limit" (seed: u64) {
   }
 
   (drawing, mix) = mirrored.with_buckling_mix(seed, room: [1.0, 1.3, 100.0][Int(seed % 3)])
-  thinned = thin(drawing, trials: 0) else panic("it meets its limits as drawn")
+  thinned = thin_fully(drawing, trials: 0) else panic("it meets its limits as drawn")
   expect is_adequate(drawing, thinned)
   expect area(drawing, thinned) <= area(drawing, mix) * 1.000_001
 }
@@ -408,7 +433,7 @@ test "each group has one thickness or is as drawn, and none can lose another ste
 
   (groups, step) = (add_groups(edit walls, edit rng), 250_000)
   drawing = with_buckling(random_design(section, walls, step, seed), each(none, rng.float()))
-  thinned = thin(drawing, trials: 200) else panic("it meets its limits as drawn")
+  thinned = thin_fully(drawing, trials: 200) else panic("it meets its limits as drawn")
   expect is_adequate(drawing, thinned)
 
   for group in groups {
@@ -479,7 +504,7 @@ test "with up to eight groups drawn unequal, no more stay so than with any plain
   stress = stresses[0] + max(stresses[1] - stresses[0], 0.0) * rng.float()
   drawing = Design { ..unloaded, duty: Duty { limits: Limits { stress, twist: 1e12 }, cases } }
 
-  thinned = thin(drawing, trials: 50) else panic("it meets its limits as drawn")
+  thinned = thin_fully(drawing, trials: 50) else panic("it meets its limits as drawn")
   expect is_adequate(drawing, thinned)
   expect groups.count(group => not is_equal(thinned, group)) <= fewest_unequal(drawing, groups)
 }
@@ -541,7 +566,7 @@ test "with mirrored groups, it's no heavier than any adequate mirrored mix that 
     mirrored.with_buckling_mix(seed, room: 1.3)
   }
 
-  thinned = thin(drawing, trials: 0) else panic("it meets its limits as drawn")
+  thinned = thin_fully(drawing, trials: 0) else panic("it meets its limits as drawn")
   expect is_adequate(drawing, thinned)
   for _, group in List
       .filled_by(thinned.size, wall => wall)

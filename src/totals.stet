@@ -2,6 +2,7 @@
 //
 // It lists the totals of each half of the lists, and matches those up. That takes about the square
 // root of the time that trying every choice would, and far less if many totals are the same.
+import ./effort { Effort }
 
 // `picks` has a position in each list.
 pub data Choice { total: F64, picks: List<Size> }
@@ -12,9 +13,9 @@ pub type TooMany {}
 data Subtotal { total: F64, number: Int }
 
 // Returns none if no total reaches the target. It fails if a half has more than `most` totals.
-pub fn least_reaching(lists: [List<F64>], target: F64, most: Int) -> Choice? {
+pub fn least_reaching(lists: [List<F64>], target: F64, most: Int, edit effort: Effort) -> Choice? {
   (front, back) = (lists[..lists.size / 2], lists[lists.size / 2..])
-  (firsts, seconds) = (subtotals(front, most), subtotals(back, most))
+  (firsts, seconds) = (subtotals(front, most, edit effort), subtotals(back, most, edit effort))
   var least = F64.infinity(), numbers: (Int, Int)? = none
   for first in firsts {
     reaching = seconds.partition_point(other => first.total + other.total < target)
@@ -33,7 +34,7 @@ pub fn least_reaching(lists: [List<F64>], target: F64, most: Int) -> Choice? {
 const rounding_bits = 10
 
 // Each different total, in rising order.
-fn subtotals(lists: [List<F64>], most: Int) -> List<Subtotal> {
+fn subtotals(lists: [List<F64>], most: Int, edit effort: Effort) -> List<Subtotal> {
   var found: List<Subtotal> = [Subtotal { total: 0.0, number: 0 }]
   for amounts in reverse lists {
     var next = List<Subtotal>()
@@ -47,6 +48,7 @@ fn subtotals(lists: [List<F64>], most: Int) -> List<Subtotal> {
 
       // Repeats are dropped at the end, and sooner if the list grows long.
       if next.size <= 2 * most and pick < amounts.size - 1 { continue }
+      effort.spend(:sorted_total, next.size)
       next.sort_by(subtotal => subtotal.total)
       next.dedup_by(subtotal => subtotal.total.bits() >> rounding_bits)
       if next.size > most { fail TooMany {} }

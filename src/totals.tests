@@ -9,7 +9,8 @@ test "it finds the least of all the totals that reach the target" (seed: u64) {
   }
 
   target = F64(rng.below(25 * lists.size))
-  found = least_reaching(lists, target, most: 64)
+  var work = Effort(F64.infinity())
+  found = least_reaching(lists, target, most: 64, edit work)
   expect found?.total == all_totals.filter(total => total >= target).min()
   if found is some(choice) {
     expect List.filled_by(lists.size, list => lists[list][choice.picks[list]]).sum() == choice.total
@@ -18,6 +19,7 @@ test "it finds the least of all the totals that reach the target" (seed: u64) {
 
 test "only different totals count toward the most that it may list" {
   lists = List.filled(8, List.filled_by(31, pick => F64(pick)))
-  expect least_reaching(lists, 99.5, most: 121)?.total == 100.0
-  expect least_reaching(lists, 99.5, most: 120) fails TooMany {}
+  var work = Effort(F64.infinity())
+  expect least_reaching(lists, 99.5, most: 121, edit work)?.total == 100.0
+  expect least_reaching(lists, 99.5, most: 120, edit work) fails TooMany {}
 }
