@@ -5,7 +5,7 @@ import ./affine
 import ./candidate { Candidate }
 import ./design { Design }
 import ./effort { Effort }
-import ./mixes { Mixes }
+import ./mixes { Block, Mixes }
 import ./symmetry { Group, Mirror }
 
 // At the usual step and minimum, that's a wall of 13 mm.
@@ -13,6 +13,17 @@ const most_steps = 120
 
 // Areas that differ by less than this fraction count as equal.
 const tie = 1e-6
+
+// A block waits while its other half is searched, and splitting it is likely to take as long again.
+// So it's worth this share of that effort to try to settle it whole.
+const listing_share = 0.25
+
+// Such tries may be wasted, so they're only made in this much of the effort. That leaves enough for
+// any search that takes twenty seconds without them.
+const last_listing_deadline = 3.0
+
+// A block, and how much effort had been spent when it began to wait.
+data Pending { block: Block, since: F64 }
 
 pub fn can_search(design: Design) -> Bool {
   design.walls.size <= affine.most_unknowns
@@ -34,13 +45,15 @@ pub fn lightest(
   }
 
   mirrored = Mixes(design, mirror)
-  var best: Candidate? = none, pending: List<mixes.Block> = [mirrored.whole()]
+  var best: Candidate? = none, pending = waiting([mirrored.whole()], effort)
   while not effort.is_used_up() and pending.pop() is some(next) {
+    deadline =
+      min(effort.spent + listing_share * (effort.spent - next.since), last_listing_deadline)
     best_area = best?.area else area_to_beat
     most_area = best_area * (1.0 - tie)
-    block = mirrored.narrow(next, most_area, edit effort) else continue
-    possible = mirrored.lightest_possible(block, best_area, edit effort) catch _ {
-      pending.append(mirrored.halves(block))
+    block = mirrored.narrow(next.block, most_area, edit effort) else continue
+    possible = mirrored.lightest_possible(block, best_area, deadline, edit effort) catch _ {
+      pending.append(waiting(mirrored.halves(block), effort))
       continue
     }
 
@@ -49,11 +62,15 @@ pub fn lightest(
     effort.spend(:analysis, design.walls.size * design.case_count())
     match evaluate(design, mirrored.groups, mix.picks) {
       some(lighter) => best = lighter
-      none => pending.append(mirrored.halves(block))
+      none => pending.append(waiting(mirrored.halves(block), effort))
     }
   }
 
   best
+}
+
+fn waiting(blocks: [Block], effort: Effort) -> List<Pending> {
+  blocks.map(block => Pending { block, since: effort.spent })
 }
 
 fn evaluate(design: Design, groups: [Group], steps_lost: [Size]) -> Candidate? {

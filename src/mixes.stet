@@ -7,13 +7,10 @@ import ./envelope
 import ./geometry { to_mm }
 import ./loads { most_usage }
 import ./symmetry { Group, Mirror }
-import ./totals { Choice }
+import ./totals { Allowance, Choice }
 
 // A bound has to be past a limit by this fraction, so that rounding doesn't rule a mix out.
 const margin = 1e-10
-
-// This keeps the lists of areas to some tens of megabytes. A block that has more is just split.
-const most_areas_listed = 300_000
 
 // How many steps a group may lose, from its thickness as drawn.
 data Span { fewest: Int, most: Int }
@@ -51,6 +48,12 @@ pub fn Mixes.whole(self) -> Block {
 
 fn Mixes.length(self, group: Size) -> F64 {
   @groups[group].sum(wall => @design.beam.lines[wall].length)
+}
+
+// The most that one mix's area can be from the next, which is a step of the longest group.
+fn Mixes.widest_gap(self) -> F64 {
+  longest = List.filled_by(@groups.size, group => @length(group)).max() else panic("there's a wall")
+  longest * to_mm(@design.step)
 }
 
 // In mm.
@@ -183,9 +186,18 @@ fn least_area(area: Affine, quantity: Affine, limit: F64) -> F64 {
 }
 
 // The block's lightest mix that has area enough to be adequate. Its picks are the steps that each
-// group loses. It fails with TooMany if the block's areas lie so close together that many are sure
-// to be under `best_area`, since it's then quicker to split the block.
-pub fn Mixes.lightest_possible(self, block: Block, best_area: F64, edit effort: Effort) -> Choice? {
+// group loses. It fails with TooMany if the block has so many areas that some would be under
+// `best_area` if they were evenly spread, since it's then usually quicker to split the block.
+//
+// But if strips are nearly the same length, the areas come in bunches, and there may be none in a
+// wide gap. Splitting is slow to show that, so it only gives up when the effort reaches `deadline`.
+pub fn Mixes.lightest_possible(
+  self,
+  block: Block,
+  best_area: F64,
+  deadline: F64,
+  edit effort: Effort,
+) -> Choice? {
   areas = List.filled_by(@groups.size, group => {
     (span, length) = (block.spans[group], @length(group))
     List.filled_by(
@@ -195,9 +207,11 @@ pub fn Mixes.lightest_possible(self, block: Block, best_area: F64, edit effort: 
   })
 
   spread = areas.sum(falling => falling[0] - falling[falling.size - 1])
-  most = (spread / (best_area - block.least_area)).to_int_clamped(1, most_areas_listed)
+  gap = best_area - block.least_area
+  most = (spread / gap).to_int_clamped(1, totals.most_ever_listed)
+  allowance = Allowance { most, deadline: if gap < @widest_gap() { deadline } else { 0.0 } }
   var choice =
-    try totals.least_reaching(areas, block.least_area * (1.0 - margin), most, edit effort)
+    try totals.least_reaching(areas, block.least_area * (1.0 - margin), allowance, edit effort)
   for group, span in block.spans { choice.picks[group] += span.fewest }
   choice
 }

@@ -22,7 +22,15 @@ fn expect_never_ruled_out(design: Design, mirror: Mirror, mix: [Thickness], room
     expect mirrored.has(block, mix)
 
     blocks = mirrored.halves(block)
-    possible = mirrored.lightest_possible(block, area * room, edit work) catch _ { continue }
+    possible = mirrored.lightest_possible(
+      block,
+      area * room,
+      work.spent + 1e-4,
+      edit work,
+    ) catch _ {
+      continue
+    }
+
     expect possible is some(lightest) and lightest.total <= area
   }
 }

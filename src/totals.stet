@@ -12,10 +12,22 @@ pub type TooMany {}
 // A total, and the number of the choice that gives it. That has a digit for each list.
 data Subtotal { total: F64, number: Int }
 
-// Returns none if no total reaches the target. It fails if a half has more than `most` totals.
-pub fn least_reaching(lists: [List<F64>], target: F64, most: Int, edit effort: Effort) -> Choice? {
+// This keeps the lists to some tens of megabytes.
+pub const most_ever_listed = 300_000
+
+// A half may have `most` different totals. It may have more until the effort reaches `deadline`.
+pub data Allowance { most: Int, deadline: F64 = 0.0 }
+
+// Returns none if no total reaches the target. It fails if a half has more totals than are allowed.
+pub fn least_reaching(
+  lists: [List<F64>],
+  target: F64,
+  allowance: Allowance,
+  edit effort: Effort,
+) -> Choice? {
   (front, back) = (lists[..lists.size / 2], lists[lists.size / 2..])
-  (firsts, seconds) = (subtotals(front, most, edit effort), subtotals(back, most, edit effort))
+  (firsts, seconds) =
+    (subtotals(front, allowance, edit effort), subtotals(back, allowance, edit effort))
   var least = F64.infinity(), numbers: (Int, Int)? = none
   for first in firsts {
     reaching = seconds.partition_point(other => first.total + other.total < target)
@@ -34,10 +46,10 @@ pub fn least_reaching(lists: [List<F64>], target: F64, most: Int, edit effort: E
 const rounding_bits = 10
 
 // Each different total, in rising order.
-fn subtotals(lists: [List<F64>], most: Int, edit effort: Effort) -> List<Subtotal> {
+fn subtotals(lists: [List<F64>], allowance: Allowance, edit effort: Effort) -> List<Subtotal> {
   var found: List<Subtotal> = [Subtotal { total: 0.0, number: 0 }]
   for amounts in reverse lists {
-    var next = List<Subtotal>()
+    var next = List<Subtotal>(), room = allowance.most
     for pick, amount in amounts {
       for earlier in found {
         next.push(Subtotal {
@@ -47,10 +59,12 @@ fn subtotals(lists: [List<F64>], most: Int, edit effort: Effort) -> List<Subtota
       }
 
       // Repeats are dropped at the end, and sooner if the list grows long.
-      if next.size <= 2 * most and pick < amounts.size - 1 { continue }
+      if next.size <= 2 * room and pick < amounts.size - 1 { continue }
       effort.spend(:sorted_total, next.size)
       next.sort_by(subtotal => subtotal.total)
       next.dedup_by(subtotal => subtotal.total.bits() >> rounding_bits)
+      room = max(room, next.size)
+      most = if effort.spent < allowance.deadline { most_ever_listed } else { allowance.most }
       if next.size > most { fail TooMany {} }
     }
 

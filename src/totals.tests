@@ -10,7 +10,7 @@ test "it finds the least of all the totals that reach the target" (seed: u64) {
 
   target = F64(rng.below(25 * lists.size))
   var work = Effort(F64.infinity())
-  found = least_reaching(lists, target, most: 64, edit work)
+  found = least_reaching(lists, target, Allowance { most: 64 }, edit work)
   expect found?.total == all_totals.filter(total => total >= target).min()
   if found is some(choice) {
     expect List.filled_by(lists.size, list => lists[list][choice.picks[list]]).sum() == choice.total
@@ -20,6 +20,16 @@ test "it finds the least of all the totals that reach the target" (seed: u64) {
 test "only different totals count toward the most that it may list" {
   lists = List.filled(8, List.filled_by(31, pick => F64(pick)))
   var work = Effort(F64.infinity())
-  expect least_reaching(lists, 99.5, most: 121, edit work)?.total == 100.0
-  expect least_reaching(lists, 99.5, most: 120, edit work) fails TooMany {}
+  expect least_reaching(lists, 99.5, Allowance { most: 121 }, edit work)?.total == 100.0
+  expect least_reaching(lists, 99.5, Allowance { most: 120 }, edit work) fails TooMany {}
+}
+
+test "it may list more than that until its deadline" {
+  lists = List.filled(8, List.filled_by(31, pick => F64(pick)))
+  var work = Effort(F64.infinity())
+  expect least_reaching(lists, 99.5, Allowance { most: 1, deadline: 1.0 }, edit work)?.total
+    == 100.0
+
+  halfway = Allowance { most: 1, deadline: 1.5 * work.spent }
+  expect least_reaching(lists, 99.5, halfway, edit work) fails TooMany {}
 }
