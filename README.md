@@ -137,10 +137,10 @@ You can count on these:
   up that group or another. The one exception is a run that warns that a lighter mix may exist.
 
 Ruling out every mirrored mix can take too long, so that search stops after a fixed amount of work,
-which is some 30 to 45 seconds' worth. You then get the lightest mix that was found, with that warning
-on standard error, and the exit code is 0. It still meets the limits. The work is counted and not
-timed, so a file gets the same answer however slow or busy the machine is. A coarser step or fewer
-strips may let the search finish, and may even give a lighter mix.
+which is some 25 to 55 seconds' worth. You then get the lightest mix that was found, with that
+warning on standard error, and the exit code is 0. It still meets the limits. The work is counted
+and not timed, so a file gets the same answer however slow or busy the machine is. A coarser step or
+fewer strips may let the search finish, and may even give a lighter mix.
 
 The rest comes from a search, so a lighter mix may exist. A mirrored section of any size is searched
 both with its mirrored walls equal and without, and you get an uneven mix if it finds a lighter one.
@@ -153,12 +153,12 @@ Keeping groups equal comes before weight, and outside that promise it's a search
 of lopsided open sections, with groups drawn unequal and tight limits, it always found an equal mix.
 Of the 600 with up to eight strips, 16 were heavier than a known mix, and the worst by 45%.
 
-Thinning a small section usually takes under a second. Ruling out every mirrored mix took over ten
-seconds for 8 of 1,200 random sections, and about two minutes for the worst, a flat bar in eight
-pieces. Those have many strips along the mirror's line, or cells with thick walls, and a coarser
-step or fewer strips makes them quicker. They can take several times as long if they're only
-mirrored to within rounding, or their two sides are cut into strips differently. Thinning takes a
-second or two for 140 strips, and from 6 seconds for a grid of 1,000 to three minutes for a ribbed
+Thinning a small section usually takes under a second. With up to eight strips and ten cases, at the
+usual step and thicknesses, it takes about a minute at worst. Of 1,165 random mirrored sections with
+thick walls, 13 took over ten seconds, and three of those got the warning. The slow ones have many
+strips along the mirror's line, or several cells. They can take several times as long if they're
+only mirrored to within rounding, or their two sides are cut into strips differently. Thinning takes
+a second or two for 140 strips, and from 6 seconds for a grid of 1,000 to three minutes for a ribbed
 floor of 1,000. A mirrored section uses up to four cores. Analysis alone takes a few seconds for
 20,000 strips (10,000 cells), and about a minute for 50,000.
 
@@ -219,6 +219,9 @@ stop if that weren't so.
   picked that only just meets the limits, and the search mustn't rule it out, even if the section is
   only mirrored to within rounding, or has its walls cut into strips at random places. Both
   ways are tried with buckling too. With mirrored groups, each of up to 100,000 mixes is tried.
+- With the work cut to almost nothing, the result is still no heavier than such a mix, or else the
+  search says that it was cut short. A stepped bar gets the warning in about a minute at most, and
+  thick octagonal tubes get their lightest mirrored mixes in under ten seconds, with none.
 - Shuffling a file's lines leaves each wall's thickness the same, with buckling or without. Without
   buckling, that's tried with groups too, and so are renaming them and giving a strip its own.
 - On 30 lopsided open sections that have a hidden mix with equal groups, every group comes out

@@ -1,19 +1,20 @@
 // Counts the work of ruling out mirrored mixes. It stands in for a clock, so that a file's answer
 // doesn't depend on the machine's speed or load.
 
-// The costs were fitted to the times of some 130 slow searches, and are within about a third for
-// each. An enclosure is counted for each strip and cell, and an analysis for each strip and case.
+// The costs were fitted to some 150 slow searches, each of which took from 0.7 to 1.6 times as long
+// as they say. An enclosure is counted for each strip and cell, and an analysis for each strip and
+// case.
 pub table Task | seconds: F64 {
   enclosure    | 700e-9
   stress_bound | 900e-9
   usage_bound  | 700e-9
   analysis     | 200e-9
-  sorted_total | 13e-9
+  sorted_total | 16e-9
 }
 
-// Even if the count is out by a third, a search of twenty seconds ends by itself, and a longer one
-// leaves time for the rest of a run within a minute.
-pub const usual_limit = 33.0
+// Across that range, a search of twenty seconds ends by itself, and a run takes about a minute at
+// worst.
+pub const usual_limit = 35.0
 
 // Both are in seconds, by the costs above.
 pub type Effort { limit: F64, pub readonly spent: F64 = 0.0 }
