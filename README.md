@@ -155,7 +155,7 @@ Of the 600 with up to eight strips, 16 were heavier than a known mix, and the wo
 
 Thinning a small section usually takes under a second. With up to eight strips and ten cases, at the
 usual step and thicknesses, it takes about a minute at worst. Of 1,165 random mirrored sections with
-thick walls, 13 took over ten seconds, and three of those got the warning. The slow ones have many
+thick walls, 14 took over ten seconds, and three of those got the warning. The slow ones have many
 strips along the mirror's line, or several cells. They can take several times as long if they're
 only mirrored to within rounding, or their two sides are cut into strips differently. Thinning takes
 a second or two for 140 strips, and from 6 seconds for a grid of 1,000 to three minutes for a ribbed
