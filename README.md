@@ -222,6 +222,7 @@ stop if that weren't so.
 - With the work cut to almost nothing, the result is still no heavier than such a mix, or else the
   search says that it was cut short. A stepped bar gets the warning in about a minute at most, and
   thick octagonal tubes get their lightest mirrored mixes in under ten seconds, with none.
+  slow/small_sections.sh, which is run by hand, times 24 more hard sections.
 - Shuffling a file's lines leaves each wall's thickness the same, with buckling or without. Without
   buckling, that's tried with groups too, and so are renaming them and giving a strip its own.
 - On 30 lopsided open sections that have a hidden mix with equal groups, every group comes out

@@ -9,7 +9,7 @@ fn Mixes.has(self, block: Block, mix: [Thickness]) -> Bool {
 }
 
 // Follows just the blocks that have this mix, down to the mix by itself. That takes some fifty
-// splits, where a whole search can take minutes.
+// splits, where a whole search can take millions.
 fn expect_never_ruled_out(design: Design, mirror: Mirror, mix: [Thickness], room: F64) {
   expect design.is_adequate(mix)
   area = design.analyze(mix).properties.inertia.area * (1.0 + 1e-12)
