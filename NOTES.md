@@ -1,8 +1,7 @@
 # Notes
 
 ## Open questions about the spec
-- What should happen to a group that can't have one thickness? One wall's minimum may be above how another is drawn, or the section may break a limit unless one wall stays thicker than another is drawn. Rules 1, 2 and 4 come first, so for now that group is left as drawn, the rest is thinned, and the exit code is 0. A warning names the group, on standard error, since the report keeps its layout.
-- May a group get a thickness that isn't a multiple of the step? For now it may get that of its thinnest wall as drawn. So walls of 3.175 and 4 mm both become 3.175 if 3.1 is too thin, and aren't left unequal.
+None.
 
 ## Rules that must always hold
 1. A wall is thinned only if every load case still meets the stress and twist limits.
@@ -43,7 +42,7 @@
 - No two joints, strips or cases may share a name with one of their own kind, and no setting may be given twice.
 - With no load cases, the report has only the cells and the properties. A section with no held edge is then accepted even with `buckling`, though a bad safety factor is still refused.
 - A wall that's drawn at or below its minimum is left as it is. A minimum that isn't a multiple of the step acts as the next multiple up, except that a wall may come down to its group's thinnest as drawn if that's at or above its minimum.
-- A group that's drawn unequal takes its first step by coming down to its thinnest wall.
+- A group that's drawn unequal takes its first step by coming down to its thinnest wall, even if that isn't a multiple of the step. So walls of 3.175 and 4 mm both become 3.175 if 3.1 is too thin.
 - A mix with fewer groups left unequal always beats one with more, even if it's heavier. Where rule 9 applies, an adequate mirrored mix that keeps every group equal is never missed without the warning that a lighter mix may exist. Elsewhere, finding one is a search.
 - The word after `group` is its name, even if that's `min` or `group`.
 - A stress, a twist or a panel's usage that's exactly at its limit passes, and so does one that's over by up to one part in ten billion. Rules 1, 9, 10 and 13 go by that too. Limits are compared before numbers are rounded for printing, and a line that says what's over a limit has enough digits to show it.
