@@ -5,6 +5,7 @@ import server/scenarios { CommandResult, run_command, start_command }
 const rail: [u8] = embed "../examples/rail.txt"
 
 // Each NAME.txt has its report in NAME.report.
+const unloaded_samples = embed "../test/unloaded/"
 const mirrored_samples = embed "../test/mirrored/"
 const touching_samples = embed "../test/touching/"
 const buckling_samples = embed "../test/buckling/"
@@ -140,6 +141,15 @@ test "a section with no loads gets its cells and its properties" with scenarios 
     expect run_command("tube") == CommandResult { stdout: expected }
     expect run_command("-", input: tube) == CommandResult { stdout: expected }
     expect run_command("-", input: "\u{feff}" + tube) == CommandResult { stdout: expected }
+  })
+}
+
+// The file has a byte order mark, tabs, and CR LF at the ends of its lines.
+test "a duct that stands inside a box is a cell of its own" with scenarios {
+  duct = sample(unloaded_samples, "duct.txt")
+  scenarios.run(main, autostart: false, files: [("duct.txt", duct)], () => {
+    expect run_command("duct.txt")
+      == CommandResult { stdout: sample(unloaded_samples, "duct.report") }
   })
 }
 
@@ -446,6 +456,16 @@ test "a curved roof's panel runs through one bend, and ends at a shallow one" wi
   })
 }
 
+test "a section that fails as drawn still gets the warning of a shallow bend" with scenarios {
+  with_tool(() => {
+    expect run_command("-", input: sample(buckling_samples, "bent-sheet.txt")) == CommandResult {
+      exit_code: 1,
+      stdout: sample(buckling_samples, "bent-sheet.report"),
+      stderr: shallow_warning("1 joint, which is C"),
+    }
+  })
+}
+
 // A long tube of this size buckles as a whole at a third of the stress that it's thinned to.
 test "a round tube's shallow bends get one warning, which changes nothing else" with scenarios {
   set_time_limit(120s)
@@ -521,10 +541,18 @@ test "a usage that rests on a shallow bend always comes with a warning, and no o
 
 test "the walls of a group are thinned to one thickness" with scenarios {
   set_time_limit(120s)
-  name = each("plank", "box-sides", "uneven-box", "hat-flats", "tight-box")
+  name = each("plank", "box-sides", "uneven-box", "hat-flats", "tight-box", "angle", "box-at-limit")
   with_tool(() => {
     expect run_command("-", input: sample(group_samples, "{name}.txt"))
       == CommandResult { stdout: sample(group_samples, "{name}.report") }
+  })
+}
+
+test "--flows prints the flows in grouped walls, as drawn and thinned" with scenarios {
+  set_time_limit(120s)
+  with_tool(() => {
+    expect run_command("--flows -", input: sample(group_samples, "two-cell-box.txt"))
+      == CommandResult { stdout: sample(group_samples, "two-cell-box.report") }
   })
 }
 
@@ -558,6 +586,15 @@ test "one group is left as drawn where that lets two others be equal" with scena
     expect run_command("-", input: sample(group_samples, "lipped-box.txt")) == CommandResult {
       stdout: sample(group_samples, "lipped-box.report"),
       stderr: group_warning("faces"),
+    }
+  })
+}
+
+test "a group is left as drawn if one wall's minimum is above how another is drawn" with scenarios {
+  with_tool(() => {
+    expect run_command("-", input: sample(group_samples, "unequal-webs.txt")) == CommandResult {
+      stdout: sample(group_samples, "unequal-webs.report"),
+      stderr: group_warning("webs"),
     }
   })
 }
