@@ -1,7 +1,8 @@
 import random
 import ./beam { Beam }
-import ./geometry { Point, Vector }
-import ./loads { LoadCase, Material, Shear }
+import ./designs { random_case }
+import ./geometry { Point }
+import ./loads { LoadCase, Material }
 import ./section { Joint, Section, Strip }
 import ./shapes { box, is_close, random_section, random_thicknesses, shape }
 
@@ -36,19 +37,6 @@ test "a push buckles a box's wide walls first, and a pull buckles none" {
   expect usages(box(100, 50), walls, LoadCase { name: "", axial: 6000.0 }) == [0.0, 0.0, 0.0, 0.0]
 }
 
-fn random_load(edit rng: random.Rng) -> LoadCase {
-  amounts = List.filled_by(6, _ => if rng.below(4) == 0 { 0.0 } else { rng.float() - 0.5 })
-  force = Vector { x: amounts[0], y: amounts[1] }.scale(20_000.0)
-  LoadCase {
-    name: "",
-    shear: Shear { force, at: Point { x: 10_000_000, y: 30_000_000 } },
-    torque: amounts[2] * 100.0,
-    moment_x: amounts[3] * 400.0,
-    moment_y: amounts[4] * 400.0,
-    axial: amounts[5] * 20_000.0,
-  }
-}
-
 // Cuts strips in two at tenths of their length, and reverses some. Returns the new section, and the
 // old strip that each of its strips is a part of. Each new joint is moved aside, so that the wall
 // turns there by up to `bow` radians.
@@ -80,7 +68,8 @@ fn recut(section: Section, edit rng: random.Rng, bow: F64) -> (Section, List<Siz
 test "cutting or reversing strips never changes a panel's usage" (seed: u64) {
   var rng = random.new(seed)
   whole = random_section(seed)
-  (thicknesses, load) = (random_thicknesses(whole, seed), random_load(edit rng))
+  (thicknesses, load) =
+    (random_thicknesses(whole, seed), random_case(edit rng, scale: 5.0, may_omit: true))
   (cut, origins) = recut(whole, edit rng, bow: 0.0)
   before = usages(whole, thicknesses, load)
   after = usages(cut, origins.map(strip => thicknesses[strip]), load)
@@ -89,7 +78,8 @@ test "cutting or reversing strips never changes a panel's usage" (seed: u64) {
   for panel, usage in before { expect after[panel].is_near(usage, 1e-9 * (1.0 + usage)) }
 }
 
-// The ticket's method, word for word. It uses no code of panels.stet or buckling.stet.
+// The method under "Buckling" in README.md, word for word. It uses no code of panels.stet or
+// buckling.stet.
 data Model { beam: Beam, thicknesses: List<F64> }
 
 fn Model.strips_at(self, joint: Size) -> List<Size> {
@@ -165,7 +155,7 @@ test "the panels and their usages match a plain model, with bowed walls of mixed
   var rng = random.new(seed)
   (section, _) = recut(random_section(seed), edit rng, bow: each(0.0, 0.008))
   model = Model { beam: Beam(section), thicknesses: random_thicknesses(section, seed) }
-  load = random_load(edit rng)
+  load = random_case(edit rng, scale: 5.0, may_omit: true)
   found = usages(section, model.thicknesses, load)
 
   var expected = List<(List<Size>, Int)>()

@@ -1,5 +1,6 @@
+import ./designs { with_buckling }
 import ./input
-import ./mirrored_designs { random_mirrored_design, with_buckling }
+import ./mirrored_designs { random_mirrored_design }
 import ./shapes { is_close }
 
 fn lightest_in_full(design: Design, mirror: Mirror, area_to_beat: F64) -> Candidate? {

@@ -3,8 +3,10 @@ import random
 import ./annealing
 import ./beam { Beam }
 import ./design { Thickness }
+import ./designs { least_limits }
 import ./geometry { to_mm }
 import ./input
+import ./loads { Limits }
 import ./shapes { random_section }
 import ./thinning
 
@@ -54,14 +56,12 @@ fn random_lines(seed: u64) -> List<Text> {
 test "any section gets the same walls when its lines are shuffled" (seed: u64) {
   var rng = random.new(seed), lines = random_lines(seed)
   unlimited = input.parse(lines.join("\n") + "\nlimits stress 1e12 twist 1e12").design
-  var stress = 0.0, twist = 1e-6
-  for response in unlimited.analyze(unlimited.drawn()).responses {
-    stress = max(stress, response.peak_stress())
-    twist = max(twist, response.twist.abs())
-  }
+  duty = unlimited.duty else panic("it has load cases")
+  least =
+    least_limits(unlimited, duty.cases, [unlimited.drawn()], Limits { stress: 0.0, twist: 1e-6 })
 
   room = each((1.0 + 2.0 * F64.epsilon()) / (1.0 + 1e-10), 1.0, 2.0)
-  lines.push("limits stress {stress * room} twist {max(twist * room, 1e-6)}")
+  lines.push("limits stress {least.stress * room} twist {max(least.twist * room, 1e-6)}")
   walls = thinned_walls(lines.join("\n"), trials: 100)
   rng.shuffle(edit lines)
   expect walls is not none and thinned_walls(lines.join("\n"), trials: 100) == walls

@@ -2,8 +2,9 @@
 import random
 import ./beam { Beam }
 import ./design { Design, Duty, Thickness, Wall, min_thickness }
+import ./designs { least_limits, most_usage, unloaded_design }
 import ./geometry { Point, Vector, nanometers_per_mm }
-import ./loads { Limits, LoadCase, Material, Shear }
+import ./loads { Limits, LoadCase, Shear }
 import ./section { Joint, Section, Strip }
 import ./shapes { has_room, shape }
 import ./symmetry { Mirror }
@@ -276,45 +277,8 @@ fn common_thicknesses(walls: [Wall], step: Int) -> List<Thickness> {
   })
 }
 
-// The least limits that each of these mixes meets.
-fn limits_for(design: Design, cases: [LoadCase], mixes: [List<Thickness>]) -> Limits {
-  var stress = 1.0, twist = 0.01
-  for mix in mixes {
-    properties = design.analyze(mix).properties
-    for load in cases {
-      response = load.response(design.beam, properties, design.material)
-      stress = max(stress, response.peak_stress())
-      twist = max(twist, response.twist.abs())
-    }
-  }
-
-  Limits { stress, twist }
-}
-
-// The largest usage of any panel, with any of these mixes and no safety factor.
-fn most_usage(design: Design, mixes: [List<Thickness>]) -> F64 {
-  duty = design.duty else panic("it has load cases")
-  var most = 0.0
-  for mix in mixes {
-    properties = design.analyze(mix).properties
-    for load in duty.cases {
-      for usage in load.usages(design.beam, properties, design.material, 1.0) {
-        most = max(most, usage)
-      }
-    }
-  }
-
-  most
-}
-
-// Adds the safety factor that gives the design this usage as drawn. It's left as it is if there's
-// no usage, or nothing that could buckle.
-pub fn with_buckling(take design: Design, usage: F64?) -> Design {
-  wanted = usage else return design
-  most = most_usage(design, [design.drawn()])
-  if most > 1e-9 and edit design.duty is some(duty) { duty.limits.buckling = wanted / most }
-  design
-}
+// A random load may cause no twist or no stress, and a limit can't be zero.
+const lowest_limits = Limits { stress: 1.0, twist: 0.01 }
 
 // Picks a mix, and gives the design the least limits that it meets, both with that mix and as
 // drawn.
@@ -322,7 +286,7 @@ pub fn MirroredDesign.with_tight_mix(self, seed: u64) -> (Design, List<Thickness
   var rng = random.new(seed)
   mix = @mix(rng.below(@mix_count()))
   duty = @design.duty else panic("it has load cases")
-  limits = limits_for(@design, duty.cases, [mix, @design.drawn()])
+  limits = least_limits(@design, duty.cases, [mix, @design.drawn()], lowest_limits)
   (Design { ..@design, duty: Duty { ..duty, limits } }, mix)
 }
 
@@ -353,17 +317,12 @@ pub fn random_mirrored_design(seed: u64, most_strips: Int, most_mixes: F64) -> M
   longest = counts.max() else panic("a sketch has a strip")
   step = [100_000, 100_000, 25_400][rng.below(3)] * (1 + rng.below(max(31 / longest, 1)))
   walls = counts.map(count => random_wall(edit rng, step, count))
-  unloaded = Design {
-    beam: Beam(shape(sketch.points.map(point => place(point, is_vertical)), sketch.ends)),
-    walls: sketch.pair_of.map(pair => walls[pair]),
-    material: Material {},
-    step,
-    duty: none,
-  }
+  section = shape(sketch.points.map(point => place(point, is_vertical)), sketch.ends)
+  unloaded = unloaded_design(section, sketch.pair_of.map(pair => walls[pair]), step)
 
   var cases = List<LoadCase>()
   for _ in 0..1 + rng.below(2) { cases.append(random_cases(edit rng, is_vertical)) }
-  least = limits_for(unloaded, cases, [unloaded.drawn()])
+  least = least_limits(unloaded, cases, [unloaded.drawn()], lowest_limits)
 
   // This puts the lightest mix somewhere between the minimums and the walls as drawn.
   choices = walls.map(wall => thicknesses_of(wall, step))

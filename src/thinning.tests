@@ -1,29 +1,16 @@
 import random
-import ./beam { Beam }
 import ./design { Duty, Wall }
+import ./designs {
+  area, is_adequate, least_limits, random_case, random_chain, unloaded_design, with_buckling,
+  with_random_duty,
+}
 import ./geometry { Point, Vector }
 import ./input
-import ./loads { Limits, LoadCase, Material, Response, Shear }
-import ./mirrored_designs { random_mirrored_design, with_buckling }
-import ./section { Section }
+import ./loads { Limits, LoadCase, Shear }
+import ./mirrored_designs { random_mirrored_design }
 import ./shapes { is_close, random_section, shape }
 
 const hat: [u8] = embed "../test/mirrored/hat.txt"
-
-fn responses(design: Design, cases: [LoadCase], thicknesses: [Thickness]) -> List<Response> {
-  properties = design.beam.properties(thicknesses.map(thickness => F64(thickness) / 1e6))
-  safety_factor = if design.duty is some(duty) { duty.limits.buckling } else { none }
-  cases.map(load => load.response(design.beam, properties, design.material, safety_factor))
-}
-
-fn is_adequate(design: Design, thicknesses: [Thickness]) -> Bool {
-  duty = design.duty else panic("these tests have load cases")
-  responses(design, duty.cases, thicknesses).all(response => {
-    response.twist.abs() <= duty.limits.twist * (1.0 + 1e-10)
-      and response.stresses.all(stress => stress <= duty.limits.stress * (1.0 + 1e-10))
-      and response.usages.all(usage => usage <= 1.0 + 1e-10)
-  })
-}
 
 fn thin_fully(design: Design, trials: Int) -> List<Thickness>? {
   thinned = try thin(design, trials)
@@ -33,43 +20,6 @@ fn thin_fully(design: Design, trials: Int) -> List<Thickness>? {
 
 fn thin_as_usual(design: Design) -> List<Thickness>? {
   thin_fully(design, annealing.usual_trials(design))
-}
-
-fn random_case(edit rng: random.Rng) -> LoadCase {
-  amounts = List.filled_by(6, _ => rng.float() - 0.5)
-  at = Point { x: rng.below(60_000_000), y: rng.below(60_000_000) }
-  LoadCase {
-    name: "",
-    shear: Shear { force: Vector { x: amounts[0], y: amounts[1] }.scale(4000.0), at },
-    torque: amounts[2] * 20.0,
-    moment_x: amounts[3] * 400.0,
-    moment_y: amounts[4] * 400.0,
-    axial: amounts[5] * 4000.0,
-  }
-}
-
-// Gives the section up to three load cases, and limits that it meets with some room to spare.
-fn random_design(
-  take section: Section,
-  take walls: List<Wall>,
-  step: Thickness,
-  seed: u64,
-) -> Design {
-  var rng = random.new(seed)
-  cases = List.filled_by(1 + rng.below(3), _ => random_case(edit rng))
-  unloaded = Design { beam: Beam(section), walls, material: Material {}, step, duty: none }
-  var stress = 0.0, twist = 0.0
-  for response in responses(unloaded, cases, unloaded.drawn()) {
-    stress = max(stress, response.peak_stress())
-    twist = max(twist, response.twist.abs())
-  }
-
-  limits = Limits {
-    stress: stress * (1.0 + 2.0 * rng.float()),
-    twist: twist * (1.0 + 2.5 * rng.float()),
-  }
-
-  Design { ..unloaded, duty: Duty { limits, cases } }
 }
 
 test "thinned walls meet the limits, stay in their bounds, and can't lose another step" (
@@ -83,7 +33,8 @@ test "thinned walls meet the limits, stay in their bounds, and can't lose anothe
   })
 
   step = 250_000
-  drawing = with_buckling(random_design(section, walls, step, seed), each(none, rng.float()))
+  loaded = with_random_duty(unloaded_design(section, walls, step), seed)
+  drawing = with_buckling(loaded, each(none, rng.float()))
   thinned = thin_fully(drawing, trials: 200) else panic("it meets its limits as drawn")
 
   expect is_adequate(drawing, thinned)
@@ -134,12 +85,6 @@ test "a billion steps to choose from don't take long" {
   ) == [123_456_790_000]
 }
 
-fn area(design: Design, thicknesses: [Thickness]) -> F64 {
-  List
-    .filled_by(thicknesses.size, strip => design.beam.lines[strip].length * F64(thicknesses[strip]))
-    .sum()
-}
-
 // Tries every mix of 0.6, 0.9 and so on up to 3 mm.
 fn least_area(design: Design) -> F64 {
   var least = area(design, design.drawn())
@@ -164,7 +109,8 @@ test "for small sections, it finds the lightest of all the mixes" {
   }
 
   walls = section.strips.map(_ => Wall { drawn: 3_000_000, minimum: 600_000 })
-  drawing = with_buckling(random_design(section, walls, 300_000, u64(each(0..10))), each(none, 0.3))
+  loaded = with_random_duty(unloaded_design(section, walls, 300_000), u64(each(0..10)))
+  drawing = with_buckling(loaded, each(none, 0.3))
   thinned = thin_as_usual(drawing) else panic("it meets its limits as drawn")
   expect is_close(area(drawing, thinned), least_area(drawing))
 }
@@ -310,33 +256,22 @@ test "a beam that's limited by buckling is no heavier for being drawn as 140 str
   expect thinned_area(cut_beam(28)) <= thinned_area(cut_beam(1)) * 1.000_001
 }
 
-// A chain of strips that all rise, so that none cross.
-fn random_chain(edit rng: random.Rng, strip_count: Int) -> Section {
-  var points: List<(Int, Int)> = [(0, 0)]
-  for index in 0..strip_count {
-    (x, y) = points[index]
-    points.push((x + rng.below(81) - 40, y + 1 + rng.below(30)))
-  }
-
-  shape(points, List.filled_by(strip_count, index => (index, index + 1)))
-}
-
 // The result's area over that of a hidden mix. The load is put at that mix's shear center, and the
 // limits are tight. The walls are drawn three times as thick, which hardly moves the shear center.
 fn area_over_hidden_mix(seed: u64) -> F64 {
   var rng = random.new(seed)
-  beam = Beam(random_chain(edit rng, 4 + rng.below(4)))
-  mix: List<Thickness> = beam.lines.map(_ => 1_000_000 + 100_000 * rng.below(8))
-  center = beam.properties(mix.map(thickness => F64(thickness) / 1e6)).shear_center.scale(1e6)
+  section = random_chain(edit rng, 4 + rng.below(4))
+  mix: List<Thickness> = section.strips.map(_ => 1_000_000 + 100_000 * rng.below(8))
+  walls = mix.map(thickness => Wall { drawn: 3 * thickness, minimum: 1_000_000 })
+  unloaded = unloaded_design(section, walls, step: 100_000)
+
+  center = unloaded.analyze(mix).properties.shear_center.scale(1e6)
   at = Point { x: center.x.to_int_clamped(), y: center.y.to_int_clamped() }
   force = Vector { x: rng.float() - 0.5, y: rng.float() - 0.5 }.scale(8000.0)
   cases: List<LoadCase> = [LoadCase { name: "", shear: Shear { force, at }, moment_x: 300.0 }]
-
-  walls = mix.map(thickness => Wall { drawn: 3 * thickness, minimum: 1_000_000 })
-  unloaded = Design { beam, walls, material: Material {}, step: 100_000, duty: none }
   limits = Limits {
-    stress: responses(unloaded, cases, mix)[0].peak_stress(),
-    twist: max(responses(unloaded, cases, unloaded.drawn())[0].twist.abs(), 0.05),
+    stress: least_limits(unloaded, cases, [mix]).stress,
+    twist: max(least_limits(unloaded, cases, [unloaded.drawn()]).twist, 0.05),
   }
 
   drawing = Design { ..unloaded, duty: Duty { limits, cases } }
@@ -432,7 +367,8 @@ test "each group has one thickness or is as drawn, and none can lose another ste
   })
 
   (groups, step) = (add_groups(edit walls, edit rng), 250_000)
-  drawing = with_buckling(random_design(section, walls, step, seed), each(none, rng.float()))
+  loaded = with_random_duty(unloaded_design(section, walls, step), seed)
+  drawing = with_buckling(loaded, each(none, rng.float()))
   thinned = thin_fully(drawing, trials: 200) else panic("it meets its limits as drawn")
   expect is_adequate(drawing, thinned)
 
@@ -482,8 +418,8 @@ test "with up to eight groups drawn unequal, no more stay so than with any plain
   set_time_limit(120s)
   var rng = random.new(seed)
   count = each(2 + rng.below(6), 8)
-  beam = Beam(random_chain(edit rng, 2 * count + rng.below(3)))
-  var walls = beam.lines.map(_ => Wall {
+  section = random_chain(edit rng, 2 * count + rng.below(3))
+  var walls = section.strips.map(_ => Wall {
     drawn: 1_000_000 + rng.below(4_000_000),
     minimum: 300_000 + rng.below(1_200_000),
   })
@@ -497,10 +433,9 @@ test "with up to eight groups drawn unequal, no more stay so than with any plain
     for wall in group { (walls[wall].group, lightest[wall]) = ("g{index}", least) }
   }
 
-  unloaded = Design { beam, walls, material: Material {}, step: 250_000, duty: none }
+  unloaded = unloaded_design(section, walls, step: 250_000)
   cases: List<LoadCase> = [each(LoadCase { name: "", axial: 1e4 }, random_case(edit rng))]
-  stresses =
-    [unloaded.drawn(), lightest].map(mix => responses(unloaded, cases, mix)[0].peak_stress())
+  stresses = [unloaded.drawn(), lightest].map(mix => least_limits(unloaded, cases, [mix]).stress)
   stress = stresses[0] + max(stresses[1] - stresses[0], 0.0) * rng.float()
   drawing = Design { ..unloaded, duty: Duty { limits: Limits { stress, twist: 1e12 }, cases } }
 
@@ -514,11 +449,11 @@ test "with up to eight groups drawn unequal, no more stay so than with any plain
 // that does has each group at its thinnest wall.
 fn expect_equal_groups_found(seed: u64) -> Bool {
   var rng = random.new(seed)
-  beam = Beam(random_chain(edit rng, 4 + rng.below(5)))
+  section = random_chain(edit rng, 4 + rng.below(5))
   var walls =
-    beam.lines.map(_ => Wall { drawn: 2_000_000 + 500_000 * rng.below(7), minimum: 1_000_000 })
+    section.strips.map(_ => Wall { drawn: 2_000_000 + 500_000 * rng.below(7), minimum: 1_000_000 })
   groups = add_groups(edit walls, edit rng)
-  unloaded = Design { beam, walls, material: Material {}, step: 100_000, duty: none }
+  unloaded = unloaded_design(section, walls, step: 100_000)
   var mix = unloaded.drawn(), plain = unloaded.drawn()
   for group in groups {
     most = thinnest(unloaded.drawn(), group)
@@ -533,8 +468,7 @@ fn expect_equal_groups_found(seed: u64) -> Bool {
   along = centers[1] - centers[0]
   force = along.scale(2000.0 / (1.0 + along.dot(along).sqrt()))
   cases: List<LoadCase> = [LoadCase { name: "", shear: Shear { force, at }, moment_x: 100.0 }]
-  stresses = both.map(thicknesses => responses(unloaded, cases, thicknesses)[0].peak_stress())
-  limits = Limits { stress: max(stresses[0], stresses[1]), twist: 0.05 }
+  limits = Limits { stress: least_limits(unloaded, cases, both).stress, twist: 0.05 }
 
   drawing = Design { ..unloaded, duty: Duty { limits, cases } }
   thinned = thin_as_usual(drawing) else panic("it meets its limits as drawn")
