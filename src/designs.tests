@@ -1,11 +1,15 @@
-// Designs for the tests of several modules, and plain ways to judge them.
+// Designs for the tests of several modules, and plain ways to judge them and to thin them.
 import random
+import ./annealing
 import ./beam { Beam }
 import ./design { Design, Duty, Thickness, Wall }
+import ./effort
 import ./geometry { Point, Vector }
+import ./input
 import ./loads { Limits, LoadCase, Material, Response, Shear }
 import ./section { Section }
 import ./shapes { shape }
+import ./thinning { Thinned }
 
 // This and `is_adequate` use none of Design's methods, since they check what those decide.
 fn responses(design: Design, cases: [LoadCase], thicknesses: [Thickness]) -> List<Response> {
@@ -114,4 +118,25 @@ pub fn random_chain(edit rng: random.Rng, strip_count: Int) -> Section {
   }
 
   shape(points, List.filled_by(strip_count, index => (index, index + 1)))
+}
+
+// Expects a result, and that it meets the limits.
+pub fn thin_with_effort(design: Design, trials: Int, most_effort: F64) -> Thinned {
+  thinned = thinning.thin(design, trials, most_effort) else panic("it meets its limits as drawn")
+  expect is_adequate(design, thinned.thicknesses)
+  thinned
+}
+
+// Also expects that the usual effort is enough. Without `trials`, it anneals for as long as the
+// command does.
+pub fn thin_fully(design: Design, trials: Int? = none) -> List<Thickness> {
+  thinned = thin_with_effort(design, trials else annealing.usual_trials(design), effort.usual_limit)
+  expect not thinned.is_cut_short
+  thinned.thicknesses
+}
+
+// The area in mm² that this file's section is thinned to.
+pub fn thinned_area(text: Str) -> F64 {
+  drawing = input.parse(text).design
+  area(drawing, thin_fully(drawing)) / 1e6
 }
