@@ -8,10 +8,21 @@ fn floor(quantity: Affine, unknowns: [F64]) -> F64 {
   max(line - quantity.error, quantity.low)
 }
 
-test "the bounds never overstate a twist or a stress, and are close for a single mix" (seed: u64) {
+// A load on one of the mixes that the bounds are for, and the unknowns that give that mix.
+data Sample {
+  bounds: read Envelope,
+  load: read LoadCase,
+  material: Material,
+  properties: beam.Properties,
+  unknowns: List<F64>,
+}
+
+// Encloses a random design whose thicknesses are in ranges of this width, and checks each of its
+// cases on ten mixes from those. Only wide ranges may have no bounds.
+fn for_each_sample(seed: u64, width: F64, check: fn(Sample)) {
   var rng = random.new(seed)
   mirrored = random_mirrored_design(seed, most_strips: 8, most_mixes: 1e12).nudged(each(0, 1), seed)
-  (drawing, width) = (mirrored.design, each(0.0, 0.01, 0.3, 3.0))
+  drawing = mirrored.design
   duty = drawing.duty else panic("it has load cases")
   lows = List.filled_by(8, _ => 1.0 + 3.0 * rng.float())
   ranges = mirrored.pair_of.map(pair => Affine.between(lows[pair], lows[pair] + width, pair))
@@ -25,46 +36,41 @@ test "the bounds never overstate a twist or a stress, and are close for a single
   for _ in 0..10 {
     unknowns = lows.map(_ => [-1.0, 1.0, 2.0 * rng.float() - 1.0][rng.below(3)])
     mix = mirrored.pair_of.map(pair => lows[pair] + width * (unknowns[pair] + 1.0) / 2.0)
+    properties = drawing.beam.properties(mix)
     for load in duty.cases {
-      actual = load.response(drawing.beam, drawing.beam.properties(mix), drawing.material)
-      (twist, stresses) = bounds.response(load, drawing.material)
-      for sign in [1.0, -1.0] {
-        gap = (sign * actual.twist - floor(twist.scale(sign), unknowns))
-          / (1.0 + actual.twist.abs())
-        expect gap >= -1e-10 and (width > 0.0 or gap <= 1e-10)
-      }
-
-      for strip, floors in stresses {
-        least =
-          floors.map(stress => floor(stress, unknowns)).max() else panic("a strip has a bound")
-        gap = (actual.stresses[strip] - least) / (1.0 + actual.peak_stress())
-        expect gap >= -1e-11 and (width > 0.0 or gap <= 0.002)
-      }
+      check(Sample { bounds, load, material: drawing.material, properties, unknowns })
     }
   }
 }
 
-test "nor do they overstate a panel's usage" (seed: u64) {
-  var rng = random.new(seed)
-  mirrored = random_mirrored_design(seed, most_strips: 8, most_mixes: 1e12).nudged(each(0, 1), seed)
-  (drawing, width) = (mirrored.design, each(0.0, 0.01, 0.3, 3.0))
-  duty = drawing.duty else panic("it has load cases")
-  lows = List.filled_by(8, _ => 1.0 + 3.0 * rng.float())
-  ranges = mirrored.pair_of.map(pair => Affine.between(lows[pair], lows[pair] + width, pair))
-  var area = zero
-  for strip, line in drawing.beam.lines { area = area.plus(ranges[strip], line.length) }
-  bounds = enclose(drawing.beam, mirrored.mirror(), ranges, area) else return
-
-  for _ in 0..10 {
-    unknowns = lows.map(_ => [-1.0, 1.0, 2.0 * rng.float() - 1.0][rng.below(3)])
-    mix = mirrored.pair_of.map(pair => lows[pair] + width * (unknowns[pair] + 1.0) / 2.0)
-    for load in duty.cases {
-      actual = load.usages(drawing.beam, drawing.beam.properties(mix), drawing.material, 1.0)
-      for panel, floors in bounds.usages(load, drawing.material) {
-        least = floors.map(usage => floor(usage, unknowns)).max() else panic("it has a strip")
-        gap = (actual[panel] - least) / (1.0 + actual[panel])
-        expect gap >= -1e-11 and (width > 0.0 or gap <= 1e-6)
-      }
+test "the bounds never overstate a twist or a stress, and are close for a single mix" (seed: u64) {
+  width = each(0.0, 0.01, 0.3, 3.0)
+  for_each_sample(seed, width, sample => {
+    Sample { bounds, load, material, properties, unknowns } = sample
+    actual = load.response(bounds.beam, properties, material)
+    (twist, stresses) = bounds.response(load, material)
+    for sign in [1.0, -1.0] {
+      gap = (sign * actual.twist - floor(twist.scale(sign), unknowns)) / (1.0 + actual.twist.abs())
+      expect gap >= -1e-10 and (width > 0.0 or gap <= 1e-10)
     }
-  }
+
+    for strip, floors in stresses {
+      least = floors.map(stress => floor(stress, unknowns)).max() else panic("a strip has a bound")
+      gap = (actual.stresses[strip] - least) / (1.0 + actual.peak_stress())
+      expect gap >= -1e-11 and (width > 0.0 or gap <= 0.002)
+    }
+  })
+}
+
+test "the bounds never overstate a panel's usage, and are close for a single mix" (seed: u64) {
+  width = each(0.0, 0.01, 0.3, 3.0)
+  for_each_sample(seed, width, sample => {
+    Sample { bounds, load, material, properties, unknowns } = sample
+    actual = load.usages(bounds.beam, properties, material, 1.0)
+    for panel, floors in bounds.usages(load, material) {
+      least = floors.map(usage => floor(usage, unknowns)).max() else panic("it has a strip")
+      gap = (actual[panel] - least) / (1.0 + actual[panel])
+      expect gap >= -1e-11 and (width > 0.0 or gap <= 1e-6)
+    }
+  })
 }
