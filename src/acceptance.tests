@@ -106,7 +106,7 @@ test "the random sketches get every verdict, and are often accepted" {
   expect verdicts.count(verdict => verdict is :accepted) >= 40
 }
 
-test "so is every choice of strips between six joints, in two rows of three" {
+test "any choice of strips between six joints is accepted just when it's properly joined" {
   spots = List.filled_by(6, index => Spot { x: index % 3, y: index / 3 })
   var pairs = List<(Int, Int)>()
   for to in 0..6 {

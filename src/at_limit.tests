@@ -36,7 +36,7 @@ test "a bar that's pulled, pushed or bent exactly to its stress limit passes" {
 }
 
 // The bar is 100 mm wide and rises 3 in 4, and the moment is about its strong axis.
-test "so does a bar that's drawn at a slant, far from the origin" {
+test "a slanted bar that's far from the origin passes exactly at its stress limit" {
   for hundredths in 1..=400 {
     slanted = "joint A 900000.1 -5000.7\njoint B 900080.1 -4940.7\nstrip bar A B {hundredths}e-2\n"
     load = "moment-x {12 * hundredths}e-1 moment-y -{16 * hundredths}e-1"
@@ -44,7 +44,7 @@ test "so does a bar that's drawn at a slant, far from the origin" {
   }
 }
 
-test "so does a zigzag of a thousand strips, whose area is a long sum" {
+test "a zigzag of a thousand strips, whose area is a long sum, passes exactly at its stress limit" {
   tenths = each(7, 11, 23)
   var text = "joint j0 0 0\ncase a axial {100 * 5000 * tenths}e-1\n"
   for index in 1..=1000 {

@@ -10,7 +10,7 @@ fn lightest_in_full(design: Design, mirror: Mirror, area_to_beat: F64) -> Candid
   found
 }
 
-test "it finds the same least area as trying every mirrored mix does" (seed: u64) {
+test "the search finds the same least area as trying every mirrored mix does" (seed: u64) {
   set_time_limit(120s)
   mirrored = random_mirrored_design(seed, most_strips: 8, most_mixes: 7000.0)
   drawing = with_buckling(mirrored.design, each(none, 0.4))
@@ -30,7 +30,7 @@ test "it finds the same least area as trying every mirrored mix does" (seed: u64
 }
 
 // The bar needs 450.03 mm², and every mix's area is a multiple of 0.1 mm².
-test "it gets through 31⁸ mixes that only their areas tell apart" {
+test "the search gets through 31⁸ mixes that only their areas tell apart" {
   var text = "limits stress 100 twist 1\ncase pull axial 45003\njoint j0 0 0\n"
   for index, y in [10, 25, 47, 60, 91, 120, 150, 200] {
     text.add("joint j{index + 1} 0 {y}\nstrip s{index} j{index} j{index + 1} 4\n")
@@ -41,7 +41,7 @@ test "it gets through 31⁸ mixes that only their areas tell apart" {
     and is_close(found.area, 450.1)
 }
 
-test "it takes walls of up to 13 mm at the usual step" {
+test "the search takes walls of up to 13 mm at the usual step" {
   bar = "joint A 0 0\njoint B 50 0\nstrip bar A B "
   expect can_search(input.parse(bar + "13").design)
     and not can_search(input.parse(bar + "13.01").design)

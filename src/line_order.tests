@@ -68,7 +68,9 @@ test "any section gets the same walls when its lines are shuffled" (seed: u64) {
 }
 
 // The modulus is what puts the section at its limit.
-test "so does one that's limited by buckling" (seed: u64) {
+test "a section that's limited by buckling gets the same walls when its lines are shuffled" (
+  seed: u64,
+) {
   var rng = random.new(seed), lines = random_lines(seed)
   if Beam(random_section(seed)).panels.is_empty() { return }
   lines.push("limits stress 1e12 twist 1e12 buckling 100")
@@ -99,7 +101,9 @@ fn with_groups(lines: [Text], group_of: fn(Int) -> Text) -> List<Text> {
   grouped + ["limits stress {stress} twist 1e12"]
 }
 
-test "so does one with groups, whatever they're named" (seed: u64) {
+test "a section gets the same walls when its lines are shuffled and its groups are renamed" (
+  seed: u64,
+) {
   var rng = random.new(seed)
   lines = random_lines(seed)
   count = 1 + rng.below(5)

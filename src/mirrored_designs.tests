@@ -353,7 +353,7 @@ test "the designs have every kind of wall and load that README.md allows" {
   })
 }
 
-test "their groups may be drawn unequal, and may be each other's images" {
+test "the designs' groups may be drawn unequal, and may be each other's images" {
   designs = List.filled_by(100, seed => {
     random_mirrored_design(u64(seed), 8, 7000.0).with_groups(u64(seed)).design
   })

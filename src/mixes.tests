@@ -41,14 +41,14 @@ test "a mix that's exactly at its limits is never ruled out, with up to 121⁸ m
   expect_never_ruled_out(drawing, mirrored.mirror(), mix, room: each(1.000_001, 1.5))
 }
 
-test "nor is one that's exactly at its buckling limit" (seed: u64) {
+test "a mix that's exactly at its buckling limit is never ruled out" (seed: u64) {
   mirrored = random_mirrored_design(seed, most_strips: 8, most_mixes: 1e17).nudged(each(0, 1), seed)
   (drawing, mix) = mirrored.with_buckling_mix(seed, room: 100.0)
   expect_never_ruled_out(drawing, mirrored.mirror(), mix, room: each(1.000_001, 1.5))
 }
 
 // The tip is half a nanometer off the middle, which bounds for an exact mirror would overlook.
-test "nor is one of a vee that's only mirrored to within rounding" {
+test "a mix at its limits isn't ruled out for a vee that's only mirrored to within rounding" {
   vee = "joint A 0 9\njoint B 16.666667 0\njoint C 33.333333 9\nstrip a A B 4\nstrip b B C 4\n"
   load = each("moment-x 10 moment-y 30", "moment-x 10 moment-y -30", "shear 0 900 at 16 0")
   loose = input.parse(vee + "limits stress 1 twist 1\ncase a {load}").design

@@ -1,6 +1,6 @@
 import random
 
-test "it finds the least of all the totals that reach the target" (seed: u64) {
+test "the least of all the totals that reach the target is found" (seed: u64) {
   var rng = random.new(seed), all_totals: List<F64> = [0.0]
   lists =
     List.filled_by(1 + rng.below(6), _ => List.filled_by(1 + rng.below(4), _ => F64(rng.below(30))))
@@ -17,14 +17,14 @@ test "it finds the least of all the totals that reach the target" (seed: u64) {
   }
 }
 
-test "only different totals count toward the most that it may list" {
+test "only different totals count toward the most that may be listed" {
   lists = List.filled(8, List.filled_by(31, pick => F64(pick)))
   var work = Effort(F64.infinity())
   expect least_reaching(lists, 99.5, Allowance { most: 121 }, edit work)?.total == 100.0
   expect least_reaching(lists, 99.5, Allowance { most: 120 }, edit work) fails TooMany {}
 }
 
-test "it may list more than that until its deadline" {
+test "more totals than usual may be listed until the deadline" {
   lists = List.filled(8, List.filled_by(31, pick => F64(pick)))
   var work = Effort(F64.infinity())
   expect least_reaching(lists, 99.5, Allowance { most: 1, deadline: 1.0 }, edit work)?.total
