@@ -8,7 +8,7 @@ import ./candidate { Candidate }
 import ./design { Analysis, Design, Thickness }
 import ./geometry
 import ./loads { allow_usage }
-import ./symmetry { Group }
+import ./ties { Tie, untied }
 
 // The temperature starts at this share of an average wall's area.
 const first_heat = 0.15
@@ -36,7 +36,7 @@ pub fn usual_trials(design: Design) -> Int {
 // Returns the lightest adequate section that it comes across, which may be `start`.
 pub fn anneal(
   design: Design,
-  groups: [Group],
+  ties: [Tie],
   take start: Candidate,
   trials: Int,
   manner: Manner,
@@ -45,7 +45,7 @@ pub fn anneal(
   claim design.permits(result.thicknesses) and design.is_adequate(result.thicknesses)
 
   // Each of the file's groups counts as one wall.
-  wall_count = symmetry.given_groups(design).size
+  wall_count = untied(design).size
   var rng = random.new(1), best = start
   var current = Visit { thicknesses: best.thicknesses, area: best.area, penalty: 0.0 }
   for trial in 0..trials {
@@ -55,7 +55,7 @@ pub fn anneal(
     most_cost = current.cost(wall_area / warmth) + allowance
 
     // The area is quick to work out, so it's judged before the section is analyzed.
-    thicknesses = shake(design, groups, current.thicknesses, edit rng)
+    thicknesses = shake(design, ties, current.thicknesses, edit rng)
     if thicknesses == current.thicknesses { continue }
     area = area_of(design, thicknesses)
     if area > most_cost { continue }
@@ -102,7 +102,7 @@ const repair_heat = 0.1
 const repair_cooling = 0.001
 
 // Returns the first adequate section that it comes across, beginning with `start` itself.
-pub fn repair(design: Design, groups: [Group], start: [Thickness], trials: Int) -> Candidate? {
+pub fn repair(design: Design, ties: [Tie], start: [Thickness], trials: Int) -> Candidate? {
   proved require design.permits(start)
   claim if result is some(choice) {
     design.permits(choice.thicknesses) and design.is_adequate(choice.thicknesses)
@@ -114,7 +114,7 @@ pub fn repair(design: Design, groups: [Group], start: [Thickness], trials: Int) 
 
     warmth = repair_cooling.pow(F64(trial) / F64(trials))
     allowance = -(1.0 - rng.float()).ln() * repair_heat * warmth
-    thicknesses = shake(design, groups, current.thicknesses, edit rng)
+    thicknesses = shake(design, ties, current.thicknesses, edit rng)
     if thicknesses == current.thicknesses { continue }
 
     next = design.analyze(thicknesses)
@@ -137,21 +137,16 @@ fn overload(design: Design, analysis: Analysis) -> F64 {
   stress.ln() + twist.ln() + usage.ln()
 }
 
-fn shake(
-  design: Design,
-  groups: [Group],
-  from: [Thickness],
-  edit rng: random.Rng,
-) -> List<Thickness> {
+fn shake(design: Design, ties: [Tie], from: [Thickness], edit rng: random.Rng) -> List<Thickness> {
   proved require design.permits(from)
   claim design.permits(result)
 
   var thicknesses = copy from
   halvings = rng.below(most_halvings + 1)
   for _ in 0..1 + rng.below(most_walls_moved) {
-    group = groups[rng.below(groups.size)]
-    steps = 1 + rng.below(max((design.walls[group[0]].drawn / design.step) >> halvings, 1))
-    design.move_walls(edit thicknesses, group, if rng.below(2) == 0 { -steps } else { steps })
+    tie = ties[rng.below(ties.size)]
+    steps = 1 + rng.below(max((design.walls[tie[0]].drawn / design.step) >> halvings, 1))
+    design.move_walls(edit thicknesses, tie, if rng.below(2) == 0 { -steps } else { steps })
   }
 
   thicknesses

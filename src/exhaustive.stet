@@ -6,13 +6,14 @@ import ./candidate { Candidate }
 import ./design { Design }
 import ./effort { Effort }
 import ./mixes { Block, Mixes }
-import ./symmetry { Group, Mirror }
+import ./symmetry { Mirror }
+import ./ties { Tie }
 
 // At the usual step and minimum, that's a wall of 13 mm.
 const most_steps = 120
 
 // Areas that differ by less than this fraction count as equal.
-const tie = 1e-6
+const area_precision = 1e-6
 
 // A block waits while its other half is searched, and splitting it is likely to take as long again.
 // So it's worth this share of that effort to try to settle it whole.
@@ -50,7 +51,7 @@ pub fn lightest(
     deadline =
       min(effort.spent + listing_share * (effort.spent - next.since), last_listing_deadline)
     best_area = best?.area else area_to_beat
-    most_area = best_area * (1.0 - tie)
+    most_area = best_area * (1.0 - area_precision)
     block = mirrored.narrow(next.block, most_area, edit effort) else continue
     possible = mirrored.lightest_possible(block, best_area, deadline, edit effort) catch _ {
       pending.append(waiting(mirrored.halves(block), effort))
@@ -60,7 +61,7 @@ pub fn lightest(
     mix = possible else continue
     if mix.total > most_area { continue }
     effort.spend(:analysis, design.walls.size * design.case_count())
-    match evaluate(design, mirrored.groups, mix.picks) {
+    match evaluate(design, mirrored.ties, mix.picks) {
       some(lighter) => best = lighter
       none => pending.append(waiting(mirrored.halves(block), effort))
     }
@@ -73,15 +74,15 @@ fn waiting(blocks: [Block], effort: Effort) -> List<Pending> {
   blocks.map(block => Pending { block, since: effort.spent })
 }
 
-fn evaluate(design: Design, groups: [Group], steps_lost: [Size]) -> Candidate? {
+fn evaluate(design: Design, ties: [Tie], steps_lost: [Size]) -> Candidate? {
   claim if result is some(choice) {
     design.permits(choice.thicknesses) and design.is_adequate(choice.thicknesses)
   }
 
   var thicknesses = design.drawn()
-  for index, group in groups {
-    design.equalize(edit thicknesses, group)
-    design.move_walls(edit thicknesses, group, -steps_lost[index])
+  for index, tie in ties {
+    design.equalize(edit thicknesses, tie)
+    design.move_walls(edit thicknesses, tie, -steps_lost[index])
   }
 
   candidate.evaluate(design, thicknesses)

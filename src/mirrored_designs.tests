@@ -41,7 +41,7 @@ pub fn MirroredDesign.mirror(self) -> Mirror {
 }
 
 // The strips of each pair, except that each part of a strip along the line is its own image.
-pub fn MirroredDesign.groups(self) -> List<List<Size>> {
+pub fn MirroredDesign.pairs(self) -> List<List<Size>> {
   section = @design.beam.section
   var found = Map<Int, List<Size>>()
   for index, strip in section.strips {

@@ -6,16 +6,17 @@ import ./effort { Effort }
 import ./envelope
 import ./geometry { to_mm }
 import ./loads { most_usage }
-import ./symmetry { Group, Mirror }
+import ./symmetry { Mirror }
+import ./ties { Tie, by_mirrors }
 import ./totals { Allowance, Choice }
 
 // A bound has to be past a limit by this fraction, so that rounding doesn't rule a mix out.
 const margin = 1e-10
 
-// How many steps a group may lose, from its thickness as drawn.
+// How many steps a tie may lose, from its thickness as drawn.
 data Span { fewest: Int, most: Int }
 
-// The mixes with each group in its span.
+// The mixes with each tie in its span.
 pub type Block {
   spans: List<Span>,
   // None of them is adequate with less area than this.
@@ -27,47 +28,45 @@ pub type Block {
 pub type Mixes {
   design: read Design,
   mirror: read Mirror,
-  pub readonly groups: List<Group>,
-  // The wall that each group is thinned as.
+  pub readonly ties: List<Tie>,
+  // The wall that each tie is thinned as.
   walls: List<Wall>,
 }
 
 pub fn Mixes.new(design: Design, mirror: Mirror) -> Mixes {
-  groups = symmetry.groups(design, [mirror])
-  walls = groups.map(group => design.shared_wall(group[0]) else panic("each group can be equal"))
-  Mixes { design, mirror, groups, walls }
+  ties = by_mirrors(design, [mirror])
+  walls = ties.map(tie => design.shared_wall(tie[0]) else panic("each group can be equal"))
+  Mixes { design, mirror, ties, walls }
 }
 
 pub fn Mixes.whole(self) -> Block {
-  spans = List.filled_by(@groups.size, group => {
-    Span { fewest: 0, most: @walls[group].steps_to_lose(@design.step) }
+  spans = List.filled_by(@ties.size, tie => {
+    Span { fewest: 0, most: @walls[tie].steps_to_lose(@design.step) }
   })
 
   Block { spans }
 }
 
-fn Mixes.length(self, group: Size) -> F64 {
-  @groups[group].sum(wall => @design.beam.lines[wall].length)
-}
+fn Mixes.length(self, tie: Size) -> F64 { @ties[tie].sum(wall => @design.beam.lines[wall].length) }
 
-// The most that one mix's area can be from the next, which is a step of the longest group.
+// The most that one mix's area can be from the next, which is a step of the longest tie.
 fn Mixes.widest_gap(self) -> F64 {
-  longest = List.filled_by(@groups.size, group => @length(group)).max() else panic("there's a wall")
+  longest = List.filled_by(@ties.size, tie => @length(tie)).max() else panic("there's a wall")
   longest * to_mm(@design.step)
 }
 
 // In mm.
-fn Mixes.thickness(self, group: Size, steps_lost: Int) -> F64 {
-  wall = @walls[group]
+fn Mixes.thickness(self, tie: Size, steps_lost: Int) -> F64 {
+  wall = @walls[tie]
   if steps_lost == 0 { return to_mm(wall.drawn) }
   to_mm(wall.thinner(@design.step, wall.drawn, steps_lost) else panic("it has steps to lose"))
 }
 
-// Each group's thickness, as an unknown.
+// Each tie's thickness, as an unknown.
 fn Mixes.ranges(self, block: Block) -> List<Affine> {
-  List.filled_by(@groups.size, group => {
-    span = block.spans[group]
-    Affine.between(@thickness(group, span.most), @thickness(group, span.fewest), group)
+  List.filled_by(@ties.size, tie => {
+    span = block.spans[tie]
+    Affine.between(@thickness(tie, span.most), @thickness(tie, span.fewest), tie)
   })
 }
 
@@ -76,7 +75,7 @@ fn Mixes.ranges(self, block: Block) -> List<Affine> {
 pub fn Mixes.narrow(self, take block: Block, most_area: F64, edit effort: Effort) -> Block? {
   ranges = @ranges(block)
   var area = affine.zero
-  for group, range in ranges { area = area.plus(range, @length(group)) }
+  for tie, range in ranges { area = area.plus(range, @length(tie)) }
 
   block.least_area = max(block.least_area, area.low)
   if block.least_area > min(most_area, area.high * (1.0 + margin)) { return none }
@@ -90,9 +89,9 @@ pub fn Mixes.narrow(self, take block: Block, most_area: F64, edit effort: Effort
   }
 
   tightest = usages.max_by(usage => usage.center) else affine.zero
-  for group, edit influence in block.influences {
+  for tie, edit influence in block.influences {
     influence =
-      area.slopes[group] / area.center + tightest.slopes[group].abs() / max(tightest.center, 1.0)
+      area.slopes[tie] / area.center + tightest.slopes[tie].abs() / max(tightest.center, 1.0)
   }
 
   block
@@ -103,8 +102,8 @@ pub fn Mixes.narrow(self, take block: Block, most_area: F64, edit effort: Effort
 fn Mixes.usages(self, ranges: [Affine], area: Affine, edit effort: Effort) -> List<Affine> {
   duty = @design.duty else return []
   var thicknesses = List.filled(@design.walls.size, affine.zero), usages = List<Affine>()
-  for index, group in @groups {
-    for wall in group { thicknesses[wall] = ranges[index] }
+  for index, tie in @ties {
+    for wall in tie { thicknesses[wall] = ranges[index] }
   }
 
   // The bounds have more terms if the mirror isn't exact.
@@ -132,7 +131,7 @@ fn Mixes.usages(self, ranges: [Affine], area: Affine, edit effort: Effort) -> Li
 }
 
 // Drops from the ends of each span the thicknesses that put the quantity over its limit, whatever
-// the other groups do. Returns none if that leaves nothing.
+// the other ties do. Returns none if that leaves nothing.
 fn Mixes.keep_within(
   self,
   take block: Block,
@@ -143,15 +142,15 @@ fn Mixes.keep_within(
   slack = limit - (quantity.center - quantity.radius())
   if slack < 0.0 or quantity.low > limit { return none }
 
-  for group, edit span in block.spans {
-    (range, slope) = (ranges[group], quantity.slopes[group])
+  for tie, edit span in block.spans {
+    (range, slope) = (ranges[tie], quantity.slopes[tie])
     if 2.0 * slope.abs() <= slack { continue }
 
     reach = slack / slope.abs() * range.radius()
     loop {
-      if slope > 0.0 and @thickness(group, span.fewest) > range.low + reach {
+      if slope > 0.0 and @thickness(tie, span.fewest) > range.low + reach {
         span.fewest += 1
-      } else if slope < 0.0 and @thickness(group, span.most) < range.high - reach {
+      } else if slope < 0.0 and @thickness(tie, span.most) < range.high - reach {
         span.most -= 1
       } else {
         break
@@ -171,8 +170,8 @@ fn least_area(area: Affine, quantity: Affine, limit: F64) -> F64 {
   if not (excess > 0.0) { return least }
 
   var helpful = List<(F64, F64)>()
-  for group, slope in quantity.slopes {
-    if slope < 0.0 { helpful.push((-2.0 * slope, 2.0 * area.slopes[group])) }
+  for tie, slope in quantity.slopes {
+    if slope < 0.0 { helpful.push((-2.0 * slope, 2.0 * area.slopes[tie])) }
   }
 
   helpful.sort_by(((relief, cost)) => cost / relief)
@@ -186,7 +185,7 @@ fn least_area(area: Affine, quantity: Affine, limit: F64) -> F64 {
 }
 
 // The block's lightest mix that has area enough to be adequate. Its picks are the steps that each
-// group loses. It fails with TooMany if the block has so many areas that some would be under
+// tie loses. It fails with TooMany if the block has so many areas that some would be under
 // `best_area` if they were evenly spread, since it's then usually quicker to split the block.
 //
 // But if strips are nearly the same length, the areas come in bunches, and there may be none in a
@@ -198,11 +197,11 @@ pub fn Mixes.lightest_possible(
   deadline: F64,
   edit effort: Effort,
 ) -> Choice? {
-  areas = List.filled_by(@groups.size, group => {
-    (span, length) = (block.spans[group], @length(group))
+  areas = List.filled_by(@ties.size, tie => {
+    (span, length) = (block.spans[tie], @length(tie))
     List.filled_by(
       span.most - span.fewest + 1,
-      pick => length * @thickness(group, span.fewest + pick),
+      pick => length * @thickness(tie, span.fewest + pick),
     )
   })
 
@@ -212,7 +211,7 @@ pub fn Mixes.lightest_possible(
   allowance = Allowance { most, deadline: if gap < @widest_gap() { deadline } else { 0.0 } }
   var choice =
     try totals.least_reaching(areas, block.least_area * (1.0 - margin), allowance, edit effort)
-  for group, span in block.spans { choice.picks[group] += span.fewest }
+  for tie, span in block.spans { choice.picks[tie] += span.fewest }
   choice
 }
 
@@ -220,12 +219,12 @@ pub fn Mixes.lightest_possible(
 // has no halves.
 pub fn Mixes.halves(self, block: Block) -> List<Block> {
   var scores = List<(F64, Size)>()
-  for group, range in @ranges(block) {
+  for tie, range in @ranges(block) {
     if range.low == range.high { continue }
 
     // Any span would be right. This blend was quickest on the hardest sections that were tried.
     width = range.radius() / range.center
-    scores.push((width * (block.influences[group] + 0.1 * width).powi(3), group))
+    scores.push((width * (block.influences[tie] + 0.1 * width).powi(3), tie))
   }
 
   (_, chosen) = scores.max() else return []

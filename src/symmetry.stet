@@ -1,8 +1,7 @@
-// Finds the lines that a section is mirrored about, and the walls that are worth keeping equal.
+// Finds the lines that a section is mirrored about, and each wall's image in them.
 //
 // Thinning one wall of a mirrored section moves the shear center off the line, and in an open
 // section that alone can break the twist limit. So a wall and its image have to move together.
-import graph
 import ./design { Design, Wall }
 import ./geometry { Point, Segment, to_mm }
 import ./section { Branch, Section, branches_by_joint }
@@ -13,18 +12,6 @@ pub type Axis = vertical | horizontal
 // straight across it is its own. A mirror is only exact if every joint has an image, and rounding
 // has left none of them a little off its place.
 pub data Mirror { axis: Axis, images: List<List<Size>>, is_exact: Bool }
-
-// Walls that a search keeps equal. Each of the file's own groups is wholly inside one.
-pub type Group = List<Size>
-
-// Whether each of the file's groups, and each other wall, can be moved by itself.
-pub spec fn are_given(design: Design, groups: [Group]) -> Bool {
-  every wall in 0..design.walls.size { has_own_group(design, groups, wall) }
-}
-
-pub spec fn has_own_group(design: Design, groups: [Group], wall: Int) -> Bool {
-  any group in groups { design.is_group_of(wall, group) }
-}
 
 // The mirrors of the shape, its thicknesses and its minimums. A wall in a group goes by the ones
 // that the group shares. The loads don't come into it, since keeping walls equal is worth a try
@@ -109,61 +96,4 @@ fn point_images(points: [(Int, Int)]) -> (List<Size?>, Bool) {
   })
 
   (images, points.all(((across, along)) => index_of.has((twice_middle - across, along))))
-}
-
-// The file's own groups, and each other wall by itself.
-pub fn given_groups(design: Design) -> List<Group> {
-  claim are_given(design, result)
-
-  var found = List<Group>(), position_of = Map<Text, Size>()
-  for index, wall in design.walls {
-    invariant every earlier in 0..index { has_own_group(design, found, earlier) }
-    invariant every name, position in position_of {
-      position < found.size and found[position].size > 0 and every member in found[position] {
-        member < design.walls.size and design.walls[member].group == name
-      }
-    }
-
-    position = if wall.group is some(name) {
-      position_of.get_or_insert(name, found.size)
-    } else {
-      found.size
-    }
-
-    if position == found.size { found.push([]) }
-    found[position].push(index)
-  }
-
-  found
-}
-
-// Also puts each wall with its images in all these mirrors, and with theirs.
-pub fn groups(design: Design, kept: [Mirror]) -> List<Group> {
-  var links = given_groups(design)
-  for mirror in kept {
-    for wall, image in mirror.images { links.push([wall] + image) }
-  }
-
-  merge(design.walls.size, links)
-}
-
-// Also puts together the walls of each panel that are drawn alike, and have the same minimum.
-pub fn groups_by_panel(design: Design, kept: [Mirror]) -> List<Group> {
-  walls = design.shared_walls()
-  alike =
-    design.beam.panels.flat_map(panel => panel.strips.group_by(strip => walls[strip]).values())
-
-  merge(design.walls.size, groups(design, kept) + alike)
-}
-
-// Joins up the groups that share a wall.
-fn merge(wall_count: Size, links: [Group]) -> List<Group> {
-  var linked = graph.UnionFind.new()
-  for link in links {
-    for wall in link { _ = linked.union(link[0], wall) }
-  }
-
-  var found = Map<Size, Group>()
-  for wall in 0..wall_count { found.get_or_insert(linked.find(wall), []).push(wall) }
-  found.values()
 }

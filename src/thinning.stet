@@ -24,7 +24,8 @@ import ./candidate { Candidate }
 import ./design { Design, Thickness }
 import ./effort { Effort }
 import ./exhaustive
-import ./symmetry { Group, Mirror, are_given }
+import ./symmetry { Mirror }
+import ./ties { Tie, by_mirrors, by_panels, is_untied, untied }
 
 const rounds = 9
 
@@ -71,7 +72,7 @@ pub fn thin(design: Design, trials: Int, most_effort: F64 = effort.usual_limit) 
     best = best_search(design, mirrors, start, trials)
   }
 
-  given = symmetry.given_groups(design)
+  given = untied(design)
   var work = Effort(most_effort)
   if exhaustive.can_search(design) {
     for mirror in mirrors {
@@ -104,7 +105,7 @@ fn best_search(design: Design, mirrors: [Mirror], start: Candidate, trials: Int)
   proved require design.permits(start.thicknesses) and design.is_adequate(start.thicknesses)
   claim design.permits(result.thicknesses) and design.is_adequate(result.thicknesses)
 
-  found = parallel.map(groupings(design, mirrors), tied => search(design, tied, start, trials))
+  found = parallel.map(tyings(design, mirrors), tying => search(design, tying, start, trials))
   best_of(design, found) else panic("there's always a search with no mirror")
 }
 
@@ -118,7 +119,7 @@ fn best_choice_of_groups(design: Design, count_to_beat: Int) -> Candidate? {
   names = design.unequal_groups(design.drawn())
   if count_to_beat == 0 or names.size > most_groups_to_choose_from { return none }
 
-  groups = symmetry.given_groups(design).filter(group => design.walls[group[0]].is_in(names))
+  groups = untied(design).filter(group => design.walls[group[0]].is_in(names))
   var adequate = List<Candidate>()
   for bits in 0..1 << groups.size {
     var thicknesses = design.drawn()
@@ -135,50 +136,50 @@ fn best_choice_of_groups(design: Design, count_to_beat: Int) -> Candidate? {
 
 // The ways to tie walls together, each of which gets a search. The first ties only the file's
 // groups.
-fn groupings(design: Design, mirrors: [Mirror]) -> List<List<Group>?> {
-  var choices: List<List<Mirror>> = [[]], found: List<List<Group>?> = [none]
+fn tyings(design: Design, mirrors: [Mirror]) -> List<List<Tie>?> {
+  var choices: List<List<Mirror>> = [[]], found: List<List<Tie>?> = [none]
   for mirror in mirrors { choices.append(choices.map(kept => kept + [mirror])) }
-  for kept in choices[1..] { found.push(symmetry.groups(design, kept)) }
+  for kept in choices[1..] { found.push(by_mirrors(design, kept)) }
 
   if design.checks_buckling() and design.beam.panels.size < design.walls.size {
-    for kept in choices { found.push_unique(symmetry.groups_by_panel(design, kept)) }
+    for kept in choices { found.push_unique(by_panels(design, kept)) }
   }
 
   found
 }
 
-// Keeps the walls of each tied group equal, and then lets them differ as far as the file allows.
-fn search(design: Design, tied: List<Group>?, take start: Candidate, trials: Int) -> Candidate {
+// Keeps the walls of each tie equal, and then lets them differ as far as the file allows.
+fn search(design: Design, tying: List<Tie>?, take start: Candidate, trials: Int) -> Candidate {
   proved require design.permits(start.thicknesses) and design.is_adequate(start.thicknesses)
   claim design.permits(result.thicknesses) and design.is_adequate(result.thicknesses)
   claim is_trimmed(design, result.thicknesses)
 
-  given = symmetry.given_groups(design)
-  groups = tied else given
-  var best = equalize(design, groups, start, trials / 4)
-  for round in 1..=rounds { best = settle(design, groups, best, 0.5.powi(round)) }
-  if tied is none { return polish(design, groups, best, trials) }
+  given = untied(design)
+  ties = tying else given
+  var best = equalize(design, ties, start, trials / 4)
+  for round in 1..=rounds { best = settle(design, ties, best, 0.5.powi(round)) }
+  if tying is none { return polish(design, ties, best, trials) }
 
-  best = polish(design, groups, best, trials / 2)
+  best = polish(design, ties, best, trials / 2)
   polish(design, given, best, trials / 2)
 }
 
 // Gives one thickness to the file's groups that are drawn unequal: to all at once if it can, and
 // otherwise to as many as it can in turn.
-fn equalize(design: Design, groups: [Group], take start: Candidate, trials: Int) -> Candidate {
+fn equalize(design: Design, ties: [Tie], take start: Candidate, trials: Int) -> Candidate {
   proved require design.permits(start.thicknesses) and design.is_adequate(start.thicknesses)
   claim design.permits(result.thicknesses) and design.is_adequate(result.thicknesses)
 
   names = design.unequal_groups(start.thicknesses)
-  unequal = groups.filter(group => group.any(wall => design.walls[wall].is_in(names)))
-  if with_equal(design, groups, start, unequal.flat_map(group => group), trials) is some(all) {
+  unequal = ties.filter(tie => tie.any(wall => design.walls[wall].is_in(names)))
+  if with_equal(design, ties, start, unequal.flat_map(tie => tie), trials) is some(all) {
     return all
   }
 
   var best = start
   if unequal.size > 1 {
-    for group in unequal {
-      best = with_equal(design, groups, best, group, trials / unequal.size) else continue
+    for tie in unequal {
+      best = with_equal(design, ties, best, tie, trials / unequal.size) else continue
     }
   }
 
@@ -189,7 +190,7 @@ fn equalize(design: Design, groups: [Group], take start: Candidate, trials: Int)
 // mend that, by moving the centroid or the shear center back.
 fn with_equal(
   design: Design,
-  groups: [Group],
+  ties: [Tie],
   from: Candidate,
   walls: [Size],
   trials: Int,
@@ -205,28 +206,28 @@ fn with_equal(
 
   // A group that's still unequal isn't moved, since there would be no way back.
   names = design.unequal_groups(thicknesses)
-  movable = groups.filter(group => not group.any(wall => design.walls[wall].is_in(names)))
+  movable = ties.filter(tie => not tie.any(wall => design.walls[wall].is_in(names)))
   annealing.repair(design, movable, thicknesses, if movable.is_empty() { 0 } else { trials })
 }
 
-fn polish(design: Design, groups: [Group], take start: Candidate, trials: Int) -> Candidate {
+fn polish(design: Design, ties: [Tie], take start: Candidate, trials: Int) -> Candidate {
   proved require design.permits(start.thicknesses) and design.is_adequate(start.thicknesses)
   claim design.permits(result.thicknesses) and design.is_adequate(result.thicknesses)
-  claim if are_given(design, groups) { is_trimmed(design, result.thicknesses) }
+  claim if is_untied(design, ties) { is_trimmed(design, result.thicknesses) }
 
-  trim(design, groups, annealing.anneal(design, groups, start, trials, :strict))
+  trim(design, ties, annealing.anneal(design, ties, start, trials, :strict))
 }
 
-// Moves one group at a time, for as long as that lowers the cost.
-fn settle(design: Design, groups: [Group], take start: Candidate, caution: F64) -> Candidate {
+// Moves one tie at a time, for as long as that lowers the cost.
+fn settle(design: Design, ties: [Tie], take start: Candidate, caution: F64) -> Candidate {
   proved require design.permits(start.thicknesses) and design.is_adequate(start.thicknesses)
   claim design.permits(result.thicknesses) and design.is_adequate(result.thicknesses)
 
   var best = start
   loop {
     var has_moved = false
-    for group in groups {
-      best = improve(design, best, group, caution) else continue
+    for tie in ties {
+      best = improve(design, best, tie, caution) else continue
       has_moved = true
     }
 
@@ -234,16 +235,16 @@ fn settle(design: Design, groups: [Group], take start: Candidate, caution: F64) 
   }
 }
 
-fn improve(design: Design, from: Candidate, group: Group, caution: F64) -> Candidate? {
+fn improve(design: Design, from: Candidate, tie: Tie, caution: F64) -> Candidate? {
   proved require design.permits(from.thicknesses)
   claim if result is some(choice) {
     design.permits(choice.thicknesses) and design.is_adequate(choice.thicknesses)
   }
 
-  now = from.thicknesses[group[0]]
+  now = from.thicknesses[tie[0]]
   steps = (F64(now / design.step) * caution / 2.0).to_int_clamped(1, now)
   for move in [-steps, steps] {
-    trial = from.moved(design, group, move) else continue
+    trial = from.moved(design, tie, move) else continue
     if cost(trial, caution) < cost(from, caution) { return trial }
   }
 
@@ -252,27 +253,27 @@ fn improve(design: Design, from: Candidate, group: Group, caution: F64) -> Candi
 
 fn cost(choice: Candidate, caution: F64) -> F64 { choice.area.ln() + caution * choice.crowding }
 
-// Thins groups until none can lose another step.
-fn trim(design: Design, groups: [Group], take start: Candidate) -> Candidate {
+// Thins ties until none can lose another step.
+fn trim(design: Design, ties: [Tie], take start: Candidate) -> Candidate {
   proved require design.permits(start.thicknesses) and design.is_adequate(start.thicknesses)
   claim design.permits(result.thicknesses) and design.is_adequate(result.thicknesses)
-  claim if are_given(design, groups) { is_trimmed(design, result.thicknesses) }
+  claim if is_untied(design, ties) { is_trimmed(design, result.thicknesses) }
 
   var best = start
   loop {
     var has_moved = false
-    for index, group in groups {
-      // In the last pass nothing moves, so each group is refused a step from the same mix.
+    for index, tie in ties {
+      // In the last pass nothing moves, so each tie is refused a step from the same mix.
       invariant if not has_moved {
-        every done in 0..index { is_group_trimmed(design, best.thicknesses, groups[done]) }
+        every done in 0..index { is_group_trimmed(design, best.thicknesses, ties[done]) }
       }
 
       // The stride doubles, so that a wall with very many steps to spare doesn't take long.
       var steps = 1
-      while best.moved(design, group, -steps) is some(thinner) {
+      while best.moved(design, tie, -steps) is some(thinner) {
         invariant has_moved or steps == 1
         invariant if not has_moved {
-          every done in 0..index { is_group_trimmed(design, best.thicknesses, groups[done]) }
+          every done in 0..index { is_group_trimmed(design, best.thicknesses, ties[done]) }
         }
 
         best = thinner
@@ -282,13 +283,13 @@ fn trim(design: Design, groups: [Group], take start: Candidate) -> Candidate {
     }
 
     if not has_moved {
-      proof groups_cover_walls(design, best.thicknesses, groups)
+      proof ties_cover_walls(design, best.thicknesses, ties)
       return best
     }
   }
 }
 
-proof fn groups_cover_walls(design: Design, thicknesses: [Thickness], groups: [Group]) {
-  require every group in groups { is_group_trimmed(design, thicknesses, group) }
-  claim if are_given(design, groups) { is_trimmed(design, thicknesses) }
+proof fn ties_cover_walls(design: Design, thicknesses: [Thickness], ties: [Tie]) {
+  require every tie in ties { is_group_trimmed(design, thicknesses, tie) }
+  claim if is_untied(design, ties) { is_trimmed(design, thicknesses) }
 }
