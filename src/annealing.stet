@@ -8,7 +8,7 @@ import ./candidate { Candidate }
 import ./design { Analysis, Design, Thickness }
 import ./geometry
 import ./loads { allow_usage }
-import ./ties { Tie, untied }
+import ./ties { Tie }
 
 // The temperature starts at this share of an average wall's area.
 const first_heat = 0.15
@@ -44,8 +44,8 @@ pub fn anneal(
   proved require design.permits(start.thicknesses) and design.is_adequate(start.thicknesses)
   claim design.permits(result.thicknesses) and design.is_adequate(result.thicknesses)
 
-  // Each of the file's groups counts as one wall.
-  wall_count = untied(design).size
+  // Each group counts as one wall.
+  wall_count = design.groups.all.size
   var rng = random.new(1), best = start
   var current = Visit { thicknesses: best.thicknesses, area: best.area, penalty: 0.0 }
   for trial in 0..trials {
@@ -145,8 +145,8 @@ fn shake(design: Design, ties: [Tie], from: [Thickness], edit rng: random.Rng) -
   halvings = rng.below(most_halvings + 1)
   for _ in 0..1 + rng.below(most_walls_moved) {
     tie = ties[rng.below(ties.size)]
-    steps = 1 + rng.below(max((design.walls[tie[0]].drawn / design.step) >> halvings, 1))
-    design.move_walls(edit thicknesses, tie, if rng.below(2) == 0 { -steps } else { steps })
+    steps = 1 + rng.below(max((design.walls[tie.walls[0]].drawn / design.step) >> halvings, 1))
+    tie.move(design, edit thicknesses, if rng.below(2) == 0 { -steps } else { steps })
   }
 
   thicknesses

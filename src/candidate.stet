@@ -2,6 +2,7 @@
 // make one, and it makes none that breaks a limit.
 import ./design { Analysis, Design, Thickness }
 import ./loads { Limits }
+import ./ties { Tie }
 
 pub type Candidate {
   pub readonly thicknesses: List<Thickness>,
@@ -27,23 +28,22 @@ pub fn evaluate(design: Design, take thicknesses: List<Thickness>) -> Candidate?
   }
 }
 
-// The same, with a group of walls moved. It's none too if they can't move.
-pub fn Candidate.moved(self, design: Design, group: [Size], steps: Int) -> Candidate? {
+// The same, with a tie's walls moved. It's none too if they can't move.
+pub fn Candidate.moved(self, design: Design, tie: Tie, steps: Int) -> Candidate? {
   proved require design.permits(@thicknesses)
   claim if result is some(choice) {
     design.permits(choice.thicknesses) and design.is_adequate(choice.thicknesses)
   }
 
-  // A wall or one of the file's groups is only refused a step if the section would then break a
-  // limit.
+  // A group is only refused a step if the section would then break a limit.
   claim every thinner: List<Thickness> {
-    if steps == -1 and design.group_loses_a_step(group, @thicknesses, thinner) {
+    if steps == -1 and tie.loses_a_step(design, @thicknesses, thinner) {
       result is not none or design.duty is none or not design.is_adequate(thinner)
     }
   }
 
   var thicknesses = copy @thicknesses
-  design.move_walls(edit thicknesses, group, steps)
+  tie.move(design, edit thicknesses, steps)
   if thicknesses == @thicknesses { return none }
   evaluate(design, thicknesses)
 }

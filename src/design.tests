@@ -12,3 +12,11 @@ test "a wall that's drawn below its minimum can't move" {
   expect wall.thinner(1000, 2000, 1) is none and wall.thicker(1000, 2000, 1) is none
   expect wall.steps_to_lose(1000) == 0
 }
+
+test "walls that give one name are a group, and each other wall is a group by itself" {
+  groups = Groups(["web", none, "Web", "web", none])
+  expect groups.all.map(group => group.walls) == [[0, 3], [1], [2], [4]]
+  expect groups.of_wall == [0, 1, 2, 0, 3]
+  expect groups.unequal([2000, 3000, 4000, 2000, 5000]).is_empty()
+  expect groups.unequal([2000, 3000, 4000, 2001, 5000]) == [0]
+}

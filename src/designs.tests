@@ -2,7 +2,7 @@
 import random
 import ./annealing
 import ./beam { Beam }
-import ./design { Design, Duty, Thickness, Wall }
+import ./design { Design, Duty, Groups, Thickness, Wall }
 import ./effort
 import ./geometry { Point, Vector }
 import ./input
@@ -77,8 +77,15 @@ pub fn with_buckling(take design: Design, usage: F64?) -> Design {
   design
 }
 
+// It has no load cases, and each wall is by itself.
 pub fn unloaded_design(take section: Section, take walls: List<Wall>, step: Thickness) -> Design {
-  Design { beam: Beam(section), walls, material: Material {}, step, duty: none }
+  groups = Groups(List.filled_by(walls.size, _ => none))
+  Design { beam: Beam(section), walls, groups, material: Material {}, step, duty: none }
+}
+
+// The name of each wall's group.
+pub fn group_names(design: Design) -> List<Text?> {
+  design.groups.of_wall.map(group => design.groups.all[group].name)
 }
 
 // `scale` multiplies the forces and the torque. If it `may_omit` loads, one in four is zero.

@@ -81,8 +81,8 @@ fn evaluate(design: Design, ties: [Tie], steps_lost: [Size]) -> Candidate? {
 
   var thicknesses = design.drawn()
   for index, tie in ties {
-    design.equalize(edit thicknesses, tie)
-    design.move_walls(edit thicknesses, tie, -steps_lost[index])
+    for group in tie.groups { design.equalize(edit thicknesses, group) }
+    tie.move(design, edit thicknesses, -steps_lost[index])
   }
 
   candidate.evaluate(design, thicknesses)

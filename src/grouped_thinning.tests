@@ -1,9 +1,9 @@
 // Thinning a section whose walls are in groups.
 import random
-import ./design { Design, Duty, Thickness, Wall }
+import ./design { Design, Duty, Groups, Thickness, Wall }
 import ./designs {
-  area, is_adequate, least_limits, random_case, random_chain, thin_fully, unloaded_design,
-  with_buckling, with_random_duty,
+  area, group_names, is_adequate, least_limits, random_case, random_chain, thin_fully,
+  unloaded_design, with_buckling, with_random_duty,
 }
 import ./geometry { Point }
 import ./input
@@ -60,15 +60,16 @@ test "a group that has to stay as drawn doesn't stop another from being made equ
 
 // Gives two walls in three one of a few groups. Returns the walls of each, and each other by
 // itself.
-fn add_groups(edit walls: List<Wall>, edit rng: random.Rng) -> List<List<Size>> {
-  count = 1 + rng.below(walls.size / 2 + 1)
-  var members = Map<Int, List<Size>>()
-  for index, edit wall in walls {
-    number = if rng.below(3) == 0 { -1 - index } else { rng.below(count) }
-    if number >= 0 { wall.group = "g{number}" }
-    members.get_or_insert(number, []).push(index)
+fn add_groups(edit design: Design, edit rng: random.Rng) -> List<List<Size>> {
+  count = 1 + rng.below(design.walls.size / 2 + 1)
+  var names = List<Text?>(), members = Map<Int, List<Size>>()
+  for wall in 0..design.walls.size {
+    number = if rng.below(3) == 0 { -1 - wall } else { rng.below(count) }
+    names.push(if number >= 0 { "g{number}" } else { none })
+    members.get_or_insert(number, []).push(wall)
   }
 
+  design.groups = Groups(names)
   members.values()
 }
 
@@ -84,14 +85,15 @@ test "each group has one thickness or is as drawn, and none can lose another ste
   var rng = random.new(seed)
   section = random_section(seed)
   grain = each(1, 500_000)
-  var walls = section.strips.map(_ => Wall {
+  walls = section.strips.map(_ => Wall {
     drawn: 1_000_000 + rng.below(3_000_000) / grain * grain,
     minimum: 300_000 + rng.below(1_500_000),
   })
 
-  (groups, step) = (add_groups(edit walls, edit rng), 250_000)
-  loaded = with_random_duty(unloaded_design(section, walls, step), seed)
-  drawing = with_buckling(loaded, each(none, rng.float()))
+  step = 250_000
+  var unloaded = unloaded_design(section, walls, step)
+  groups = add_groups(edit unloaded, edit rng)
+  drawing = with_buckling(with_random_duty(unloaded, seed), each(none, rng.float()))
   thinned = thin_fully(drawing, trials: 200)
 
   for group in groups {
@@ -141,7 +143,7 @@ test "with up to eight groups drawn unequal, no more stay so than with any plain
   var rng = random.new(seed)
   count = each(2 + rng.below(6), 8)
   section = random_chain(edit rng, 2 * count + rng.below(3))
-  var walls = section.strips.map(_ => Wall {
+  walls = section.strips.map(_ => Wall {
     drawn: 1_000_000 + rng.below(4_000_000),
     minimum: 300_000 + rng.below(1_200_000),
   })
@@ -149,13 +151,14 @@ test "with up to eight groups drawn unequal, no more stay so than with any plain
   var strips = List.filled_by(walls.size, wall => Size(wall))
   rng.shuffle(edit strips)
   groups = List.filled_by(count, index => copy strips[2 * index..2 * index + 2])
-  var lightest: List<Thickness> = walls.map(wall => wall.drawn)
+  var unloaded = unloaded_design(section, walls, step: 250_000)
+  var lightest = unloaded.drawn(), names = group_names(unloaded)
   for index, group in groups {
     least = thinnest(lightest, group)
-    for wall in group { (walls[wall].group, lightest[wall]) = ("g{index}", least) }
+    for wall in group { (names[wall], lightest[wall]) = ("g{index}", least) }
   }
 
-  unloaded = unloaded_design(section, walls, step: 250_000)
+  unloaded.groups = Groups(names)
   cases: List<LoadCase> = [each(LoadCase { name: "", axial: 1e4 }, random_case(edit rng))]
   stresses = [unloaded.drawn(), lightest].map(mix => least_limits(unloaded, cases, [mix]).stress)
   stress = stresses[0] + max(stresses[1] - stresses[0], 0.0) * rng.float()
@@ -171,10 +174,10 @@ test "with up to eight groups drawn unequal, no more stay so than with any plain
 fn expect_equal_groups_found(seed: u64) -> Bool {
   var rng = random.new(seed)
   section = random_chain(edit rng, 4 + rng.below(5))
-  var walls =
+  walls =
     section.strips.map(_ => Wall { drawn: 2_000_000 + 500_000 * rng.below(7), minimum: 1_000_000 })
-  groups = add_groups(edit walls, edit rng)
-  unloaded = unloaded_design(section, walls, step: 100_000)
+  var unloaded = unloaded_design(section, walls, step: 100_000)
+  groups = add_groups(edit unloaded, edit rng)
   var mix = unloaded.drawn(), plain = unloaded.drawn()
   for group in groups {
     most = thinnest(unloaded.drawn(), group)
@@ -222,11 +225,7 @@ test "no adequate mirrored mix that keeps mirrored groups equal is lighter than 
   }
 
   thinned = thin_fully(drawing, trials: 0)
-  for _, group in List
-      .filled_by(thinned.size, wall => wall)
-      .group_by(wall => drawing.walls[wall].group else "wall {wall}") {
-    expect group.all(wall => thinned[wall] == thinned[group[0]])
-  }
+  expect drawing.groups.all.all(group => is_equal(thinned, group.walls))
 
   least = area(drawing, thinned) / 1.000_001
   for number in 0..mirrored.mix_count() {

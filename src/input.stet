@@ -1,6 +1,6 @@
 // Reads a section file. README.md gives its format.
 import ./beam { Beam }
-import ./design { Design, Duty, Thickness, Wall }
+import ./design { Design, Duty, Groups, Thickness, Wall }
 import ./fields { Fields, Mistake }
 import ./geometry { Point, Vector }
 import ./listing { Listing }
@@ -206,12 +206,12 @@ fn Draft.design(self) -> Design {
   walls = @strips.map(strip => Wall {
     drawn: strip.thickness,
     minimum: strip.minimum else @thinning.minimum,
-    group: strip.group,
   })
 
+  groups = Groups(@strips.map(strip => strip.group))
   duty = @duty()
   beam = Beam(Section(@joints, strips))
-  extrusion = Design { beam, walls, material: @material, step: @thinning.step, duty }
+  extrusion = Design { beam, walls, groups, material: @material, step: @thinning.step, duty }
   if extrusion.checks_buckling() and extrusion.beam.panels.is_empty() {
     fail Mistake {
       line_number: @given_on.get("limits") else panic("the limits' line was recorded"),

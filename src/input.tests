@@ -39,6 +39,7 @@ test "only joints and strips are needed" {
   parsed = parse(bar.replace("\n", "\r\n")).design
   expect parsed.duty is none and parsed.material == Material {} and parsed.step == 100_000
   expect parsed.walls == [Wall { drawn: 2_000_000, minimum: 1_000_000 }]
+  expect parsed.groups.all == [design.Group { name: none, walls: [0] }]
 }
 
 test "a line that's malformed is named" {
@@ -65,8 +66,9 @@ test "a strip's group comes before or after its minimum, and may share a name wi
   name = each("faces", "A", "web", "pull", "min", "group")
   options = each("group {name} min 1.5", "min 1.5 group {name}")
   loads = "limits stress 1 twist 1\ncase pull axial 1\n"
-  expect parse(loads + bar.replace("A B 2", "A B 2 {options}")).design.walls
-    == [Wall { drawn: 2_000_000, minimum: 1_500_000, group: name }]
+  parsed = parse(loads + bar.replace("A B 2", "A B 2 {options}")).design
+  expect parsed.walls == [Wall { drawn: 2_000_000, minimum: 1_500_000 }]
+  expect parsed.groups.all == [design.Group { name, walls: [0] }]
 }
 
 test "a strip has one group at most, which needs a name" {

@@ -1,6 +1,7 @@
 // The order in which a file gave its joints, strips and load cases. The report follows it. It's
 // kept out of the Design, so that no calculation can depend on it.
 import ./cells { Cell, Layout }
+import ./design { Group, Groups }
 import ./panels { Panel }
 import ./section { Section }
 
@@ -35,6 +36,11 @@ pub fn Listing.panels(self, panels: [Panel]) -> List<ListedPanel> {
   }
 
   @strips.group_by(strip => panel_of[strip]).map((index, strips) => ListedPanel { index, strips })
+}
+
+// The groups in the order that the file's strips come to them.
+pub fn Listing.groups(self, groups: Groups) -> List<Group> {
+  Set.of(@strips.map(strip => groups.of_wall[strip])).map(index => groups.all[index])
 }
 
 fn starting_along(cell: Cell, from: Size, to: Size) -> Cell {

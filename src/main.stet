@@ -63,23 +63,20 @@ fn thin_and_analyze(extrusion: Design) -> (Analysis, Bool)? {
     }
   }
 
-  // Two walls of a group only differ if both are left as they're drawn.
+  // The walls of a group only differ if all are left as they're drawn.
   claim if result is some((thinned, _)) {
-    every one, wall in extrusion.walls {
-      every other, mate in extrusion.walls {
-        if wall.group is not none and wall.group == mate.group {
-          thinned.thicknesses[one] == thinned.thicknesses[other]
-            or (thinned.thicknesses[one] == wall.drawn and thinned.thicknesses[other] == mate.drawn)
-        }
-      }
+    every group in extrusion.groups.all {
+      every wall in group.walls {
+        thinned.thicknesses[wall] == thinned.thicknesses[group.walls[0]]
+      } or every wall in group.walls { thinned.thicknesses[wall] == extrusion.walls[wall].drawn }
     }
   }
 
-  // No group, and no wall outside one, could be a step thinner.
+  // No group could be a step thinner. A wall that names none is a group by itself.
   claim if result is some((thinned, _)) {
-    every wall in 0..extrusion.walls.size {
+    every group in 0..extrusion.groups.all.size {
       every thinner: List<Thickness> {
-        if extrusion.loses_a_step(wall, thinned.thicknesses, thinner) {
+        if extrusion.loses_a_step(group, thinned.thicknesses, thinner) {
           not extrusion.is_adequate(thinner)
         }
       }

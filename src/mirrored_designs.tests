@@ -1,8 +1,8 @@
 // Random designs whose sections and minimums are mirrored about a vertical or horizontal line.
 import random
 import ./beam { Beam }
-import ./design { Design, Duty, Thickness, Wall, min_thickness }
-import ./designs { least_limits, most_usage, unloaded_design }
+import ./design { Design, Duty, Groups, Thickness, Wall, min_thickness }
+import ./designs { group_names, least_limits, most_usage, unloaded_design }
 import ./geometry { Point, Vector, nanometers_per_mm }
 import ./loads { Limits, LoadCase, Shear }
 import ./section { Joint, Section, Strip }
@@ -76,6 +76,7 @@ pub fn MirroredDesign.nudged(self, most: Int, seed: u64) -> MirroredDesign {
 pub fn MirroredDesign.cut_into(self, strip_count: Int, seed: u64) -> MirroredDesign {
   var rng = random.new(seed), walls = copy @design.walls, pair_of = copy @pair_of
   var joints = copy @design.beam.section.joints, strips = copy @design.beam.section.strips
+  var names = group_names(@design)
   var uncut = strips.map(strip => (strip.segment(joints), 0.0, 1.0))
   while strips.size < strip_count {
     index = rng.below(strips.size)
@@ -92,11 +93,16 @@ pub fn MirroredDesign.cut_into(self, strip_count: Int, seed: u64) -> MirroredDes
     uncut[index] = (whole, start, share)
     uncut.push((whole, share, end))
     walls.push(walls[index])
+    names.push(names[index])
     pair_of.push(pair_of[index])
   }
 
   beam = Beam(Section(joints, strips))
-  MirroredDesign { ..self, design: Design { ..@design, beam, walls }, pair_of }
+  MirroredDesign {
+    ..self,
+    design: Design { ..@design, beam, walls, groups: Groups(names) },
+    pair_of,
+  }
 }
 
 // Puts pairs together at random, if some thickness suits all their walls. They make one group, or
@@ -118,6 +124,7 @@ pub fn MirroredDesign.with_groups(self, seed: u64) -> MirroredDesign {
     grouped.choices[other].truncate(1)
   }
 
+  var names = group_names(@design)
   for pair in 0..@choices.size {
     strips = grouped.strips_in([pair])
     sides = strips.map(strip => @strips_in([@pair_of[strip]]))
@@ -126,10 +133,11 @@ pub fn MirroredDesign.with_groups(self, seed: u64) -> MirroredDesign {
     is_split = sides.all(both => both.size == 2) and rng.below(2) == 0
     for index, strip in strips {
       is_image = is_split and sides[index][1] == strip
-      grouped.design.walls[strip].group = if is_image { "image of {pair}" } else { "{pair}" }
+      names[strip] = if is_image { "image of {pair}" } else { "{pair}" }
     }
   }
 
+  grouped.design.groups = Groups(names)
   grouped
 }
 
@@ -358,8 +366,8 @@ test "the designs' groups may be drawn unequal, and may be each other's images" 
     random_mirrored_design(u64(seed), 8, 7000.0).with_groups(u64(seed)).design
   })
 
-  expect designs.count(drawing => not drawing.unequal_groups(drawing.drawn()).is_empty()) >= 20
+  expect designs.count(drawing => not drawing.groups.unequal(drawing.drawn()).is_empty()) >= 20
   expect designs.any(drawing => {
-    drawing.walls.any(wall => wall.group is some(name) and name.starts_with("image"))
+    drawing.groups.all.any(group => group.name is some(name) and name.starts_with("image"))
   })
 }

@@ -35,7 +35,7 @@ pub type Mixes {
 
 pub fn Mixes.new(design: Design, mirror: Mirror) -> Mixes {
   ties = by_mirrors(design, [mirror])
-  walls = ties.map(tie => design.shared_wall(tie[0]) else panic("each group can be equal"))
+  walls = ties.map(tie => design.shared_wall(tie.groups[0]) else panic("each group can be equal"))
   Mixes { design, mirror, ties, walls }
 }
 
@@ -47,7 +47,9 @@ pub fn Mixes.whole(self) -> Block {
   Block { spans }
 }
 
-fn Mixes.length(self, tie: Size) -> F64 { @ties[tie].sum(wall => @design.beam.lines[wall].length) }
+fn Mixes.length(self, tie: Size) -> F64 {
+  @ties[tie].walls.sum(wall => @design.beam.lines[wall].length)
+}
 
 // The most that one mix's area can be from the next, which is a step of the longest tie.
 fn Mixes.widest_gap(self) -> F64 {
@@ -103,7 +105,7 @@ fn Mixes.usages(self, ranges: [Affine], area: Affine, edit effort: Effort) -> Li
   duty = @design.duty else return []
   var thicknesses = List.filled(@design.walls.size, affine.zero), usages = List<Affine>()
   for index, tie in @ties {
-    for wall in tie { thicknesses[wall] = ranges[index] }
+    for wall in tie.walls { thicknesses[wall] = ranges[index] }
   }
 
   // The bounds have more terms if the mirror isn't exact.

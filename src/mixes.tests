@@ -4,7 +4,9 @@ import ./mirrored_designs { random_mirrored_design }
 
 fn Mixes.has(self, block: Block, mix: [Thickness]) -> Bool {
   every index, span in block.spans {
-    @thickness(index, span.most) <= to_mm(mix[@ties[index][0]]) <= @thickness(index, span.fewest)
+    @thickness(index, span.most)
+      <= to_mm(mix[@ties[index].walls[0]])
+      <= @thickness(index, span.fewest)
   }
 }
 

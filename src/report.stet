@@ -75,13 +75,13 @@ pub fn shallow_bend_warning(design: Design, listing: Listing) -> Text? {
   "warning: the usages may be far too low, since a shallow bend counts as a held edge but may not hold: there's one at {bends.size.with_noun("joint")}, {which} {first}"
 }
 
-// They come in the order of each group's first strip in the file.
 pub fn group_warnings(design: Design, listing: Listing, thinned: Analysis) -> List<Text> {
-  unequal = design.unequal_groups(thinned.thicknesses)
-  names = Set.of(listing.strips.filter_map(strip => design.walls[strip].group)).keys()
-  names.filter(name => unequal.has(name)).map(name => {
-    "warning: group {name} is left as drawn, since no one thickness was found for its walls that's within their minimums, how they're drawn and the limits"
-  })
+  listing.groups(design.groups)
+    .filter(group => not group.is_equal(thinned.thicknesses))
+    .map(group => {
+      name = group.name else panic("a wall that's by itself is equal")
+      "warning: group {name} is left as drawn, since no one thickness was found for its walls that's within their minimums, how they're drawn and the limits"
+    })
 }
 
 fn cell_table(design: Design, listing: Listing) -> Text {

@@ -27,7 +27,8 @@ test "a joint that has no image has to be in the middle of a straight, even wall
   cut = tube.replace("strip b B C 2", "joint E 100 20\nstrip b B E 2\nstrip e C E 2")
   expect axes(cut) == [:vertical, :horizontal]
   drawing = input.parse(cut).design
-  expect ties.by_mirrors(drawing, mirrors(drawing)[..1]) == [[0], [1, 3, 4], [2]]
+  expect ties.by_mirrors(drawing, mirrors(drawing)[..1]).map(tie => tie.walls)
+    == [[0], [1, 3, 4], [2]]
   expect axes(cut.replace("E 100 20", "E 100.001 20")).is_empty()
   expect axes(cut.replace("C E 2", each("C E 3", "C E 2 min 1.5"))).is_empty()
   expect axes(cut + "joint F 90 20\nstrip fin E F 2").is_empty()

@@ -32,22 +32,14 @@ const rounds = 9
 // With up to this many groups drawn unequal, every choice of them is tried.
 const most_groups_to_choose_from = 8
 
-// Whether taking one more step from any group, or any other wall, would break a limit.
+// Whether taking one more step from any group would break a limit.
 spec fn is_trimmed(design: Design, thicknesses: [Thickness]) -> Bool {
-  every wall in 0..design.walls.size { is_wall_trimmed(design, thicknesses, wall) }
+  every group in 0..design.groups.all.size { is_group_trimmed(design, thicknesses, group) }
 }
 
-spec fn is_wall_trimmed(design: Design, thicknesses: [Thickness], wall: Int) -> Bool {
+spec fn is_group_trimmed(design: Design, thicknesses: [Thickness], group: Int) -> Bool {
   every thinner: List<Thickness> {
-    if design.duty is not none and design.loses_a_step(wall, thicknesses, thinner) {
-      not design.is_adequate(thinner)
-    }
-  }
-}
-
-spec fn is_group_trimmed(design: Design, thicknesses: [Thickness], group: [Size]) -> Bool {
-  every thinner: List<Thickness> {
-    if design.duty is not none and design.group_loses_a_step(group, thicknesses, thinner) {
+    if design.duty is not none and design.loses_a_step(group, thicknesses, thinner) {
       not design.is_adequate(thinner)
     }
   }
@@ -68,7 +60,7 @@ pub fn thin(design: Design, trials: Int, most_effort: F64 = effort.usual_limit) 
   drawn = try candidate.evaluate(design, design.drawn())
   mirrors = symmetry.mirrors(design)
   var best = best_search(design, mirrors, drawn, trials)
-  if best_choice_of_groups(design, unequal_count(design, best.thicknesses)) is some(start) {
+  if best_choice_of_groups(design, design.groups.unequal(best.thicknesses).size) is some(start) {
     best = best_search(design, mirrors, start, trials)
   }
 
@@ -76,7 +68,7 @@ pub fn thin(design: Design, trials: Int, most_effort: F64 = effort.usual_limit) 
   var work = Effort(most_effort)
   if exhaustive.can_search(design) {
     for mirror in mirrors {
-      is_equal = unequal_count(design, best.thicknesses) == 0
+      is_equal = design.groups.unequal(best.thicknesses).size == 0
       area_to_beat = if is_equal { best.area } else { 2.0 * drawn.area }
       lighter = exhaustive.lightest(design, mirror, area_to_beat, edit work) else continue
       best = polish(design, given, lighter, trials)
@@ -87,17 +79,13 @@ pub fn thin(design: Design, trials: Int, most_effort: F64 = effort.usual_limit) 
   Thinned { thicknesses: best.thicknesses, is_cut_short: work.is_used_up() }
 }
 
-fn unequal_count(design: Design, thicknesses: [Thickness]) -> Int {
-  design.unequal_groups(thicknesses).size
-}
-
 // The lightest of those that leave the fewest groups unequal.
 fn best_of(design: Design, choices: [Candidate]) -> Candidate? {
   claim if result is some(best) {
     any choice in choices { choice.thicknesses == best.thicknesses }
   }
 
-  choices.min_by(choice => (unequal_count(design, choice.thicknesses), choice.area))
+  choices.min_by(choice => (design.groups.unequal(choice.thicknesses).size, choice.area))
 }
 
 // A group that's equal at the start stays so.
@@ -116,10 +104,9 @@ fn best_choice_of_groups(design: Design, count_to_beat: Int) -> Candidate? {
     design.permits(choice.thicknesses) and design.is_adequate(choice.thicknesses)
   }
 
-  names = design.unequal_groups(design.drawn())
-  if count_to_beat == 0 or names.size > most_groups_to_choose_from { return none }
+  groups = design.groups.unequal(design.drawn())
+  if count_to_beat == 0 or groups.size > most_groups_to_choose_from { return none }
 
-  groups = untied(design).filter(group => design.walls[group[0]].is_in(names))
   var adequate = List<Candidate>()
   for bits in 0..1 << groups.size {
     var thicknesses = design.drawn()
@@ -127,7 +114,7 @@ fn best_choice_of_groups(design: Design, count_to_beat: Int) -> Candidate? {
       if ((bits >> index) & 1) == 1 { design.equalize(edit thicknesses, group) }
     }
 
-    if unequal_count(design, thicknesses) >= count_to_beat { continue }
+    if design.groups.unequal(thicknesses).size >= count_to_beat { continue }
     adequate.push(candidate.evaluate(design, thicknesses) else continue)
   }
 
@@ -170,29 +157,28 @@ fn equalize(design: Design, ties: [Tie], take start: Candidate, trials: Int) -> 
   proved require design.permits(start.thicknesses) and design.is_adequate(start.thicknesses)
   claim design.permits(result.thicknesses) and design.is_adequate(result.thicknesses)
 
-  names = design.unequal_groups(start.thicknesses)
-  unequal = ties.filter(tie => tie.any(wall => design.walls[wall].is_in(names)))
-  if with_equal(design, ties, start, unequal.flat_map(tie => tie), trials) is some(all) {
+  unequal = ties.filter(tie => tie.has_unequal_group(design, start.thicknesses))
+  if with_equal(design, ties, start, unequal.flat_map(tie => tie.groups), trials) is some(all) {
     return all
   }
 
   var best = start
   if unequal.size > 1 {
     for tie in unequal {
-      best = with_equal(design, ties, best, tie, trials / unequal.size) else continue
+      best = with_equal(design, ties, best, tie.groups, trials / unequal.size) else continue
     }
   }
 
   best
 }
 
-// Bringing these walls' groups down to their thinnest may break a limit, and thinning further may
+// Bringing these groups down to their thinnest may break a limit, and thinning further may
 // mend that, by moving the centroid or the shear center back.
 fn with_equal(
   design: Design,
   ties: [Tie],
   from: Candidate,
-  walls: [Size],
+  groups: [Size],
   trials: Int,
 ) -> Candidate? {
   proved require design.permits(from.thicknesses)
@@ -201,12 +187,11 @@ fn with_equal(
   }
 
   var thicknesses = copy from.thicknesses
-  design.equalize(edit thicknesses, walls)
+  for group in groups { design.equalize(edit thicknesses, group) }
   if thicknesses == from.thicknesses { return none }
 
   // A group that's still unequal isn't moved, since there would be no way back.
-  names = design.unequal_groups(thicknesses)
-  movable = ties.filter(tie => not tie.any(wall => design.walls[wall].is_in(names)))
+  movable = ties.filter(tie => not tie.has_unequal_group(design, thicknesses))
   annealing.repair(design, movable, thicknesses, if movable.is_empty() { 0 } else { trials })
 }
 
@@ -241,7 +226,7 @@ fn improve(design: Design, from: Candidate, tie: Tie, caution: F64) -> Candidate
     design.permits(choice.thicknesses) and design.is_adequate(choice.thicknesses)
   }
 
-  now = from.thicknesses[tie[0]]
+  now = from.thicknesses[tie.walls[0]]
   steps = (F64(now / design.step) * caution / 2.0).to_int_clamped(1, now)
   for move in [-steps, steps] {
     trial = from.moved(design, tie, move) else continue
@@ -264,16 +249,16 @@ fn trim(design: Design, ties: [Tie], take start: Candidate) -> Candidate {
     var has_moved = false
     for index, tie in ties {
       // In the last pass nothing moves, so each tie is refused a step from the same mix.
-      invariant if not has_moved {
-        every done in 0..index { is_group_trimmed(design, best.thicknesses, ties[done]) }
+      invariant if not has_moved and is_untied(design, ties) {
+        every done in 0..index { is_group_trimmed(design, best.thicknesses, done) }
       }
 
       // The stride doubles, so that a wall with very many steps to spare doesn't take long.
       var steps = 1
       while best.moved(design, tie, -steps) is some(thinner) {
         invariant has_moved or steps == 1
-        invariant if not has_moved {
-          every done in 0..index { is_group_trimmed(design, best.thicknesses, ties[done]) }
+        invariant if not has_moved and is_untied(design, ties) {
+          every done in 0..index { is_group_trimmed(design, best.thicknesses, done) }
         }
 
         best = thinner
@@ -282,14 +267,6 @@ fn trim(design: Design, ties: [Tie], take start: Candidate) -> Candidate {
       }
     }
 
-    if not has_moved {
-      proof ties_cover_walls(design, best.thicknesses, ties)
-      return best
-    }
+    if not has_moved { return best }
   }
-}
-
-proof fn ties_cover_walls(design: Design, thicknesses: [Thickness], ties: [Tie]) {
-  require every tie in ties { is_group_trimmed(design, thicknesses, tie) }
-  claim if is_untied(design, ties) { is_trimmed(design, thicknesses) }
 }

@@ -1,74 +1,94 @@
 // The walls that a search moves together. The file's groups have to be equal, but a tie is only
 // the search's own choice, and it may let go of one later.
 import graph
-import ./design { Design }
+import ./design { Design, Thickness }
 import ./symmetry { Mirror }
 
-// Walls that a search keeps equal. Each of the file's own groups is wholly inside one.
-pub type Tie = List<Size>
+// One or more of the design's groups, and all their walls. Both are in rising order.
+pub type Tie { pub readonly groups: List<Size>, pub readonly walls: List<Size> }
 
-// Whether each of the file's groups, and each other wall, can be moved by itself.
-pub spec fn is_untied(design: Design, ties: [Tie]) -> Bool {
-  every wall in 0..design.walls.size { has_own_tie(design, ties, wall) }
-}
+// Moves each of its groups by this many steps, as `Design.move_group` does.
+pub fn Tie.move(self, design: Design, edit thicknesses: List<Thickness>, steps: Int) {
+  proved require design.permits(thicknesses)
+  claim design.permits(thicknesses)
+  claim every thinner: List<Thickness> {
+    if steps == -1 and @loses_a_step(design, old thicknesses, thinner) { thicknesses == thinner }
+  }
 
-pub spec fn has_own_tie(design: Design, ties: [Tie], wall: Int) -> Bool {
-  any tie in ties { design.is_group_of(wall, tie) }
-}
-
-// The file's own groups, and each other wall by itself.
-pub fn untied(design: Design) -> List<Tie> {
-  claim is_untied(design, result)
-
-  var found = List<Tie>(), position_of = Map<Text, Size>()
-  for index, wall in design.walls {
-    invariant every earlier in 0..index { has_own_tie(design, found, earlier) }
-    invariant every name, position in position_of {
-      position < found.size and found[position].size > 0 and every member in found[position] {
-        member < design.walls.size and design.walls[member].group == name
+  for moved, group in @groups {
+    invariant design.permits(thicknesses) and (moved > 0 or thicknesses == old thicknesses)
+    invariant every thinner: List<Thickness> {
+      if moved > 0 and steps == -1 and @loses_a_step(design, old thicknesses, thinner) {
+        thicknesses == thinner
       }
     }
 
-    position = if wall.group is some(name) {
-      position_of.get_or_insert(name, found.size)
-    } else {
-      found.size
-    }
-
-    if position == found.size { found.push([]) }
-    found[position].push(index)
+    design.move_group(edit thicknesses, group, steps)
   }
-
-  found
 }
 
-// Also puts each wall with its images in all these mirrors, and with theirs.
-pub fn by_mirrors(design: Design, kept: [Mirror]) -> List<Tie> {
-  var links = untied(design)
-  for mirror in kept {
-    for wall, image in mirror.images { links.push([wall] + image) }
-  }
-
-  merge(design.walls.size, links)
+// Whether this is just one group, and `after` is `before` with that group one step thinner.
+pub spec fn Tie.loses_a_step(
+  self,
+  design: Design,
+  before: [Thickness],
+  after: [Thickness],
+) -> Bool {
+  @groups.size == 1 and design.loses_a_step(@groups[0], before, after)
 }
 
-// Also puts together the walls of each panel that are drawn alike, and have the same minimum.
+pub fn Tie.has_unequal_group(self, design: Design, thicknesses: [Thickness]) -> Bool {
+  @groups.any(group => not design.groups.all[group].is_equal(thicknesses))
+}
+
+// Whether each group can be moved by itself.
+pub spec fn is_untied(design: Design, ties: [Tie]) -> Bool {
+  ties.size == design.groups.all.size and every index, tie in ties { tie.groups == [index] }
+}
+
+// Each group by itself.
+pub fn untied(design: Design) -> List<Tie> {
+  claim is_untied(design, result)
+
+  groups = design.groups.all
+  List.filled_by(groups.size, group => Tie { groups: [group], walls: groups[group].walls })
+}
+
+// Ties each wall to its images in all these mirrors, and to theirs.
+pub fn by_mirrors(design: Design, kept: [Mirror]) -> List<Tie> { join(design, image_links(kept)) }
+
+// Also ties the walls of each panel that are drawn alike, and have the same minimum.
 pub fn by_panels(design: Design, kept: [Mirror]) -> List<Tie> {
   walls = design.shared_walls()
   alike =
     design.beam.panels.flat_map(panel => panel.strips.group_by(strip => walls[strip]).values())
 
-  merge(design.walls.size, by_mirrors(design, kept) + alike)
+  join(design, image_links(kept) + alike)
 }
 
-// Joins up the ties that share a wall.
-fn merge(wall_count: Size, links: [Tie]) -> List<Tie> {
+fn image_links(mirrors: [Mirror]) -> List<List<Size>> {
+  var links = List<List<Size>>()
+  for mirror in mirrors {
+    for wall, image in mirror.images { links.push([wall] + image) }
+  }
+
+  links
+}
+
+// Each link is a list of walls, whose groups end up in one tie.
+fn join(design: Design, links: [List<Size>]) -> List<Tie> {
+  group_of = design.groups.of_wall
   var linked = graph.UnionFind.new()
   for link in links {
-    for wall in link { _ = linked.union(link[0], wall) }
+    for wall in link { _ = linked.union(group_of[link[0]], group_of[wall]) }
   }
 
   var found = Map<Size, Tie>()
-  for wall in 0..wall_count { found.get_or_insert(linked.find(wall), []).push(wall) }
+  for wall, group in group_of {
+    edit tie = found.get_or_insert(linked.find(group), Tie { groups: [], walls: [] })
+    if wall == design.groups.all[group].walls[0] { tie.groups.push(group) }
+    tie.walls.push(wall)
+  }
+
   found.values()
 }

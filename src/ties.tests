@@ -14,6 +14,8 @@ const tube = """
 
   """
 
+fn walls_of(ties: [Tie]) -> List<List<Size>> { ties.map(tie => tie.walls) }
+
 test "a tie takes in every wall that its mirrors lead to" {
   cut = tube.replace(
     "strip a A B 2",
@@ -21,37 +23,38 @@ test "a tie takes in every wall that its mirrors lead to" {
   )
   drawing = input.parse(cut).design
   found = by_mirrors(drawing, mirrors(drawing))
-  expect found == [[0, 2, 4, 5], [1, 3]]
+  expect walls_of(found) == [[0, 2, 4, 5], [1, 3]]
 }
 
 test "a tie has a wall's images in each mirror that's kept" {
   drawing = input.parse(tube).design
   found = mirrors(drawing)
-  expect by_mirrors(drawing, []) == [[0], [1], [2], [3]]
-  expect by_mirrors(drawing, found[..1]) == [[0], [1, 3], [2]]
-  expect by_mirrors(drawing, found) == [[0, 2], [1, 3]]
+  expect walls_of(by_mirrors(drawing, [])) == [[0], [1], [2], [3]]
+  expect walls_of(by_mirrors(drawing, found[..1])) == [[0], [1, 3], [2]]
+  expect walls_of(by_mirrors(drawing, found)) == [[0, 2], [1, 3]]
 }
 
 test "a random mirrored section's pairs are found, however it's cut into strips" (seed: u64) {
   mirrored = random_mirrored_design(seed, most_strips: 30, most_mixes: 1e9)
     .nudged(each(0, 1), seed)
     .cut_into(each(0, 10, 40), seed)
-  expect by_mirrors(mirrored.design, [mirrored.mirror()]) == mirrored.pairs()
+  expect walls_of(by_mirrors(mirrored.design, [mirrored.mirror()])) == mirrored.pairs()
 }
 
 test "a panel's strips are tied if they're drawn alike" {
   cut = tube.replace("strip b B C 2", "joint E 100 20\nstrip b B E 2\nstrip e C E 2")
   even = input.parse(cut).design
-  expect by_panels(even, []) == [[0], [1, 4], [2], [3]]
-  expect by_panels(even, mirrors(even)) == [[0, 2], [1, 3, 4]]
+  expect walls_of(by_panels(even, [])) == [[0], [1, 4], [2], [3]]
+  expect walls_of(by_panels(even, mirrors(even))) == [[0, 2], [1, 3, 4]]
   expect by_panels(input.parse(cut.replace("C E 2", "C E 3")).design, []).size == 5
 }
 
 test "the file's groups are kept whole, and count in a mirror as the wall that they're thinned as" {
   corner =
     input.parse(tube.replace("A B 2", "A B 2 group g").replace("B C 2", "B C 3 group g")).design
-  expect untied(corner) == [[0, 1], [2], [3]]
-  expect by_mirrors(corner, mirrors(corner)[..1]) == [[0, 1, 3], [2]]
+  expect walls_of(untied(corner)) == [[0, 1], [2], [3]]
+  mirrored = by_mirrors(corner, mirrors(corner)[..1])
+  expect walls_of(mirrored) == [[0, 1, 3], [2]] and mirrored.map(tie => tie.groups) == [[0, 2], [1]]
 
   thinner = tube.replace("A B 2", "A B 1.5 group g").replace("B C 2", "B C 2 group g")
   expect mirrors(input.parse(thinner).design).is_empty()
