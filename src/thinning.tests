@@ -1,6 +1,7 @@
 // Thinning, where neither a mirror nor a group comes into it. mirrored_thinning.tests and
 // grouped_thinning.tests have those.
 import random
+import ./annealing
 import ./design { Duty, Wall }
 import ./designs {
   area, is_adequate, least_limits, random_chain, thin_fully, thinned_area, unloaded_design,

@@ -54,11 +54,26 @@ pub fn untied(design: Design) -> List<Tie> {
   List.filled_by(groups.size, group => Tie { groups: [group], walls: groups[group].walls })
 }
 
+// The ways to tie walls together, each of which gets a search. The first is none, which leaves
+// each group by itself. A panel buckles by its thinnest strip, so thickening just one does little
+// for it. That's why each way is also tried with a panel's strips tied, if buckling is checked.
+pub fn tyings(design: Design, mirrors: [Mirror]) -> List<List<Tie>?> {
+  var choices: List<List<Mirror>> = [[]], found: List<List<Tie>?> = [none]
+  for mirror in mirrors { choices.append(choices.map(kept => kept + [mirror])) }
+  for kept in choices[1..] { found.push(by_mirrors(design, kept)) }
+
+  if design.checks_buckling() and design.beam.panels.size < design.walls.size {
+    for kept in choices { found.push_unique(by_panels(design, kept)) }
+  }
+
+  found
+}
+
 // Ties each wall to its images in all these mirrors, and to theirs.
 pub fn by_mirrors(design: Design, kept: [Mirror]) -> List<Tie> { join(design, image_links(kept)) }
 
 // Also ties the walls of each panel that are drawn alike, and have the same minimum.
-pub fn by_panels(design: Design, kept: [Mirror]) -> List<Tie> {
+fn by_panels(design: Design, kept: [Mirror]) -> List<Tie> {
   walls = design.shared_walls()
   alike =
     design.beam.panels.flat_map(panel => panel.strips.group_by(strip => walls[strip]).values())
