@@ -70,8 +70,10 @@ test "a wall is thinned until it's exactly at its limit, and no further" {
   for tenths in 10..40 {
     for (extra, expected) in [("0", tenths), ("0001", tenths + 1)] {
       loads = "limits stress 100 twist 1\ncase a axial {1000 * tenths}.{extra}"
-      expect thinning.thin(input.parse(bar(100, 40) + loads).design, trials: 0)?.thicknesses
-        == [expected * 100_000]
+      expect thinning.thin(
+        input.parse(bar(100, 40) + loads).design,
+        trials: 0,
+      )?.analysis.thicknesses == [expected * 100_000]
     }
   }
 }
@@ -87,6 +89,7 @@ test "an angle is thinned until it's exactly at its buckling limit, and fails if
     expect passes(corner + legs + exact) and not passes(corner + legs + over)
 
     thick = input.parse(corner + "strip a A B 4\nstrip b B C 4\n" + exact).design
-    expect thinning.thin(thick, trials: 0)?.thicknesses == [tenths * 100_000, tenths * 100_000]
+    expect thinning.thin(thick, trials: 0)?.analysis.thicknesses
+      == [tenths * 100_000, tenths * 100_000]
   }
 }

@@ -130,7 +130,7 @@ pub fn random_chain(edit rng: random.Rng, strip_count: Int) -> Section {
 // Expects a result, and that it meets the limits.
 pub fn thin_with_effort(design: Design, trials: Int, most_effort: F64) -> Thinned {
   thinned = thinning.thin(design, trials, most_effort) else panic("it meets its limits as drawn")
-  expect is_adequate(design, thinned.thicknesses)
+  expect is_adequate(design, thinned.analysis.thicknesses)
   thinned
 }
 
@@ -139,7 +139,7 @@ pub fn thin_with_effort(design: Design, trials: Int, most_effort: F64) -> Thinne
 pub fn thin_fully(design: Design, trials: Int? = none) -> List<Thickness> {
   thinned = thin_with_effort(design, trials else annealing.usual_trials(design), effort.usual_limit)
   expect not thinned.is_cut_short
-  thinned.thicknesses
+  thinned.analysis.thicknesses
 }
 
 // The area in mm² that this file's section is thinned to.

@@ -19,7 +19,7 @@ fn thinned_walls(text: Str, trials: Int? = none) -> Map<Text, Thickness>? {
   thinned = try thinning.thin(extrusion, trials else annealing.usual_trials(extrusion))
   var walls = Map<Text, Thickness>()
   for index, strip in extrusion.beam.section.strips {
-    walls[strip.name] = thinned.thicknesses[index]
+    walls[strip.name] = thinned.analysis.thicknesses[index]
   }
 
   walls

@@ -6,12 +6,12 @@ import cli
 import io
 import system
 import ./annealing
-import ./design { Analysis, Design, Thickness }
+import ./design { Design, Thickness }
 import ./fields { Mistake }
 import ./input { Drawing }
 import ./report
 import ./section { Refusal }
-import ./thinning
+import ./thinning { Thinned }
 
 // Finds the stiffness, shear center and stresses of a thin-walled section, and thins its walls.
 data Options {
@@ -29,14 +29,14 @@ fn read_design(file: cli.FileOrDash) -> Drawing {
   input.parse(text)
 }
 
-// Also returns whether the search was cut short.
-fn thin_and_analyze(extrusion: Design) -> (Analysis, Bool)? {
+// Its claims are what the command promises about the walls that it reports.
+fn thin_and_analyze(extrusion: Design) -> Thinned? {
   // In what's reported, no wall is overstressed and the beam isn't overtwisted, in any load case.
   // The allowance for rounding is written out again here, so that it can't grow unnoticed.
-  claim if result is some((thinned, _)) {
+  claim if result is some(thinned) {
     extrusion.duty is some(duty)
-      and thinned.responses.size == duty.cases.size
-      and every response in thinned.responses {
+      and thinned.analysis.responses.size == duty.cases.size
+      and every response in thinned.analysis.responses {
         response.twist.abs() <= duty.limits.twist * (1.0 + 1e-10)
           and response.stresses.size == extrusion.walls.size
           and every stress in response.stresses { stress <= duty.limits.stress * (1.0 + 1e-10) }
@@ -44,39 +44,42 @@ fn thin_and_analyze(extrusion: Design) -> (Analysis, Bool)? {
   }
 
   // If buckling is checked, no panel is left out, and none is over its limit in any load case.
-  claim if result is some((thinned, _)) and extrusion.checks_buckling() {
-    every response in thinned.responses {
+  claim if result is some(thinned) and extrusion.checks_buckling() {
+    every response in thinned.analysis.responses {
       response.usages.size == extrusion.beam.panels.size
         and every usage in response.usages { usage <= 1.0 + 1e-10 }
     }
   }
 
   // Those stresses, twists and usages are the ones for the walls that are reported.
-  claim if result is some((thinned, _)) {
-    identical(thinned, extrusion.analyze(thinned.thicknesses))
+  claim if result is some(thinned) {
+    identical(thinned.analysis, extrusion.analyze(thinned.analysis.thicknesses))
   }
 
   // No wall gains metal, or loses more than was allowed.
-  claim if result is some((thinned, _)) {
+  claim if result is some(thinned) {
     every index, wall in extrusion.walls {
-      min(wall.minimum, wall.drawn) <= thinned.thicknesses[index] <= wall.drawn
+      min(wall.minimum, wall.drawn) <= thinned.analysis.thicknesses[index] <= wall.drawn
     }
   }
 
   // The walls of a group only differ if all are left as they're drawn.
-  claim if result is some((thinned, _)) {
+  claim if result is some(thinned) {
     every group in extrusion.groups.all {
       every wall in group.walls {
-        thinned.thicknesses[wall] == thinned.thicknesses[group.walls[0]]
-      } or every wall in group.walls { thinned.thicknesses[wall] == extrusion.walls[wall].drawn }
+        thinned.analysis.thicknesses[wall] == thinned.analysis.thicknesses[group.walls[0]]
+      }
+        or every wall in group.walls {
+          thinned.analysis.thicknesses[wall] == extrusion.walls[wall].drawn
+        }
     }
   }
 
   // No group could be a step thinner. A wall that names none is a group by itself.
-  claim if result is some((thinned, _)) {
+  claim if result is some(thinned) {
     every group in 0..extrusion.groups.all.size {
       every thinner: List<Thickness> {
-        if extrusion.loses_a_step(group, thinned.thicknesses, thinner) {
+        if extrusion.loses_a_step(group, thinned.analysis.thicknesses, thinner) {
           not extrusion.is_adequate(thinner)
         }
       }
@@ -87,8 +90,7 @@ fn thin_and_analyze(extrusion: Design) -> (Analysis, Bool)? {
   claim (result is not none)
     == (extrusion.duty is not none and extrusion.is_adequate(extrusion.drawn()))
 
-  found = try thinning.thin(extrusion, annealing.usual_trials(extrusion))
-  (extrusion.analyze(found.thicknesses), found.is_cut_short)
+  thinning.thin(extrusion, annealing.usual_trials(extrusion))
 }
 
 fn log(message: Str) { Log.line("twist: {system.unquoted_line(message)}") }
@@ -130,13 +132,15 @@ fn main() -> u8 {
   if report.shallow_bend_warning(extrusion, drawing.listing) is some(warning) { log(warning) }
 
   drawn = extrusion.analyze(extrusion.drawn())
-  var thinned: Analysis? = none
-  if not options.as_drawn and thin_and_analyze(extrusion) is some((analysis, is_cut_short)) {
-    for warning in report.group_warnings(extrusion, drawing.listing, analysis) { log(warning) }
-    if is_cut_short { log(report.cut_short_warning) }
-    thinned = analysis
+  thinned = if options.as_drawn { none } else { thin_and_analyze(extrusion) }
+  if thinned is some(found) {
+    for warning in report.group_warnings(extrusion, drawing.listing, found.analysis) {
+      log(warning)
+    }
+
+    if found.is_cut_short { log(report.cut_short_warning) }
   }
 
-  text = report.render(extrusion, drawing.listing, drawn, thinned, options.flows)
+  text = report.render(extrusion, drawing.listing, drawn, thinned?.analysis, options.flows)
   print_and_return(text, if extrusion.is_met_by(drawn) { 0 } else { 1 })
 }

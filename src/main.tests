@@ -227,7 +227,7 @@ test "results are finite at the ends of every range" {
     """)
 
   drawn = extrusion.analyze(extrusion.drawn())
-  thinned = thinning.thin(extrusion, trials: 50).map(found => extrusion.analyze(found.thicknesses))
+  thinned = thinning.thin(extrusion, trials: 50)?.analysis
   text = report.render(extrusion, listing, drawn, thinned, show_flows: true).lower_ascii()
   expect not text.contains("nan") and not text.contains("inf")
 }
@@ -321,9 +321,9 @@ test "hats and a lipped channel get their lightest mixes" {
   )
   Drawing { design: extrusion, listing } = input.parse(sample(mirrored_samples, "{name}.txt"))
   drawn = extrusion.analyze(extrusion.drawn())
-  (thinned, is_cut_short) = thin_and_analyze(extrusion) else panic("it meets its limits as drawn")
-  expect not is_cut_short
-  expect report.render(extrusion, listing, drawn, thinned, show_flows: false)
+  thinned = thin_and_analyze(extrusion) else panic("it meets its limits as drawn")
+  expect not thinned.is_cut_short
+  expect report.render(extrusion, listing, drawn, thinned.analysis, show_flows: false)
     == sample(mirrored_samples, "{name}.report")
 }
 

@@ -49,7 +49,7 @@ test "however little effort it may take, a search that misses a lighter mirrored
   for most_effort in [1e-9, 1e-4, 1e-3, 0.02] {
     thinned = thin_with_effort(drawing, trials: 0, most_effort)
     expect thinned.is_cut_short
-      or area(drawing, thinned.thicknesses) <= area(drawing, mix) * 1.000_001
+      or area(drawing, thinned.analysis.thicknesses) <= area(drawing, mix) * 1.000_001
   }
 }
 

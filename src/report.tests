@@ -55,7 +55,7 @@ test "the printed walls meet the limits, and each has its worst stress in any ca
   limits = "limits stress {most_stress} twist {most_twist}\nthinning step 0.127"
   drawing = input.parse(file_of(joints, strips, cases, limits))
   extrusion = drawing.design
-  thinned = thinning.thin(extrusion, trials: 20).map(found => extrusion.analyze(found.thicknesses))
+  thinned = thinning.thin(extrusion, trials: 20)?.analysis
   text = render(extrusion, drawing.listing, extrusion.analyze(extrusion.drawn()), thinned, false)
 
   // The columns are the wall, two thicknesses, and each stress with its case.

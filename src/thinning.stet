@@ -9,7 +9,7 @@
 import parallel
 import ./candidate { Candidate }
 import ./descent { is_trimmed, polish }
-import ./design { Design, Thickness }
+import ./design { Analysis, Design }
 import ./effort { Effort }
 import ./equalizing
 import ./exhaustive
@@ -17,16 +17,16 @@ import ./symmetry { Mirror }
 import ./ties { Tie, tyings, untied }
 
 // If it's cut short, there wasn't time to rule out every lighter mirrored mix.
-pub data Thinned { thicknesses: List<Thickness>, is_cut_short: Bool }
+pub data Thinned { analysis: Analysis, is_cut_short: Bool }
 
 // Returns none if there are no load cases, or if the section doesn't meet its limits as drawn.
 // `trials` is how long to anneal, and `most_effort` is how long to spend on ruling out mirrored
 // mixes.
 pub fn thin(design: Design, trials: Int, most_effort: F64 = effort.usual_limit) -> Thinned? {
   claim (result is not none) == (design.duty is not none and design.is_adequate(design.drawn()))
-  claim if result is some(thinned) { design.is_adequate(thinned.thicknesses) }
-  claim if result is some(thinned) { design.permits(thinned.thicknesses) }
-  claim if result is some(thinned) { is_trimmed(design, thinned.thicknesses) }
+  claim if result is some(thinned) { design.is_adequate(thinned.analysis.thicknesses) }
+  claim if result is some(thinned) { design.permits(thinned.analysis.thicknesses) }
+  claim if result is some(thinned) { is_trimmed(design, thinned.analysis.thicknesses) }
 
   drawn = try candidate.evaluate(design, design.drawn())
   mirrors = symmetry.mirrors(design)
@@ -39,7 +39,7 @@ pub fn thin(design: Design, trials: Int, most_effort: F64 = effort.usual_limit) 
 
   best = rule_out_mirrored_mixes(design, mirrors, best, trials, edit work)
   best = polish(design, untied(design), best, trials, :lenient)
-  Thinned { thicknesses: best.thicknesses, is_cut_short: work.is_used_up() }
+  Thinned { analysis: design.analyze(best.thicknesses), is_cut_short: work.is_used_up() }
 }
 
 // A group that's equal at the start stays so.

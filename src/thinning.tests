@@ -2,7 +2,7 @@
 // grouped_thinning.tests have those.
 import random
 import ./annealing
-import ./design { Duty, Wall }
+import ./design { Duty, Thickness, Wall }
 import ./designs {
   area, is_adequate, least_limits, random_chain, thin_fully, thinned_area, unloaded_design,
   with_buckling, with_random_duty,
