@@ -12,6 +12,7 @@ import ./input { Drawing }
 import ./report
 import ./section { Refusal }
 import ./thinning { Thinned }
+import ./warnings { Warning }
 
 // Finds the stiffness, shear center and stresses of a thin-walled section, and thins its walls.
 data Options {
@@ -95,6 +96,10 @@ fn thin_and_analyze(extrusion: Design) -> Thinned? {
 
 fn log(message: Str) { Log.line("twist: {system.unquoted_line(message)}") }
 
+fn warn(found: [Warning]) {
+  for warning in found { log("warning: {warning.message()}") }
+}
+
 fn report_error(exit_code: u8, message: Str) -> u8 {
   log(message)
   exit_code
@@ -129,16 +134,12 @@ fn main() -> u8 {
   }
 
   extrusion = drawing.design
-  if report.shallow_bend_warning(extrusion, drawing.listing) is some(warning) { log(warning) }
+  warn(warnings.about_drawing(extrusion, drawing.listing))
 
   drawn = extrusion.analyze(extrusion.drawn())
   thinned = if options.as_drawn { none } else { thin_and_analyze(extrusion) }
   if thinned is some(found) {
-    for warning in report.group_warnings(extrusion, drawing.listing, found.analysis) {
-      log(warning)
-    }
-
-    if found.is_cut_short { log(report.cut_short_warning) }
+    warn(warnings.about_thinning(extrusion, drawing.listing, found))
   }
 
   text = report.render(extrusion, drawing.listing, drawn, thinned?.analysis, options.flows)

@@ -7,7 +7,6 @@ import ./geometry { Point }
 import ./listing { Listing }
 import ./loads { LoadCase, Response, allow_usage }
 import ./numbers { fixed, fixed_unless_tiny, over_limit, significant }
-import ./panels { shallow_bends }
 
 // The section at one point in the work, with the title of its columns.
 data Stage { title: Str, analysis: read Analysis }
@@ -60,28 +59,6 @@ fn gap_warnings(design: Design, listing: Listing) -> Text {
   })
 
   warnings.join("")
-}
-
-// This warning and the next two aren't part of the report.
-pub const cut_short_warning =
-  "warning: a lighter mix may exist, since it would take too long to rule out every mirrored one"
-
-pub fn shallow_bend_warning(design: Design, listing: Listing) -> Text? {
-  if not design.checks_buckling() { return none }
-  is_shallow = shallow_bends(design.beam.section)
-  bends = listing.joints.filter(joint => is_shallow[joint])
-  first = design.beam.section.joints[try bends.first()].name
-  which = if bends.size == 1 { "which is" } else { "of which the first is" }
-  "warning: the usages may be far too low, since a shallow bend counts as a held edge but may not hold: there's one at {bends.size.with_noun("joint")}, {which} {first}"
-}
-
-pub fn group_warnings(design: Design, listing: Listing, thinned: Analysis) -> List<Text> {
-  listing.groups(design.groups)
-    .filter(group => not group.is_equal(thinned.thicknesses))
-    .map(group => {
-      name = group.name else panic("a wall that's by itself is equal")
-      "warning: group {name} is left as drawn, since no one thickness was found for its walls that's within their minimums, how they're drawn and the limits"
-    })
 }
 
 fn cell_table(design: Design, listing: Listing) -> Text {
