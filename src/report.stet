@@ -206,6 +206,9 @@ fn wall_table(design: Design, listing: Listing, duty: Duty, stages: [Stage]) -> 
   lay_out(shown)
 }
 
+// The case that gives a wall its largest stress. Only an exact tie goes to the first in the file,
+// so rounding may decide between a load and its mirror image. `worst_usage` doesn't let it, and
+// making the two agree would change which case some reports name.
 fn worst_case(listing: Listing, responses: [Response], strip: Size) -> Size {
   listing.cases.max_by(load => responses[load].stresses[strip]) else panic("a duty has a load case")
 }
@@ -248,8 +251,9 @@ fn panel_table(design: Design, listing: Listing, duty: Duty, stages: [Stage]) ->
   lay_out(shown + [Column { heading: ["", "Walls"], cells: walls, align: :left }])
 }
 
-// A panel's largest usage, and the first case that gives it. Rounding mustn't break a tie, as
-// between a load and its mirror image, or between two that leave the panel unstressed.
+// A panel's largest usage, and the first case that gives it. Unlike in `worst_case`, rounding
+// mustn't break a tie, as between a load and its mirror image, or two that leave the panel
+// unstressed.
 fn worst_usage(listing: Listing, responses: [Response], panel: Size) -> (F64, Size) {
   usage = responses.map(response => response.usages[panel]).max() else panic("a duty has a case")
   tied = usage * (1.0 - 1e-11) - 1e-13

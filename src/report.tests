@@ -204,3 +204,20 @@ test "each printed usage is the panel's worst in any case, and each wall is in o
   expect places.is_sorted() and places.all(walls => walls.is_sorted())
   expect places.flat_map(walls => walls).sorted() == List.filled_by(strips.size, place => place)
 }
+
+test "a push that's larger by a rounding error is a wall's worst case, but not a panel's" {
+  drawing = input.parse("""
+    joint A 50 0
+    joint B 0 0
+    joint C 0 50
+    strip foot A B 2
+    strip leg B C 2
+    limits stress 100 twist 1 buckling 1
+    case first axial -1000
+    case second axial -1000.000000001
+    """)
+
+  responses = drawing.design.analyze(drawing.design.drawn()).responses
+  expect worst_case(drawing.listing, responses, 0) == 1
+  expect worst_usage(drawing.listing, responses, 0).1 == 0
+}
