@@ -137,9 +137,17 @@ pub fn Design.move_group(self, edit thicknesses: List<Thickness>, group: Size, s
     if steps == -1 and @loses_a_step(group, old thicknesses, thinner) { thicknesses == thinner }
   }
 
+  if steps == 0 { return }
+
+  // Annealing makes millions of moves, and most groups are one wall, so those take a short cut.
+  if @groups.all[group].walls is [wall] {
+    thicknesses[wall] = @walls[wall].moved(@step, thicknesses[wall], steps) else return
+    return
+  }
+
   shared_wall = @shared_wall(group) else return
   is_equal = @groups.all[group].is_equal(thicknesses)
-  if steps == 0 or (steps > 0 and not is_equal) { return }
+  if steps > 0 and not is_equal { return }
 
   now = thicknesses[@groups.all[group].walls[0]]
   next =
