@@ -5,18 +5,30 @@
 // section on the way to a lighter one. The seed is fixed, so a file always gets the same answer.
 import random
 import ./candidate { Candidate }
-import ./design { Analysis, Design, Thickness }
+import ./design { Design, Thickness }
 import ./geometry
-import ./loads { allow_usage }
+import ./loads { Limits, Response, allow_usage, worst_of }
 import ./ties { Tie }
 
-// The temperature starts at this share of an average wall's area.
+// The temperature starts at `heat`, and by the last trial it's `cooling` times that.
+data Schedule { heat: F64, cooling: F64 }
+
+// `warmth` is the temperature as a share of what it started at. `allowance` is how much worse than
+// the current mix this trial's may be, in the units of the heat.
+data Temperature { warmth: F64, allowance: F64 }
+
+inline fn Schedule.at(self, trial: Int, trials: Int, edit rng: random.Rng) -> Temperature {
+  warmth = @cooling.pow(F64(trial) / F64(trials))
+  Temperature { warmth, allowance: -(1.0 - rng.float()).ln() * @heat * warmth }
+}
+
+// In the search for weight, the temperature starts at this share of an average wall's area.
 const first_heat = 0.15
 
 // Under a tight twist limit, few mixes keep the shear center near enough to the load, and they lie
 // far apart. So a lenient search may pass through the mixes between them, at a price that rises as
 // the temperature falls. It starts at this share of an average wall's area, times the logarithm of
-// the twist over its limit. By the end, the temperature is `cooling` times what it was.
+// the twist over its limit.
 pub table Manner | cooling: F64 | twist_price: F64 {
   strict         | 0.01         | F64.infinity()
   lenient        | 0.1          | 0.03
@@ -46,13 +58,13 @@ pub fn anneal(
 
   // Each group counts as one wall.
   wall_count = design.groups.all.size
+  schedule = Schedule { heat: first_heat, cooling: manner.cooling }
   var rng = random.new(1), best = start
   var current = Visit { thicknesses: best.thicknesses, area: best.area, penalty: 0.0 }
   for trial in 0..trials {
-    warmth = manner.cooling.pow(F64(trial) / F64(trials))
+    Temperature { warmth, allowance } = schedule.at(trial, trials, edit rng)
     wall_area = best.area / F64(wall_count)
-    allowance = -(1.0 - rng.float()).ln() * first_heat * warmth * wall_area
-    most_cost = current.cost(wall_area / warmth) + allowance
+    most_cost = current.cost(wall_area / warmth) + allowance * wall_area
 
     // The area is quick to work out, so it's judged before the section is analyzed.
     thicknesses = shake(design, ties, current.thicknesses, edit rng)
@@ -63,7 +75,7 @@ pub fn anneal(
     analysis = design.analyze(thicknesses)
     next = Visit {
       area,
-      penalty: penalty(design, analysis, manner),
+      penalty: penalty(design, worst_of(take analysis.responses), manner),
       thicknesses: analysis.thicknesses,
     }
 
@@ -84,22 +96,16 @@ data Visit { thicknesses: List<Thickness>, area: F64, penalty: F64 }
 fn Visit.cost(self, area_per_penalty: F64) -> F64 { @area + @penalty * area_per_penalty }
 
 // It's zero just if the limits are met. No search passes through an overstressed or buckled mix.
-fn penalty(design: Design, analysis: Analysis, manner: Manner) -> F64 {
+fn penalty(design: Design, worst: Response, manner: Manner) -> F64 {
   duty = design.duty else panic("a Candidate is only made for a design with load cases")
-  var twist = 0.0
-  for response in analysis.responses {
-    if not duty.limits.allow_stress(response.peak_stress()) { return F64.infinity() }
-    if not response.usages.all(allow_usage) { return F64.infinity() }
-    twist = max(twist, response.twist.abs())
-  }
-
-  if duty.limits.allow_twist(twist) { return 0.0 }
-  manner.twist_price * (twist / duty.limits.twist).ln()
+  if not duty.limits.allow_stress(worst.peak_stress()) { return F64.infinity() }
+  if not worst.usages.all(allow_usage) { return F64.infinity() }
+  if duty.limits.allow_twist(worst.twist) { return 0.0 }
+  manner.twist_price * (worst.twist / duty.limits.twist).ln()
 }
 
-// A repair's temperature starts at this, in the units of `overload`, and falls by `repair_cooling`.
-const repair_heat = 0.1
-const repair_cooling = 0.001
+// Its heat is in the units of `overload`.
+const repair_schedule = Schedule { heat: 0.1, cooling: 0.001 }
 
 // Returns the first adequate section that it comes across, beginning with `start` itself.
 pub fn repair(design: Design, ties: [Tie], start: [Thickness], trials: Int) -> Candidate? {
@@ -108,34 +114,33 @@ pub fn repair(design: Design, ties: [Tie], start: [Thickness], trials: Int) -> C
     design.permits(choice.thicknesses) and design.is_adequate(choice.thicknesses)
   }
 
-  var rng = random.new(1), current = design.analyze(start)
+  duty = design.duty else panic("only a design with load cases is repaired")
+  var rng = random.new(1), current = copy start, worst = worst_of(design.analyze(start).responses)
   for trial in 0..trials {
-    if design.is_met_by(current) { break }
+    if duty.limits.allow(worst) { break }
 
-    warmth = repair_cooling.pow(F64(trial) / F64(trials))
-    allowance = -(1.0 - rng.float()).ln() * repair_heat * warmth
-    thicknesses = shake(design, ties, current.thicknesses, edit rng)
-    if thicknesses == current.thicknesses { continue }
+    allowance = repair_schedule.at(trial, trials, edit rng).allowance
+    thicknesses = shake(design, ties, current, edit rng)
+    if thicknesses == current { continue }
 
-    next = design.analyze(thicknesses)
-    if overload(design, next) <= overload(design, current) + allowance { current = next }
+    analysis = design.analyze(thicknesses)
+    next = worst_of(take analysis.responses)
+    if overload(duty.limits, next) <= overload(duty.limits, worst) + allowance {
+      (current, worst) = (analysis.thicknesses, next)
+    }
   }
 
-  candidate.evaluate(design, current.thicknesses)
+  candidate.evaluate(design, current)
 }
 
 // How far the worst stress, twist and usage are over their limits, as a sum of logarithms.
-fn overload(design: Design, analysis: Analysis) -> F64 {
-  duty = design.duty else panic("only a design with load cases is repaired")
-  var stress = 1.0, twist = 1.0, usage = 1.0
-  for response in analysis.responses {
-    stress = max(stress, response.peak_stress() / duty.limits.stress)
-    twist = max(twist, response.twist.abs() / duty.limits.twist)
-    for panel in response.usages { usage = max(usage, panel) }
-  }
-
-  stress.ln() + twist.ln() + usage.ln()
+fn overload(limits: Limits, worst: Response) -> F64 {
+  excess(worst.peak_stress() / limits.stress)
+    + excess(worst.twist / limits.twist)
+    + if limits.buckling is none { 0.0 } else { excess(worst.peak_usage()) }
 }
+
+fn excess(share_of_limit: F64) -> F64 { max(share_of_limit, 1.0).ln() }
 
 fn shake(design: Design, ties: [Tie], from: [Thickness], edit rng: random.Rng) -> List<Thickness> {
   proved require design.permits(from)

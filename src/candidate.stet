@@ -1,7 +1,7 @@
 // The choices of thicknesses that the search for a lighter section may hold. Only this module can
 // make one, and it makes none that breaks a limit.
-import ./design { Analysis, Design, Thickness }
-import ./loads { Limits }
+import ./design { Design, Thickness }
+import ./loads { Limits, Response, worst_of }
 import ./ties { Tie }
 
 pub type Candidate {
@@ -23,7 +23,7 @@ pub fn evaluate(design: Design, take thicknesses: List<Thickness>) -> Candidate?
 
   Candidate {
     area: analysis.properties.inertia.area,
-    crowding: crowding(duty.limits, analysis),
+    crowding: crowding(duty.limits, worst_of(take analysis.responses)),
     thicknesses: analysis.thicknesses,
   }
 }
@@ -49,18 +49,10 @@ pub fn Candidate.moved(self, design: Design, tie: Tie, steps: Int) -> Candidate?
 }
 
 // The twist counts for as much as all the walls' stresses together, or all the panels' usages.
-fn crowding(limits: Limits, analysis: Analysis) -> F64 {
-  var twist = 0.0, stresses = List.filled(analysis.thicknesses.size, 0.0)
-  var usages = List.filled(analysis.responses[0].usages.size, 0.0)
-  for response in analysis.responses {
-    twist = max(twist, response.twist.abs())
-    for strip, stress in response.stresses { stresses[strip] = max(stresses[strip], stress) }
-    for panel, usage in response.usages { usages[panel] = max(usages[panel], usage) }
-  }
-
-  barrier(twist / limits.twist)
-    + stresses.sum(stress => barrier(stress / limits.stress)) / F64(stresses.size)
-    + usages.sum(usage => barrier(usage) / F64(usages.size))
+fn crowding(limits: Limits, worst: Response) -> F64 {
+  barrier(worst.twist / limits.twist)
+    + worst.stresses.sum(stress => barrier(stress / limits.stress)) / F64(worst.stresses.size)
+    + worst.usages.sum(usage => barrier(usage) / F64(worst.usages.size))
 }
 
 // The pole is just past 1, so that a section that's exactly at a limit still gets a number.

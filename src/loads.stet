@@ -37,6 +37,20 @@ pub data Response { twist: F64, stresses: List<F64>, usages: List<F64> = [] }
 pub fn Response.peak_stress(self) -> F64 { @stresses.max() else panic("a section has a strip") }
 pub fn Response.peak_usage(self) -> F64 { @usages.max() else panic("buckling needs a panel") }
 
+// The largest twist either way, and each wall's and panel's largest stress or usage, in any case.
+// The search calls this for nearly every mix that it analyzes, so it reuses a response's lists.
+pub fn worst_of(take responses: List<Response>) -> Response {
+  var worst = responses.pop() else panic("a duty has a load case")
+  worst.twist = worst.twist.abs()
+  for response in responses {
+    worst.twist = max(worst.twist, response.twist.abs())
+    for strip, edit stress in worst.stresses { stress = max(stress, response.stresses[strip]) }
+    for panel, edit usage in worst.usages { usage = max(usage, response.usages[panel]) }
+  }
+
+  worst
+}
+
 pub const mm_per_meter = 1000.0
 
 const root_three: F64 = 3.0.sqrt()

@@ -197,3 +197,10 @@ test "the limits hold for every wall, and for a twist either way" {
       == is_allowed
   }
 }
+
+test "the worst of several responses has each wall's and panel's worst, and a twist either way" {
+  lift = Response { twist: -3.0, stresses: [10.0, 40.0], usages: [0.9, 0.1] }
+  push = Response { twist: 2.0, stresses: [20.0, 30.0], usages: [0.2, 0.5] }
+  expect worst_of(each([lift, push], [push, lift]))
+    == Response { twist: 3.0, stresses: [20.0, 40.0], usages: [0.9, 0.5] }
+}
