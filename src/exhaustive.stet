@@ -2,10 +2,11 @@
 // branch and bound. There can be trillions, but each is either tried or ruled out, unless the
 // effort is used up first.
 import ./affine
+import ./areas { waiting }
 import ./candidate { Candidate }
 import ./design { Design }
 import ./effort { Effort }
-import ./mixes { Block, Mixes }
+import ./mixes { Mixes }
 import ./symmetry { Mirror }
 import ./ties { Tie }
 
@@ -14,17 +15,6 @@ const most_steps = 120
 
 // Areas that differ by less than this fraction count as equal.
 const area_precision = 1e-6
-
-// A block waits while its other half is searched, and splitting it is likely to take as long again.
-// So it's worth this share of that effort to try to settle it whole.
-const listing_share = 0.25
-
-// Such tries may be wasted, so they're only made in this much of the effort. That leaves enough for
-// any search that takes twenty seconds without them.
-const last_listing_deadline = 3.0
-
-// A block, and how much effort had been spent when it began to wait.
-data Pending { block: Block, since: F64 }
 
 pub fn can_search(design: Design) -> Bool {
   design.walls.size <= affine.most_unknowns
@@ -48,17 +38,19 @@ pub fn lightest(
   mirrored = Mixes(design, mirror)
   var best: Candidate? = none, pending = waiting([mirrored.whole()], effort)
   while not effort.is_used_up() and pending.pop() is some(next) {
-    deadline =
-      min(effort.spent + listing_share * (effort.spent - next.since), last_listing_deadline)
+    budget = next.budget(effort)
     best_area = best?.area else area_to_beat
     most_area = best_area * (1.0 - area_precision)
     block = mirrored.narrow(next.block, most_area, edit effort) else continue
-    possible = mirrored.lightest_possible(block, best_area, deadline, edit effort) catch _ {
-      pending.append(waiting(mirrored.halves(block), effort))
-      continue
+    mix = match areas.lightest_possible(mirrored, block, best_area, budget, edit effort) {
+      :lightest(found) => found
+      :none_has_area_enough => continue
+      :better_split => {
+        pending.append(waiting(mirrored.halves(block), effort))
+        continue
+      }
     }
 
-    mix = possible else continue
     if mix.total > most_area { continue }
     effort.spend(:analysis, design.walls.size * design.case_count())
     match evaluate(design, mirrored.ties, mix.picks) {
@@ -68,10 +60,6 @@ pub fn lightest(
   }
 
   best
-}
-
-fn waiting(blocks: [Block], effort: Effort) -> List<Pending> {
-  blocks.map(block => Pending { block, since: effort.spent })
 }
 
 fn evaluate(design: Design, ties: [Tie], steps_lost: [Size]) -> Candidate? {

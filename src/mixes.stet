@@ -8,7 +8,6 @@ import ./geometry { to_mm }
 import ./loads { most_usage }
 import ./symmetry { Mirror }
 import ./ties { Tie, by_mirrors }
-import ./totals { Allowance, Choice }
 
 // A bound has to be past a limit by this fraction, so that rounding doesn't rule a mix out.
 const margin = 1e-10
@@ -20,7 +19,7 @@ data Span { fewest: Int, most: Int }
 pub type Block {
   spans: List<Span>,
   // None of them is adequate with less area than this.
-  least_area: F64 = 0.0,
+  pub readonly least_area: F64 = 0.0,
   // The fraction by which each span moves the area, plus that for the tightest limit.
   influences: [F64; most_unknowns] = [1.0; most_unknowns],
 }
@@ -52,7 +51,7 @@ fn Mixes.length(self, tie: Size) -> F64 {
 }
 
 // The most that one mix's area can be from the next, which is a step of the longest tie.
-fn Mixes.widest_gap(self) -> F64 {
+pub fn Mixes.widest_gap(self) -> F64 {
   longest = List.filled_by(@ties.size, tie => @length(tie)).max() else panic("there's a wall")
   longest * to_mm(@design.step)
 }
@@ -186,36 +185,25 @@ fn least_area(area: Affine, quantity: Affine, limit: F64) -> F64 {
   least
 }
 
-// The block's lightest mix that has area enough to be adequate. Its picks are the steps that each
-// tie loses. It fails with TooMany if the block has so many areas that some would be under
-// `best_area` if they were evenly spread, since it's then usually quicker to split the block.
-//
-// But if strips are nearly the same length, the areas come in bunches, and there may be none in a
-// wide gap. Splitting is slow to show that, so it only gives up when the effort reaches `deadline`.
-pub fn Mixes.lightest_possible(
-  self,
-  block: Block,
-  best_area: F64,
-  deadline: F64,
-  edit effort: Effort,
-) -> Choice? {
-  areas = List.filled_by(@ties.size, tie => {
+// For each tie, the areas that it may have in the block, from the largest down.
+pub fn Mixes.areas(self, block: Block) -> List<List<F64>> {
+  List.filled_by(@ties.size, tie => {
     (span, length) = (block.spans[tie], @length(tie))
     List.filled_by(
       span.most - span.fewest + 1,
       pick => length * @thickness(tie, span.fewest + pick),
     )
   })
-
-  spread = areas.sum(falling => falling[0] - falling[falling.size - 1])
-  gap = best_area - block.least_area
-  most = (spread / gap).to_int_clamped(1, totals.most_ever_listed)
-  allowance = Allowance { most, deadline: if gap < @widest_gap() { deadline } else { 0.0 } }
-  var choice =
-    try totals.least_reaching(areas, block.least_area * (1.0 - margin), allowance, edit effort)
-  for tie, span in block.spans { choice.picks[tie] += span.fewest }
-  choice
 }
+
+// Turns a position in each of those lists into the steps that each tie loses.
+pub fn Block.steps_lost(self, take picks: List<Size>) -> List<Size> {
+  for tie, span in @spans { picks[tie] += span.fewest }
+  picks
+}
+
+// This is `least_area`, less what rounding may have added to it.
+pub fn Block.area_needed(self) -> F64 { @least_area * (1.0 - margin) }
 
 // Splits the span that does most to loosen the bounds, and puts the thinner half last. A single mix
 // has no halves.

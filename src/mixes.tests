@@ -1,3 +1,4 @@
+import ./areas { Budget, lightest_possible }
 import ./design { Thickness }
 import ./input
 import ./mirrored_designs { random_mirrored_design }
@@ -24,16 +25,10 @@ fn expect_never_ruled_out(design: Design, mirror: Mirror, mix: [Thickness], room
     expect mirrored.has(block, mix)
 
     blocks = mirrored.halves(block)
-    possible = mirrored.lightest_possible(
-      block,
-      area * room,
-      work.spent + 1e-4,
-      edit work,
-    ) catch _ {
-      continue
-    }
-
-    expect possible is some(lightest) and lightest.total <= area
+    budget = Budget { most_spent: work.spent + 1e-4 }
+    outcome = lightest_possible(mirrored, block, area * room, budget, edit work)
+    if outcome is :better_split { continue }
+    expect outcome is :lightest(found) and found.total <= area
   }
 }
 

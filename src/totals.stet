@@ -12,22 +12,18 @@ pub type TooMany {}
 // A total, and the number of the choice that gives it. That has a digit for each list.
 data Subtotal { total: F64, number: Int }
 
-// This keeps the lists to some tens of megabytes.
-pub const most_ever_listed = 300_000
-
-// A half may have `most` different totals. It may have more until the effort reaches `deadline`.
-pub data Allowance { most: Int, deadline: F64 = 0.0 }
-
-// Returns none if no total reaches the target. It fails if a half has more totals than are allowed.
+// Returns none if no total reaches the target. It expects a half to have up to `usual_count`
+// different totals. It asks `may_have` as their count grows, and fails with TooMany if it may not.
 pub fn least_reaching(
   lists: [List<F64>],
   target: F64,
-  allowance: Allowance,
+  usual_count: Int,
   edit effort: Effort,
+  may_have: fn(Int, Effort) -> Bool,
 ) -> Choice? {
   (front, back) = (lists[..lists.size / 2], lists[lists.size / 2..])
-  (firsts, seconds) =
-    (subtotals(front, allowance, edit effort), subtotals(back, allowance, edit effort))
+  firsts = subtotals(front, usual_count, edit effort, may_have)
+  seconds = subtotals(back, usual_count, edit effort, may_have)
   var least = F64.infinity(), numbers: (Int, Int)? = none
   for first in firsts {
     reaching = seconds.partition_point(other => first.total + other.total < target)
@@ -46,10 +42,15 @@ pub fn least_reaching(
 const rounding_bits = 10
 
 // Each different total, in rising order.
-fn subtotals(lists: [List<F64>], allowance: Allowance, edit effort: Effort) -> List<Subtotal> {
+fn subtotals(
+  lists: [List<F64>],
+  usual_count: Int,
+  edit effort: Effort,
+  may_have: fn(Int, Effort) -> Bool,
+) -> List<Subtotal> {
   var found: List<Subtotal> = [Subtotal { total: 0.0, number: 0 }]
   for amounts in reverse lists {
-    var next = List<Subtotal>(), room = allowance.most
+    var next = List<Subtotal>(), room = usual_count
     for pick, amount in amounts {
       for earlier in found {
         next.push(Subtotal {
@@ -64,8 +65,7 @@ fn subtotals(lists: [List<F64>], allowance: Allowance, edit effort: Effort) -> L
       next.sort_by(subtotal => subtotal.total)
       next.dedup_by(subtotal => subtotal.total.bits() >> rounding_bits)
       room = max(room, next.size)
-      most = if effort.spent < allowance.deadline { most_ever_listed } else { allowance.most }
-      if next.size > most { fail TooMany {} }
+      if not may_have(next.size, effort) { fail TooMany {} }
     }
 
     found = next

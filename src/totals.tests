@@ -1,5 +1,10 @@
 import random
 
+fn with_at_most(most: Int, lists: [List<F64>], target: F64) -> Choice? {
+  var work = Effort(F64.infinity())
+  least_reaching(lists, target, most, edit work, (count, _) => count <= most)
+}
+
 test "the least of all the totals that reach the target is found" (seed: u64) {
   var rng = random.new(seed), all_totals: List<F64> = [0.0]
   lists =
@@ -9,8 +14,7 @@ test "the least of all the totals that reach the target is found" (seed: u64) {
   }
 
   target = F64(rng.below(25 * lists.size))
-  var work = Effort(F64.infinity())
-  found = least_reaching(lists, target, Allowance { most: 64 }, edit work)
+  found = with_at_most(64, lists, target)
   expect found?.total == all_totals.filter(total => total >= target).min()
   if found is some(choice) {
     expect List.filled_by(lists.size, list => lists[list][choice.picks[list]]).sum() == choice.total
@@ -19,17 +23,6 @@ test "the least of all the totals that reach the target is found" (seed: u64) {
 
 test "only different totals count toward the most that may be listed" {
   lists = List.filled(8, List.filled_by(31, pick => F64(pick)))
-  var work = Effort(F64.infinity())
-  expect least_reaching(lists, 99.5, Allowance { most: 121 }, edit work)?.total == 100.0
-  expect least_reaching(lists, 99.5, Allowance { most: 120 }, edit work) fails TooMany {}
-}
-
-test "more totals than usual may be listed until the deadline" {
-  lists = List.filled(8, List.filled_by(31, pick => F64(pick)))
-  var work = Effort(F64.infinity())
-  expect least_reaching(lists, 99.5, Allowance { most: 1, deadline: 1.0 }, edit work)?.total
-    == 100.0
-
-  halfway = Allowance { most: 1, deadline: 1.5 * work.spent }
-  expect least_reaching(lists, 99.5, halfway, edit work) fails TooMany {}
+  expect with_at_most(121, lists, 99.5)?.total == 100.0
+  expect with_at_most(120, lists, 99.5) fails TooMany {}
 }
