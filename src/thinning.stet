@@ -24,6 +24,10 @@ pub data Thinned { analysis: Analysis, is_cut_short: Bool }
 // mixes.
 pub fn thin(design: Design, trials: Int, most_effort: F64 = effort.usual_limit) -> Thinned? {
   claim (result is not none) == (design.duty is not none and design.is_adequate(design.drawn()))
+  claim if result is some(thinned) {
+    identical(thinned.analysis, design.analyze(thinned.analysis.thicknesses))
+  }
+
   claim if result is some(thinned) { design.is_adequate(thinned.analysis.thicknesses) }
   claim if result is some(thinned) { design.permits(thinned.analysis.thicknesses) }
   claim if result is some(thinned) { is_trimmed(design, thinned.analysis.thicknesses) }
