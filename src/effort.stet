@@ -1,5 +1,20 @@
 // Counts the work of ruling out mirrored mixes. It stands in for a clock, so that a file's answer
 // doesn't depend on the machine's speed or load.
+//
+// Refit the costs when a change makes one of the tasks much quicker or slower, as a change to the
+// bounds in envelope.stet or affine.stet may. Don't refit them for another machine, or after a
+// small change: they decide where a search stops, so new ones change some files' answers and
+// warnings.
+//
+// To refit them:
+// 1. For the moment, have `spend` add up each task's count times its weight, and `trace` those sums
+//    at the end of `thinning.thin`.
+// 2. On an idle machine, time the built tool on slow searches, such as those in
+//    slow/small_sections.sh and test/many_mixes.sh. Take off the time that each takes with a
+//    `usual_limit` of zero, which is that of the other stages.
+// 3. Choose costs whose products with the sums add up to those times, as by least squares.
+// 4. Check that both scripts and test/octagons.sh pass, and that the times in README.md still hold.
+//    `usual_limit` and `most_spent_with_long_lists` in areas.stet are in the same seconds.
 
 // The costs were fitted to some 150 slow searches, each of which took from 0.7 to 1.6 times as long
 // as they say. An enclosure is counted for each strip and cell, and an analysis for each strip and
