@@ -2,6 +2,7 @@
 import random
 import server/scenarios { CommandResult, run_command, start_command }
 
+const readme: [u8] = embed "../README.md"
 const rail: [u8] = embed "../examples/rail.txt"
 
 // Each NAME.txt has its report in NAME.report.
@@ -305,6 +306,16 @@ test "each wall's stress is printed before and after it's thinned" with scenario
       Every load case still meets the stress and twist limits. Buckling isn't checked.
 
       """)
+  })
+}
+
+test "README.md shows its example's file and report as they are" with scenarios {
+  set_time_limit(120s)
+  page = readme.utf8_lossy().lines().map(line => "{line.trim_prefix("    ")}\n").join("")
+  with_tool(() => {
+    result = run_command("-", input: rail.utf8_lossy())
+    expect result.exit_code == 0 and result.stderr.is_empty()
+    expect page.contains("\n\n{rail.utf8_lossy()}\n") and page.contains("\n\n{result.stdout}\n")
   })
 }
 
