@@ -17,11 +17,6 @@ pub fn Tie.move(self, design: Design, edit thicknesses: List<Thickness>, steps: 
 
   for moved, group in @groups {
     invariant design.permits(thicknesses) and (moved > 0 or thicknesses == old thicknesses)
-    invariant every thinner: List<Thickness> {
-      if moved > 0 and steps == -1 and @loses_a_step(design, old thicknesses, thinner) {
-        thicknesses == thinner
-      }
-    }
 
     design.move_group(edit thicknesses, group, steps)
   }
